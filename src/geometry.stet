@@ -68,3 +68,22 @@ pub proof fn outer_box_is_no_farther(outer: Bounds, inner: Bounds, other: Bounds
 
   claim outer.squared_gap(other) <= inner.squared_gap(other)
 }
+
+pub type Axis = east | north | elevation
+
+pub fn Bounds.along(self, axis: Axis) -> Span {
+  match axis {
+    :east => @east
+    :north => @north
+    :elevation => @elevation
+  }
+}
+
+pub fn Bounds.longest_axis(self) -> Axis {
+  if @elevation.width() > max(@east.width(), @north.width()) { return :elevation }
+  if @north.width() > @east.width() { :north } else { :east }
+}
+
+pub fn Span.width(self) -> Int { @high - @low }
+
+pub fn Span.middle(self) -> Int { (@low + @high) / 2 }

@@ -32,7 +32,7 @@ pub fn unpack(sides: Sides, parent: Bounds) -> Bounds? {
   }
 }
 
-fn step(parent: Span) -> Int { (parent.high - parent.low) / 256 + 1 }
+fn step(parent: Span) -> Int { parent.width() / 256 + 1 }
 
 fn pack_span(child: Span, parent: Span) -> (u8, u8) {
   require parent.holds(child)
