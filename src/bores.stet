@@ -1,0 +1,26 @@
+// The path of a well, whether it was drilled long ago or is only planned.
+
+must not panic
+
+import ./geometry { Bounds, Length, Point }
+
+// A surveyed place. Its depth is measured along the hole.
+pub data Station { depth: Length, point: Point }
+
+// The straight piece of a path between two neighboring stations.
+pub data Segment { top: Station, bottom: Station }
+
+pub type Stations = List<Station> where it.size >= 2
+
+// The real hole may lie anywhere within `radius` of the line through the stations.
+pub data Bore { radius: Length, stations: Stations }
+
+pub fn segment_at(stations: [Station], index: Int) -> Segment {
+  require 0 <= index < stations.size - 1
+
+  Segment { top: stations[index], bottom: stations[index + 1] }
+}
+
+pub fn Segment.bounds(self) -> Bounds {
+  Bounds.around(@top.point, 0).union(Bounds.around(@bottom.point, 0))
+}
