@@ -24,3 +24,9 @@ pub fn segment_at(stations: [Station], index: Int) -> Segment {
 pub fn Segment.bounds(self) -> Bounds {
   Bounds.around(@top.point, 0).union(Bounds.around(@bottom.point, 0))
 }
+
+pub data Well { name: Text, bore: Bore }
+
+pub data Unsurveyed { name: Text }
+
+pub data Wells { surveyed: List<Well>, unsurveyed: List<Unsurveyed> }

@@ -1,0 +1,80 @@
+const header = "well,radius,depth,east,north,elevation\n"
+
+fn parse(text: Str) -> Wells {
+  var reader = Reader.new()
+  for line in text.lines() { reader.add_line(line) }
+  reader.finish()
+}
+
+fn station(depth: Length, east: Coordinate, north: Coordinate, elevation: Coordinate) -> Station {
+  Station { depth, point: Point { east, north, elevation } }
+}
+
+test "a well's rows needn't be together, or repeat its radius" {
+  wells = parse(header + "A,1.5,0,1,2,3\nB,0,5,0,0,0\n A ,,10,1,2,-7\nB,0,6,0,0,-1\n")
+  a = Bore {
+    radius: 1500,
+    stations: [station(0, 1000, 2000, 3000), station(10_000, 1000, 2000, -7000)],
+  }
+
+  b = Bore { radius: 0, stations: [station(5000, 0, 0, 0), station(6000, 0, 0, -1000)] }
+  expect wells.surveyed == [Well { name: "A", bore: a }, Well { name: "B", bore: b }]
+  expect wells.unsurveyed == []
+}
+
+test "a well with no depth or just one station is unsurveyed" {
+  wells = parse(header + "Lost,,,,,\nCollar,2,0,10,20,30\n")
+  expect wells.surveyed == []
+  expect wells.unsurveyed == [Unsurveyed { name: "Lost" }, Unsurveyed { name: "Collar" }]
+}
+
+test "a spreadsheet's export, with other columns in another order" {
+  wells = parse(
+    "\u{feff}Elevation, North,East,Note,Depth,Radius,Well\r\n"
+      + "3,2,1,\"two\r\nlines\",0,4,\"Ames, 1\"\r\n,,,,,,\r\n\r\n0,2,1,,3,4,\"Ames, 1\""
+  )
+
+  stations: List<Station> = [station(0, 1000, 2000, 3000), station(3000, 1000, 2000, 0)]
+  expect wells.surveyed == [Well { name: "Ames, 1", bore: Bore { radius: 4000, stations } }]
+}
+
+fn refusal(text: Str) -> Text {
+  _ = parse(text) catch e { return "{e}" }
+  "accepted"
+}
+
+test "a bad header is refused" {
+  expect refusal("") == "line 1: there's no header"
+  expect refusal("well,depth\n") == "line 1: the header has no column called radius"
+  expect refusal("Depth," + header) == "line 1: the header has two columns called depth"
+  expect refusal(header) == "accepted"
+}
+
+test "a bad row is refused, with its line" {
+  start = header + "A,1,10,0,0,0\nU,,,,,\n"
+  (row, reason) = each(
+    (",1,0,0,0,0", "well is empty"),
+    ("B,,0,0,0,0", "radius is empty"),
+    ("A,1,20,,0,0", "east is empty"),
+    ("A,1,20,0,,0", "north is empty"),
+    ("A,1,20,0,0,", "elevation is empty"),
+    ("A,1,20,0,n/a,0", "north isn't a number from -1000000000 to 1000000000"),
+    ("B,-1,0,0,0,0", "radius is negative"),
+    ("B,1,-5,0,0,0", "depth is negative"),
+    ("A,2,20,0,0,0", "radius isn't the one on this well's first row"),
+    ("A,1,10,0,0,0", "depth isn't greater than on this well's last row"),
+    ("A,1,,0,0,0", "a row with no depth has to be its well's only row"),
+    ("U,1,0,0,0,0", "a row with no depth has to be its well's only row"),
+    ("\"B,1,0,0,0,0\nC\",1,0,0,0,0", "the well's name has a line break"),
+    ("\"B,1,0,0,0,0\nC,1,0,0,0,0", "a quote isn't closed"),
+  )
+
+  expect refusal(start + row) == "line 4: {reason}"
+}
+
+test "a row with too few or too many cells is refused" {
+  expect parse(header + each("A,1,0,0,0", "A,1,0,0,0,0,5")) fails BadRow {
+    line: 2,
+    problem: :not_csv(:wrong_cell_count),
+  }
+}
