@@ -1,0 +1,119 @@
+// The packed file:
+//
+//   8 bytes     "OLDBORE", and then the format's version, which is 1
+//   tree        a leaf for each run, whose box includes its well's radius (tree.stet)
+//   records     the runs, in the order of the leaves (runs.stet, records.stet)
+//   records     the surveyed wells: the radius as a count, and then the name
+//   records     the unsurveyed wells: the name
+//   4 bytes     the CRC-32C of all the above, lowest byte first
+//
+// A count is a LEB128 varint, and a signed number is a zigzag one. Lengths are in millimetres.
+
+import crc
+import ./bores { Station, Unsurveyed, Well, Wells }
+import ./fields { Damaged, Fields, put_count }
+import ./geometry { Bounds, Length }
+import ./records { Records }
+import ./runs
+import ./tree { Tree }
+
+const signature = "OLDBORE\u{1}"
+const checksum_size = 4
+
+// The file is of some other kind, or of another version of this format.
+pub data Unrecognized {}
+
+// The run of a well from station `first` to station `last`, including both.
+type Leaf { well: Size, first: Size, last: Size, bounds: Bounds }
+
+pub fn encode(wells: Wells) -> List<u8> {
+  var leaves = cut_into_runs(wells.surveyed)
+  tree.arrange(edit leaves, leaf => leaf.bounds)
+
+  var output = copy signature.bytes
+  tree.put(edit output, leaves.map(leaf => leaf.bounds))
+  records.put(edit output, leaves, (edit bytes, leaf) => {
+    stations = wells.surveyed[leaf.well].bore.stations
+    runs.put(edit bytes, leaf.well, stations[leaf.first..=leaf.last])
+  })
+
+  records.put(edit output, wells.surveyed, (edit bytes, well) => {
+    put_count(edit bytes, well.bore.radius)
+    bytes.extend(well.name)
+  })
+
+  records.put(edit output, wells.unsurveyed, (edit bytes, well) => bytes.extend(well.name))
+  output.put_le32(crc.crc32c(0, output))
+  output
+}
+
+// Neighboring runs share a station, so that no segment falls between them.
+fn cut_into_runs(wells: [Well]) -> List<Leaf> {
+  var leaves = List<Leaf>()
+  for number, well in wells {
+    stations = well.bore.stations
+    for first in 0..stations.size - 1 by runs.max_segments {
+      last = min(first + runs.max_segments, stations.size - 1)
+      bounds = bounds_of(stations[first..=last], well.bore.radius)
+      leaves.push(Leaf { well: number, first, last, bounds })
+    }
+  }
+
+  leaves
+}
+
+fn bounds_of(stations: [Station], radius: Length) -> Bounds {
+  require stations.size > 0
+
+  claim every station in stations { result.holds(Bounds.around(station.point, radius)) }
+
+  var all = Bounds.around(stations[0].point, radius)
+  for station in stations { all = all.union(Bounds.around(station.point, radius)) }
+  all
+}
+
+// A file whose checksum is right. Its parts stay packed until they're asked for.
+pub type Packed { pub readonly tree: Tree, runs: Records, surveyed: Records, unsurveyed: Records }
+
+pub fn open(file: [u8]) -> Packed fails Unrecognized | Damaged {
+  claim never panics
+
+  if not file.starts_with(signature) { fail Unrecognized {} }
+  body = file[..file.size - checksum_size]
+  if crc.crc32c(0, body) != file.load_le32(body.size) { fail Damaged {} }
+
+  var input = Fields { rest: body }
+  _ = input.bytes(signature.size)
+  packed = Packed {
+    tree: tree.read(edit input),
+    runs: records.read(edit input),
+    surveyed: records.read(edit input),
+    unsurveyed: records.read(edit input),
+  }
+
+  if not input.rest.is_empty() or packed.runs.count != packed.tree.leaf_count { fail Damaged {} }
+  packed
+}
+
+// Puts a leaf's run in `stations`, and returns the number of its well.
+pub fn Packed.read_run(self, leaf: Size, edit stations: List<Station>) -> Size {
+  runs.read(@runs.get(leaf), edit stations)
+}
+
+pub fn Packed.surveyed_count(self) -> Size { @surveyed.count }
+
+// Returns a surveyed well's name and radius.
+pub fn Packed.surveyed_well(self, number: Size) -> (Str, Length) {
+  var input = Fields { rest: @surveyed.get(number) }
+  radius = Length.of(input.count()) else fail Damaged {}
+  (input.rest.utf8() else fail Damaged {}, radius)
+}
+
+pub fn Packed.unsurveyed_wells(self) -> List<Unsurveyed> {
+  var wells = List<Unsurveyed>()
+  for number in 0..@unsurveyed.count {
+    wells.push(Unsurveyed { name: @unsurveyed.get(number).utf8() else fail Damaged {} })
+  }
+
+  wells
+}
