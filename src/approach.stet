@@ -12,6 +12,9 @@ pub data Approach { micrometres: Size, plan_depth: Length, well_depth: Length }
 
 pub Approach is Ordered
 
+// Rounds down, so that a well never seems farther away than it is.
+pub fn Approach.millimetres(self) -> Size { @micrometres / 1000 }
+
 pub fn between(plan: Segment, well: Segment) -> Approach {
   // Working from the plan's station keeps a map grid's large numbers out of the floats.
   along_plan = Vector.between(plan.top.point, plan.bottom.point)
