@@ -3,19 +3,45 @@
 import cli
 import io
 import system
-import ./bores { Wells }
+import ./bores { Bore, Wells }
+import ./fields { Damaged }
+import ./geometry { Length }
+import ./metres
 import ./packed
+import ./plan { Plan }
+import ./report
+import ./search
 import ./surveys
 
 // Lists the old wells that come near a planned drilling path.
 type Command =
   | pack(wells: cli.File, PackOptions)  // pack the surveys in a CSV file into a small file
+  | near(packed: cli.File, plan: cli.File, NearOptions)  // list the wells near a planned path
 
 data PackOptions {
   out: cli.File,  // the packed file to write
 }
 
+data NearOptions {
+  within: Metres,  // list a well if its clearance is this many metres or less
+}
+
+data Metres { millimetres: Length }
+
+Metres is Shown {
+  fn text(self) -> Text { metres.format(@millimetres) }
+}
+
+Metres is FromText {
+  misfit = "must be a number from 0 to 1000000000"
+
+  fn read(text: Str) -> Metres? {
+    Metres { millimetres: try Length.of(try metres.parse(text)) }
+  }
+}
+
 Command is cli.Cli
+NearOptions is cli.Cli { within as "--within METRES" }
 PackOptions is cli.Cli { out as "-o --out FILE" }
 
 // What's wrong with one of the files that the user named.
@@ -45,9 +71,36 @@ fn pack(input: cli.File, output: cli.File) {
   )
 }
 
+fn read_plan(file: cli.File) -> Bore {
+  wells = read_wells(file)
+  if wells.surveyed.size != 1 or not wells.unsurveyed.is_empty() {
+    fail BadFile { name: file.text(), reason: "a plan must be one well, with two stations or more" }
+  }
+
+  wells.surveyed[0].bore
+}
+
+// The whole report is made before any of it is printed, so a failure can't leave a shorter one.
+fn near(packed_file: cli.File, plan_file: cli.File, within: Length) {
+  plan = Plan(read_plan(plan_file))
+  bytes = io.read(packed_file.path())
+  text = report.on(packed.open(bytes), plan, within) catch e {
+    reason: Text = match e {
+      packed.Unrecognized(_) => "it isn't a packed file that this version can read"
+      Damaged(_) => "it's damaged, so pack the surveys again"
+    }
+
+    fail BadFile { name: packed_file.text(), reason }
+  }
+
+  io.write_stdout(text)
+}
+
 fn run(command: Command) {
   match command {
     :pack(wells, options) => pack(wells, options.out)
+    :near(packed_file, plan_file, options) =>
+      near(packed_file, plan_file, options.within.millimetres)
   }
 }
 

@@ -16,8 +16,22 @@ const wells_csv = """
   Lost,,,,,
   """
 
+const plan_csv = """
+  well,radius,depth,east,north,elevation
+  Plan,1.5,0,0,0,10
+  Plan,,260,0,0,-250
+  """
+
 fn with_tool(scene: fn()) {
-  scenarios.run(main, autostart: false, files: [("wells.csv", wells_csv)], scene)
+  files = [("wells.csv", wells_csv), ("plan.csv", plan_csv)]
+  scenarios.run(main, autostart: false, files: files.map(x => (x.0, x.1.bytes)), scene)
+}
+
+fn with_packed_field(scene: fn()) {
+  with_tool(() => {
+    expect run_command("pack wells.csv -o field").exit_code == 0
+    scene()
+  })
 }
 
 fn refused(message: Str) -> CommandResult {
@@ -52,5 +66,75 @@ test "whatever fails, the packed file is the old one or the new one" with scenar
   with_tool(() => {
     write_file("field", "an older file")
     check_all_or_nothing("pack wells.csv -o field")
+  })
+}
+
+// Crossing passes 3 m north of the plan, halfway along its second segment, 130 m below the datum.
+// Beside is 20 m away all the way down, from 10 m below the plan's start.
+test "the report, worked by hand" with scenarios {
+  with_packed_field(() => {
+    expect run_command("near field plan.csv --within 17.5") == CommandResult {
+      stdout: """
+        Surveyed wells with a clearance of 17.500 m or less: 2 of 3
+
+        well      clearance  distance  plan depth  well depth
+        Crossing     -0.500     3.000     140.000     150.000  MAY COLLIDE
+        Beside       17.500    20.000      10.000       0.000
+
+        Unsurveyed wells, which could not be checked: 1
+
+        well
+        Lost
+
+        """,
+    }
+
+    expect not run_command("near field plan.csv --within 17.499").stdout.contains("Beside")
+  })
+}
+
+test "a field with no wells" with scenarios {
+  with_tool(() => {
+    write_file("empty.csv", header)
+    expect run_command("pack empty.csv -o field").exit_code == 0
+    expect run_command("near field plan.csv --within 0") == CommandResult {
+      stdout: """
+        Surveyed wells with a clearance of 0.000 m or less: 0 of 0
+
+        Unsurveyed wells, which could not be checked: 0
+
+        """,
+    }
+  })
+}
+
+test "a plan has to be just one path" with scenarios {
+  with_packed_field(() => {
+    for plan in [header, header + "Plan,1,0,0,0,0", plan_csv + "\nLost,,,,,", wells_csv] {
+      write_file("odd.csv", plan)
+      expect run_command("near field odd.csv --within 5")
+        == refused("odd.csv: a plan must be one well, with two stations or more")
+    }
+  })
+}
+
+test "the distance has to be given, and can't be negative" with scenarios {
+  with_packed_field(() => {
+    for option in ["", "--within=-1", "--within near"] {
+      printed = run_command("near field plan.csv {option}")
+      expect printed.exit_code == 2 and printed.stdout == "" and printed.stderr.contains("--within")
+    }
+  })
+}
+
+test "a damaged file, or one of another kind, gives no report" with scenarios {
+  with_packed_field(() => {
+    expect run_command("near wells.csv plan.csv --within 5")
+      == refused("wells.csv: it isn't a packed file that this version can read")
+
+    file = scenarios.read_file_bytes("field") else panic("pack wrote no file")
+    write_file("field", file[..file.size - 1])
+    expect run_command("near field plan.csv --within 5")
+      == refused("field: it's damaged, so pack the surveys again")
   })
 }

@@ -23,8 +23,7 @@ const checksum_size = 4
 // The file is of some other kind, or of another version of this format.
 pub data Unrecognized {}
 
-// The run of a well from station `first` to station `last`, including both.
-type Leaf { well: Size, first: Size, last: Size, bounds: Bounds }
+type Leaf { well: Size, run: [Station], bounds: Bounds }
 
 pub fn encode(wells: Wells) -> List<u8> {
   var leaves = cut_into_runs(wells.surveyed)
@@ -32,11 +31,7 @@ pub fn encode(wells: Wells) -> List<u8> {
 
   var output = copy signature.bytes
   tree.put(edit output, leaves.map(leaf => leaf.bounds))
-  records.put(edit output, leaves, (edit bytes, leaf) => {
-    stations = wells.surveyed[leaf.well].bore.stations
-    runs.put(edit bytes, leaf.well, stations[leaf.first..=leaf.last])
-  })
-
+  records.put(edit output, leaves, (edit bytes, leaf) => runs.put(edit bytes, leaf.well, leaf.run))
   records.put(edit output, wells.surveyed, (edit bytes, well) => {
     put_count(edit bytes, well.bore.radius)
     bytes.extend(well.name)
@@ -53,9 +48,8 @@ fn cut_into_runs(wells: [Well]) -> List<Leaf> {
   for number, well in wells {
     stations = well.bore.stations
     for first in 0..stations.size - 1 by runs.max_segments {
-      last = min(first + runs.max_segments, stations.size - 1)
-      bounds = bounds_of(stations[first..=last], well.bore.radius)
-      leaves.push(Leaf { well: number, first, last, bounds })
+      run = stations[first..].first_items(runs.max_segments + 1)
+      leaves.push(Leaf { well: number, run, bounds: bounds_of(run, well.bore.radius) })
     }
   }
 

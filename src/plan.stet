@@ -79,7 +79,7 @@ fn Plan.compare_below(
   }
 }
 
-fn Closest.offer(edit self, candidate: Approach) {
+pub fn Closest.offer(edit self, candidate: Approach) {
   if candidate.millimetres() > @reach { return }
   if @approach is some(best) and best <= candidate { return }
   @approach = candidate

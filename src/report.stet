@@ -1,0 +1,45 @@
+// Lays out what a search finds, for a person to read.
+
+import unicode
+import ./bores { Unsurveyed }
+import ./geometry { Length }
+import ./metres
+import ./packed { Packed }
+import ./plan { Plan }
+import ./search { Nearby }
+
+pub fn on(file: Packed, plan: Plan, within: Length) -> Text {
+  nearby = nearby_section(search.nearby_wells(file, plan, within), file.surveyed_count(), within)
+  "{nearby}\n{unsurveyed_section(file.unsurveyed_wells())}"
+}
+
+fn nearby_section(wells: [Nearby], surveyed_count: Size, within: Length) -> Text {
+  title = "Surveyed wells with a clearance of {metres.format(within)} m or less: "
+    + "{wells.size} of {surveyed_count}"
+
+  rows = wells.map(
+    well => [
+      copy well.name,
+      metres.format(well.clearance),
+      metres.format(well.approach.millimetres()),
+      metres.format(well.approach.plan_depth),
+      metres.format(well.approach.well_depth),
+      if well.clearance <= 0 { "MAY COLLIDE" } else { "" },
+    ].list()
+  )
+
+  section(title, ["well", "clearance", "distance", "plan depth", "well depth"], rows)
+}
+
+fn unsurveyed_section(wells: [Unsurveyed]) -> Text {
+  title = "Unsurveyed wells, which could not be checked: {wells.size}"
+  section(title, ["well"], wells.sorted_by(well => well.name[..]).map(well => [well.name].list()))
+}
+
+// The first column has names, and the others under a heading have numbers.
+fn section(title: Str, take headings: List<Text>, take rows: List<List<Text>>) -> Text {
+  if rows.is_empty() { return "{title}\n" }
+  alignments = List.filled_by(headings.size, n => if n == 0 { unicode.Align.left } else { :right })
+  rows.insert(0, headings)
+  "{title}\n\n{unicode.format_table(rows, alignments)}"
+}
