@@ -2,7 +2,7 @@
 
 must not panic
 
-import ./geometry { Bounds, Length, Point }
+import ./geometry { Bounds, Coordinate, Length, Point }
 
 // A surveyed place. Its depth is measured along the hole.
 pub data Station { depth: Length, point: Point }
@@ -27,6 +27,10 @@ pub fn Segment.bounds(self) -> Bounds {
 
 pub data Well { name: Text, bore: Bore }
 
-pub data Unsurveyed { name: Text }
+// A place on the map, at no particular elevation.
+pub data Location { east: Coordinate, north: Coordinate }
+
+// Nobody knows where this well goes, though they may know where it starts.
+pub data Unsurveyed { name: Text, location: Location? = none }
 
 pub data Wells { surveyed: List<Well>, unsurveyed: List<Unsurveyed> }

@@ -14,6 +14,7 @@ const wells_csv = """
   Far,5,0,900,0,0
   Far,,300,900,0,-300
   Lost,,,,,
+  Marked,,,-6,8,
   """
 
 const plan_csv = """
@@ -43,7 +44,7 @@ test "pack says what it packed" with scenarios {
     printed = run_command("pack wells.csv -o field")
     file = scenarios.read_file_bytes("field") else panic("pack wrote no file")
     expect printed == CommandResult {
-      stdout: "Packed 3 surveyed and 1 unsurveyed wells into {file.size} bytes.\n",
+      stdout: "Packed 3 surveyed and 2 unsurveyed wells into {file.size} bytes.\n",
     }
   })
 }
@@ -81,10 +82,11 @@ test "the report, worked by hand" with scenarios {
         Crossing     -0.500     3.000     140.000     150.000  MAY COLLIDE
         Beside       17.500    20.000      10.000       0.000
 
-        Unsurveyed wells, which could not be checked: 1
+        Unsurveyed wells, which could not be checked: 2
 
-        well
-        Lost
+        well    map distance
+        Marked        10.000
+        Lost         unknown
 
         """,
     }

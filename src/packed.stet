@@ -4,15 +4,16 @@
 //   tree        a leaf for each run, whose box includes its well's radius (tree.stet)
 //   records     the runs, in the order of the leaves (runs.stet, records.stet)
 //   records     the surveyed wells: the radius as a count, and then the name
-//   records     the unsurveyed wells: the name
+//   records     the unsurveyed wells: a count of 0 for no location, or of 1 and then a signed east
+//               and north, and then the name
 //   4 bytes     the CRC-32C of all the above, lowest byte first
 //
 // A count is a LEB128 varint, and a signed number is a zigzag one. Lengths are in millimetres.
 
 import crc
-import ./bores { Station, Unsurveyed, Well, Wells }
-import ./fields { Damaged, Fields, put_count }
-import ./geometry { Bounds, Length }
+import ./bores { Location, Station, Unsurveyed, Well, Wells }
+import ./fields { Damaged, Fields, put_count, put_signed }
+import ./geometry { Bounds, Coordinate, Length }
 import ./records { Records }
 import ./runs
 import ./tree { Tree }
@@ -37,9 +38,20 @@ pub fn encode(wells: Wells) -> List<u8> {
     bytes.extend(well.name)
   })
 
-  records.put(edit output, wells.unsurveyed, (edit bytes, well) => bytes.extend(well.name))
+  records.put(edit output, wells.unsurveyed, (edit bytes, well) => {
+    put_location(edit bytes, well.location)
+    bytes.extend(well.name)
+  })
+
   output.put_le32(crc.crc32c(0, output))
   output
+}
+
+fn put_location(edit output: List<u8>, location: Location?) {
+  known = location else return put_count(edit output, 0)
+  put_count(edit output, 1)
+  put_signed(edit output, known.east)
+  put_signed(edit output, known.north)
 }
 
 // Neighboring runs share a station, so that no segment falls between them.
@@ -104,10 +116,25 @@ pub fn Packed.surveyed_well(self, number: Size) -> (Str, Length) {
 }
 
 pub fn Packed.unsurveyed_wells(self) -> List<Unsurveyed> {
+  claim if succeeds { result.size == @unsurveyed.count }
+
   var wells = List<Unsurveyed>()
   for number in 0..@unsurveyed.count {
-    wells.push(Unsurveyed { name: @unsurveyed.get(number).utf8() else fail Damaged {} })
+    var input = Fields { rest: @unsurveyed.get(number) }
+    location = read_location(edit input)
+    wells.push(Unsurveyed { name: input.rest.utf8() else fail Damaged {}, location })
   }
 
   wells
+}
+
+fn read_location(edit input: Fields) -> Location? {
+  match input.count() {
+    0 => none
+    1 => Location {
+      east: Coordinate.of(input.signed()) else fail Damaged {},
+      north: Coordinate.of(input.signed()) else fail Damaged {},
+    }
+    else => fail Damaged {}
+  }
 }

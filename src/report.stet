@@ -1,16 +1,16 @@
 // Lays out what a search finds, for a person to read.
 
 import unicode
-import ./bores { Unsurveyed }
 import ./geometry { Length }
 import ./metres
 import ./packed { Packed }
 import ./plan { Plan }
-import ./search { Nearby }
+import ./search { Nearby, Unchecked }
 
 pub fn on(file: Packed, plan: Plan, within: Length) -> Text {
   nearby = nearby_section(search.nearby_wells(file, plan, within), file.surveyed_count(), within)
-  "{nearby}\n{unsurveyed_section(file.unsurveyed_wells())}"
+  unsurveyed = unsurveyed_section(search.unchecked_wells(file.unsurveyed_wells(), plan.bore))
+  "{nearby}\n{unsurveyed}"
 }
 
 fn nearby_section(wells: [Nearby], surveyed_count: Size, within: Length) -> Text {
@@ -31,9 +31,13 @@ fn nearby_section(wells: [Nearby], surveyed_count: Size, within: Length) -> Text
   section(title, ["well", "clearance", "distance", "plan depth", "well depth"], rows)
 }
 
-fn unsurveyed_section(wells: [Unsurveyed]) -> Text {
+fn unsurveyed_section(wells: [Unchecked]) -> Text {
   title = "Unsurveyed wells, which could not be checked: {wells.size}"
-  section(title, ["well"], wells.sorted_by(well => well.name[..]).map(well => [well.name].list()))
+  rows = wells.map(well => {
+    [well.name, well.map_distance.map(metres.format) else "unknown"].list()
+  })
+
+  section(title, ["well", "map distance"], rows)
 }
 
 // The first column has names, and the others under a heading have numbers.

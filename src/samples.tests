@@ -1,7 +1,7 @@
 // Made-up wells, for the tests of several modules.
 
 import random
-import ./bores { Bore, Station, Unsurveyed, Well, Wells }
+import ./bores { Bore, Location, Station, Unsurveyed, Well, Wells }
 import ./geometry { Point }
 
 // A path that wanders down from somewhere in a square that's `width` across, on a real map grid.
@@ -29,5 +29,6 @@ pub fn crooked_wells(edit rng: random.Rng, width: Int, count: Size) -> Wells {
     Well { name: "Well {number}", bore: crooked_bore(edit rng, width, station_count) }
   })
 
-  Wells { surveyed, unsurveyed: [Unsurveyed { name: "Lost" }, Unsurveyed { name: "Añil" }] }
+  located = Unsurveyed { name: "Añil", location: Location { east: -5, north: 6_200_000_000 } }
+  Wells { surveyed, unsurveyed: [Unsurveyed { name: "Lost" }, located] }
 }

@@ -1,8 +1,8 @@
 // Searches a packed file for the wells that come near a plan.
 
 import ./approach { Approach }
-import ./bores { Station, segment_at }
-import ./geometry { Length }
+import ./bores { Bore, Location, Segment, Station, Unsurveyed, segment_at }
+import ./geometry { Length, Point, max_length }
 import ./packed { Packed }
 import ./plan { Closest, Plan }
 
@@ -51,4 +51,40 @@ fn closest_approaches(file: Packed, plan: Plan, within: Length) -> Map<Text, (Le
   }
 
   found
+}
+
+// An unsurveyed well, and how far its location is from the plan on a map. That isn't a clearance,
+// since the well may go anywhere from there.
+pub data Unchecked { name: Text, map_distance: Size? }
+
+// Returns the wells nearest first, with those that have no location last.
+pub fn unchecked_wells(wells: [Unsurveyed], planned: Bore) -> List<Unchecked> {
+  // No unsurveyed well is left out, however far away it starts.
+  claim result.size == wells.size
+  claim every well in wells {
+    any listed in result { listed.name == well.name }
+  }
+
+  stations = planned.stations.map(station => {
+    on_map(Location { east: station.point.east, north: station.point.north })
+  })
+
+  from_above = Plan(Bore { radius: 0, stations })
+  var listed = wells.map(well => Unchecked {
+    name: well.name,
+    map_distance: well.location.map(location => map_distance(from_above, location)),
+  })
+
+  listed.sort_by(well => (well.map_distance else Int.max_value(), well.name[..]))
+  listed
+}
+
+fn on_map(location: Location) -> Station {
+  Station { depth: 0, point: Point { east: location.east, north: location.north, elevation: 0 } }
+}
+
+fn map_distance(from_above: Plan, location: Location) -> Size {
+  var closest = Closest { reach: 3 * max_length }
+  from_above.compare(Segment { top: on_map(location), bottom: on_map(location) }, edit closest)
+  (closest.approach else panic("no two places on the map are out of reach")).millimetres()
 }

@@ -2,7 +2,7 @@
 
 import csv
 import system
-import ./bores { Bore, Station, Unsurveyed, Well, Wells }
+import ./bores { Bore, Location, Station, Unsurveyed, Well, Wells }
 import ./geometry { Coordinate, Length, Point }
 import ./metres
 
@@ -44,7 +44,7 @@ pub BadRow is Shown {
 }
 
 // What the rows so far say of one well.
-type Draft = depthless | started(radius: Length, stations: List<Station>)
+type Draft = depthless(Location?) | started(radius: Length, stations: List<Station>)
 
 // The position in a row of each Column.
 type Header { positions: List<Int>, width: Size }
@@ -82,7 +82,11 @@ fn sort_out(take drafts: Map<Text, Draft>) -> Wells {
     match take draft {
       :started(radius, stations) if stations.size >= 2 =>
         wells.surveyed.push(Well { name, bore: Bore { radius, stations } })
-      :started(_, _) | :depthless => wells.unsurveyed.push(Unsurveyed { name })
+      :started(_, stations) => {
+        location = Location { east: stations[0].point.east, north: stations[0].point.north }
+        wells.unsurveyed.push(Unsurveyed { name, location })
+      }
+      :depthless(location) => wells.unsurveyed.push(Unsurveyed { name, location })
     }
   }
 
@@ -147,15 +151,23 @@ fn Header.length(self, cells: [Text], column: Column) -> Length? {
   Length.of(try @number(cells, column)) else fail Problem.negative(column)
 }
 
+// Half a location is a mistake, and not an unknown one.
+fn Row.location(self) -> Location? {
+  if @east is none and @north is none { return none }
+  Location {
+    east: @east else fail Problem.empty(:east),
+    north: @north else fail Problem.empty(:north),
+  }
+}
+
 fn add_to_drafts(edit drafts: Map<Text, Draft>, row: Row) {
   depth = row.depth else {
     if drafts.has(row.well) { fail Problem.depthless_row_is_not_alone }
-    drafts[row.well] = :depthless
+    drafts[row.well] = :depthless(row.location())
     return
   }
 
-  east = row.east else fail Problem.empty(:east)
-  north = row.north else fail Problem.empty(:north)
+  Location { east, north } = row.location() else fail Problem.empty(:east)
   elevation = row.elevation else fail Problem.empty(:elevation)
   station = Station { depth, point: Point { east, north, elevation } }
 

@@ -23,9 +23,13 @@ test "a well's rows needn't be together, or repeat its radius" {
 }
 
 test "a well with no depth or just one station is unsurveyed" {
-  wells = parse(header + "Lost,,,,,\nCollar,2,0,10,20,30\n")
+  wells = parse(header + "Lost,,,,,\nMarked,,,-1,2,\nCollar,2,0,10,20,30\n")
   expect wells.surveyed == []
-  expect wells.unsurveyed == [Unsurveyed { name: "Lost" }, Unsurveyed { name: "Collar" }]
+  expect wells.unsurveyed == [
+    Unsurveyed { name: "Lost" },
+    Unsurveyed { name: "Marked", location: Location { east: -1000, north: 2000 } },
+    Unsurveyed { name: "Collar", location: Location { east: 10_000, north: 20_000 } },
+  ]
 }
 
 test "a spreadsheet's export, with other columns in another order" {
@@ -57,6 +61,8 @@ test "a bad row is refused, with its line" {
     ("B,,0,0,0,0", "radius is empty"),
     ("A,1,20,,0,0", "east is empty"),
     ("A,1,20,0,,0", "north is empty"),
+    ("A,1,20,,,0", "east is empty"),
+    ("B,,,5,,", "north is empty"),
     ("A,1,20,0,0,", "elevation is empty"),
     ("A,1,20,0,n/a,0", "north isn't a number from -1000000000 to 1000000000"),
     ("B,-1,0,0,0,0", "radius is negative"),
