@@ -87,3 +87,54 @@ pub fn Bounds.longest_axis(self) -> Axis {
 pub fn Span.width(self) -> Int { @high - @low }
 
 pub fn Span.middle(self) -> Int { (@low + @high) / 2 }
+
+// A box that includes a well's radius is nearer by at least that radius, so a search that looks for
+// such boxes within `reach` misses no point that's within `reach + radius`.
+pub proof fn radius_brings_a_box_nearer(
+  point: Point,
+  radius: Length,
+  other: Bounds,
+  reach: Length,
+) {
+  require Bounds.around(point, 0).squared_gap(other) <= (reach + radius) * (reach + radius)
+
+  claim Bounds.around(point, radius).squared_gap(other) <= reach * reach
+
+  spec bare = Bounds.around(point, 0)
+  spec grown = Bounds.around(point, radius)
+  shorter_on_each_axis(
+    grown.east.gap(other.east),
+    grown.north.gap(other.north),
+    grown.elevation.gap(other.elevation),
+    radius,
+    reach,
+  )
+
+  square_grows(grown.east.gap(other.east), bare.east.gap(other.east), radius)
+  square_grows(grown.north.gap(other.north), bare.north.gap(other.north), radius)
+  square_grows(grown.elevation.gap(other.elevation), bare.elevation.gap(other.elevation), radius)
+}
+
+// The least that a gap's square can have been, before a radius was taken off it.
+spec fn square_before(gap: Int, radius: Int) -> Int {
+  if gap > 0 { (gap + radius) * (gap + radius) } else { 0 }
+}
+
+proof fn square_grows(gap: Int, before: Int, radius: Int) {
+  require radius >= 0, gap == max(0, before - radius)
+
+  claim square_before(gap, radius) <= before * before
+}
+
+proof fn shorter_on_each_axis(x: Int, y: Int, z: Int, radius: Int, reach: Int) {
+  require x >= 0, y >= 0, z >= 0, radius >= 0, reach >= 0
+
+  claim if x * x + y * y + z * z > reach * reach {
+    square_before(x, radius) + square_before(y, radius) + square_before(z, radius)
+      > (reach + radius) * (reach + radius)
+  }
+
+  prove x * x + y * y + z * z <= (x + y + z) * (x + y + z)
+  prove if x + y + z <= reach { (x + y + z) * (x + y + z) <= reach * reach }
+  prove if x + y + z > reach { radius * (x + y + z) >= radius * reach }
+}

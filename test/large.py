@@ -1,0 +1,43 @@
+#!/usr/bin/env python3
+"""Packs and searches a grid of 90,000 wells with 3.6 million stations, whose answer is known."""
+import os
+import subprocess
+
+HEADER = "well,radius,depth,east,north,elevation\n"
+SIDE = 300
+
+
+def run(*arguments):
+    return subprocess.check_output([os.environ["PROGRAM"], *arguments], text=True)
+
+
+def nearby(within):
+    report = run("near", "field", "plan.csv", "--within", within)
+    return [line.split() for line in report.splitlines() if line.startswith("W")]
+
+
+# Vertical wells, 100 m apart.
+with open("wells.csv", "w") as file:
+    file.write(HEADER)
+    for x in range(SIDE):
+        for y in range(SIDE):
+            place = f"{500_000 + 100 * x},{6_200_000 + 100 * y}"
+            file.writelines(f"W{x}-{y},2,{z},{place},{-z}\n" for z in range(0, 1200, 30))
+
+# A level plan, 500 m down, that runs east across the whole grid 10 m north of row 150.
+with open("plan.csv", "w") as file:
+    file.write(HEADER)
+    file.writelines(f"Plan,3,{z},{500_000 + z},6215010,-500\n" for z in range(0, 30_000, 70))
+
+run("pack", "wells.csv", "-o", "field")
+assert os.path.getsize("field") < os.path.getsize("wells.csv") / 4
+
+assert nearby("4.999") == []
+assert nearby("84.999") == sorted(
+    [f"W{x}-150", "5.000", "10.000", f"{100 * x}.000", "500.000"] for x in range(SIDE)
+)
+
+everything = {name: clearance for name, clearance, *_ in nearby("1e9")}
+assert everything == {
+    f"W{x}-{y}": f"{abs(100 * y - 15_010) - 5}.000" for x in range(SIDE) for y in range(SIDE)
+}
