@@ -134,7 +134,5 @@ proof fn shorter_on_each_axis(x: Int, y: Int, z: Int, radius: Int, reach: Int) {
       > (reach + radius) * (reach + radius)
   }
 
-  prove x * x + y * y + z * z <= (x + y + z) * (x + y + z)
   prove if x + y + z <= reach { (x + y + z) * (x + y + z) <= reach * reach }
-  prove if x + y + z > reach { radius * (x + y + z) >= radius * reach }
 }
