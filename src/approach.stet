@@ -1,6 +1,5 @@
-// Finds where two segments come closest. This is the only part of the program that uses floats.
+// Finds where two segments come closest. This is the only geometry that's done in floats.
 
-import arrays
 import ./bores { Segment }
 import ./geometry { Length, Point }
 
@@ -32,16 +31,19 @@ pub fn between(plan: Segment, well: Segment) -> Approach {
     (passing, along_well.fraction_nearest(along_plan.scaled(passing).minus(offset))),
   ]
 
-  approaches = arrays.map(candidates, ((on_plan, on_well)) => {
+  var closest: Approach? = none
+  for (on_plan, on_well) in candidates {
     apart = offset.plus(along_well.scaled(on_well)).minus(along_plan.scaled(on_plan))
-    Approach {
+    candidate = Approach {
       micrometres: nearest_whole(1000.0 * apart.dot(apart).sqrt()),
       plan_depth: depth_at(plan, on_plan),
       well_depth: depth_at(well, on_well),
     }
-  })
 
-  approaches.min() else never
+    closest = min(closest else candidate, candidate)
+  }
+
+  closest else panic("there are five candidates")
 }
 
 // Returns how far along the plan's segment it comes closest to the endless line of the well's. Any

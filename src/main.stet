@@ -10,7 +10,6 @@ import ./metres
 import ./packed
 import ./plan { Plan }
 import ./report
-import ./search
 import ./surveys
 
 // Lists the old wells that come near a planned drilling path.
