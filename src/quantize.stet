@@ -17,10 +17,21 @@ pub fn pack(child: Bounds, parent: Bounds) -> Sides {
   // Boxes always round outward, and never past the parent.
   claim unpack(result, parent) is some(rounded) and rounded.holds(child) and parent.holds(rounded)
 
+  // No side moves by more than a 256th of the parent's width.
+  claim if unpack(result, parent) is some(rounded) {
+    is_snug(rounded.east, child.east, parent.east)
+      and is_snug(rounded.north, child.north, parent.north)
+      and is_snug(rounded.elevation, child.elevation, parent.elevation)
+  }
+
   (west, east) = pack_span(child.east, parent.east)
   (south, north) = pack_span(child.north, parent.north)
   (bottom, top) = pack_span(child.elevation, parent.elevation)
   [west, east, south, north, bottom, top]
+}
+
+spec fn is_snug(rounded: Span, child: Span, parent: Span) -> Bool {
+  256 * max(child.low - rounded.low, rounded.high - child.high) <= parent.high - parent.low
 }
 
 // Returns none if two opposite sides cross, which `pack` never makes them do.
@@ -38,11 +49,6 @@ fn pack_span(child: Span, parent: Span) -> (u8, u8) {
   require parent.holds(child)
 
   claim unpack_span(result.0, result.1, parent) is some(rounded) and rounded.holds(child)
-
-  // No side moves by more than a 256th of the parent's width.
-  claim if unpack_span(result.0, result.1, parent) is some(rounded) {
-    256 * max(child.low - rounded.low, rounded.high - child.high) <= parent.high - parent.low
-  }
 
   (u8((child.low - parent.low) / step(parent)), u8((parent.high - child.high) / step(parent)))
 }
