@@ -17,3 +17,18 @@
 4. Each well appears once, at its closest approach, with the depth along both paths.
 5. A well with no survey is never passed as clear. It's always listed, apart from the others.
 6. A damaged file or a row that can't be understood stops the run. It never makes a shorter report.
+
+## Other rules
+- A number is rounded to the nearest millimetre as it's read, and can be at most 1,000,000,000 m
+  either side of zero. A depth or a radius can't be negative.
+- A distance is worked out to the nearest micrometre, and then rounded down to the millimetre. So a
+  well that's less than a millimetre beyond the limit is listed too.
+- If two places are equally close, as on parallel paths, the report gives the one that's shallowest
+  on the plan, and then on the well.
+- Wells are listed by clearance and then by name. Unsurveyed ones are listed by map distance and
+  then by name, with unknown locations last.
+- A well with just one station counts as unsurveyed, and is located at that station.
+- Names are compared exactly, apart from spaces at either end. A well's rows needn't be together.
+- Columns may be in any order and either case. Other columns and empty rows are ignored.
+- A row with no depth has to be its well's only row, and has both `east` and `north` or neither.
+- `pack` replaces its output whole or not at all, and refuses to write over its input.
