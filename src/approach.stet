@@ -1,7 +1,8 @@
-// Finds where two segments come closest. This is the only geometry that's done in floats.
+// Finds where two segments come closest. Every distance and depth in a report is this one's.
 
 import ./bores { Segment }
 import ./geometry { Length, Point }
+import ./vectors { Vector, difference }
 
 // Approaches are ordered by distance, and those that tie by depth, so the closest is the same in
 // whatever order the segments are compared. A micrometre is coarse enough that parallel paths tie
@@ -67,41 +68,10 @@ fn cross(from: Point, to: Point, segment: Segment) -> Vector {
   }
 }
 
-fn difference(from: Point, to: Point) -> (Int, Int, Int) {
-  (to.east - from.east, to.north - from.north, to.elevation - from.elevation)
-}
-
 fn depth_at(segment: Segment, fraction: F64) -> Length {
   segment.top.depth + nearest_whole(fraction * F64(segment.bottom.depth - segment.top.depth))
 }
 
 fn nearest_whole(number: F64) -> Int {
   number.round().to_int() else panic("coordinates are small enough for any distance to fit")
-}
-
-data Vector { east: F64, north: F64, up: F64 }
-
-fn Vector.between(from: Point, to: Point) -> Vector {
-  (east, north, up) = difference(from, to)
-  Vector { east: F64(east), north: F64(north), up: F64(up) }
-}
-
-fn Vector.plus(self, other: Vector) -> Vector {
-  Vector { east: @east + other.east, north: @north + other.north, up: @up + other.up }
-}
-
-fn Vector.minus(self, other: Vector) -> Vector { @plus(other.scaled(-1.0)) }
-
-fn Vector.scaled(self, factor: F64) -> Vector {
-  Vector { east: @east * factor, north: @north * factor, up: @up * factor }
-}
-
-fn Vector.dot(self, other: Vector) -> F64 {
-  @east * other.east + @north * other.north + @up * other.up
-}
-
-// Returns the fraction of this vector, from 0 to 1, that ends nearest to the target.
-fn Vector.fraction_nearest(self, target: Vector) -> F64 {
-  squared_size = @dot(self)
-  if squared_size == 0.0 { 0.0 } else { (@dot(target) / squared_size).clamp(0.0, 1.0) }
 }

@@ -21,8 +21,14 @@ pub fn segment_at(stations: [Station], index: Int) -> Segment {
   Segment { top: stations[index], bottom: stations[index + 1] }
 }
 
-pub fn Segment.bounds(self) -> Bounds {
-  Bounds.around(@top.point, 0).union(Bounds.around(@bottom.point, 0))
+pub fn bounds_of(stations: [Station], radius: Length) -> Bounds {
+  require stations.size > 0
+
+  claim every station in stations { result.holds(Bounds.around(station.point, radius)) }
+
+  var all = Bounds.around(stations[0].point, radius)
+  for station in stations { all = all.union(Bounds.around(station.point, radius)) }
+  all
 }
 
 pub data Well { name: Text, bore: Bore }

@@ -11,7 +11,7 @@
 // A count is a LEB128 varint, and a signed number is a zigzag one. Lengths are in millimetres.
 
 import crc
-import ./bores { Location, Station, Unsurveyed, Well, Wells }
+import ./bores { Location, Station, Unsurveyed, Well, Wells, bounds_of }
 import ./fields { Damaged, Fields, put_count, put_signed }
 import ./geometry { Bounds, Coordinate, Length }
 import ./records { Records }
@@ -66,16 +66,6 @@ fn cut_into_runs(wells: [Well]) -> List<Leaf> {
   }
 
   leaves
-}
-
-fn bounds_of(stations: [Station], radius: Length) -> Bounds {
-  require stations.size > 0
-
-  claim every station in stations { result.holds(Bounds.around(station.point, radius)) }
-
-  var all = Bounds.around(stations[0].point, radius)
-  for station in stations { all = all.union(Bounds.around(station.point, radius)) }
-  all
 }
 
 // A file whose checksum is right. Its parts stay packed until they're asked for.

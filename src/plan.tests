@@ -1,26 +1,55 @@
 import random
-import ./bores { Station }
-import ./geometry { Point }
+import ./geometry { Point, max_length }
 import ./samples
 
-type StationCount = Int where 2 <= it <= 40
+type StationCount = Int where 2 <= it <= 150
 
-test "the plan's boxes skip nothing that matters" (seed: u32, station_count: StationCount) {
-  var rng = random.new(seed)
-  plan = Plan(samples.crooked_bore(edit rng, 100_000, station_count))
-  segment = segment_at(samples.crooked_bore(edit rng, 100_000, 20).stations, rng.below(19))
-  every_pair = List.filled_by(station_count - 1, n => {
-    approach.between(segment_at(plan.bore.stations, n), segment)
-  })
+fn check_against_every_pair(planned: Bore, well: [Station]) {
+  var every_pair = List<Approach>()
+  for i in 0..planned.stations.size - 1 {
+    for j in 0..well.size - 1 {
+      every_pair.push(approach.between(segment_at(planned.stations, i), segment_at(well, j)))
+    }
+  }
 
-  best = every_pair.min() else panic("a plan has a segment")
-  for reach in [best.millimetres() - 1, best.millimetres(), 10_000_000] {
+  plan = Plan(planned)
+  best = every_pair.min() else panic("a path has a segment")
+  for reach in [best.millimetres() - 1, best.millimetres(), 4 * max_length] {
     var closest = Closest { reach }
-    plan.compare(segment, edit closest)
+    plan.compare(well, edit closest)
     expect closest.approach == if reach < best.millimetres() { none } else { some(best) }
   }
 
-  expect plan.may_reach(segment.bounds(), best.millimetres())
+  expect plan.may_reach(bounds_of(well, 0), best.millimetres())
+}
+
+test "the plan's boxes and chords skip nothing that matters" (
+  seed: u32,
+  station_count: StationCount,
+) {
+  var rng = random.new(seed)
+  width = rng.choice([100, 100_000, 100_000_000]) else 0
+  planned = samples.crooked_bore(edit rng, width, station_count)
+  check_against_every_pair(planned, samples.crooked_bore(edit rng, width, 20).stations)
+}
+
+test "nor do they on any paths at all" (planned: Bore, well: Bore) {
+  check_against_every_pair(planned, well.stations)
+}
+
+// Leans north by `lean` millimetres in each metre.
+fn straight(east: Int, top: Int, lean: Int, step: Int) -> List<Station> {
+  List.filled_by(40, n => Station {
+    depth: n * step,
+    point: Point { east, north: (n * step - top) * lean / 1000, elevation: top - n * step },
+  })
+}
+
+// Every place ties, or does so but for the rounding of the stations.
+test "parallel paths meet at the shallowest of the closest places" {
+  lean = each(0, 1, 333, 1000)
+  planned = Bore { radius: 0, stations: straight(0, 0, lean, each(1000, 7001)) }
+  check_against_every_pair(planned, straight(each(0, 5000), each(-20_000, 20_000), lean, 3000))
 }
 
 test "a box in the crook of a bent plan is out of reach" {

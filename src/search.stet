@@ -1,7 +1,7 @@
 // Searches a packed file for the wells that come near a plan.
 
 import ./approach { Approach }
-import ./bores { Bore, Location, Segment, Station, Unsurveyed, segment_at }
+import ./bores { Bore, Location, Station, Unsurveyed }
 import ./geometry { Length, Point, max_length }
 import ./packed { Packed }
 import ./plan { Closest, Plan }
@@ -46,7 +46,7 @@ fn closest_approaches(file: Packed, plan: Plan, within: Length) -> Map<Text, (Le
     (name, radius) = file.surveyed_well(file.read_run(leaf, edit stations))
     var closest = Closest { reach: within + plan.bore.radius + radius }
     if found.get(name) is some((_, earlier)) { closest.offer(earlier) }
-    for index in 0..stations.size - 1 { plan.compare(segment_at(stations, index), edit closest) }
+    plan.compare(stations, edit closest)
     if closest.approach is some(best) { found[name] = (radius, best) }
   }
 
@@ -85,6 +85,6 @@ fn on_map(location: Location) -> Station {
 
 fn map_distance(from_above: Plan, location: Location) -> Size {
   var closest = Closest { reach: 3 * max_length }
-  from_above.compare(Segment { top: on_map(location), bottom: on_map(location) }, edit closest)
+  from_above.compare([on_map(location), on_map(location)], edit closest)
   (closest.approach else panic("no two places on the map are out of reach")).millimetres()
 }

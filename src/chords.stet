@@ -1,0 +1,93 @@
+// A path, seen at any level of detail. A stretch of it stays within its *sag* of its chord, which
+// is the straight line between its ends. Wells are nearly straight, so unlike a box, a chord says
+// almost exactly how near a stretch comes, even when it's slanted.
+//
+// The stretches are the whole path, its halves, their halves, and so on down to single segments.
+
+import ./bores { Station }
+import ./geometry { Point }
+import ./vectors { Vector }
+
+// The floats' errors are at most this fraction of the size of the coordinates. A float is good to
+// 1e-16, so this is a thousand times what a distance loses, and still well under a micrometre.
+pub const tolerance = 1e-12
+
+// The part of a path between two of its stations.
+pub data Stretch { first: Size, last: Size }
+
+pub fn Stretch.is_segment(self) -> Bool { @last - @first == 1 }
+
+fn Stretch.middle(self) -> Size { (@first + @last) / 2 }
+
+pub fn Stretch.halves(self) -> (Stretch, Stretch) {
+  (Stretch { first: @first, last: @middle() }, Stretch { first: @middle(), last: @last })
+}
+
+// Each station but the two ends is the middle of one stretch, and keeps that stretch's sag.
+data Vertex { place: Vector, sag: F64 }
+
+// Places are measured from an origin, which keeps a map grid's large numbers out of the floats.
+// `extent` is the largest coordinate of any of them.
+pub type Chords { vertices: List<Vertex>, pub readonly extent: F64 }
+
+pub fn Chords.new(stations: [Station], origin: Point) -> Chords {
+  require stations.size >= 2
+
+  vertices = stations.map(station => {
+    Vertex { place: Vector.between(origin, station.point), sag: 0.0 }
+  })
+
+  var extent = 0.0
+  for vertex in vertices { extent = max(extent, vertex.place.extent()) }
+  var chords = Chords { vertices, extent }
+  _ = chords.measure_sags(chords.whole())
+  chords
+}
+
+// A half's chord is no farther from the whole's than the middle station is.
+fn Chords.measure_sags(edit self, stretch: Stretch) -> F64 {
+  if stretch.is_segment() { return 0.0 }
+  (upper, lower) = stretch.halves()
+  bend = @chord(stretch).distance_to(@vertices[stretch.middle()].place)
+  sag = bend + max(@measure_sags(upper), @measure_sags(lower))
+  @vertices[stretch.middle()].sag = sag
+  sag
+}
+
+pub fn Chords.whole(self) -> Stretch { Stretch { first: 0, last: @vertices.size - 1 } }
+
+pub inline fn Chords.sag(self, stretch: Stretch) -> F64 {
+  if stretch.is_segment() { 0.0 } else { @vertices[stretch.middle()].sag }
+}
+
+pub data Chord { start: Vector, along: Vector }
+
+pub inline fn Chords.chord(self, stretch: Stretch) -> Chord {
+  start = @vertices[stretch.first].place
+  Chord { start, along: @vertices[stretch.last].place.minus(start) }
+}
+
+pub inline fn Chord.distance_to(self, place: Vector) -> F64 {
+  offset = place.minus(@start)
+  offset.minus(@along.scaled(@along.fraction_nearest(offset))).length()
+}
+
+// Returns the distance between two chords, or less. It's measured along the line between a guess at
+// their closest points, and along any line the gap is no more than the distance. So a poor guess,
+// as for chords that are all but parallel, can cost time but can't hide a well.
+pub inline fn Chord.gap(self, other: Chord) -> F64 {
+  offset = other.start.minus(@start)
+  (ours, theirs, both) = (@along.dot(@along), other.along.dot(other.along), @along.dot(other.along))
+  (ahead, behind) = (@along.dot(offset), other.along.dot(offset))
+  passing = fraction(ahead * theirs - both * behind, ours * theirs - both * both)
+  on_other = fraction(passing * both - behind, theirs)
+  on_self = fraction(on_other * both + ahead, ours)
+
+  across = offset.plus(other.along.scaled(on_other)).minus(@along.scaled(on_self))
+  apart = across.dot(offset) + min(0.0, across.dot(other.along)) - max(0.0, across.dot(@along))
+  if apart > 0.0 { apart / across.length() } else { 0.0 }
+}
+
+inline fn fraction(part: F64, whole: F64) -> F64 {
+  if whole > 0.0 { (part / whole).clamp(0.0, 1.0) } else { 0.0 }
+}

@@ -1,0 +1,39 @@
+// Steps between points, in floats. A step between two Points is exact.
+
+import ./geometry { Point }
+
+pub fn difference(from: Point, to: Point) -> (Int, Int, Int) {
+  (to.east - from.east, to.north - from.north, to.elevation - from.elevation)
+}
+
+pub data Vector { east: F64, north: F64, up: F64 }
+
+pub fn Vector.between(from: Point, to: Point) -> Vector {
+  (east, north, up) = difference(from, to)
+  Vector { east: F64(east), north: F64(north), up: F64(up) }
+}
+
+pub fn Vector.plus(self, other: Vector) -> Vector {
+  Vector { east: @east + other.east, north: @north + other.north, up: @up + other.up }
+}
+
+pub fn Vector.minus(self, other: Vector) -> Vector { @plus(other.scaled(-1.0)) }
+
+pub fn Vector.scaled(self, factor: F64) -> Vector {
+  Vector { east: @east * factor, north: @north * factor, up: @up * factor }
+}
+
+pub fn Vector.dot(self, other: Vector) -> F64 {
+  @east * other.east + @north * other.north + @up * other.up
+}
+
+// Returns the fraction of this vector, from 0 to 1, that ends nearest to the target.
+pub fn Vector.fraction_nearest(self, target: Vector) -> F64 {
+  squared_size = @dot(self)
+  if squared_size == 0.0 { 0.0 } else { (@dot(target) / squared_size).clamp(0.0, 1.0) }
+}
+
+pub fn Vector.length(self) -> F64 { @dot(self).sqrt() }
+
+// Returns the largest of the three parts, without its sign.
+pub fn Vector.extent(self) -> F64 { max(@east.abs(), max(@north.abs(), @up.abs())) }
