@@ -1,8 +1,9 @@
 // Searches a packed file for the wells that come near a plan.
 
 import ./approach { Approach }
-import ./bores { Bore, Location, Station, Unsurveyed }
-import ./geometry { Length, Point, max_length }
+import ./bores { Bore, Station, Unsurveyed }
+import ./footprint { Footprint }
+import ./geometry { Length }
 import ./packed { Packed }
 import ./plan { Closest, Plan }
 
@@ -65,26 +66,12 @@ pub fn unchecked_wells(wells: [Unsurveyed], planned: Bore) -> List<Unchecked> {
     any listed in result { listed.name == well.name }
   }
 
-  stations = planned.stations.map(station => {
-    on_map(Location { east: station.point.east, north: station.point.north })
-  })
-
-  from_above = Plan(Bore { radius: 0, stations })
+  var footprint = Footprint(planned.stations)
   var listed = wells.map(well => Unchecked {
     name: well.name,
-    map_distance: well.location.map(location => map_distance(from_above, location)),
+    map_distance: well.location.map(location => footprint.distance_to(location)),
   })
 
   listed.sort_by(well => (well.map_distance else Int.max_value(), well.name[..]))
   listed
-}
-
-fn on_map(location: Location) -> Station {
-  Station { depth: 0, point: Point { east: location.east, north: location.north, elevation: 0 } }
-}
-
-fn map_distance(from_above: Plan, location: Location) -> Size {
-  var closest = Closest { reach: 3 * max_length }
-  from_above.compare([on_map(location), on_map(location)], edit closest)
-  (closest.approach else panic("no two places on the map are out of reach")).millimetres()
 }

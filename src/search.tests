@@ -1,5 +1,5 @@
 import random
-import ./bores { Bore, Well, Wells, segment_at }
+import ./bores { Bore, Location, Well, Wells, segment_at }
 import ./geometry { Point, max_length }
 import ./samples
 

@@ -1,0 +1,54 @@
+import random
+import ./bores { Bore }
+import ./samples
+
+// Measures to every segment.
+fn plain_distance(planned: [Station], location: Location) -> Size {
+  flat = planned.map(at => on_map(Location { east: at.point.east, north: at.point.north }))
+  dot = Segment { top: on_map(location), bottom: on_map(location) }
+  distances = List.filled_by(flat.size - 1, n => approach.between(segment_at(flat, n), dot))
+  (distances.min() else panic("a plan has a segment")).millimetres()
+}
+
+fn check(planned: [Station], locations: [Location]) {
+  var footprint = Footprint(planned)
+  for location in locations {
+    expect footprint.distance_to(location) == plain_distance(planned, location)
+  }
+}
+
+fn strewn(edit rng: random.Rng, center: Point, reach: Int) -> List<Location> {
+  List.filled_by(200, _ => Location {
+    east: center.east + rng.between(-reach, reach),
+    north: center.north + rng.between(-reach, reach),
+  })
+}
+
+test "agrees with measuring to every segment, on any path" (bore: Bore, places: List<Location>) {
+  check(bore.stations, places)
+}
+
+test "agrees near a crooked plan and far from it" {
+  width = each(100, 100_000, 100_000_000)
+  var rng = random.new(width + each(0..3))
+  planned = samples.crooked_bore(edit rng, width, each(2, 60)).stations
+  check(planned, strewn(edit rng, planned[0].point, each(2, 100) * width))
+}
+
+test "agrees on a vertical plan, a straight one and one that circles" {
+  (size, turn) = each((0.0, 0.0), (7.0, 0.0), (900.0, 0.0), (900.0, 0.05))
+  planned = List.filled_by(150, n => on_map(Location {
+    east: (size * F64(n) * (turn * F64(n) + 0.7).cos()).to_int() else 0,
+    north: (size * F64(n) * (turn * F64(n) + 0.7).sin()).to_int() else 0,
+  }))
+
+  var rng = random.new(1)
+  check(planned, strewn(edit rng, planned[0].point, each(3, 200_000, 50_000_000)))
+}
+
+// The distance from (0, 0) to (2 k², 2 k) is just under 2 k² + 1, by about 1 / (4 k²).
+test "a distance that's a hair from a whole millimetre" {
+  planned = [on_map(Location { east: 0, north: 0 }), on_map(Location { east: -5, north: 0 })]
+  check(planned, List.filled_by(40, k => Location { east: 2 * k * k, north: 2 * k }))
+  check(planned, List.filled_by(99, n => Location { east: 900_000_000_000, north: n * 100_000 }))
+}
