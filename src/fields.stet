@@ -6,6 +6,8 @@ import leb128
 
 pub data Damaged {}
 
+pub const max_number_size = leb128.max_size
+
 // The bytes that haven't been read yet.
 pub data Fields { rest: [u8] }
 

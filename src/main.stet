@@ -1,4 +1,4 @@
-// The command line, and all that reads or writes a file.
+// The command line, and all that opens a file.
 
 import cli
 import io
@@ -9,7 +9,8 @@ import ./geometry { Length }
 import ./metres
 import ./packed
 import ./plan { Plan }
-import ./report
+import ./query
+import ./source { Source }
 import ./surveys
 
 // Lists the old wells that come near a planned drilling path.
@@ -79,20 +80,30 @@ fn read_plan(file: cli.File) -> Bore {
   wells.surveyed[0].bore
 }
 
+fn answer(take file: io.File, plan: Plan, within: Length) -> (Text, Text) {
+  before = file.stat()
+  if before.kind is not :file { return query.answer(:loaded(file.read_all()), plan, within) }
+
+  // The search and the checksum read the file separately, so they have to see the same one.
+  stored = Source.on_disk(file, Size(before.size))
+  stored.fail_if_changed(() => query.answer(stored, plan, within))
+}
+
 // The whole report is made before any of it is printed, so a failure can't leave a shorter one.
 fn near(packed_file: cli.File, plan_file: cli.File, within: Length) {
   plan = Plan(read_plan(plan_file))
-  bytes = io.read(packed_file.path())
-  text = report.on(packed.open(bytes), plan, within) catch e {
+  (nearby, unsurveyed) = answer(io.open(packed_file.path()), plan, within) catch e {
     reason: Text = match e {
       packed.Unrecognized(_) => "it isn't a packed file that this version can read"
       Damaged(_) => "it's damaged, so pack the surveys again"
+      io.Error(error) => fail error
     }
 
     fail BadFile { name: packed_file.text(), reason }
   }
 
-  io.write_stdout(text)
+  io.write_stdout("{nearby}\n")
+  io.write_stdout(unsurveyed)
 }
 
 fn run(command: Command) {

@@ -16,6 +16,7 @@ import ./fields { Damaged, Fields, put_count, put_signed }
 import ./geometry { Bounds, Coordinate, Length }
 import ./records { Records }
 import ./runs
+import ./source { Region, Source }
 import ./tree { Tree }
 
 const signature = "OLDBORE\u{1}"
@@ -68,26 +69,37 @@ fn cut_into_runs(wells: [Well]) -> List<Leaf> {
   leaves
 }
 
-// A file whose checksum is right. Its parts stay packed until they're asked for.
-pub type Packed { pub readonly tree: Tree, runs: Records, surveyed: Records, unsurveyed: Records }
+// A file whose parts stay on the disk until they're asked for. Nothing that's read from it can be
+// trusted until the CRC-32C of `body` has been found to be `checksum`.
+pub type Packed {
+  pub readonly body: Region,
+  pub readonly checksum: u32,
+  pub readonly tree: Tree,
+  runs: Records,
+  surveyed: Records,
+  unsurveyed: Records,
+}
 
-pub fn open(file: [u8]) -> Packed fails Unrecognized | Damaged {
+pub fn open(source: Source) -> Packed {
   claim never panics
 
-  if not file.starts_with(signature) { fail Unrecognized {} }
-  body = file[..file.size - checksum_size]
-  if crc.crc32c(0, body) != file.load_le32(body.size) { fail Damaged {} }
+  file = source.whole()
+  if file.part(0, min(file.size, signature.size)).bytes() != signature.bytes {
+    fail Unrecognized {}
+  }
 
-  var input = Fields { rest: body }
-  _ = input.bytes(signature.size)
+  body = file.part(0, file.size - checksum_size)
+  var input = body.part(signature.size, body.size)
   packed = Packed {
+    body,
+    checksum: file.part(body.size, file.size).bytes().load_le32(0),
     tree: tree.read(edit input),
     runs: records.read(edit input),
     surveyed: records.read(edit input),
     unsurveyed: records.read(edit input),
   }
 
-  if not input.rest.is_empty() or packed.runs.count != packed.tree.leaf_count { fail Damaged {} }
+  if input.size > 0 or packed.runs.count != packed.tree.leaf_count { fail Damaged {} }
   packed
 }
 
@@ -99,8 +111,9 @@ pub fn Packed.read_run(self, leaf: Size, edit stations: List<Station>) -> Size {
 pub fn Packed.surveyed_count(self) -> Size { @surveyed.count }
 
 // Returns a surveyed well's name and radius.
-pub fn Packed.surveyed_well(self, number: Size) -> (Str, Length) {
-  var input = Fields { rest: @surveyed.get(number) }
+pub fn Packed.surveyed_well(self, number: Size) -> (Text, Length) {
+  record = @surveyed.get(number)
+  var input = Fields { rest: record }
   radius = Length.of(input.count()) else fail Damaged {}
   (input.rest.utf8() else fail Damaged {}, radius)
 }
@@ -108,14 +121,11 @@ pub fn Packed.surveyed_well(self, number: Size) -> (Str, Length) {
 pub fn Packed.unsurveyed_wells(self) -> List<Unsurveyed> {
   claim if succeeds { result.size == @unsurveyed.count }
 
-  var wells = List<Unsurveyed>()
-  for number in 0..@unsurveyed.count {
-    var input = Fields { rest: @unsurveyed.get(number) }
+  @unsurveyed.map(record => {
+    var input = Fields { rest: record }
     location = read_location(edit input)
-    wells.push(Unsurveyed { name: input.rest.utf8() else fail Damaged {}, location })
-  }
-
-  wells
+    Unsurveyed { name: input.rest.utf8() else fail Damaged {}, location }
+  })
 }
 
 fn read_location(edit input: Fields) -> Location? {

@@ -5,13 +5,14 @@
 //   offsets  where each record ends, in 8 bytes, lowest first
 //   bytes    the records, end to end
 
-must not panic
+must only panic explicitly
 
-import ./fields { Damaged, Fields, put_count }
+import ./fields { Damaged, put_count }
+import ./source { Region, Source }
 
 const offset_size = 8
 
-pub type Records { pub readonly count: Size, ends: [u8], bytes: [u8] }
+pub type Records { pub readonly count: Size, ends: Region, bytes: Region }
 
 pub inline fn put<T>(edit output: List<u8>, items: [T], put_item: fn(edit List<u8>, T)) {
   var ends = List<u8>(), bytes = List<u8>()
@@ -26,28 +27,46 @@ pub inline fn put<T>(edit output: List<u8>, items: [T], put_item: fn(edit List<u
   output.extend(bytes)
 }
 
-pub fn read(edit input: Fields) -> Records {
+pub fn read(edit input: Region) -> Records {
   count = input.count()
   size = input.count()
-  ends = input.bytes(count * offset_size)
-  Records { count, ends, bytes: input.bytes(size) }
+  ends = input.cut(count * offset_size)
+  Records { count, ends, bytes: input.cut(size) }
 }
 
-pub fn Records.get(self, number: Size) -> [u8] {
+pub fn Records.get(self, number: Size) -> List<u8> {
   start = if number == 0 { 0 } else { @end_of(number - 1) }
-  @bytes.slice(start, @end_of(number)) else fail Damaged {}
+  @bytes.part(start, @end_of(number)).bytes()
 }
 
 fn Records.end_of(self, number: Size) -> Int {
-  @ends.le_i64(number * offset_size) else fail Damaged {}
+  at = number * offset_size
+  @ends.part(at, at + offset_size).bytes().le_i64(0) else fail Damaged {}
+}
+
+// Reads all the records at once, and returns what `read_item` makes of each.
+pub fn Records.map<T: Owned>(self, read_item: fn([u8]) -> T fails Damaged) -> List<T> {
+  claim if succeeds { result.size == @count }
+
+  (ends, bytes) = (@ends.bytes(), @bytes.bytes())
+  var items = List<T>(), start = 0
+  for number in 0..@count {
+    end = ends.le_i64(number * offset_size) else fail Damaged {}
+    items.push(read_item(bytes.slice(start, end) else fail Damaged {}))
+    start = end
+  }
+
+  items
 }
 
 test "each record reads back, and there's none after the last" (items: List<List<u8>>) {
   var output = List<u8>()
   put(edit output, items, (edit bytes, item) => bytes.extend(item))
-  var input = Fields { rest: output }
+  source = Source.loaded(output)
+  var input = source.whole()
   records = read(edit input)
-  expect records.count == items.size and input.rest.is_empty()
+  expect records.count == items.size and input.size == 0
   for number, item in items { expect records.get(number) == item }
+  expect records.map(record => record.list()) == items
   expect records.get(items.size) fails Damaged {}
 }

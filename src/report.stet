@@ -3,17 +3,9 @@
 import unicode
 import ./geometry { Length }
 import ./metres
-import ./packed { Packed }
-import ./plan { Plan }
 import ./search { Nearby, Unchecked }
 
-pub fn on(file: Packed, plan: Plan, within: Length) -> Text {
-  nearby = nearby_section(search.nearby_wells(file, plan, within), file.surveyed_count(), within)
-  unsurveyed = unsurveyed_section(search.unchecked_wells(file.unsurveyed_wells(), plan.bore))
-  "{nearby}\n{unsurveyed}"
-}
-
-fn nearby_section(wells: [Nearby], surveyed_count: Size, within: Length) -> Text {
+pub fn nearby_section(wells: [Nearby], surveyed_count: Size, within: Length) -> Text {
   title = "Surveyed wells with a clearance of {metres.format(within)} m or less: "
     + "{wells.size} of {surveyed_count}"
 
@@ -31,7 +23,7 @@ fn nearby_section(wells: [Nearby], surveyed_count: Size, within: Length) -> Text
   section(title, ["well", "clearance", "distance", "plan depth", "well depth"], rows)
 }
 
-fn unsurveyed_section(wells: [Unchecked]) -> Text {
+pub fn unsurveyed_section(wells: [Unchecked]) -> Text {
   title = "Unsurveyed wells, which could not be checked: {wells.size}"
   rows = wells.map(well => {
     [well.name, well.map_distance.map(metres.format) else "unknown"].list()

@@ -10,8 +10,30 @@ import ./plan { Closest, Plan }
 // A well at its closest approach. A negative clearance means that the two paths may meet.
 pub data Nearby { name: Text, radius: Length, clearance: Int, approach: Approach }
 
-// Returns the wells whose clearance is at most `within`, closest first, and then by name.
-pub fn nearby_wells(file: Packed, plan: Plan, within: Length) -> List<Nearby> {
+// Returns the leaves of the file's tree that may hold a well with a clearance of at most `within`.
+pub fn leaves_near(file: Packed, plan: Plan, within: Length) -> List<Int> {
+  // The tree's boxes already include each well's own radius.
+  file.tree.find(box => plan.may_reach(box, within + plan.bore.radius))
+}
+
+// The closest approach of one run of a well.
+pub data Found { name: Text, radius: Length, approach: Approach }
+
+// Returns the runs of these leaves that are near enough.
+pub fn closest_approaches(file: Packed, leaves: [Int], plan: Plan, within: Length) -> List<Found> {
+  var found = List<Found>(), stations = List<Station>()
+  for leaf in leaves {
+    (name, radius) = file.surveyed_well(file.read_run(leaf, edit stations))
+    var closest = Closest { reach: within + plan.bore.radius + radius }
+    plan.compare(stations, edit closest)
+    if closest.approach is some(approach) { found.push(Found { name, radius, approach }) }
+  }
+
+  found
+}
+
+// Returns the wells that the runs belong to, closest first, and then by name.
+pub fn nearby_wells(runs: [Found], plan_radius: Length) -> List<Nearby> {
   // Each well appears once.
   claim if succeeds {
     every i in 0..result.size {
@@ -22,15 +44,13 @@ pub fn nearby_wells(file: Packed, plan: Plan, within: Length) -> List<Nearby> {
   // A clearance is the distance less both radii, and is rounded down by less than a millimetre.
   claim if succeeds {
     every well in result {
-      0
-        <= well.approach.micrometres - 1000 * (well.clearance + well.radius + plan.bore.radius)
-        < 1000
+      0 <= well.approach.micrometres - 1000 * (well.clearance + well.radius + plan_radius) < 1000
     }
   }
 
   var wells = List<Nearby>()
-  for name, (radius, approach) in closest_approaches(file, plan, within) {
-    clearance = approach.millimetres() - radius - plan.bore.radius
+  for name, (radius, approach) in closest_of_each_well(runs) {
+    clearance = approach.millimetres() - radius - plan_radius
     wells.push(Nearby { name, radius, clearance, approach })
   }
 
@@ -38,20 +58,15 @@ pub fn nearby_wells(file: Packed, plan: Plan, within: Length) -> List<Nearby> {
   wells
 }
 
-// Returns the radius and the closest approach of each well that's near enough, by its name.
-fn closest_approaches(file: Packed, plan: Plan, within: Length) -> Map<Text, (Length, Approach)> {
-  var found = Map<Text, (Length, Approach)>(), stations = List<Station>()
-
-  // The tree's boxes already include each well's own radius.
-  for leaf in file.tree.find(box => plan.may_reach(box, within + plan.bore.radius)) {
-    (name, radius) = file.surveyed_well(file.read_run(leaf, edit stations))
-    var closest = Closest { reach: within + plan.bore.radius + radius }
-    if found.get(name) is some((_, earlier)) { closest.offer(earlier) }
-    plan.compare(stations, edit closest)
-    if closest.approach is some(best) { found[name] = (radius, best) }
+// Returns the radius and the closest approach of each well, by its name.
+fn closest_of_each_well(runs: [Found]) -> Map<Text, (Length, Approach)> {
+  var wells = Map<Text, (Length, Approach)>()
+  for run in runs {
+    edit closest = wells.get_or_insert(run.name, (run.radius, run.approach))
+    closest.1 = min(closest.1, run.approach)
   }
 
-  found
+  wells
 }
 
 // An unsurveyed well, and how far its location is from the plan on a map. That isn't a clearance,

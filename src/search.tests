@@ -2,10 +2,19 @@ import random
 import ./bores { Bore, Location, Well, Wells, segment_at }
 import ./geometry { Point, max_length }
 import ./samples
+import ./source { Source }
+
+fn search_file(stored: Source, planned: Bore, within: Length) -> List<Nearby> {
+  file = packed.open(stored)
+  plan = Plan(planned)
+  found = closest_approaches(file, leaves_near(file, plan, within), plan, within)
+  nearby_wells(found, planned.radius)
+}
+
+fn pack(surveyed: [Well]) -> Source { :loaded(packed.encode(Wells { surveyed, unsurveyed: [] })) }
 
 fn search(surveyed: [Well], planned: Bore, within: Length) -> List<Nearby> {
-  file = packed.encode(Wells { surveyed, unsurveyed: [] })
-  nearby_wells(packed.open(file), Plan(planned), within)
+  search_file(pack(surveyed), planned, within)
 }
 
 // Compares every segment of every well with every segment of the plan, with no file and no boxes.
@@ -40,12 +49,11 @@ test "agrees with a full comparison, with each well in turn just in and just out
   all = full_comparison(wells, planned, max_length)
   expect all.size == wells.size
 
-  file = packed.encode(Wells { surveyed: wells, unsurveyed: [] })
+  file = pack(wells)
   for edge in all {
     for within in [edge.clearance - 1, edge.clearance] {
       if within < 0 { continue }
-      expect nearby_wells(packed.open(file), Plan(planned), within)
-        == all.filter(well => well.clearance <= within)
+      expect search_file(file, planned, within) == all.filter(well => well.clearance <= within)
     }
   }
 }

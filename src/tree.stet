@@ -8,14 +8,15 @@
 // children of box n are boxes 8n to 8n + 7 of the next level, so the tree needs no pointers.
 
 import sorted
-import ./fields { Damaged, Fields, put_count, put_signed }
+import ./fields { Damaged, put_count, put_signed }
 import ./geometry { Bounds, Edge, Span }
 import ./quantize
+import ./source { Region }
 
 const fanout = 8
 const box_size = 6
 
-pub type Tree { pub readonly leaf_count: Size, root: Bounds?, levels: List<[u8]> }
+pub type Tree { pub readonly leaf_count: Size, root: Bounds?, levels: List<Region> }
 
 // Orders the leaves so that those that will share a parent lie close together. A search finds what
 // it should in any order, so this only matters for speed.
@@ -82,7 +83,7 @@ fn put_level(edit output: List<u8>, boxes: [Bounds], parents: [Bounds]) -> List<
   rounded
 }
 
-pub fn read(edit input: Fields) -> Tree {
+pub fn read(edit input: Region) -> Tree {
   claim never panics
 
   leaf_count = input.count()
@@ -100,12 +101,12 @@ pub fn read(edit input: Fields) -> Tree {
     size = size.ceil_div(fanout)
   }
 
-  var levels = List<[u8]>()
-  for count in reverse sizes { levels.push(input.bytes(count * box_size)) }
+  var levels = List<Region>()
+  for count in reverse sizes { levels.push(input.cut(count * box_size)) }
   Tree { leaf_count, root, levels }
 }
 
-fn read_span(edit input: Fields) -> Span {
+fn read_span(edit input: Region) -> Span {
   low = Edge.of(input.signed()) else fail Damaged {}
   high = Edge.of(input.signed()) else fail Damaged {}
   if low > high { fail Damaged {} }
@@ -120,11 +121,15 @@ pub fn Tree.find(self, is_near: fn(Bounds) -> Bool) -> List<Int> {
 
   for level in @levels {
     for (number, parent) in replace(edit found, []) {
-      for child in number * fanout..min((number + 1) * fanout, level.size / box_size) {
+      first = number * fanout
+      count = min(fanout, level.size / box_size - first)
+      var row = [u8(0); fanout * box_size]
+      level.part(first * box_size, level.size).read_into(edit row[..count * box_size])
+      for child in 0..count {
         var sides = [u8(0); box_size]
-        sides.copy_from(level[child * box_size..(child + 1) * box_size])
+        sides.copy_from(row.chunk(child, box_size))
         box = quantize.unpack(sides, parent) else fail Damaged {}
-        if is_near(box) { found.push((child, box)) }
+        if is_near(box) { found.push((first + child, box)) }
       }
     }
   }

@@ -1,5 +1,6 @@
 import random
 import ./geometry { Point }
+import ./source { Source }
 
 fn packed(leaves: List<Bounds>) -> List<u8> {
   var output = List<u8>()
@@ -8,9 +9,10 @@ fn packed(leaves: List<Bounds>) -> List<u8> {
 }
 
 fn find_touching(bytes: [u8], target: Bounds) -> List<Int> {
-  var input = Fields { rest: bytes }
+  file = Source.loaded(bytes.list())
+  var input = file.whole()
   tree = read(edit input)
-  expect input.rest.is_empty()
+  expect input.size == 0
   tree.find(box => box.squared_gap(target) == 0)
 }
 
@@ -51,7 +53,8 @@ test "a search of arranged leaves looks at few of them" {
   var leaves = strewn(4000), tested = 0
   arrange(edit leaves, leaf => leaf)
   bytes = packed(leaves)
-  var input = Fields { rest: bytes }
+  file = Source.loaded(bytes.list())
+  var input = file.whole()
   found = read(edit input).find(box => {
     tested += 1
     box.squared_gap(leaves[1234]) == 0
@@ -62,6 +65,7 @@ test "a search of arranged leaves looks at few of them" {
 
 test "a tree that's cut short is refused" {
   bytes = packed(strewn(20))
-  var input = Fields { rest: bytes[..each(0..bytes.size)] }
+  file = Source.loaded(bytes[..each(0..bytes.size)].list())
+  var input = file.whole()
   expect read(edit input) fails Damaged {}
 }
