@@ -15,7 +15,7 @@ import ./bores { Location, Station, Unsurveyed, Well, Wells, bounds_of }
 import ./fields { Damaged, Fields, put_count, put_signed }
 import ./geometry { Bounds, Coordinate, Length }
 import ./records { Records }
-import ./runs
+import ./old_runs
 import ./source { Region, Source }
 import ./tree { Tree }
 
@@ -33,7 +33,11 @@ pub fn encode(wells: Wells) -> List<u8> {
 
   var output = copy signature.bytes
   tree.put(edit output, leaves.map(leaf => leaf.bounds))
-  records.put(edit output, leaves, (edit bytes, leaf) => runs.put(edit bytes, leaf.well, leaf.run))
+  records.put(
+    edit output,
+    leaves,
+    (edit bytes, leaf) => old_runs.put(edit bytes, leaf.well, leaf.run),
+  )
   records.put(edit output, wells.surveyed, (edit bytes, well) => {
     put_count(edit bytes, well.bore.radius)
     bytes.extend(well.name)
@@ -60,8 +64,8 @@ fn cut_into_runs(wells: [Well]) -> List<Leaf> {
   var leaves = List<Leaf>()
   for number, well in wells {
     stations = well.bore.stations
-    for first in 0..stations.size - 1 by runs.max_segments {
-      run = stations[first..].first_items(runs.max_segments + 1)
+    for first in 0..stations.size - 1 by old_runs.max_segments {
+      run = stations[first..].first_items(old_runs.max_segments + 1)
       leaves.push(Leaf { well: number, run, bounds: bounds_of(run, well.bore.radius) })
     }
   }
@@ -105,7 +109,7 @@ pub fn open(source: Source) -> Packed {
 
 // Puts a leaf's run in `stations`, and returns the number of its well.
 pub fn Packed.read_run(self, leaf: Size, edit stations: List<Station>) -> Size {
-  runs.read(@runs.get(leaf), edit stations)
+  old_runs.read(@runs.get(leaf), edit stations)
 }
 
 pub fn Packed.surveyed_count(self) -> Size { @surveyed.count }

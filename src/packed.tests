@@ -42,7 +42,7 @@ test "every well comes back out of the file, with every segment" {
 
 test "a well that ends at or just past the end of a run" {
   var rng = random.new(1)
-  bore = samples.crooked_bore(edit rng, 100_000, each(1, 2) * runs.max_segments + each(0, 1, 2))
+  bore = samples.crooked_bore(edit rng, 100_000, each(1, 2) * old_runs.max_segments + each(0, 1, 2))
   wells = Wells { surveyed: [Well { name: "A", bore }], unsurveyed: [] }
   expect unpack_all(encode(wells)) == wells
 }

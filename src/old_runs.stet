@@ -1,0 +1,68 @@
+// A run is a stretch of one well's path, and is what a leaf of the tree stands for:
+//
+//   count     the well's number
+//   4 signed  the first station's depth, east, north and elevation
+//   4 signed  for each later station, how its step differs from the step before
+//
+// Surveys are evenly spaced and bend slowly, so most of those differences take a byte or two.
+// Nothing is rounded: only the boxes are approximate, and a clearance comes from the real stations.
+
+must not panic
+
+import ./bores { Station }
+import ./fields { Damaged, Fields, put_count, put_signed }
+import ./geometry { Coordinate, Length, Point }
+
+// Longer runs make a smaller file, and shorter ones have tighter boxes.
+pub const max_segments = 16
+
+// A station's four numbers, in the order that they're written.
+type Numbers = [Coordinate; 4]
+
+fn numbers_of(station: Station) -> Numbers {
+  [station.depth, station.point.east, station.point.north, station.point.elevation]
+}
+
+// Returns what the next number would be if the path went straight on.
+fn predict(before_last: Coordinate, last: Coordinate) -> Int { last + (last - before_last) }
+
+pub fn put(edit output: List<u8>, well: Size, stations: [Station]) {
+  put_count(edit output, well)
+  var last: Numbers = [0; 4], before_last = last
+  for index, station in stations {
+    numbers = numbers_of(station)
+    for k in 0..4 {
+      put_signed(edit output, numbers[k] - predict(before_last[k], last[k]))
+    }
+
+    before_last = if index == 0 { numbers } else { last }
+    last = numbers
+  }
+}
+
+// Returns the well's number, and puts the run in `stations`, so that a search can reuse one list.
+pub fn read(bytes: [u8], edit stations: List<Station>) -> Size {
+  claim if succeeds { stations.size >= 2 }
+
+  var input = Fields { rest: bytes }
+  well = input.count()
+  stations.clear()
+  var last: Numbers = [0; 4], before_last = last
+  while not input.rest.is_empty() {
+    var numbers = last
+    for k in 0..4 {
+      number = i128(input.signed()) + predict(before_last[k], last[k])
+      numbers[k] = Coordinate.of(number) else fail Damaged {}
+    }
+
+    before_last = if stations.is_empty() { numbers } else { last }
+    last = numbers
+    stations.push(Station {
+      depth: Length.of(numbers[0]) else fail Damaged {},
+      point: Point { east: numbers[1], north: numbers[2], elevation: numbers[3] },
+    })
+  }
+
+  if stations.size < 2 { fail Damaged {} }
+  well
+}
