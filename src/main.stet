@@ -4,6 +4,7 @@ import cli
 import io
 import system
 import ./bores { Bore, Wells }
+import ./builder
 import ./fields { Damaged }
 import ./geometry { Length }
 import ./metres
@@ -63,7 +64,7 @@ fn pack(input: cli.File, output: cli.File) {
   }
 
   wells = read_wells(input)
-  file = packed.encode(wells)
+  file = builder.encode(wells)
   io.save(output.path(), file)
   io.write_stdout(
     "Packed {wells.surveyed.size} surveyed and {wells.unsurveyed.size} unsurveyed wells "

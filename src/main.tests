@@ -140,3 +140,20 @@ test "a damaged file, or one of another kind, gives no report" with scenarios {
       == refused("field: it's damaged, so pack the surveys again")
   })
 }
+
+// The first release packed this from example/wells.csv.
+const version_1_file: [u8] = embed "../example/version1.bores"
+const example_wells: [u8] = embed "../example/wells.csv"
+const example_plan: [u8] = embed "../example/plan.csv"
+
+test "a file from the first release gives the same report as a new one" with scenarios {
+  with_tool(() => {
+    write_file("old", version_1_file)
+    write_file("wells.csv", example_wells)
+    write_file("plan.csv", example_plan)
+    expect run_command("pack wells.csv -o new").exit_code == 0
+    printed = run_command("near old plan.csv --within 30")
+    expect printed.stdout.contains("Ames 7       26.887    35.387     750.000     749.849")
+    expect printed == run_command("near new plan.csv --within 30")
+  })
+}

@@ -1,4 +1,4 @@
-// A run is a stretch of one well's path, and is what a leaf of the tree stands for:
+// A run in version 1 of the file, which is a stretch of one well's path:
 //
 //   count     the well's number
 //   4 signed  the first station's depth, east, north and elevation

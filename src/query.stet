@@ -43,7 +43,7 @@ pub fn answer(source: Source, plan: Plan, within: Length) -> (Text, Text) {
 
   if sum != file.checksum { fail Damaged {} }
   nearby = search.nearby_wells(found, plan.bore.radius)
-  (report.nearby_section(nearby, file.surveyed_count(), within), unsurveyed)
+  (report.nearby_section(nearby, file.surveyed_count, within), unsurveyed)
 }
 
 // The longest job goes first.
@@ -62,8 +62,9 @@ fn jobs_for(leaf_count: Size, byte_count: Size) -> List<Job> {
 
 fn run(job: Job, file: Packed, leaves: [Int], plan: Plan, within: Length) -> Outcome {
   match job {
-    :list_unsurveyed =>
-      :listed(report.unsurveyed_section(search.unchecked_wells(file.unsurveyed_wells(), plan.bore)))
+    :list_unsurveyed => :listed(
+      report.unsurveyed_section(search.unchecked_wells(file.unsurveyed_wells().wells(), plan.bore))
+    )
     :compare(first, end) =>
       :compared(search.closest_approaches(file, leaves[first..end], plan, within))
     :check(start, end) => :checked(checksum.share(file.body, start, end))

@@ -1,11 +1,19 @@
 import crc
 import random
+import ./builder
 import ./geometry { max_length }
+import ./old_writer
 import ./samples
+import ./bores
 
-fn sample_file(count: Size) -> List<u8> {
+fn sample_wells(count: Size) -> bores.Wells {
   var rng = random.new(count)
-  packed.encode(samples.crooked_wells(edit rng, 100_000, count))
+  samples.crooked_wells(edit rng, 100_000, count)
+}
+
+fn sample_file(version: Int, count: Size) -> List<u8> {
+  wells = sample_wells(count)
+  if version == 1 { old_writer.encode(wells) } else { builder.encode(wells) }
 }
 
 fn sample_plan() -> Plan {
@@ -19,7 +27,7 @@ fn report_on(file: [u8], within: Length) -> Text {
 }
 
 test "a changed bit, a lost end or an added byte is refused, even where the search doesn't look" {
-  file = sample_file(2)
+  file = sample_file(each(1, 2), 2)
   within = each(0, max_length)
   for at in 8..file.size {
     var changed = copy file
@@ -33,14 +41,14 @@ test "a changed bit, a lost end or an added byte is refused, even where the sear
 
 test "another kind of file or another version isn't recognized" {
   expect report_on(
-    each("", "well,radius,depth\n", "OLDBORE\u{2}...."),
+    each("", "well,radius,depth\n", "OLDBORE\u{3}...."),
     0,
   ) fails packed.Unrecognized {}
 }
 
 // No checksum can stop a forger, so the report may be wrong, but the program has to stay up.
 test "a changed file with a matching checksum is reported on or refused, with no panic" {
-  file = sample_file(5)
+  file = sample_file(each(1, 2), 5)
   byte: u8 = each(0x00, 0x7f, 0xff)
   var refused = 0
   for at in 8..file.size - 4 {
@@ -58,5 +66,10 @@ test "a changed file with a matching checksum is reported on or refused, with no
 
 test "a search that's shared among cores lists every well" {
   count = min_jobs_for_cores * leaves_per_job
-  expect report_on(sample_file(count), max_length).contains("or less: {count} of {count}\n")
+  expect report_on(sample_file(2, count), max_length).contains("or less: {count} of {count}\n")
+}
+
+test "a file of version 1 gives the same report" {
+  (count, within) = (each(0, 1, 40), each(0, 20_000, max_length))
+  expect report_on(sample_file(1, count), within) == report_on(sample_file(2, count), within)
 }

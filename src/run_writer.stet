@@ -15,12 +15,13 @@ type Row = [F64; block_size]
 const max_bytes = max_segments * 4 * 6 + 8
 
 // Holds only scratch space.
-pub type RunWriter { steps: [Column; 4], buffer: [u8; max_bytes] }
+pub type RunWriter { steps: [Column; 4], heading: List<u8> = [], buffer: [u8; max_bytes] }
 
 pub fn RunWriter.new() -> RunWriter {
   RunWriter { steps: [[0.0; max_segments + block_size]; 4], buffer: [0; max_bytes] }
 }
 
+// Adds the run's size as a count, and then the run.
 pub simd fn RunWriter.put(
   edit self,
   edit output: List<u8>,
@@ -48,21 +49,24 @@ pub simd fn RunWriter.put(
   unit = take_out_unit(edit @steps[1..], count)
   usual = usual_step(@steps[0][..count])
 
-  put_count(edit output, radius)
-  put_count(edit output, name.size)
-  output.extend(name)
-  put_count(edit output, count)
+  @heading.clear()
+  put_count(edit @heading, radius)
+  put_count(edit @heading, name.size)
+  @heading.extend(name)
+  put_count(edit @heading, count)
   Station { depth, point } = stations[0]
   for number in [depth, point.east, point.north, point.elevation] {
-    put_signed(edit output, number)
+    put_signed(edit @heading, number)
   }
 
-  put_count(edit output, depth_unit)
-  put_count(edit output, unit)
-  for k in 0..4 { put_signed(edit output, whole(@steps[k][0])) }
-  put_signed(edit output, whole(usual))
+  put_count(edit @heading, depth_unit)
+  put_count(edit @heading, unit)
+  for k in 0..4 { put_signed(edit @heading, whole(@steps[k][0])) }
+  put_signed(edit @heading, whole(usual))
 
   size = put_blocks(@steps, count, usual, F64(depth_unit) / F64(unit), edit @buffer)
+  put_count(edit output, @heading.size + size)
+  output.extend(@heading)
   output.extend(@buffer[..size])
 }
 

@@ -59,7 +59,7 @@ pub inline fn forecast_main(before: F64, first: F64, second: F64, length: F64) -
 
 // Returns the well's name and radius, and puts the run in `stations`, so that a search can reuse
 // one list.
-pub fn read(bytes: [u8], edit stations: List<Station>) -> (Str, Length) {
+pub fn read(bytes: [u8], edit stations: List<Station>) -> (Text, Length) {
   claim never panics
   claim if succeeds { stations.size >= 2 }
 

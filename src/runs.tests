@@ -4,10 +4,16 @@ import ./geometry { max_length }
 import ./run_writer { RunWriter }
 import ./samples
 
+fn without_size(bytes: [u8]) -> List<u8> {
+  var input = Fields { rest: bytes }
+  expect input.count() == input.rest.size
+  input.rest.list()
+}
+
 fn written(stations: [Station]) -> List<u8> {
   var bytes = List<u8>(), writer = RunWriter()
   writer.put(edit bytes, "A", 7, stations)
-  bytes
+  without_size(bytes)
 }
 
 fn check(stations: [Station]) {
@@ -28,7 +34,7 @@ test "a run reads back exactly" (
   bytes.clear()
   run = stations.first_items(max_segments + 1)
   writer.put(edit bytes, name, radius, run)
-  expect read(bytes, edit found) == (name[..], radius)
+  expect read(without_size(bytes), edit found) == (name, radius)
   expect found == run
 }
 

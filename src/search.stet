@@ -23,7 +23,7 @@ pub data Found { name: Text, radius: Length, approach: Approach }
 pub fn closest_approaches(file: Packed, leaves: [Int], plan: Plan, within: Length) -> List<Found> {
   var found = List<Found>(), stations = List<Station>()
   for leaf in leaves {
-    (name, radius) = file.surveyed_well(file.read_run(leaf, edit stations))
+    (name, radius) = file.read_run(leaf, edit stations)
     var closest = Closest { reach: within + plan.bore.radius + radius }
     plan.compare(stations, edit closest)
     if closest.approach is some(approach) { found.push(Found { name, radius, approach }) }

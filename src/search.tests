@@ -1,5 +1,6 @@
 import random
 import ./bores { Bore, Location, Well, Wells, segment_at }
+import ./builder
 import ./geometry { Point, max_length }
 import ./samples
 import ./source { Source }
@@ -11,7 +12,7 @@ fn search_file(stored: Source, planned: Bore, within: Length) -> List<Nearby> {
   nearby_wells(found, planned.radius)
 }
 
-fn pack(surveyed: [Well]) -> Source { :loaded(packed.encode(Wells { surveyed, unsurveyed: [] })) }
+fn pack(surveyed: [Well]) -> Source { :loaded(builder.encode(Wells { surveyed, unsurveyed: [] })) }
 
 fn search(surveyed: [Well], planned: Bore, within: Length) -> List<Nearby> {
   search_file(pack(surveyed), planned, within)

@@ -1,0 +1,85 @@
+// The unsurveyed wells. Those with a location come first, and each kind is in order of name, so
+// that a search can sort them by number alone:
+//
+//   column   the east of each located well (columns.stet)
+//   column   its north
+//   column   where each well's name ends
+//   count    the size of the names, and then the names, end to end
+
+import ./bores { Location, Unsurveyed }
+import ./columns { Numbers }
+import ./fields { Damaged, put_count }
+import ./geometry { Coordinate }
+import ./source { Region, Source }
+
+pub type Roster { east: Numbers, north: Numbers, ends: Numbers, pub readonly names: Text }
+
+pub fn put(edit output: List<u8>, take wells: List<Unsurveyed>) {
+  wells.sort_by(well => well.name[..])
+  var locations = List<Location>(), ends = List<Size>(), names = ""
+  for is_located in [true, false] {
+    for well in wells {
+      if (well.location is not none) != is_located { continue }
+      if well.location is some(location) { locations.push(location) }
+      names.add(well.name)
+      ends.push(names.size)
+    }
+  }
+
+  columns.put(edit output, locations, location => location.east)
+  columns.put(edit output, locations, location => location.north)
+  columns.put(edit output, ends, end => end)
+  put_count(edit output, names.size)
+  output.extend(names)
+}
+
+pub fn read(region: Region) -> Roster {
+  var input = region
+  roster = Roster {
+    east: columns.read(edit input).load(),
+    north: columns.read(edit input).load(),
+    ends: columns.read(edit input).load(),
+    names: input.cut(input.count()).bytes().into_text() else fail Damaged {},
+  }
+
+  if input.size > 0 or roster.north.count != roster.east.count { fail Damaged {} }
+  if roster.located_count() > roster.count() { fail Damaged {} }
+  roster
+}
+
+pub fn of(take wells: List<Unsurveyed>) -> Roster {
+  var bytes = List<u8>()
+  put(edit bytes, wells)
+  read(Source.loaded(bytes).whole())
+}
+
+pub fn Roster.count(self) -> Size { @ends.count }
+
+pub fn Roster.located_count(self) -> Size { @east.count }
+
+pub inline fn Roster.location(self, well: Size) -> Location {
+  require well < @located_count()
+
+  Location {
+    east: Coordinate.of(@east.get(well)) else fail Damaged {},
+    north: Coordinate.of(@north.get(well)) else fail Damaged {},
+  }
+}
+
+pub inline fn Roster.name(self, well: Size) -> Str {
+  require well < @count()
+
+  start = if well == 0 { 0 } else { @ends.get(well - 1) }
+  @names.slice(start, @ends.get(well)) else fail Damaged {}
+}
+
+pub fn Roster.wells(self) -> List<Unsurveyed> {
+  List.filled_by(@count(), well => Unsurveyed {
+    name: @name(well),
+    location: if well < @located_count() { @location(well) } else { none },
+  })
+}
+
+test "each well reads back, in order" (wells: List<Unsurveyed>) {
+  expect of(wells).wells() == wells.sorted_by(well => (well.location is none, copy well.name))
+}
