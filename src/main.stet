@@ -81,7 +81,7 @@ fn read_plan(file: cli.File) -> Bore {
   wells.surveyed[0].bore
 }
 
-fn answer(take file: io.File, plan: Plan, within: Length) -> (Text, Text) {
+fn answer(take file: io.File, plan: Plan, within: Length) -> (List<u8>, List<u8>) {
   before = file.stat()
   if before.kind is not :file { return query.answer(:loaded(file.read_all()), plan, within) }
 
@@ -103,7 +103,7 @@ fn near(packed_file: cli.File, plan_file: cli.File, within: Length) {
     fail BadFile { name: packed_file.text(), reason }
   }
 
-  io.write_stdout("{nearby}\n")
+  io.write_stdout(nearby)
   io.write_stdout(unsurveyed)
 }
 

@@ -13,10 +13,33 @@ pub fn format(millimetres: Int) -> Text {
   "{sign}{millimetres.abs() / 1000}.{(millimetres.abs() % 1000).zero_pad(3)}"
 }
 
+// Item n has a point and then n in three digits, first byte lowest.
+const thousandths: List<u32> = List.filled_by(1000, n => ".{n.zero_pad(3)}".bytes.load_le32(0))
+
+// Writes what `format` returns at the end of the cell, which has to have room for it.
+pub inline fn write(edit cell: [u8], millimetres: Int) {
+  var at = cell.size - 4, whole = u64(millimetres.abs()) / 1000
+  cell.store_le32(at, thousandths[Int(u64(millimetres.abs()) % 1000)])
+  loop {
+    at -= 1
+    cell[at] = '0' + u8(whole % 10)
+    whole /= 10
+    if whole == 0 { break }
+  }
+
+  if millimetres < 0 { cell[at - 1] = '-' }
+}
+
 expect parse("12") == 12_000 and parse("-0.0016") == -2 and parse("1e9") == max_length
 expect parse(each("", "12 m", "1,5", "nan", "inf", "1000000000.001", "-1e400")) is none
 expect format(-5) == "-0.005" and format(0) == "0.000" and format(12_340) == "12.340"
 
 test "what's printed reads back the same" (millimetres: Coordinate) {
   expect parse(format(millimetres)) == millimetres
+}
+
+test "writing a number gives its format" (millimetres: Coordinate) {
+  var cell = List.filled(15, u8(' '))
+  write(edit cell, millimetres)
+  expect cell == format(millimetres).pad_start(15).bytes
 }

@@ -28,7 +28,7 @@ fn unpack_all(file: [u8]) -> Wells {
   }
 
   expect packed.surveyed_count == surveyed.size
-  Wells { surveyed, unsurveyed: packed.unsurveyed_wells().wells() }
+  Wells { surveyed, unsurveyed: samples.wells_of(packed.unsurveyed_wells()) }
 }
 
 fn check(wells: Wells) {

@@ -4,12 +4,14 @@
 import cores
 import ./checksum
 import ./fields { Damaged }
+import ./footprint { Footprint }
 import ./geometry { Length }
 import ./packed { Packed }
 import ./plan { Plan }
 import ./report
 import ./search { Found }
 import ./source { Source }
+import ./unchecked { Listing }
 
 // The jobs are short, so that the cores finish together.
 const leaves_per_job = 64
@@ -19,10 +21,10 @@ const bytes_per_job = 512 * 1024
 const min_jobs_for_cores = 8
 
 type Job = list_unsurveyed | compare(first: Size, end: Size) | check(start: Size, end: Size)
-type Outcome = listed(Text) | compared(List<Found>) | checked(u32)
+type Outcome = listed(List<u8>) | compared(List<Found>) | checked(u32)
 
 // Returns the report's two sections.
-pub fn answer(source: Source, plan: Plan, within: Length) -> (Text, Text) {
+pub fn answer(source: Source, plan: Plan, within: Length) -> (List<u8>, List<u8>) {
   file = packed.open(source)
   leaves = search.leaves_near(file, plan, within)
   jobs = jobs_for(leaves.size, file.body.size)
@@ -32,7 +34,7 @@ pub fn answer(source: Source, plan: Plan, within: Length) -> (Text, Text) {
     cores.map(jobs, job => run(job, file, leaves, plan, within))
   }
 
-  var unsurveyed = "", found = List<Found>(), sum: u32 = 0
+  var unsurveyed = List<u8>(), found = List<Found>(), sum: u32 = 0
   for outcome in take outcomes {
     match take outcome {
       :listed(section) => unsurveyed = section
@@ -62,9 +64,10 @@ fn jobs_for(leaf_count: Size, byte_count: Size) -> List<Job> {
 
 fn run(job: Job, file: Packed, leaves: [Int], plan: Plan, within: Length) -> Outcome {
   match job {
-    :list_unsurveyed => :listed(
-      report.unsurveyed_section(search.unchecked_wells(file.unsurveyed_wells().wells(), plan.bore))
-    )
+    :list_unsurveyed => {
+      wells = file.unsurveyed_wells()
+      :listed(report.unsurveyed_section(wells, Listing(wells, Footprint(plan.bore.stations))))
+    }
     :compare(first, end) =>
       :compared(search.closest_approaches(file, leaves[first..end], plan, within))
     :check(start, end) => :checked(checksum.share(file.body, start, end))

@@ -23,7 +23,7 @@ fn sample_plan() -> Plan {
 
 fn report_on(file: [u8], within: Length) -> Text {
   (nearby, unsurveyed) = answer(:loaded(file.list()), sample_plan(), within)
-  nearby + unsurveyed
+  (nearby + unsurveyed).into_text() else panic("a report is text")
 }
 
 test "a changed bit, a lost end or an added byte is refused, even where the search doesn't look" {

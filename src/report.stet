@@ -1,41 +1,80 @@
 // Lays out what a search finds, for a person to read.
 
-import unicode
 import ./geometry { Length }
+import ./layout { Page }
 import ./metres
-import ./search { Nearby, Unchecked }
+import ./roster { Roster }
+import ./search { Nearby }
+import ./unchecked { Listing }
 
-pub fn nearby_section(wells: [Nearby], surveyed_count: Size, within: Length) -> Text {
-  title = "Surveyed wells with a clearance of {metres.format(within)} m or less: "
-    + "{wells.size} of {surveyed_count}"
+const name_heading = "well"
+const nearby_headings = ["clearance", "distance", "plan depth", "well depth"]
+const map_heading = "map distance"
+const collision_mark = "MAY COLLIDE"
 
-  rows = wells.map(
-    well => [
-      copy well.name,
-      metres.format(well.clearance),
-      metres.format(well.approach.millimetres()),
-      metres.format(well.approach.plan_depth),
-      metres.format(well.approach.well_depth),
-      if well.clearance <= 0 { "MAY COLLIDE" } else { "" },
-    ].list()
-  )
-
-  section(title, ["well", "clearance", "distance", "plan depth", "well depth"], rows)
+fn numbers_of(well: Nearby) -> [Int; 4] {
+  [well.clearance, well.approach.millimetres(), well.approach.plan_depth, well.approach.well_depth]
 }
 
-pub fn unsurveyed_section(wells: [Unchecked]) -> Text {
-  title = "Unsurveyed wells, which could not be checked: {wells.size}"
-  rows = wells.map(well => {
-    [well.name, well.map_distance.map(metres.format) else "unknown"].list()
-  })
+// Ends with the blank line between the sections.
+pub fn nearby_section(wells: [Nearby], surveyed_count: Size, within: Length) -> List<u8> {
+  var name_width = name_heading.size, widths = nearby_headings.map(heading => heading.size)
+  for well in wells {
+    name_width = max(name_width, layout.width_of(well.name))
+    for k, number in numbers_of(well) { widths[k] = max(widths[k], metres.format(number).size) }
+  }
 
-  section(title, ["well", "map distance"], rows)
+  var page = Page(0)
+  page.add("Surveyed wells with a clearance of {metres.format(within)} m or less: ")
+  page.add("{wells.size} of {surveyed_count}\n\n")
+  if wells.is_empty() { return page.finish() }
+
+  page.add_name(name_heading, name_width)
+  for k, heading in nearby_headings { page.add_word(heading, widths[k]) }
+  page.end_line()
+  for well in wells {
+    page.add_name(well.name, name_width)
+    for k, number in numbers_of(well) { page.add_metres(number, widths[k]) }
+    if well.clearance <= 0 { page.add_word(collision_mark, collision_mark.size) }
+    page.end_line()
+  }
+
+  page.end_line()
+  page.finish()
 }
 
-// The first column has names, and the others under a heading have numbers.
-fn section(title: Str, take headings: List<Text>, take rows: List<List<Text>>) -> Text {
-  if rows.is_empty() { return "{title}\n" }
-  alignments = List.filled_by(headings.size, n => if n == 0 { unicode.Align.left } else { :right })
-  rows.insert(0, headings)
-  "{title}\n\n{unicode.format_table(rows, alignments)}"
+pub fn unsurveyed_section(wells: Roster, listing: Listing) -> List<u8> {
+  title = "Unsurveyed wells, which could not be checked: {listing.count}\n"
+  if listing.count == 0 { return title.into_bytes() }
+
+  are_plain = layout.is_plain(wells.names)
+  var name_width = name_heading.size, width = map_heading.size
+  for well in 0..wells.count() {
+    name = wells.name(well)
+    name_width = max(name_width, if are_plain { name.size } else { layout.width_of(name) })
+  }
+
+  if listing.get(max(0, wells.located_count() - 1)).map_distance is some(farthest) {
+    width = max(width, metres.format(farthest).size)
+  }
+
+  var page = Page(title.size + 1 + (listing.count + 1) * (name_width + width + 3))
+  page.add(title)
+  page.end_line()
+  page.add_name(name_heading, name_width)
+  page.add_word(map_heading, width)
+  page.end_line()
+  for place in 0..listing.count {
+    listed = listing.get(place)
+    name = wells.name(listed.well)
+    if are_plain { page.add_plain_name(name, name_width) } else { page.add_name(name, name_width) }
+    match listed.map_distance {
+      some(distance) => page.add_metres(distance, width)
+      none => page.add_word("unknown", width)
+    }
+
+    page.end_line()
+  }
+
+  page.finish()
 }

@@ -72,14 +72,3 @@ pub inline fn Roster.name(self, well: Size) -> Str {
   start = if well == 0 { 0 } else { @ends.get(well - 1) }
   @names.slice(start, @ends.get(well)) else fail Damaged {}
 }
-
-pub fn Roster.wells(self) -> List<Unsurveyed> {
-  List.filled_by(@count(), well => Unsurveyed {
-    name: @name(well),
-    location: if well < @located_count() { @location(well) } else { none },
-  })
-}
-
-test "each well reads back, in order" (wells: List<Unsurveyed>) {
-  expect of(wells).wells() == wells.sorted_by(well => (well.location is none, copy well.name))
-}

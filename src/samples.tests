@@ -3,6 +3,7 @@
 import random
 import ./bores { Bore, Location, Station, Unsurveyed, Well, Wells }
 import ./geometry { Point }
+import ./roster { Roster }
 
 // A path that wanders down from somewhere in a square that's `width` across, on a real map grid.
 // It takes steps of about a tenth of that, and may turn level or climb.
@@ -31,4 +32,11 @@ pub fn crooked_wells(edit rng: random.Rng, width: Int, count: Size) -> Wells {
 
   located = Unsurveyed { name: "Añil", location: Location { east: -5, north: 6_200_000_000 } }
   Wells { surveyed, unsurveyed: [Unsurveyed { name: "Lost" }, located] }
+}
+
+pub fn wells_of(all: Roster) -> List<Unsurveyed> {
+  List.filled_by(all.count(), well => Unsurveyed {
+    name: all.name(well),
+    location: if well < all.located_count() { all.location(well) } else { none },
+  })
 }

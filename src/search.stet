@@ -1,8 +1,7 @@
 // Searches a packed file for the wells that come near a plan.
 
 import ./approach { Approach }
-import ./bores { Bore, Station, Unsurveyed }
-import ./footprint { Footprint }
+import ./bores { Station }
 import ./geometry { Length }
 import ./packed { Packed }
 import ./plan { Closest, Plan }
@@ -67,26 +66,4 @@ fn closest_of_each_well(runs: [Found]) -> Map<Text, (Length, Approach)> {
   }
 
   wells
-}
-
-// An unsurveyed well, and how far its location is from the plan on a map. That isn't a clearance,
-// since the well may go anywhere from there.
-pub data Unchecked { name: Text, map_distance: Size? }
-
-// Returns the wells nearest first, with those that have no location last.
-pub fn unchecked_wells(wells: [Unsurveyed], planned: Bore) -> List<Unchecked> {
-  // No unsurveyed well is left out, however far away it starts.
-  claim result.size == wells.size
-  claim every well in wells {
-    any listed in result { listed.name == well.name }
-  }
-
-  var footprint = Footprint(planned.stations)
-  var listed = wells.map(well => Unchecked {
-    name: well.name,
-    map_distance: well.location.map(location => footprint.distance_to(location)),
-  })
-
-  listed.sort_by(well => (well.map_distance else Int.max_value(), well.name[..]))
-  listed
 }

@@ -1,5 +1,5 @@
 import random
-import ./bores { Bore, Location, Well, Wells, segment_at }
+import ./bores { Bore, Well, Wells, segment_at }
 import ./builder
 import ./geometry { Point, max_length }
 import ./samples
@@ -92,31 +92,4 @@ test "a distant well is listed if either radius reaches" {
   (well_radius, plan_radius) = each((900_001, 0), (0, 900_001))
   wells = [Well { name: "A", bore: vertical(900_000, 0, well_radius) }]
   expect search(wells, vertical(0, 0, plan_radius), 0).map(well => well.clearance) == [-1]
-}
-
-test "unsurveyed wells are all listed, by their distance on a map" {
-  slanted = [(0, 0), (100, -500)].map(((east, elevation)) => Station {
-    depth: -elevation,
-    point: Point { east, north: 0, elevation },
-  })
-
-  wells = [
-    Unsurveyed { name: "Lost" },
-    Unsurveyed { name: "Past the end", location: Location { east: 130, north: 40 } },
-    Unsurveyed { name: "Also lost" },
-    Unsurveyed { name: "Beside", location: Location { east: 60, north: -7 } },
-  ]
-
-  expect unchecked_wells(wells, Bore { radius: 5, stations: slanted }) == [
-    Unchecked { name: "Beside", map_distance: 7 },
-    Unchecked { name: "Past the end", map_distance: 50 },
-    Unchecked { name: "Also lost", map_distance: none },
-    Unchecked { name: "Lost", map_distance: none },
-  ]
-}
-
-test "an unsurveyed well at the opposite corner of the map" {
-  wells = [Unsurveyed { name: "A", location: Location { east: -max_length, north: -max_length } }]
-  expect unchecked_wells(wells, vertical(max_length, max_length, 0))
-    == [Unchecked { name: "A", map_distance: 2_828_427_124_746 }]
 }

@@ -1,0 +1,74 @@
+// Writes a table as `unicode.format_table` would, straight into its bytes. The first column has
+// names, and the others are aligned right.
+
+import unicode
+import ./metres
+
+const gap = 2
+
+// Such text is shown as it is, and takes a column for each byte.
+pub simd fn is_plain(text: Str) -> Bool {
+  var odd: u8 = 0
+  for byte in text.bytes { odd |= u8(Int(byte -% ' ' > '~' - ' ')) }
+  odd == 0
+}
+
+// Returns the name without anything that could move the cursor.
+fn shown(name: Str) -> Text {
+  unicode.format_table([["{name}", "|"]], []).trim_suffix("  |\n")
+}
+
+pub fn width_of(name: Str) -> Int {
+  if is_plain(name) { name.size } else { unicode.display_width(shown(name)) }
+}
+
+// `bytes` is blank from `size` on, so padding costs nothing.
+pub type Page { bytes: List<u8>, size: Size = 0 }
+
+// The page grows if it has to.
+pub fn Page.new(expected_size: Size) -> Page { Page { bytes: List.filled(expected_size, u8(' ')) } }
+
+// Moves past some blanks, and returns where they start.
+inline fn Page.advance(edit self, count: Int) -> Size {
+  start = @size
+  @size += count
+  if @size > @bytes.size { @bytes.grow_to(2 * @size, ' ') }
+  start
+}
+
+pub inline fn Page.add(edit self, text: Str) {
+  start = @advance(text.size)
+  @bytes[start..@size].copy_from(text)
+}
+
+pub inline fn Page.add_plain_name(edit self, name: Str, width: Int) {
+  @add(name)
+  _ = @advance(width - name.size)
+}
+
+pub fn Page.add_name(edit self, name: Str, width: Int) {
+  if is_plain(name) { return @add_plain_name(name, width) }
+  cell = shown(name)
+  @add(cell)
+  _ = @advance(width - unicode.display_width(cell))
+}
+
+pub inline fn Page.add_word(edit self, word: Str, width: Int) {
+  _ = @advance(gap + width - word.size)
+  @add(word)
+}
+
+pub inline fn Page.add_metres(edit self, millimetres: Int, width: Int) {
+  start = @advance(gap + width)
+  metres.write(edit @bytes[start..@size], millimetres)
+}
+
+pub inline fn Page.end_line(edit self) {
+  at = @advance(1)
+  @bytes[at] = '\n'
+}
+
+pub fn Page.finish(take self) -> List<u8> {
+  @bytes.truncate(@size)
+  take @bytes
+}
