@@ -11,6 +11,7 @@ import ./metres
 import ./packed
 import ./plan { Plan }
 import ./query
+import ./rows { BadRow }
 import ./source { Source }
 import ./surveys
 
@@ -48,12 +49,31 @@ PackOptions is cli.Cli { out as "-o --out FILE" }
 // What's wrong with one of the files that the user named.
 data BadFile { name: Text, reason: Text }
 
+const byte_order_mark = "\u{feff}"
+const block_size = 64 * 1024
+
+// Passes on the input in blocks of whole lines.
+fn each_block<E>(take input: io.Reader, add: fn([u8]) fails E | io.Error) {
+  _ = input.fill(byte_order_mark.size)
+  if input.buffered().starts_with(byte_order_mark) { input.skip(byte_order_mark.size) }
+
+  var wanted = block_size
+  while input.fill(wanted) >= wanted {
+    size = (input.buffered().find_last('\n') else -1) + 1
+    add(input.buffered()[..size])
+    input.skip(size)
+    wanted = max(block_size, 2 * input.buffered().size)
+  }
+
+  add(input.buffered())
+}
+
 fn read_wells(file: cli.File) -> Wells {
   var reader = surveys.Reader.new()
   {
-    io.reader(file.path()).each_line(line => reader.add_line(line))
+    each_block(io.reader(file.path()), text => reader.add_text(text))
     reader.finish()
-  } catch surveys.BadRow(row) {
+  } catch BadRow(row) {
     fail BadFile { name: file.text(), reason: "{row}" }
   }
 }

@@ -40,3 +40,99 @@ pub fn wells_of(all: Roster) -> List<Unsurveyed> {
     location: if well < all.located_count() { all.location(well) } else { none },
   })
 }
+
+fn one_of(edit rng: random.Rng, choices: [Str]) -> Text { rng.choice(choices) else "" }
+
+// Spells the number in one of several ways, some of which round it.
+fn spelled(millimetres: Int, style: Int) -> Text {
+  number = F64(millimetres) / 1000.0
+  match style {
+    0..=4 => number.to_fixed(style)
+    5 => "{number}"
+    6 => " {number}\t"
+    else => "{millimetres}e-3"
+  }
+}
+
+const odd_cells: [Str] = [
+  "",
+  " ",
+  "-",
+  ".",
+  "-.",
+  "5.",
+  ".5",
+  "-0",
+  "+1",
+  "1.2.3",
+  "1..2",
+  "1-2",
+  "1.-2",
+  "--1",
+  "1 2",
+  "1:2",
+  "1/2",
+  "0.0005",
+  "00000000012",
+  "99999999.999",
+  "1000000000",
+  "1000000000.001",
+  "-7",
+  "n/a",
+  "é",
+  "\"",
+  "a\"b",
+  "\"1\"",
+  "\"1\"2",
+  "1\r",
+  "1,2",
+  "1\n",
+  "\u{feff}W0",
+  "\u{a0}",
+  "W0",
+  "W1 ",
+]
+
+// Surveys in any layout that's allowed, in which a well's rows may be apart. About half of them
+// have a cell or two that's odd, and most of those are refused.
+pub fn untidy_csv(edit rng: random.Rng) -> List<u8> {
+  var order: List<Int> = [0, 1, 2, 3, 4, 5, 6]
+  if rng.below(2) == 0 { order.pop() }
+  if rng.below(2) == 0 { rng.shuffle(edit order) }
+  ending = one_of(edit rng, ["\n", "\n", "\r\n"])
+  names = [
+    "W0",
+    "W1",
+    "W10",
+    "Añil",
+    "\"Ames, 1\"",
+    "A well whose name is longer than one vector of sixty-four bytes has room for",
+  ]
+  titles = ["well", "radius", "depth", "east", "north", "elevation", "note"]
+
+  var text = List<u8>(), depths = [0; 6], well = 0
+  text.extend(order.map(column => "{titles[column]}").join(",") + ending)
+  (style, stay, oddness) = (rng.below(9), 1 + rng.below(60), rng.below(2))
+  for line in 0..150 {
+    if rng.below(stay) == 0 { well = rng.below(6) }
+    radius = if depths[well] == 0 or rng.below(9) > 0 { "{well}.5" } else { "" }
+    depths[well] += 2000 + rng.below(50_000)
+    numbers = [depths[well], rng.between(-2000, 2000), 6_200_000_000 + line, 900_000 - depths[well]]
+    var cells: List<Text> = [names[well], radius]
+    for number in numbers {
+      cells.push(spelled(number, if style < 8 { style } else { rng.below(8) }))
+    }
+
+    cells.push(
+      if rng.below(20) > 0 { "ok" } else { one_of(edit rng, ["é", "\"a\nW0,1,2,3,4,5,6\n\""]) }
+    )
+    if rng.below(40) == 0 { cells = ["U{line}", "", "", "1", "2", "", ""] }
+    if rng.below(100) < oddness { cells[rng.below(7)] = one_of(edit rng, odd_cells) }
+    if rng.below(50) == 0 { text.extend(one_of(edit rng, ["", " ", ",,"]) + ending) }
+    text.extend(order.map(column => cells[column]).join(",") + ending)
+  }
+
+  if rng.below(10) < oddness { text[rng.below(text.size)] = 0xff }
+  text.truncate(text.size - rng.below(3))
+  text
+}

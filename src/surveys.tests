@@ -1,9 +1,27 @@
+import random
+import ./geometry { Coordinate, Point }
+import ./plain_surveys
+import ./samples
+
 const header = "well,radius,depth,east,north,elevation\n"
 
-fn parse(text: Str) -> Wells {
+fn parse_in_blocks(text: [u8], lines_per_block: Size) -> Wells {
   var reader = Reader.new()
-  for line in text.lines() { reader.add_line(line) }
+  for lines in text.split_inclusive('\n').chunks(lines_per_block) { reader.add_text(concat(lines)) }
   reader.finish()
+}
+
+fn parse(text: Str) -> Wells { parse_in_blocks(text, 1000) }
+
+type Outcome = accepted(Wells) | refused(BadRow)
+
+test "agrees with the plain version, however the lines are cut into blocks" (seed: u32) {
+  var rng = random.new(seed)
+  text = samples.untidy_csv(edit rng)
+  expected = Outcome.accepted(plain_surveys.parse(text)) catch row { Outcome.refused(row) }
+  for size in [1, 7, 1000] {
+    expect (Outcome.accepted(parse_in_blocks(text, size)) catch row { :refused(row) }) == expected
+  }
 }
 
 fn station(depth: Length, east: Coordinate, north: Coordinate, elevation: Coordinate) -> Station {

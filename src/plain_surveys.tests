@@ -1,0 +1,154 @@
+// The plain version of surveys.stet, which takes a line at a time and leaves the CSV to the
+// library.
+
+import csv
+import system
+import ./bores { Bore, Location, Station, Unsurveyed, Well, Wells }
+import ./geometry { Coordinate, Length, Point, max_length }
+import ./rows { BadRow, Column, Problem }
+
+pub fn parse(text: [u8]) -> Wells {
+  var reader = Reader.new()
+  for line in text.lines() { reader.add_line(line) }
+  reader.finish()
+}
+
+// What the rows so far say of one well.
+type Draft = depthless(Location?) | started(radius: Length, stations: List<Station>)
+
+// The position in a row of each Column.
+type Header { positions: List<Int>, width: Size }
+
+unique type Reader { rows: csv.LineReader, header: Header?, drafts: Map<Text, Draft> }
+
+fn Reader.new() -> Reader {
+  var rows = csv.line_reader(',')
+  rows.max_row_bytes = system.no_limit
+  Reader { rows, header: none, drafts: Map() }
+}
+
+fn Reader.add_line(edit self, line: [u8]) {
+  match @rows.add_line(line) {
+    :need_input => {}
+    :invalid(kind) => fail BadRow { line: @rows.error_line(), problem: :not_csv(kind) }
+    :row => @add_row() catch problem { fail BadRow { line: @rows.line, problem } }
+  }
+}
+
+// Returns the wells in the order of their first rows.
+fn Reader.finish(take self) -> Wells {
+  if @rows.end() is :invalid(kind) {
+    fail BadRow { line: @rows.error_line(), problem: :not_csv(kind) }
+  }
+
+  if @header is none { fail BadRow { line: 1, problem: :no_header } }
+  sort_out(take @drafts)
+}
+
+// One station doesn't say where a well goes, so such a well counts as unsurveyed.
+fn sort_out(take drafts: Map<Text, Draft>) -> Wells {
+  var wells = Wells { surveyed: [], unsurveyed: [] }
+  for name, draft in take drafts {
+    match take draft {
+      :started(radius, stations) if stations.size >= 2 =>
+        wells.surveyed.push(Well { name, bore: Bore { radius, stations } })
+      :started(_, stations) => {
+        location = Location { east: stations[0].point.east, north: stations[0].point.north }
+        wells.unsurveyed.push(Unsurveyed { name, location })
+      }
+      :depthless(location) => wells.unsurveyed.push(Unsurveyed { name, location })
+    }
+  }
+
+  wells
+}
+
+fn Reader.add_row(edit self) {
+  header = @header else {
+    @header = Header.read(@rows.row)
+    return
+  }
+
+  if @rows.row.all(cell => cell.is_blank()) { return }
+  add_to_drafts(edit @drafts, header.row(@rows.row))
+}
+
+fn Header.read(cells: [Text]) -> Header {
+  names = cells.map(cell => cell.trim().lower_ascii())
+  var positions = List<Int>()
+  for column in Column.all {
+    if names.count(name => name == column.name) > 1 { fail Problem.repeated_column(column) }
+    positions.push(names.find(column.name) else fail Problem.missing_column(column))
+  }
+
+  Header { positions, width: cells.size }
+}
+
+data Row {
+  well: Str,
+  radius: Length?,
+  depth: Length?,
+  east: Coordinate?,
+  north: Coordinate?,
+  elevation: Coordinate?,
+}
+
+fn Header.row(self, cells: [Text]) -> Row {
+  if cells.size != @width { fail Problem.not_csv(:wrong_cell_count) }
+  well = cells[@positions[Int(Column.well)]].trim()
+  if well.is_empty() { fail Problem.empty(:well) }
+
+  // Two stray quotes would otherwise turn all the rows between them into one name.
+  if well.has('\n') { fail Problem.name_has_line_break }
+
+  Row {
+    well,
+    radius: @length(cells, :radius),
+    depth: @length(cells, :depth),
+    east: @number(cells, :east),
+    north: @number(cells, :north),
+    elevation: @number(cells, :elevation),
+  }
+}
+
+fn Header.number(self, cells: [Text], column: Column) -> Coordinate? {
+  cell = cells[@positions[Int(column)]].trim()
+  if cell.is_empty() { return none }
+  ((cell.to_float() else F64.nan()) * 1000.0).round().to_int(-max_length, max_length)
+    else fail Problem.not_a_number(column)
+}
+
+fn Header.length(self, cells: [Text], column: Column) -> Length? {
+  Length.of(try @number(cells, column)) else fail Problem.negative(column)
+}
+
+// Half a location is a mistake, and not an unknown one.
+fn Row.location(self) -> Location? {
+  if @east is none and @north is none { return none }
+  Location {
+    east: @east else fail Problem.empty(:east),
+    north: @north else fail Problem.empty(:north),
+  }
+}
+
+fn add_to_drafts(edit drafts: Map<Text, Draft>, row: Row) {
+  depth = row.depth else {
+    if drafts.has(row.well) { fail Problem.depthless_row_is_not_alone }
+    drafts[row.well] = :depthless(row.location())
+    return
+  }
+
+  Location { east, north } = row.location() else fail Problem.empty(:east)
+  elevation = row.elevation else fail Problem.empty(:elevation)
+  station = Station { depth, point: Point { east, north, elevation } }
+
+  edit draft = drafts.get(row.well) else {
+    drafts[row.well] = :started(row.radius else fail Problem.empty(:radius), [station])
+    return
+  }
+
+  :started(radius, stations) = edit draft else fail Problem.depthless_row_is_not_alone
+  if row.radius is some(repeated) and repeated != radius { fail Problem.radius_changed }
+  if stations.last() is some(above) and depth <= above.depth { fail Problem.not_deeper }
+  stations.push(station)
+}

@@ -1,0 +1,93 @@
+// Reads the header and the rows of a survey from their cells. README.md describes the columns.
+
+import csv
+import ./geometry { Coordinate, Length }
+import ./metres
+
+pub type Column = well | radius | depth | east | north | elevation
+
+pub type Problem =
+  | not_csv(csv.ErrorKind)
+  | no_header
+  | missing_column(Column)
+  | repeated_column(Column)
+  | empty(Column)
+  | not_a_number(Column)
+  | negative(Column)
+  | name_has_line_break
+  | radius_changed
+  | not_deeper
+  | depthless_row_is_not_alone
+
+pub data BadRow { line: Int, problem: Problem }
+
+pub BadRow is Shown {
+  fn text(self) -> Text {
+    reason: Text = match @problem {
+      :not_csv(kind) => "{kind.message()}"
+      :no_header => "there's no header"
+      :missing_column(column) => "the header has no column called {column.name}"
+      :repeated_column(column) => "the header has two columns called {column.name}"
+      :empty(column) => "{column.name} is empty"
+      :not_a_number(column) => "{column.name} isn't a number from -1000000000 to 1000000000"
+      :negative(column) => "{column.name} is negative"
+      :name_has_line_break => "the well's name has a line break"
+      :radius_changed => "radius isn't the one on this well's first row"
+      :not_deeper => "depth isn't greater than on this well's last row"
+      :depthless_row_is_not_alone => "a row with no depth has to be its well's only row"
+    }
+
+    "line {@line}: {reason}"
+  }
+}
+
+// The position in a row of each Column.
+pub type Header { pub readonly positions: List<Int>, pub readonly width: Size }
+
+pub fn Header.read(cells: [Str]) -> Header {
+  names = cells.map(cell => cell.trim().lower_ascii())
+  var positions = List<Int>()
+  for column in Column.all {
+    if names.count(name => name == column.name) > 1 { fail Problem.repeated_column(column) }
+    positions.push(names.find(column.name) else fail Problem.missing_column(column))
+  }
+
+  Header { positions, width: cells.size }
+}
+
+pub data Row {
+  well: Str,
+  radius: Length?,
+  depth: Length?,
+  east: Coordinate?,
+  north: Coordinate?,
+  elevation: Coordinate?,
+}
+
+pub fn Header.row(self, cells: [Str]) -> Row {
+  if cells.size != @width { fail Problem.not_csv(:wrong_cell_count) }
+  well = cells[@positions[Int(Column.well)]].trim()
+  if well.is_empty() { fail Problem.empty(:well) }
+
+  // Two stray quotes would otherwise turn all the rows between them into one name.
+  if well.has('\n') { fail Problem.name_has_line_break }
+
+  Row {
+    well,
+    radius: @length(cells, :radius),
+    depth: @length(cells, :depth),
+    east: @number(cells, :east),
+    north: @number(cells, :north),
+    elevation: @number(cells, :elevation),
+  }
+}
+
+fn Header.number(self, cells: [Str], column: Column) -> Coordinate? {
+  cell = cells[@positions[Int(column)]].trim()
+  if cell.is_empty() { return none }
+  metres.parse(cell) else fail Problem.not_a_number(column)
+}
+
+fn Header.length(self, cells: [Str], column: Column) -> Length? {
+  Length.of(try @number(cells, column)) else fail Problem.negative(column)
+}
