@@ -5,6 +5,7 @@ import csv
 import system
 import ./bores { Location, Station }
 import ./geometry { Length, Point }
+import ./quick_rows { Owner }
 import ./rows { BadRow, Column, Header, Problem, Row }
 
 // Neighboring rows of one well that agree with each other. So if they disagree with the well's
@@ -47,7 +48,7 @@ pub fn Scanner.is_mid_row(self) -> Bool { @quoted.is_mid_row() }
 
 // The text has to be whole lines, though the file's last may have no ending.
 pub fn Scanner.scan(edit self, text: [u8]) -> Batch {
-  var batch = Batch {}, at = 0, cells = List<Str>()
+  var batch = Batch {}, at = 0, cells = List<Str>(), edges = List<Int>()
   while at < text.size {
     end = at + text[at..].find_or_end('\n')
     line = if end < text.size {
@@ -60,7 +61,10 @@ pub fn Scanner.scan(edit self, text: [u8]) -> Batch {
     batch.line_count += 1
     {
       if not @is_mid_row() and @header is some(header) and split(line, edit cells) {
-        batch.add_cells(header, cells, batch.line_count)
+        if batch.add_cells(header, cells, batch.line_count) {
+          edges.grow_to(header.width + 1, 0)
+          at = batch.add_more(text, at, header, cells, edit edges)
+        }
       } else {
         @add_quoted(line, edit batch)
       }
@@ -98,7 +102,11 @@ fn Scanner.add_quoted(edit self, line: [u8], edit batch: Batch) {
     :row => {
       first_line = batch.line_count - (@quoted_lines - @quoted.line)
       cells = @quoted.row.map(cell => cell[..])
-      if @header is some(header) { return batch.add_cells(header, cells, first_line) }
+      if @header is some(header) {
+        _ = batch.add_cells(header, cells, first_line)
+        return
+      }
+
       @header = Header.read(cells) catch problem { fail BadRow { line: first_line, problem } }
     }
   }
@@ -114,9 +122,29 @@ pub fn Scanner.end(edit self, line_count: Size) {
   if @header is none { fail BadRow { line: 1, problem: :no_header } }
 }
 
-fn Batch.add_cells(edit self, header: Header, cells: [Str], line: Int) {
-  if cells.all(cell => cell.is_blank()) { return }
+// Returns whether the row added a station.
+fn Batch.add_cells(edit self, header: Header, cells: [Str], line: Int) -> Bool {
+  if cells.all(cell => cell.is_blank()) { return false }
+  before = @stations.size
   @add_row(header.row(cells), line) catch problem { fail BadRow { line, problem } }
+  @stations.size > before
+}
+
+// Adds the rows that follow on from the one with these cells, and returns where they end.
+fn Batch.add_more(
+  edit self,
+  text: [u8],
+  start: Size,
+  header: Header,
+  cells: [Str],
+  edit edges: [Int],
+) -> Size {
+  owner = Owner { well: cells[header.position(:well)], radius: cells[header.position(:radius)] }
+  before = @stations.size
+  end = quick_rows.add_stations(text, start, header, owner, edit edges, edit @stations)
+  @line_count += @stations.size - before
+  @extend_last_piece()
+  end
 }
 
 fn Batch.add_row(edit self, row: Row, line: Int) {

@@ -42,11 +42,11 @@ pub BadRow is Shown {
 }
 
 // The position in a row of each Column.
-pub type Header { pub readonly positions: List<Int>, pub readonly width: Size }
+pub type Header { positions: List<Size>, pub readonly width: Size }
 
 pub fn Header.read(cells: [Str]) -> Header {
   names = cells.map(cell => cell.trim().lower_ascii())
-  var positions = List<Int>()
+  var positions = List<Size>()
   for column in Column.all {
     if names.count(name => name == column.name) > 1 { fail Problem.repeated_column(column) }
     positions.push(names.find(column.name) else fail Problem.missing_column(column))
@@ -54,6 +54,8 @@ pub fn Header.read(cells: [Str]) -> Header {
 
   Header { positions, width: cells.size }
 }
+
+pub fn Header.position(self, column: Column) -> Size { @positions[Int(column)] }
 
 pub data Row {
   well: Str,
@@ -66,7 +68,7 @@ pub data Row {
 
 pub fn Header.row(self, cells: [Str]) -> Row {
   if cells.size != @width { fail Problem.not_csv(:wrong_cell_count) }
-  well = cells[@positions[Int(Column.well)]].trim()
+  well = cells[@position(:well)].trim()
   if well.is_empty() { fail Problem.empty(:well) }
 
   // Two stray quotes would otherwise turn all the rows between them into one name.
@@ -83,7 +85,7 @@ pub fn Header.row(self, cells: [Str]) -> Row {
 }
 
 fn Header.number(self, cells: [Str], column: Column) -> Coordinate? {
-  cell = cells[@positions[Int(column)]].trim()
+  cell = cells[@position(column)].trim()
   if cell.is_empty() { return none }
   metres.parse(cell) else fail Problem.not_a_number(column)
 }
