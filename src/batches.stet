@@ -5,7 +5,7 @@ import csv
 import system
 import ./bores { Location, Station }
 import ./geometry { Length, Point }
-import ./quick_rows { Owner }
+import ./quick_rows { QuickRows }
 import ./rows { BadRow, Column, Header, Problem, Row }
 
 // Neighboring rows of one well that agree with each other. So if they disagree with the well's
@@ -48,29 +48,27 @@ pub fn Scanner.is_mid_row(self) -> Bool { @quoted.is_mid_row() }
 
 // The text has to be whole lines, though the file's last may have no ending.
 pub fn Scanner.scan(edit self, text: [u8]) -> Batch {
-  var batch = Batch {}, at = 0, cells = List<Str>(), edges = List<Int>()
+  var batch = Batch {}, at = 0, cells = List<Str>(), quick: QuickRows? = none
   while at < text.size {
-    end = at + text[at..].find_or_end('\n')
-    line = if end < text.size {
-      text[at..end].strip_suffix("\r") else text[at..end]
-    } else {
-      text[at..]
-    }
+    start = at
+    end = start + text[start..].find_or_end('\n')
+    has_ending = end < text.size
+    line = text[start..end - Int(has_ending and end > start and text[end - 1] == '\r')]
+    at = end + Int(has_ending)
 
-    at = min(end + 1, text.size)
-    batch.line_count += 1
-    {
-      if not @is_mid_row() and @header is some(header) and split(line, edit cells) {
-        if batch.add_cells(header, cells, batch.line_count) {
-          edges.grow_to(header.width + 1, 0)
-          at = batch.add_more(text, at, header, cells, edit edges)
-        }
-      } else {
-        @add_quoted(line, edit batch)
-      }
-    } catch bad_row {
+    (was_mid_row, station_count) = (@is_mid_row(), batch.stations.size)
+    @add_line(line, edit cells, edit batch) catch bad_row {
       batch.bad_row = bad_row
       break
+    }
+
+    if batch.stations.size > station_count and not was_mid_row {
+      if quick is none and @header is some(header) { quick = quick_rows.for_header(header) }
+      if edit quick is some(rows) and rows.head_size(line) is some(head_size) {
+        at = rows.add_stations(text, start, head_size, at, edit batch.stations)
+        batch.line_count += batch.stations.size - station_count - 1
+        batch.extend_last_piece()
+      }
     }
 
     if not @is_mid_row() {
@@ -79,6 +77,17 @@ pub fn Scanner.scan(edit self, text: [u8]) -> Batch {
   }
 
   batch
+}
+
+fn Scanner.add_line(edit self, line: [u8], edit cells: List<Str>, edit batch: Batch) {
+  from line
+
+  batch.line_count += 1
+  if not @is_mid_row() and @header is some(header) and split(line, edit cells) {
+    batch.add_cells(header, cells, batch.line_count)
+  } else {
+    @add_quoted(line, edit batch)
+  }
 }
 
 const needs_library = ascii_set("\"\r")
@@ -102,11 +111,7 @@ fn Scanner.add_quoted(edit self, line: [u8], edit batch: Batch) {
     :row => {
       first_line = batch.line_count - (@quoted_lines - @quoted.line)
       cells = @quoted.row.map(cell => cell[..])
-      if @header is some(header) {
-        _ = batch.add_cells(header, cells, first_line)
-        return
-      }
-
+      if @header is some(header) { return batch.add_cells(header, cells, first_line) }
       @header = Header.read(cells) catch problem { fail BadRow { line: first_line, problem } }
     }
   }
@@ -122,29 +127,9 @@ pub fn Scanner.end(edit self, line_count: Size) {
   if @header is none { fail BadRow { line: 1, problem: :no_header } }
 }
 
-// Returns whether the row added a station.
-fn Batch.add_cells(edit self, header: Header, cells: [Str], line: Int) -> Bool {
-  if cells.all(cell => cell.is_blank()) { return false }
-  before = @stations.size
+fn Batch.add_cells(edit self, header: Header, cells: [Str], line: Int) {
+  if cells.all(cell => cell.is_blank()) { return }
   @add_row(header.row(cells), line) catch problem { fail BadRow { line, problem } }
-  @stations.size > before
-}
-
-// Adds the rows that follow on from the one with these cells, and returns where they end.
-fn Batch.add_more(
-  edit self,
-  text: [u8],
-  start: Size,
-  header: Header,
-  cells: [Str],
-  edit edges: [Int],
-) -> Size {
-  owner = Owner { well: cells[header.position(:well)], radius: cells[header.position(:radius)] }
-  before = @stations.size
-  end = quick_rows.add_stations(text, start, header, owner, edit edges, edit @stations)
-  @line_count += @stations.size - before
-  @extend_last_piece()
-  end
 }
 
 fn Batch.add_row(edit self, row: Row, line: Int) {

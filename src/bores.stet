@@ -7,6 +7,18 @@ import ./geometry { Bounds, Coordinate, Length, Point }
 // A surveyed place. Its depth is measured along the hole.
 pub data Station { depth: Length, point: Point }
 
+// Returns none if a number is out of range.
+pub inline fn station_at(depth: Int, east: Int, north: Int, elevation: Int) -> Station? {
+  Station {
+    depth: try Length.of(depth),
+    point: Point {
+      east: try Coordinate.of(east),
+      north: try Coordinate.of(north),
+      elevation: try Coordinate.of(elevation),
+    },
+  }
+}
+
 // The straight piece of a path between two neighboring stations.
 pub data Segment { top: Station, bottom: Station }
 

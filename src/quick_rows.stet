@@ -1,90 +1,227 @@
-// The fast path of batches.stet, for the rows that only add a station to the well of the row
-// before. It reports no errors. It stops at any row that it's not sure of, and leaves that to the
-// slow path.
+// The fast path of batches.stet, for rows that only add a station to the well of the row before. It
+// reports no errors. It stops at any row that it isn't sure of, and leaves that to the slow path.
+//
+// Such a row is a *head*, which names the well and repeats the row before, and then a *tail*, which
+// has the numbers. Apart from their digits, a file's tails come in a few *shapes*. Each shape is
+// worked out once, and then says where to find the digits of all four numbers at a stroke.
 
+import hint
 import masks
-import ./bores { Station }
-import ./geometry { Coordinate, Length, Point }
-import ./metres
+import ./bores { Station, station_at }
 import ./rows { Column, Header }
 
-// Lines are searched this many bytes at a time.
+// A tail has to fit in this many bytes, with its line ending.
 const window = 64
+type Window = [u8; window]
 
-// The cells that say whose row it is, just as they were written on the row before.
-pub data Owner { well: [u8], radius: [u8] }
+const number_columns: [Column; 4] = [:depth, :east, :north, :elevation]
 
-// Adds the stations of the lines from `start` on, and returns where it stopped. `edges` is scratch
-// space, with one item more than the header has columns.
-pub simd fn add_stations(
+// Each number gets 16 places. A float holds any 15 digits exactly.
+const places = 16
+const max_digits = 15
+
+// A tail has this shape if no byte's exclusive or with `pattern` is above its `limit`. That also
+// turns each digit into its value. `sources` says which byte each place of each number comes from.
+//
+// A number in metres is its digits over its divisor, which has its sign. If no number has more than
+// three decimals, it's quicker to multiply by its factor, which gives whole millimetres.
+data Shape {
+  pattern: Window,
+  limit: Window,
+  sources: Window,
+  divisors: [F64; 4],
+  factors: [i16; 4] = [0; 4],
+  needs_rounding: Bool = false,
+}
+
+const slot_bits = 10
+const max_shapes = 255
+
+// A slot has the number of the last shape whose punctuation led to it, counting from 1.
+pub type QuickRows {
+  first_cell: Size,
+  cell_count: Size,
+  positions: [Size; 4],
+  slots: [u8; 1 << slot_bits],
+  shapes: List<Shape> = [],
+}
+
+// Returns none unless the well and its radius come before the other numbers.
+pub fn for_header(header: Header) -> QuickRows? {
+  var positions: [Size; 4] = [0; 4]
+  for k, column in number_columns { positions[k] = header.position(column) }
+  first_cell = try positions.min()
+  if max(header.position(:well), header.position(:radius)) > first_cell { return none }
+  QuickRows {
+    first_cell,
+    cell_count: header.width - first_cell,
+    positions,
+    slots: [0; 1 << slot_bits],
+  }
+}
+
+// Returns the size of the head of a line that's a whole, valid row.
+pub fn QuickRows.head_size(self, line: [u8]) -> Size? {
+  var end = line.size
+  for _ in 0..@cell_count { end = try line[..end].find_last(',') }
+  if line[end..].has('"') { none } else { end + 1 }
+}
+
+// Adds the stations of the lines from `start` on that have the head at `head_start`, and returns
+// where they end.
+pub simd fn QuickRows.add_stations(
+  edit self,
   text: [u8],
+  head_start: Size,
+  head_size: Size,
   start: Size,
-  header: Header,
-  owner: Owner,
-  edit edges: [Int],
   edit stations: List<Station>,
 ) -> Size {
-  require edges.size == header.width + 1
+  require head_start <= start <= text.size
 
-  (well, radius) = (header.position(:well), header.position(:radius))
-  (depth, elevation) = (header.position(:depth), header.position(:elevation))
-  (east, north) = (header.position(:east), header.position(:north))
   var at = start, above = (stations.last() else return start).depth
-  loop {
-    next = find_cells(text, at, edit edges) else return at
-    if not is_cell(text, edges, well, owner.well) { return at }
-    if not is_cell(text, edges, radius, owner.radius) and edges[radius + 1] > edges[radius] + 1 {
-      return at
+  while at + head_size + window <= text.size {
+    if not are_same(text, at, head_start, head_size) { break }
+    tail = window_at(text, at + head_size)
+    ends = masks.bitmask_x64(k => tail[k] == '\n')
+    punctuation = masks.bitmask_x64(k => tail[k] ^ '0' > 9) & (ends ^ (ends -% 1))
+    slot = Int((punctuation *% 0x9e37_79b9_7f4a_7c15) >> (64 - slot_bits))
+    if @shapes.get(Int(@slots[slot]) - 1) is some(shape) and shape.fits(tail) {
+      station = shape.station(tail) else break
+      if station.depth <= above { break }
+      stations.push(station)
+      (at, above) = (at + head_size + masks.first_set_bit(ends) + 1, station.depth)
+    } else if not @learn(text[at + head_size..][..window], slot) {
+      break
     }
-
-    below = number(text, edges, depth) else return at
-    if below <= above { return at }
-    point = Point {
-      east: number(text, edges, east) else return at,
-      north: number(text, edges, north) else return at,
-      elevation: number(text, edges, elevation) else return at,
-    }
-
-    stations.push(Station { depth: below, point })
-    (at, above) = (next, below)
   }
+
+  at
 }
 
-// Puts the offsets of the bytes on either side of each cell in `edges`, and returns where the next
-// line starts. Returns none unless the line is valid text with the right number of unquoted cells,
-// and is followed by at least 16 more bytes, so that a cell can be read in whole words.
-inline fn find_cells(text: [u8], start: Size, edit edges: [Int]) -> Size? {
-  var at = start, count = 1, is_ascii = true
-  edges[0] = start - 1
-  loop {
-    if at > text.size - window - 16 { return none }
-    stops = masks.bitmask_x64(
-      k => (text[at + k] == '\n') | (text[at + k] == '\r') | (text[at + k] == '"')
-    )
-    before_stop = ~stops & (stops -% 1)
-    is_ascii &= masks.bitmask_x64(k => text[at + k] >= 0x80) & before_stop == 0
-    var commas = masks.bitmask_x64(k => text[at + k] == ',') & before_stop
-    if count + commas.count_ones() >= edges.size { return none }
-    while commas != 0 {
-      edges[count] = at + masks.first_set_bit(commas)
-      commas = masks.clear_first_set_bit(commas)
+inline fn window_at(text: [u8], start: Int) -> Window {
+  require 0 <= start <= text.size - window
+
+  var bytes = [u8(0); window]
+  for k in 0..window { bytes[k] = text[start + k] }
+  bytes
+}
+
+inline fn are_same(text: [u8], at: Size, earlier: Size, size: Size) -> Bool {
+  require earlier <= at, at + size + window <= text.size
+
+  if size >= window { return text[at..at + size] == text[earlier..earlier + size] }
+  masks.first_set_bit(masks.bitmask_x64(k => text[at + k] != text[earlier + k])) >= size
+}
+
+inline fn Shape.fits(self, tail: Window) -> Bool {
+  masks.bitmask_x64(k => tail[k] ^ @pattern[k] > @limit[k]) == 0
+}
+
+inline fn Shape.station(self, tail: Window) -> Station? {
+  var values = [u8(0); window], digits = [u8(0); window]
+  for k in 0..window { values[k] = tail[k] ^ @pattern[k] }
+  for k in 0..window { digits[k] = values[Int(@sources[k] & 63)] }
+
+  var twos = [i16(0); 32], fours = [i32(0); 16], eights = [i32(0); 8], numbers = [0; 4]
+  for k in 0..32 { twos[k] = i16(digits[2 * k]) * 10 + i16(digits[2 * k + 1]) }
+  for k in 0..16 { fours[k] = i32(twos[2 * k]) * 100 + i32(twos[2 * k + 1]) }
+  for k in 0..8 { eights[k] = fours[2 * k] *% 10_000 +% fours[2 * k + 1] }
+  for k in 0..4 {
+    numbers[k] = Int(eights[2 * k]) * 100_000_000 + Int(eights[2 * k + 1])
+  }
+
+  if @needs_rounding { return @rounded_station(numbers) }
+  station_at(
+    numbers[0] * @factors[0],
+    numbers[1] * @factors[1],
+    numbers[2] * @factors[2],
+    numbers[3] * @factors[3],
+  )
+}
+
+// Gives what `metres.parse` would, since dividing two exact floats gives the nearest to the
+// decimal.
+inline fn Shape.rounded_station(self, numbers: [Int; 4]) -> Station? {
+  var rounded = [0.0; 4]
+  for k in 0..4 {
+    rounded[k] = (F64(numbers[k]) / @divisors[k] * 1000.0).round()
+  }
+
+  station_at(
+    try rounded[0].to_int(),
+    try rounded[1].to_int(),
+    try rounded[2].to_int(),
+    try rounded[3].to_int(),
+  )
+}
+
+// Puts the shape of the tail that starts these bytes in a slot, or returns false if it isn't plain.
+fn QuickRows.learn(edit self, bytes: [u8], slot: Int) -> Bool {
+  hint.no_inline()
+  shape = @shape_of(bytes) else return false
+  if @shapes.size == max_shapes {
+    @shapes.clear()
+    @slots.fill(0)
+  }
+
+  @shapes.push(shape)
+  @slots[slot] = u8(@shapes.size)
+  true
+}
+
+fn QuickRows.shape_of(self, bytes: [u8]) -> Shape? {
+  end = try bytes.find('\n')
+  tail = bytes[..end].strip_suffix("\r") else bytes[..end]
+  if not tail.is_ascii() or tail.has('"') or tail.has('\r') { return none }
+
+  // The line feed is never a digit, so it fills the unused places with zeros.
+  var shape = Shape {
+    pattern: [0; window],
+    limit: [0xff; window],
+    sources: [u8(end); window],
+    divisors: [1.0; 4],
+  }
+
+  for k, byte in bytes[..end + 1] {
+    (shape.pattern[k], shape.limit[k]) = if byte.is_digit() { ('0', 9) } else { (byte, 0) }
+  }
+
+  var start = 0, count = 0
+  for cell in tail.split(',') {
+    if @positions.find(@first_cell + count) is some(number) {
+      blanks = cell.size - cell.trim_start().size
+      if not shape.place(number, cell.trim(), start + blanks) { return none }
+    }
+
+    (start, count) = (start + cell.size + 1, count + 1)
+  }
+
+  for k, divisor in shape.divisors {
+    shape.factors[k] = i16((1000.0 / divisor).to_int() else panic("a divisor is a power of ten"))
+    if divisor.abs() > 1000.0 { shape.needs_rounding = true }
+  }
+
+  if count == @cell_count { shape } else { none }
+}
+
+// Notes where a number's digits are, or returns false if it has more than a minus, digits and a
+// point.
+fn Shape.place(edit self, number: Int, cell: [u8], start: Int) -> Bool {
+  var count = 0, scale = 1.0, has_point = false
+  for k, byte in reverse cell {
+    if byte.is_digit() and count < max_digits {
       count += 1
+      scale *= 10.0
+      @sources[(number + 1) * places - count] = u8(start + k)
+    } else if byte == '.' and not has_point {
+      (@divisors[number], has_point) = (scale, true)
+    } else if byte == '-' and k == 0 {
+      @divisors[number] = -@divisors[number]
+    } else {
+      return false
     }
-
-    at += masks.first_set_bit(stops)
-    if stops != 0 { break }
   }
 
-  if count != edges.size - 1 or (not is_ascii and text[start..at].utf8() is none) { return none }
-  edges[count] = at
-  if text[at] == '\n' { return at + 1 }
-  if text[at] == '\r' and text[at + 1] == '\n' { at + 2 } else { none }
-}
-
-inline fn is_cell(text: [u8], edges: [Int], position: Size, expected: [u8]) -> Bool {
-  text[edges[position] + 1..edges[position + 1]] == expected
-}
-
-inline fn number(text: [u8], edges: [Int], position: Size) -> Coordinate? {
-  metres.parse_in(text, edges[position] + 1, edges[position + 1])
+  count > 0
 }

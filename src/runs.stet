@@ -26,7 +26,7 @@ import leb128
 import ./bits { BitReader, Width }
 import ./bores { Station }
 import ./fields { Damaged, Fields }
-import ./geometry { Coordinate, Length, Point }
+import ./geometry { Length }
 
 // Longer runs make a smaller file, and shorter ones have tighter boxes.
 pub const max_segments = 256
@@ -77,14 +77,7 @@ pub fn read(bytes: [u8], edit stations: List<Station>) -> (Text, Length) {
 }
 
 inline fn station_at(depth: Int, east: Int, north: Int, elevation: Int) -> Station {
-  Station {
-    depth: Length.of(depth) else fail Damaged {},
-    point: Point {
-      east: Coordinate.of(east) else fail Damaged {},
-      north: Coordinate.of(north) else fail Damaged {},
-      elevation: Coordinate.of(elevation) else fail Damaged {},
-    },
-  }
+  bores.station_at(depth, east, north, elevation) else fail Damaged {}
 }
 
 simd fn read_steps(edit input: Fields, count: Size, edit stations: List<Station>) {

@@ -1,6 +1,6 @@
 import random
 import ./bores { Stations }
-import ./geometry { max_length }
+import ./geometry { Point, max_length }
 import ./run_writer { RunWriter }
 import ./samples
 

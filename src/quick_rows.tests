@@ -1,0 +1,62 @@
+import ./geometry { Coordinate, Point }
+import ./metres
+
+// Returns the east of a row, if the fast path takes it.
+fn quick_east(cell: Str) -> Coordinate? {
+  header = Header.read(["well", "radius", "depth", "east", "north", "elevation"])
+  var rows = for_header(header) else panic("the well comes first")
+  var stations: List<Station> = [
+    Station { depth: 0, point: Point { east: 0, north: 0, elevation: 0 } },
+  ]
+  _ = rows.add_stations("A,1,0,0,0,0\nA,1,5,{cell},0,0\n".pad_end(99), 0, 4, 12, edit stations)
+  (try stations.get(1)).point.east
+}
+
+type Decimals = Int where 0 <= it <= 14
+type Digits = Int where 0 <= it < 1_000_000_000_000_000
+
+test "a number of up to 15 digits is rounded as it is by the slow path" (
+  number: Digits,
+  decimals: Decimals,
+  is_negative: Bool,
+) {
+  for digits in ["{number}", "{number / 10}5"].map(text => text.pad_start(decimals, '0')) {
+    point = digits.size - decimals
+    cell = "{if is_negative { "-" } else { "" }}{digits[..point]}.{digits[point..]}"
+    expect quick_east(cell) == metres.parse(cell)
+  }
+}
+
+test "every short string of digits, signs and near misses is read in the same way" {
+  alphabet = ["", "0", "9", ".", "-", ":", " "]
+  for number in 0..7 * 7 * 7 * 7 {
+    cell = [1, 7, 49, 343].map(place => "{alphabet[number / place % 7]}").join("")
+    expect quick_east(cell) == metres.parse(cell.trim())
+  }
+}
+
+expect quick_east(each("1e3", "+1", "1.000000000000000", "1000000000.001", "\"1\"", "1,2")) is none
+
+test "more shapes than are kept" {
+  header = Header.read(["well", "radius", "depth", "east", "north", "elevation"])
+  var rows = for_header(header) else panic("the well comes first")
+  points = List.filled_by(2 * max_shapes, n => {
+    Point {
+      east: Int(10).pow(n % 8),
+      north: -Int(10).pow(n / 8 % 8),
+      elevation: Int(10).pow(n / 64),
+    }
+  })
+
+  var text = "", expected = List<Station>()
+  for n, at in points {
+    text.add("A,1,{n},{at.east},{at.north},{at.elevation}\n")
+    point = Point { east: 1000 * at.east, north: 1000 * at.north, elevation: 1000 * at.elevation }
+    expected.push(Station { depth: 1000 * n, point })
+  }
+
+  var stations = expected[..1].list()
+  second = text.find_or_end('\n') + 1
+  expect rows.add_stations(text + " ".repeat(window), 0, 4, second, edit stations) == text.size
+  expect stations == expected
+}
