@@ -5,4 +5,4 @@ limits src/main.stet
   may read args
   may edit $--out
   only src/main may use files except files.read
-  only src/main, src/source may use files.read
+  only src/main, src/blocks, src/source may use files.read

@@ -2,7 +2,7 @@
 // tree have to stay in memory.
 
 import crc
-import ./bores { Station, Unsurveyed, Wells, bounds_of }
+import ./bores { Station, Unsurveyed, bounds_of }
 import ./columns
 import ./fields { put_count }
 import ./geometry { Bounds, Length }
@@ -32,7 +32,7 @@ pub fn Runs.add(edit self, edit writer: RunWriter, name: Str, radius: Length, st
 // `unsaved` is the end of the file so far, and the `saved_size` bytes before it have the checksum
 // `saved_sum`.
 pub type Builder {
-  pub readonly unsaved: List<u8>,
+  unsaved: List<u8>,
   saved_size: Size = 0,
   saved_sum: u32 = 0,
   leaves: List<Leaf> = [],
@@ -47,6 +47,17 @@ pub fn Builder.add(edit self, more: Runs) {
   @unsaved.extend(more.bytes)
 }
 
+// Passes on as many whole pieces of the file as are ready, and forgets them.
+pub fn Builder.save_pieces<E>(edit self, piece_size: Size, save: fn([u8]) fails E) {
+  size = @unsaved.size / piece_size * piece_size
+  if size == 0 { return }
+  save(@unsaved[..size])
+  (@saved_size, @saved_sum) = (@saved_size + size, crc.crc32c(@saved_sum, @unsaved[..size]))
+  @unsaved.remove_range(0, size)
+}
+
+pub fn Builder.into_unsaved(take self) -> List<u8> { take @unsaved }
+
 // Leaves the rest of the file in `unsaved`.
 pub fn Builder.finish(edit self, surveyed_count: Size, take unsurveyed: List<Unsurveyed>) {
   runs_end = @size()
@@ -57,15 +68,4 @@ pub fn Builder.finish(edit self, surveyed_count: Size, take unsurveyed: List<Uns
   roster.put(edit @unsaved, unsurveyed)
   @unsaved.put_le_i64(runs_end)
   @unsaved.put_le32(crc.crc32c(@saved_sum, @unsaved))
-}
-
-pub fn encode(wells: Wells) -> List<u8> {
-  var all = Runs(), writer = RunWriter(), file = Builder()
-  for well in wells.surveyed {
-    all.add(edit writer, well.name, well.bore.radius, well.bore.stations)
-  }
-
-  file.add(all)
-  file.finish(wells.surveyed.size, wells.unsurveyed)
-  file.unsaved
 }

@@ -1,14 +1,17 @@
 // The command line, and all that opens a file.
 
 import cli
+import cores
+import file_changes
 import io
 import system
-import ./bores { Bore, Wells }
-import ./builder
+import ./blocks
+import ./bores { Bore }
 import ./fields { Damaged }
 import ./geometry { Length }
 import ./metres
 import ./packed
+import ./packer { Packer, Summary }
 import ./plan { Plan }
 import ./query
 import ./rows { BadRow }
@@ -49,33 +52,91 @@ PackOptions is cli.Cli { out as "-o --out FILE" }
 // What's wrong with one of the files that the user named.
 data BadFile { name: Text, reason: Text }
 
-const byte_order_mark = "\u{feff}"
-const block_size = 64 * 1024
+// A block and its stations stay in a core's cache.
+const block_size = 256 * 1024
+const plan_block_size = 32 * 1024
 
-// Passes on the input in blocks of whole lines.
-fn each_block<E>(take input: io.Reader, add: fn([u8]) fails E | io.Error) {
-  _ = input.fill(byte_order_mark.size)
-  if input.buffered().starts_with(byte_order_mark) { input.skip(byte_order_mark.size) }
+// A smaller file is read before other cores could start.
+const min_size_for_cores = 2 * block_size
 
-  var wanted = block_size
-  while input.fill(wanted) >= wanted {
-    size = (input.buffered().find_last('\n') else -1) + 1
-    add(input.buffered()[..size])
-    input.skip(size)
-    wanted = max(block_size, 2 * input.buffered().size)
+// The system keeps large writes in large pages, which a search then reads faster.
+const write_size = 1024 * 1024
+
+// Without a writer, the whole file stays in the packer.
+type Packing { packer: Packer, output: file_changes.Writer? }
+
+fn Packing.save_some(edit self) {
+  if edit @output is some(output) {
+    @packer.file.save_pieces(write_size, bytes => output.add(bytes))
   }
-
-  add(input.buffered())
 }
 
-fn read_wells(file: cli.File) -> Wells {
-  var reader = surveys.Reader.new()
-  {
-    each_block(io.reader(file.path()), text => reader.add_text(text))
-    reader.finish()
-  } catch BadRow(row) {
-    fail BadFile { name: file.text(), reason: "{row}" }
+fn Packing.add_text(edit self, text: [u8]) {
+  @packer.add_text(text)
+  @save_some()
+}
+
+fn read_surveys(input: io.File, take output: file_changes.Writer?) -> Packing {
+  var packing = Packing { packer: Packer(), output }
+  stat = input.stat()
+  if stat.kind is not :file or stat.size < min_size_for_cores {
+    blocks.read_each(input, block_size, text => packing.add_text(text))
+    return packing
   }
+
+  var start = 0
+  while start < stat.size and packing.packer.reader.header() is none {
+    packing.add_text(blocks.read_at(input, start, block_size).text())
+    start += block_size
+  }
+
+  header = copy (packing.packer.reader.header() else return packing)
+  offsets =
+    List.filled_by(max(0, stat.size - start).ceil_div(block_size), n => start + n * block_size)
+  read = cores.fold(
+    offsets,
+    :in_order,
+    packing,
+    at => (at, packer.pack_block(blocks.read_at(input, at, block_size).text(), header)),
+    (edit so_far, take next) => {
+      (at, block) = take next
+      if so_far.packer.reader.is_mid_row() {
+        so_far.add_text(blocks.read_at(input, at, block_size).text())
+      } else {
+        so_far.packer.add_block(block)
+        so_far.save_some()
+      }
+    },
+  )
+
+  // The blocks only fit together if they came from the same file.
+  if input.stat() != stat { fail input.error(:changed) }
+  read
+}
+
+// Writes the file as the surveys are read. Returns none, having read nothing, if that can't be done
+// at this path, as for a device.
+fn pack_as_read(input: io.File, output: Path) -> Summary? {
+  var summary: Summary? = none, has_begun = false
+  file_changes.save_by_writer(output, (edit writer) => {
+    has_begun = true
+    Packing { packer: filled, output: lent } = read_surveys(input, writer.take())
+    writer = lent else panic("the writer is only lent")
+    (rest, totals) = filled.finish()
+    writer.add(rest)
+    summary = totals
+  }) catch io.Error(error) {
+    if has_begun { fail error }
+  }
+
+  summary
+}
+
+fn pack_in_memory(input: io.File, output: Path) -> Summary {
+  Packing { packer: filled, .. } = read_surveys(input, none)
+  (file, summary) = filled.finish()
+  io.save(output, file)
+  summary
 }
 
 fn pack(input: cli.File, output: cli.File) {
@@ -83,17 +144,27 @@ fn pack(input: cli.File, output: cli.File) {
     fail BadFile { name: output.text(), reason: "the packed file would replace the surveys" }
   }
 
-  wells = read_wells(input)
-  file = builder.encode(wells)
-  io.save(output.path(), file)
+  file = io.open(input.path())
+  summary = (pack_as_read(file, output.path())
+      else pack_in_memory(file, output.path())) catch BadRow(row) {
+    fail BadFile { name: input.text(), reason: "{row}" }
+  }
+
   io.write_stdout(
-    "Packed {wells.surveyed.size} surveyed and {wells.unsurveyed.size} unsurveyed wells "
-      + "into {file.size} bytes.\n"
+    "Packed {summary.surveyed_count} surveyed and {summary.unsurveyed_count} unsurveyed wells "
+      + "into {summary.size} bytes.\n"
   )
 }
 
 fn read_plan(file: cli.File) -> Bore {
-  wells = read_wells(file)
+  var reader = surveys.Reader()
+  wells = {
+    blocks.read_each(io.open(file.path()), plan_block_size, text => reader.add_text(text))
+    reader.wells()
+  } catch BadRow(row) {
+    fail BadFile { name: file.text(), reason: "{row}" }
+  }
+
   if wells.surveyed.size != 1 or not wells.unsurveyed.is_empty() {
     fail BadFile { name: file.text(), reason: "a plan must be one well, with two stations or more" }
   }

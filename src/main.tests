@@ -157,3 +157,30 @@ test "a file from the first release gives the same report as a new one" with sce
     expect printed == run_command("near new plan.csv --within 30")
   })
 }
+
+// Every row has a note of two lines, the second of which looks like a row. So some blocks start
+// inside a quote.
+fn large_csv() -> Text {
+  var text = "well,radius,depth,east,north,elevation,note\n", count = 0
+  note = "\"{"a".repeat(2000)}\nGhost,,,,,,{"b".repeat(2000)}\""
+  while text.size < min_size_for_cores + 3 * block_size {
+    text.add("W{count / 100},1,{count},{count / 100},0,{-count},{note}\n")
+    count += 1
+  }
+
+  text
+}
+
+test "a large file is read on several cores, and its lines are still counted" with scenarios {
+  with_tool(() => {
+    text = large_csv()
+    write_file("large.csv", text)
+    expect run_command("pack large.csv -o field").stdout.starts_with("Packed 4 surveyed and 0 un")
+    expect run_command("near field plan.csv --within 0").stdout.contains("or less: 3 of 4")
+
+    write_file("large.csv", text + "W0,1,99,0,0,0,\n")
+    line = text.count("\n") + 1
+    expect run_command("pack large.csv -o field")
+      == refused("large.csv: line {line}: depth isn't greater than on this well's last row")
+  })
+}

@@ -1,6 +1,5 @@
 import crc
 import random
-import ./builder
 import ./geometry { max_length }
 import ./old_writer
 import ./samples
@@ -13,7 +12,7 @@ fn sample_wells(count: Size) -> bores.Wells {
 
 fn sample_file(version: Int, count: Size) -> List<u8> {
   wells = sample_wells(count)
-  if version == 1 { old_writer.encode(wells) } else { builder.encode(wells) }
+  if version == 1 { old_writer.encode(wells) } else { samples.encode(wells) }
 }
 
 fn sample_plan() -> Plan {

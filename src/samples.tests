@@ -2,8 +2,12 @@
 
 import random
 import ./bores { Bore, Location, Station, Unsurveyed, Well, Wells }
-import ./geometry { Point }
+import ./builder { Builder, Runs }
+import ./geometry { Length, Point }
+import ./packed
 import ./roster { Roster }
+import ./run_writer { RunWriter }
+import ./source { Source }
 
 // A path that wanders down from somewhere in a square that's `width` across, on a real map grid.
 // It takes steps of about a tenth of that, and may turn level or climb.
@@ -135,4 +139,48 @@ pub fn untidy_csv(edit rng: random.Rng) -> List<u8> {
   if rng.below(10) < oddness { text[rng.below(text.size)] = 0xff }
   text.truncate(text.size - rng.below(3))
   text
+}
+
+pub fn encode(wells: Wells) -> List<u8> {
+  var all = Runs(), writer = RunWriter(), file = Builder()
+  for well in wells.surveyed {
+    all.add(edit writer, well.name, well.bore.radius, well.bore.stations)
+  }
+
+  file.add(all)
+  file.finish(wells.surveyed.size, wells.unsurveyed)
+  file.into_unsaved()
+}
+
+// Puts each well together again from its runs, which are in order of depth if its stations are.
+pub fn unpack_all(file: [u8]) -> Wells {
+  stored = Source.loaded(file.list())
+  opened = packed.open(stored)
+  var pieces = List<(Text, Length, List<Station>)>()
+  for leaf in opened.tree.find(_ => true) {
+    var stations = List<Station>()
+    (name, radius) = opened.read_run(leaf, edit stations)
+    pieces.push((name, radius, stations))
+  }
+
+  pieces.sort_by(((name, _, run)) => (name[..], run[0].depth))
+  var surveyed = List<Well>()
+  for (name, radius, run) in pieces {
+    if edit surveyed.last() is some(well) and well.name == name {
+      expect well.bore.radius == radius and well.bore.stations.last() == run[0]
+      well.bore.stations.extend(run[1..])
+    } else {
+      surveyed.push(Well { name, bore: Bore { radius, stations: run } })
+    }
+  }
+
+  expect opened.surveyed_count == surveyed.size
+  Wells { surveyed, unsurveyed: wells_of(opened.unsurveyed_wells()) }
+}
+
+pub fn in_file_order(wells: Wells) -> Wells {
+  Wells {
+    surveyed: wells.surveyed.sorted_by(well => copy well.name),
+    unsurveyed: wells.unsurveyed.sorted_by(well => (well.location is none, copy well.name)),
+  }
 }

@@ -1,6 +1,5 @@
 import random
 import ./bores { Bore, Well, Wells, segment_at }
-import ./builder
 import ./geometry { Point, max_length }
 import ./samples
 import ./source { Source }
@@ -12,7 +11,7 @@ fn search_file(stored: Source, planned: Bore, within: Length) -> List<Nearby> {
   nearby_wells(found, planned.radius)
 }
 
-fn pack(surveyed: [Well]) -> Source { :loaded(builder.encode(Wells { surveyed, unsurveyed: [] })) }
+fn pack(surveyed: [Well]) -> Source { :loaded(samples.encode(Wells { surveyed, unsurveyed: [] })) }
 
 fn search(surveyed: [Well], planned: Bore, within: Length) -> List<Nearby> {
   search_file(pack(surveyed), planned, within)

@@ -3,21 +3,37 @@
 
 import ./batches { Batch, Content, Scanner }
 import ./bores { Bore, Location, Station, Unsurveyed, Well, Wells }
-import ./geometry { Length }
-import ./rows { BadRow, Problem }
+import ./geometry { Length, Point }
+import ./rows { BadRow, Header, Problem }
+
+// A well's latest stations. If `has_more`, there were others above them.
+pub data Track { radius: Length, stations: List<Station> = [], has_more: Bool = false }
+
+// Forgets the stations so far, of which this is the last.
+pub fn Track.go_on_from(edit self, last: Station) { (@stations, @has_more) = ([last], true) }
 
 // What the rows so far say of one well.
-type Draft = depthless(Location?) | started(radius: Length, stations: List<Station>)
+type Draft = depthless(Location?) | started(Track)
 
 pub unique type Reader { scanner: Scanner, line_count: Size = 0, drafts: Map<Text, Draft> }
 
 pub fn Reader.new() -> Reader { Reader { scanner: Scanner(none), drafts: Map() } }
 
+pub fn Reader.header(self) -> read Header? { @scanner.header }
+
+pub fn Reader.is_mid_row(self) -> Bool { @scanner.is_mid_row() }
+
 // The text has to be whole lines, though the file's last may have no ending.
-pub fn Reader.add_text(edit self, text: [u8]) {
-  batch = @scanner.scan(text)
-  for piece in batch.pieces {
-    add_piece(edit @drafts, batch.name_of(piece), piece.content, batch.stations) catch problem {
+pub fn Reader.scan(edit self, text: [u8]) -> Batch { @scanner.scan(text) }
+
+// Checks each piece, and has `join` add its stations to its well's track. `join` is also given the
+// piece's number and the well's name.
+pub inline fn Reader.add_batch(edit self, batch: Batch, join: fn(Int, Str, [Station], edit Track)) {
+  for n, piece in batch.pieces {
+    name = batch.name_of(piece)
+    add_piece(edit @drafts, name, piece.content, batch.stations, (stations, edit track) => {
+      join(n, name, stations, edit track)
+    }) catch problem {
       fail BadRow { line: @line_count + piece.line, problem }
     }
   }
@@ -26,45 +42,62 @@ pub fn Reader.add_text(edit self, text: [u8]) {
   @line_count += batch.line_count
 }
 
-fn add_piece(edit drafts: Map<Text, Draft>, name: Str, content: Content, all: [Station]) {
-  :surveyed(given_radius, first, end) = content else {
+inline fn add_piece(
+  edit drafts: Map<Text, Draft>,
+  name: Str,
+  content: Content,
+  all: [Station],
+  join: fn([Station], edit Track),
+) {
+  :surveyed(radius, first, end) = content else {
     if drafts.has(name) { fail Problem.depthless_row_is_not_alone }
     if content is :half_located(missing) { fail Problem.empty(missing) }
     if content is :depthless(location) { drafts[name] = :depthless(location) }
     return
   }
 
-  edit draft = drafts.get(name) else {
-    drafts[name] = :started(given_radius else fail Problem.empty(:radius), all[first..end].list())
-    return
+  edit draft = drafts.get_or_insert_by(name, () => {
+    :started(Track { radius: radius else fail Problem.empty(:radius) })
+  })
+
+  :started(track) = edit draft else fail Problem.depthless_row_is_not_alone
+  if radius is some(repeated) and repeated != track.radius { fail Problem.radius_changed }
+  if track.stations.last() is some(above) and all[first].depth <= above.depth {
+    fail Problem.not_deeper
   }
 
-  :started(radius, stations) = edit draft else fail Problem.depthless_row_is_not_alone
-  if given_radius is some(repeated) and repeated != radius { fail Problem.radius_changed }
-  if stations.last() is some(above) and all[first].depth <= above.depth { fail Problem.not_deeper }
-  stations.extend(all[first..end])
+  join(all[first..end], edit track)
 }
 
-// Returns the wells in the order of their first rows.
-pub fn Reader.finish(take self) -> Wells {
+// Passes on the surveyed wells and returns the others, each in the order of their first rows. One
+// station doesn't say where a well goes, so such a well counts as unsurveyed.
+pub fn Reader.finish(take self, add_surveyed: fn(take Text, take Track)) -> List<Unsurveyed> {
   @scanner.end(@line_count)
-  sort_out(take @drafts)
-}
-
-// One station doesn't say where a well goes, so such a well counts as unsurveyed.
-fn sort_out(take drafts: Map<Text, Draft>) -> Wells {
-  var wells = Wells { surveyed: [], unsurveyed: [] }
-  for name, draft in take drafts {
+  var unsurveyed = List<Unsurveyed>()
+  for name, draft in take @drafts {
     match take draft {
-      :started(radius, stations) if stations.size >= 2 =>
-        wells.surveyed.push(Well { name, bore: Bore { radius, stations } })
-      :started(_, stations) => {
-        location = Location { east: stations[0].point.east, north: stations[0].point.north }
-        wells.unsurveyed.push(Unsurveyed { name, location })
+      :started(track) if track.has_more or track.stations.size >= 2 => add_surveyed(name, track)
+      :started(track) => {
+        Point { east, north, .. } = track.stations[0].point
+        unsurveyed.push(Unsurveyed { name, location: Location { east, north } })
       }
-      :depthless(location) => wells.unsurveyed.push(Unsurveyed { name, location })
+      :depthless(location) => unsurveyed.push(Unsurveyed { name, location })
     }
   }
 
-  wells
+  unsurveyed
+}
+
+// The next two keep every station, as for a plan.
+pub fn Reader.add_text(edit self, text: [u8]) {
+  @add_batch(@scan(text), (_, _, stations, edit track) => track.stations.extend(stations))
+}
+
+pub fn Reader.wells(take self) -> Wells {
+  var surveyed = List<Well>()
+  unsurveyed = @finish((take name, take track) => {
+    surveyed.push(Well { name, bore: Bore { radius: track.radius, stations: track.stations } })
+  })
+
+  Wells { surveyed, unsurveyed }
 }

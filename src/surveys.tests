@@ -8,7 +8,7 @@ const header = "well,radius,depth,east,north,elevation\n"
 fn parse_in_blocks(text: [u8], lines_per_block: Size) -> Wells {
   var reader = Reader.new()
   for lines in text.split_inclusive('\n').chunks(lines_per_block) { reader.add_text(concat(lines)) }
-  reader.finish()
+  reader.wells()
 }
 
 fn parse(text: Str) -> Wells { parse_in_blocks(text, 1000) }

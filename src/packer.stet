@@ -1,0 +1,111 @@
+// Turns blocks of CSV into a packed file. Most wells lie whole inside a block, and are packed by
+// the core that reads it. The rest are joined up as the blocks are added in order.
+
+import ./batches { Batch, Piece, Scanner }
+import ./bores { Station }
+import ./builder { Builder, Runs }
+import ./rows { Header }
+import ./run_writer { RunWriter }
+import ./runs { max_segments }
+import ./surveys { Reader, Track }
+
+// Fewer stations than this are kept until the file ends, in case their well has more.
+const min_stations = 32
+
+// `runs` has the pieces that are marked in `is_packed`, and the batch has only their two ends.
+// `unfinished` has the lines of a last row whose quote is still open.
+pub type PackedBlock { batch: Batch, is_packed: List<Bool>, runs: Runs, unfinished: List<u8> }
+
+// Packs a block on the guess that it starts between two rows.
+pub fn pack_block(text: [u8], header: Header) -> PackedBlock {
+  var scanner = Scanner(header), batch = scanner.scan(text), unfinished = List<u8>()
+  if batch.bad_row is none {
+    unfinished.extend(text[batch.unfinished_at..])
+    batch.line_count = batch.finished_lines
+  }
+
+  PackedBlock { ..pack_batch(batch), unfinished }
+}
+
+fn pack_batch(take batch: Batch) -> PackedBlock {
+  var all = Runs(), writer = RunWriter(), kept = List<Station>()
+  var is_packed = List.filled(batch.pieces.size, false)
+  for n in 0..batch.pieces.size {
+    :surveyed(radius, first, end) = batch.pieces[n].content else continue
+    stations = batch.stations[first..end]
+    start = kept.size
+
+    // The first and last pieces are likely to be parts of wells.
+    if radius is some(known) and stations.size >= min_stations and 0 < n < batch.pieces.size - 1 {
+      all.add(edit writer, batch.name_of(batch.pieces[n]), known, stations)
+      kept.extend([stations[0], stations[stations.size - 1]])
+      is_packed[n] = true
+    } else {
+      kept.extend(stations)
+    }
+
+    batch.pieces[n].content = :surveyed(radius, start, kept.size)
+  }
+
+  batch.stations = kept
+  PackedBlock { batch, is_packed, runs: all, unfinished: [] }
+}
+
+pub unique type Packer { pub readonly reader: Reader, pub file: Builder, writer: Box<RunWriter> }
+
+pub fn Packer.new() -> Packer {
+  Packer { reader: Reader(), file: Builder(), writer: Box.of(RunWriter()) }
+}
+
+// The text has to be whole lines, though the file's last may have no ending.
+pub fn Packer.add_text(edit self, text: [u8]) { @add(pack_batch(@reader.scan(text))) }
+
+// If the reader is in the middle of a row, the block's guess was wrong, so use `add_text` instead.
+pub fn Packer.add_block(edit self, take block: PackedBlock) {
+  require not @reader.is_mid_row()
+
+  unfinished = block.unfinished.take()
+  @add(block)
+  if not unfinished.is_empty() { @add_text(unfinished) }
+}
+
+fn Packer.add(edit self, take block: PackedBlock) {
+  @reader.add_batch(block.batch, (n, name, stations, edit track) => {
+    if block.is_packed[n] {
+      track.stations.push(stations[0])
+      if track.stations.size >= 2 {
+        block.runs.add(edit @writer, name, track.radius, track.stations)
+      }
+
+      track.go_on_from(stations[1])
+      return
+    }
+
+    track.stations.extend(stations)
+    may_go_on = n == block.batch.pieces.size - 1
+    if track.stations.size >= if may_go_on { max_segments } else { min_stations } {
+      block.runs.add(edit @writer, name, track.radius, track.stations)
+      track.go_on_from(stations[stations.size - 1])
+    }
+  })
+
+  @file.add(block.runs)
+}
+
+pub data Summary { surveyed_count: Size, unsurveyed_count: Size, size: Size }
+
+// Returns the part of the file that hasn't been saved.
+pub fn Packer.finish(take self) -> (List<u8>, Summary) {
+  Packer { reader, file: started, writer: scratch } = take self
+  var file = started, writer = scratch, rest = Runs(), surveyed_count = 0
+  unsurveyed = reader.finish((name, track) => {
+    rest.add(edit writer, name, track.radius, track.stations)
+    surveyed_count += 1
+  })
+
+  unsurveyed_count = unsurveyed.size
+  file.add(rest)
+  file.finish(surveyed_count, unsurveyed)
+  summary = Summary { surveyed_count, unsurveyed_count, size: file.size() }
+  (file.into_unsaved(), summary)
+}

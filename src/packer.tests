@@ -1,0 +1,65 @@
+import crc
+import random
+import ./bores { Wells }
+import ./plain_surveys
+import ./rows { BadRow }
+import ./samples
+
+// Does what main does with a large file, with blocks of a few lines.
+fn pack_and_unpack(text: [u8], lines_per_block: Size) -> Wells {
+  var packer = Packer(), file = List<u8>()
+  for lines in text.split_inclusive('\n').chunks(lines_per_block) {
+    if packer.reader.header() is some(header) and not packer.reader.is_mid_row() {
+      packer.add_block(pack_block(concat(lines), header))
+    } else {
+      packer.add_text(concat(lines))
+    }
+
+    packer.file.save_pieces(100, piece => file.extend(piece))
+  }
+
+  (rest, summary) = packer.finish()
+  file.extend(rest)
+  expect file.load_le32(file.size - 4) == crc.crc32c(0, file[..file.size - 4])
+  wells = samples.unpack_all(file)
+  expect summary == Summary {
+    surveyed_count: wells.surveyed.size,
+    unsurveyed_count: wells.unsurveyed.size,
+    size: file.size,
+  }
+
+  wells
+}
+
+type Outcome = accepted(Wells) | refused(BadRow)
+
+fn check(text: [u8], block_sizes: [Size]) {
+  expected = Outcome.accepted(samples.in_file_order(plain_surveys.parse(text))) catch row {
+    Outcome.refused(row)
+  }
+
+  for size in block_sizes {
+    found = Outcome.accepted(pack_and_unpack(text, size)) catch BadRow(row) { :refused(row) }
+    expect found == expected
+  }
+}
+
+test "packs what the plain reader reads, however the lines are cut into blocks" (seed: u32) {
+  var rng = random.new(seed)
+  check(samples.untidy_csv(edit rng), [2, 50, 1000])
+}
+
+type PieceSize = Int where 1 <= it <= 3 * max_segments / 2
+
+test "joins pieces of any size, packed or not" (pieces: [(Bool, Bool, PieceSize); 5]) {
+  var text = "well,radius,depth,east,north,elevation\n", depth = 0, names = Set<Bool>()
+  for n, (is_first_well, has_radius, size) in pieces {
+    radius = if names.add(is_first_well) or has_radius { "2" } else { "" }
+    for _ in 0..size {
+      depth += 1
+      text.add("{is_first_well},{radius},{depth},{n},0,{-depth}\n")
+    }
+  }
+
+  check(text, [100, 2000])
+}
