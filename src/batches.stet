@@ -46,9 +46,13 @@ pub fn Scanner.new(take header: Header?) -> Scanner {
 
 pub fn Scanner.is_mid_row(self) -> Bool { @quoted.is_mid_row() }
 
+// Rows on a real map grid are longer than this.
+const short_row_size = 40
+
 // The text has to be whole lines, though the file's last may have no ending.
 pub fn Scanner.scan(edit self, text: [u8]) -> Batch {
   var batch = Batch {}, at = 0, cells = List<Str>(), quick: QuickRows? = none
+  batch.stations.reserve(text.size / short_row_size)
   while at < text.size {
     start = at
     end = start + text[start..].find_or_end('\n')

@@ -38,9 +38,9 @@ pub fn bounds_of(stations: [Station], radius: Length) -> Bounds {
 
   claim every station in stations { result.holds(Bounds.around(station.point, radius)) }
 
-  var all = Bounds.around(stations[0].point, radius)
-  for station in stations { all = all.union(Bounds.around(station.point, radius)) }
-  all
+  var all = Bounds.around(stations[0].point, 0)
+  for station in stations { all = all.union(Bounds.around(station.point, 0)) }
+  all.grown_by(radius)
 }
 
 pub data Well { name: Text, bore: Bore }

@@ -62,7 +62,7 @@ pub fn Builder.into_unsaved(take self) -> List<u8> { take @unsaved }
 pub fn Builder.finish(edit self, surveyed_count: Size, take unsurveyed: List<Unsurveyed>) {
   runs_end = @size()
   tree.arrange(edit @leaves, leaf => leaf.bounds)
-  tree.put(edit @unsaved, @leaves.map(leaf => leaf.bounds))
+  tree.put(edit @unsaved, @leaves, leaf => leaf.bounds)
   columns.put(edit @unsaved, @leaves, leaf => leaf.start)
   put_count(edit @unsaved, surveyed_count)
   roster.put(edit @unsaved, unsurveyed)

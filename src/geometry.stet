@@ -37,6 +37,17 @@ pub fn Bounds.around(point: Point, radius: Length) -> Bounds {
   }
 }
 
+// The box has to be one around points, with no radius yet.
+pub fn Bounds.grown_by(self, radius: Length) -> Bounds {
+  require Bounds.around(Point { east: 0, north: 0, elevation: 0 }, max_length).holds(self)
+
+  Bounds {
+    east: Span { low: @east.low - radius, high: @east.high + radius },
+    north: Span { low: @north.low - radius, high: @north.high + radius },
+    elevation: Span { low: @elevation.low - radius, high: @elevation.high + radius },
+  }
+}
+
 fn Span.union(self, other: Span) -> Span {
   Span { low: min(@low, other.low), high: max(@high, other.high) }
 }

@@ -10,14 +10,14 @@ import ./tree
 
 const signature = "OLDBORE\u{1}"
 
-type Leaf { well: Size, run: [Station], bounds: Bounds }
+type Leaf { well: Size, run: List<Station>, bounds: Bounds }
 
 pub fn encode(wells: Wells) -> List<u8> {
   var leaves = cut_into_runs(wells.surveyed)
   tree.arrange(edit leaves, leaf => leaf.bounds)
 
   var output = copy signature.bytes
-  tree.put(edit output, leaves.map(leaf => leaf.bounds))
+  tree.put(edit output, leaves, leaf => leaf.bounds)
   records.put(
     edit output,
     leaves,

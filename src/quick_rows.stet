@@ -13,6 +13,7 @@ import ./rows { Column, Header }
 // A tail has to fit in this many bytes, with its line ending.
 const window = 64
 type Window = [u8; window]
+type Offset = u8 where it < window
 
 const number_columns: [Column; 4] = [:depth, :east, :north, :elevation]
 
@@ -23,14 +24,15 @@ const max_digits = 15
 // A tail has this shape if no byte's exclusive or with `pattern` is above its `limit`. That also
 // turns each digit into its value. `sources` says which byte each place of each number comes from.
 //
-// A number in metres is its digits over its divisor, which has its sign. If no number has more than
-// three decimals, it's quicker to multiply by its factor, which gives whole millimetres.
+// A number is the digits in its places over its divisor, which has its sign.
+//
+// Most numbers have at most 9 digits and then 3 decimals. Those are lined up as millimetres.
+// If a shape has any other, it `needs_rounding`.
 data Shape {
   pattern: Window,
   limit: Window,
-  sources: Window,
+  sources: [Offset; window],
   divisors: [F64; 4],
-  factors: [i16; 4] = [0; 4],
   needs_rounding: Bool = false,
 }
 
@@ -121,38 +123,38 @@ inline fn Shape.fits(self, tail: Window) -> Bool {
 inline fn Shape.station(self, tail: Window) -> Station? {
   var values = [u8(0); window], digits = [u8(0); window]
   for k in 0..window { values[k] = tail[k] ^ @pattern[k] }
-  for k in 0..window { digits[k] = values[Int(@sources[k] & 63)] }
+  for k in 0..window { digits[k] = values[Int(@sources[k])] }
 
-  var twos = [i16(0); 32], fours = [i32(0); 16], eights = [i32(0); 8], numbers = [0; 4]
+  var twos = [i16(0); 32], fours = [i32(0); 16]
   for k in 0..32 { twos[k] = i16(digits[2 * k]) * 10 + i16(digits[2 * k + 1]) }
   for k in 0..16 { fours[k] = i32(twos[2 * k]) * 100 + i32(twos[2 * k + 1]) }
-  for k in 0..8 { eights[k] = fours[2 * k] *% 10_000 +% fours[2 * k + 1] }
+  if @needs_rounding { return @rounded_station(fours) }
+
+  var numbers = [0; 4]
   for k in 0..4 {
-    numbers[k] = Int(eights[2 * k]) * 100_000_000 + Int(eights[2 * k + 1])
+    size =
+      Int(fours[4 * k + 1]) * 100_000_000 + Int(fours[4 * k + 2]) * 10_000 + Int(fours[4 * k + 3])
+    numbers[k] = if @divisors[k] < 0.0 { -size } else { size }
   }
 
-  if @needs_rounding { return @rounded_station(numbers) }
-  station_at(
-    numbers[0] * @factors[0],
-    numbers[1] * @factors[1],
-    numbers[2] * @factors[2],
-    numbers[3] * @factors[3],
-  )
+  station_at(numbers[0], numbers[1], numbers[2], numbers[3])
 }
 
 // Gives what `metres.parse` would, since dividing two exact floats gives the nearest to the
 // decimal.
-inline fn Shape.rounded_station(self, numbers: [Int; 4]) -> Station? {
-  var rounded = [0.0; 4]
+inline fn Shape.rounded_station(self, fours: [i32; 16]) -> Station? {
+  var numbers = [0.0; 4]
   for k in 0..4 {
-    rounded[k] = (F64(numbers[k]) / @divisors[k] * 1000.0).round()
+    high = F64(fours[4 * k]) * 1e12 + F64(fours[4 * k + 1]) * 1e8
+    digits = high + (F64(fours[4 * k + 2]) * 1e4 + F64(fours[4 * k + 3]))
+    numbers[k] = (digits / @divisors[k] * 1000.0).round()
   }
 
   station_at(
-    try rounded[0].to_int(),
-    try rounded[1].to_int(),
-    try rounded[2].to_int(),
-    try rounded[3].to_int(),
+    try numbers[0].to_int(),
+    try numbers[1].to_int(),
+    try numbers[2].to_int(),
+    try numbers[3].to_int(),
   )
 }
 
@@ -197,31 +199,27 @@ fn QuickRows.shape_of(self, bytes: [u8]) -> Shape? {
     (start, count) = (start + cell.size + 1, count + 1)
   }
 
-  for k, divisor in shape.divisors {
-    shape.factors[k] = i16((1000.0 / divisor).to_int() else panic("a divisor is a power of ten"))
-    if divisor.abs() > 1000.0 { shape.needs_rounding = true }
-  }
-
   if count == @cell_count { shape } else { none }
 }
 
 // Notes where a number's digits are, or returns false if it has more than a minus, digits and a
 // point.
 fn Shape.place(edit self, number: Int, cell: [u8], start: Int) -> Bool {
-  var count = 0, scale = 1.0, has_point = false
-  for k, byte in reverse cell {
-    if byte.is_digit() and count < max_digits {
-      count += 1
-      scale *= 10.0
-      @sources[(number + 1) * places - count] = u8(start + k)
-    } else if byte == '.' and not has_point {
-      (@divisors[number], has_point) = (scale, true)
-    } else if byte == '-' and k == 0 {
-      @divisors[number] = -@divisors[number]
-    } else {
-      return false
-    }
+  sign_size = Int(cell.starts_with("-"))
+  point = cell.find_or_end('.')
+  (whole, decimals) = (point - sign_size, max(0, cell.size - point - 1))
+  zeros = max(0, 3 - decimals)
+  if whole + decimals == 0 or whole + decimals + zeros > max_digits { return false }
+  if whole > 9 or decimals > 3 { @needs_rounding = true }
+  @divisors[number] = F64((1 - 2 * sign_size) * Int(10).pow(decimals + zeros))
+
+  var place = (number + 1) * places - zeros - decimals - whole
+  for k in sign_size..cell.size {
+    if k == point { continue }
+    if not cell[k].is_digit() { return false }
+    @sources[place] = u8(start + k)
+    place += 1
   }
 
-  count > 0
+  true
 }

@@ -7,6 +7,7 @@
 // The last level has a box for each leaf, and each level above has one for every 8 below it. The
 // children of box n are boxes 8n to 8n + 7 of the next level, so the tree needs no pointers.
 
+import parallel
 import sorted
 import ./fields { Damaged, put_count, put_signed }
 import ./geometry { Bounds, Edge, Span }
@@ -15,12 +16,13 @@ import ./source { Region }
 
 const fanout = 8
 const box_size = 6
+const min_leaves_for_cores = 4000
 
 pub type Tree { pub readonly leaf_count: Size, root: Bounds?, levels: List<Region> }
 
 // Orders the leaves so that those that will share a parent lie close together. A search finds what
 // it should in any order, so this only matters for speed.
-pub fn arrange<T>(edit leaves: [T], bounds_of: fn(T) -> Bounds) {
+pub fn arrange<T: Owned>(edit leaves: [T], bounds_of: pure fn(T) -> Bounds) {
   if leaves.size <= fanout { return }
 
   // The cut has to fall between two subtrees.
@@ -35,15 +37,25 @@ pub fn arrange<T>(edit leaves: [T], bounds_of: fn(T) -> Bounds) {
     bounds_of(a).along(axis).middle() < bounds_of(b).along(axis).middle()
   })
 
+  if leaves.size >= min_leaves_for_cores {
+    parallel.parts(
+      edit leaves,
+      [0, cut, leaves.size],
+      (_, edit half) => arrange(edit half, bounds_of),
+    )
+    return
+  }
+
   arrange(edit leaves[..cut], bounds_of)
   arrange(edit leaves[cut..], bounds_of)
 }
 
-pub fn put(edit output: List<u8>, take leaves: List<Bounds>) {
+pub fn put<T>(edit output: List<u8>, leaves: [T], bounds_of: fn(T) -> Bounds) {
   put_count(edit output, leaves.size)
   if leaves.is_empty() { return }
 
-  var levels = List<List<Bounds>>(), parents = leaves
+  var levels = List<List<Bounds>>()
+  var parents = leaves.chunks(fanout).map(siblings => union_of(siblings.map(bounds_of)))
   while parents.size > 1 {
     children = replace(edit parents, [])
     parents = children.chunks(fanout).map(siblings => union_of(siblings))
@@ -57,6 +69,10 @@ pub fn put(edit output: List<u8>, take leaves: List<Bounds>) {
   }
 
   for level in reverse levels { parents = put_level(edit output, level, parents) }
+  if leaves.size == 1 { return }
+  for index, leaf in leaves {
+    output.extend(quantize.pack(bounds_of(leaf), parents[index / fanout]))
+  }
 }
 
 fn union_of(boxes: [Bounds]) -> Bounds {

@@ -4,7 +4,7 @@ import ./source { Source }
 
 fn packed(leaves: List<Bounds>) -> List<u8> {
   var output = List<u8>()
-  put(edit output, leaves)
+  put(edit output, leaves, leaf => leaf)
   output
 }
 
