@@ -6,7 +6,7 @@
 
 import ./bores { Station }
 import ./geometry { Point }
-import ./vectors { Vector }
+import ./vectors { Vector, larger, smaller }
 
 // The floats' errors are at most this fraction of the size of the coordinates. A float is good to
 // 1e-16, so this is a thousand times what a distance loses, and still well under a micrometre.
@@ -30,7 +30,7 @@ data Vertex { place: Vector, sag: F64 }
 // `extent` is the largest coordinate of any of them.
 pub type Chords { vertices: List<Vertex>, pub readonly extent: F64 }
 
-pub fn Chords.new(stations: [Station], origin: Point) -> Chords {
+pub simd fn Chords.new(stations: [Station], origin: Point) -> Chords {
   require stations.size >= 2
 
   vertices = stations.map(station => {
@@ -38,18 +38,18 @@ pub fn Chords.new(stations: [Station], origin: Point) -> Chords {
   })
 
   var extent = 0.0
-  for vertex in vertices { extent = max(extent, vertex.place.extent()) }
+  for vertex in vertices { extent = larger(extent, vertex.place.extent()) }
   var chords = Chords { vertices, extent }
-  _ = chords.measure_sags(chords.whole())
+  if stations.size > 2 { _ = chords.measure_sags(chords.whole()) }
   chords
 }
 
 // A half's chord is no farther from the whole's than the middle station is.
-fn Chords.measure_sags(edit self, stretch: Stretch) -> F64 {
-  if stretch.is_segment() { return 0.0 }
+simd fn Chords.measure_sags(edit self, stretch: Stretch) -> F64 {
   (upper, lower) = stretch.halves()
   bend = @chord(stretch).distance_to(@vertices[stretch.middle()].place)
-  sag = bend + max(@measure_sags(upper), @measure_sags(lower))
+  above = if upper.is_segment() { 0.0 } else { @measure_sags(upper) }
+  sag = bend + larger(above, if lower.is_segment() { 0.0 } else { @measure_sags(lower) })
   @vertices[stretch.middle()].sag = sag
   sag
 }
@@ -84,7 +84,8 @@ pub inline fn Chord.gap(self, other: Chord) -> F64 {
   on_self = fraction(on_other * both + ahead, ours)
 
   across = offset.plus(other.along.scaled(on_other)).minus(@along.scaled(on_self))
-  apart = across.dot(offset) + min(0.0, across.dot(other.along)) - max(0.0, across.dot(@along))
+  apart =
+    across.dot(offset) + smaller(0.0, across.dot(other.along)) - larger(0.0, across.dot(@along))
   if apart > 0.0 { apart / across.length() } else { 0.0 }
 }
 

@@ -3,6 +3,7 @@
 import ./approach
 import ./bores { Location, Segment, Station, segment_at }
 import ./chords { Chords, Stretch, tolerance }
+import ./fields { Damaged }
 import ./geometry { Point }
 import ./hull { Hull }
 import ./vectors { Vector }
@@ -26,29 +27,64 @@ inline fn on_map(location: Location) -> Station {
   Station { depth: 0, point: Point { east: location.east, north: location.north, elevation: 0 } }
 }
 
-// Returns the whole millimetres that `approach.between` gives for the nearest segment. A quick
-// estimate settles that, unless it's within the floats' error of a place where the answer changes.
-pub inline fn Footprint.distance_to(edit self, location: Location) -> Size {
-  place = Vector.between(@stations[0].point, on_map(location).point)
-  estimate = if @hull.nearest_corner(location) is some(corner) {
-    Vector.between(on_map(corner).point, on_map(location).point).length()
-  } else {
-    @search(@chords.whole(), place, F64.infinity())
-  }
+// Locations are measured this many at a time, a stage at a time, so that most stages are vectors.
+const batch_size = 128
 
-  error = tolerance * (@chords.extent + estimate)
-  millimetres = whole_millimetres(estimate + error)
-  if millimetres == whole_millimetres(estimate - error) { return millimetres }
-  @measure(location, place, estimate + 2.0 * error)
+// For each number up to `count`, passes on the whole millimetres that `approach.between` gives from
+// that location to the nearest segment. A quick estimate settles that, unless it's within the
+// floats' error of a place where the answer changes.
+pub inline fn Footprint.measure_each(
+  edit self,
+  count: Size,
+  location_of: fn(Size) -> Location fails Damaged,
+  add: fn(Size, Size),
+) {
+  var east = [0.0; batch_size], north = [0.0; batch_size], squares = [0.0; batch_size]
+  var sectors = [i32(0); batch_size], least = [0.0; batch_size], most = [0.0; batch_size]
+  for first in 0..count by batch_size {
+    size = min(batch_size, count - first)
+    for k in 0..size {
+      location = location_of(first + k)
+      (east[k], north[k]) = (F64(location.east), F64(location.north))
+    }
+
+    for k in 0..batch_size { sectors[k] = @hull.sector_of(east[k], north[k]) }
+    for k in 0..size {
+      squares[k] = @hull.squared_distance(east[k], north[k], sectors[k]) else {
+        @search(@chords.whole(), @place_of(location_of(first + k)), F64.infinity()).powi(2)
+      }
+    }
+
+    for k in 0..batch_size {
+      estimate = squares[k].sqrt()
+      least[k] = whole_millimetres(estimate - @error_of(estimate))
+      most[k] = whole_millimetres(estimate + @error_of(estimate))
+    }
+
+    for k in 0..size {
+      add(
+        first + k,
+        if least[k] == most[k] {
+          most[k].to_int() else panic("any distance on the map fits")
+        } else {
+          @measure(location_of(first + k), squares[k].sqrt())
+        },
+      )
+    }
+  }
 }
+
+fn Footprint.place_of(self, location: Location) -> Vector {
+  Vector.between(@stations[0].point, on_map(location).point)
+}
+
+inline fn Footprint.error_of(self, estimate: F64) -> F64 { tolerance * (@chords.extent + estimate) }
 
 // Rounds to the nearest micrometre and then down, as an Approach does.
-inline fn whole_millimetres(distance: F64) -> Size {
-  max(0.0, distance + 0.0005).to_int() else panic("any distance on the map fits")
-}
+inline fn whole_millimetres(distance: F64) -> F64 { (distance + 0.0005).floor() }
 
 // Returns the distance to the stretch, if that's less than `best`.
-fn Footprint.search(self, stretch: Stretch, place: Vector, best: F64) -> F64 {
+simd fn Footprint.search(self, stretch: Stretch, place: Vector, best: F64) -> F64 {
   if stretch.is_segment() { return min(best, @least_distance(stretch, place)) }
   var (first, second) = stretch.halves()
   var to_first = @least_distance(first, place), to_second = @least_distance(second, place)
@@ -67,8 +103,9 @@ inline fn Footprint.least_distance(self, stretch: Stretch, place: Vector) -> F64
   @chords.chord(stretch).distance_to(place) - @chords.sag(stretch)
 }
 
-// Measures in full each segment that may be within `limit`.
-fn Footprint.measure(self, location: Location, place: Vector, limit: F64) -> Size {
+// Measures in full each segment that may be as near as the estimate.
+fn Footprint.measure(self, location: Location, estimate: F64) -> Size {
+  (place, limit) = (@place_of(location), estimate + 2.0 * @error_of(estimate))
   dot = Segment { top: on_map(location), bottom: on_map(location) }
   var distances = List<Size>()
   for first in 0..@stations.size - 1 {

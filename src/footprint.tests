@@ -2,19 +2,16 @@ import random
 import ./bores { Bore }
 import ./samples
 
-// Measures to every segment.
-fn plain_distance(planned: [Station], location: Location) -> Size {
-  flat = planned.map(at => on_map(Location { east: at.point.east, north: at.point.north }))
-  dot = Segment { top: on_map(location), bottom: on_map(location) }
-  distances = List.filled_by(flat.size - 1, n => approach.between(segment_at(flat, n), dot))
-  (distances.min() else panic("a plan has a segment")).millimetres()
-}
-
 fn check(planned: [Station], locations: [Location]) {
   var footprint = Footprint(planned)
-  for location in locations {
-    expect footprint.distance_to(location) == plain_distance(planned, location)
-  }
+  var found = List<(Int, Size)>()
+  footprint.measure_each(
+    locations.size,
+    n => locations[n],
+    (n, distance) => found.push((n, distance)),
+  )
+  expect found
+    == List.filled_by(locations.size, n => (n, samples.plain_map_distance(planned, locations[n])))
 }
 
 fn strewn(edit rng: random.Rng, center: Point, reach: Int) -> List<Location> {

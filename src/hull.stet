@@ -1,5 +1,5 @@
 // The convex hull of some places on the map. A distant place is almost always nearest to one of its
-// corners, and is then no nearer to anything inside it. Every test here is exact, in integers.
+// corners, and is then no nearer to anything inside it.
 
 import ./bores { Location }
 
@@ -7,9 +7,19 @@ import ./bores { Location }
 const max_steps = 24
 const sector_count = 256
 
+// A step on the map, in whole millimetres, which a float holds exactly.
+data Step { east: F64, north: F64 }
+
+fn step_between(from: Location, to: Location) -> Step {
+  Step { east: F64(to.east - from.east), north: F64(to.north - from.north) }
+}
+
+// A corner's place, and the edges to its two neighbors.
+data Corner { place: Step, ahead: Step, behind: Step }
+
 // The corners run counterclockwise. `guesses` has the corner where the last search in each
 // direction ended, which only affects speed.
-pub type Hull { corners: List<Location>, center: Location, guesses: [Size; sector_count] }
+pub type Hull { corners: List<Corner>, center: Step, guesses: [Size; sector_count] }
 
 // Uses Andrew's monotone chain.
 pub fn Hull.new(take places: List<Location>) -> Hull {
@@ -17,13 +27,23 @@ pub fn Hull.new(take places: List<Location>) -> Hull {
 
   places.sort_by(place => (place.east, place.north))
   places.dedup()
-  var corners = left_turns(places)
+  var outline = left_turns(places)
   places.reverse()
-  corners.append(left_turns(places))
-  if corners.is_empty() { corners.push(places[0]) }
+  outline.append(left_turns(places))
+  if outline.is_empty() { outline.push(places[0]) }
+
+  corners = List.filled_by(outline.size, n => Corner {
+    place: step_between(Location { east: 0, north: 0 }, outline[n]),
+    ahead: step_between(outline[n], outline[(n + 1) % outline.size]),
+    behind: step_between(outline[n], outline[(n + outline.size - 1) % outline.size]),
+  })
 
   (east, west) = (places[0], places[places.size - 1])
-  center = Location { east: (east.east + west.east) / 2, north: (east.north + west.north) / 2 }
+  center = Step {
+    east: F64(east.east + west.east) / 2.0,
+    north: F64(east.north + west.north) / 2.0,
+  }
+
   Hull { corners, center, guesses: [0; sector_count] }
 }
 
@@ -46,19 +66,31 @@ fn turns_left(a: Location, b: Location, c: Location) -> Bool {
   i128(b.east - a.east) * (c.north - a.north) > i128(b.north - a.north) * (c.east - a.east)
 }
 
-// Returns the point of the hull that's nearest to the target, if that's a corner and is soon found.
-pub inline fn Hull.nearest_corner(edit self, target: Location) -> Location? {
-  sector = sector_of(target.east - @center.east, target.north - @center.north)
+// Says roughly which way a place lies from the hull.
+pub inline fn Hull.sector_of(self, east: F64, north: F64) -> i32 {
+  (across, along) = (east - @center.east, north - @center.north)
+  turn = (1.0 + across / (across.abs() + along.abs() + 1.0)) * F64(sector_count / 4)
+  i32(
+    (if along < 0.0 { turn + F64(sector_count / 2) } else { turn }).to_int_clamped(
+      0,
+      sector_count - 1,
+    )
+  )
+}
+
+// Returns the square of the distance to the hull, if its nearest point is a corner and is soon
+// found.
+pub inline fn Hull.squared_distance(edit self, east: F64, north: F64, sector: Int) -> F64? {
   var at = @guesses[sector], came_from = -1
   for _ in 0..max_steps {
-    ahead = if at + 1 == @corners.size { 0 } else { at + 1 }
-    behind = if at == 0 { @corners.size - 1 } else { at - 1 }
-    next = if leads_toward(@corners[at], @corners[ahead], target) {
-      ahead
-    } else if leads_toward(@corners[at], @corners[behind], target) {
-      behind
+    corner = @corners[at]
+    target = Step { east: east - corner.place.east, north: north - corner.place.north }
+    next = if not leads_away(corner.ahead, target) {
+      if at + 1 == @corners.size { 0 } else { at + 1 }
+    } else if not leads_away(corner.behind, target) {
+      if at == 0 { @corners.size - 1 } else { at - 1 }
     } else {
-      return @corners[at]
+      return target.east * target.east + target.north * target.north
     }
 
     // The target lies beside the edge between these two.
@@ -70,15 +102,8 @@ pub inline fn Hull.nearest_corner(edit self, target: Location) -> Location? {
   none
 }
 
-// Whether setting out from a corner toward its neighbor brings the target nearer.
-inline fn leads_toward(corner: Location, neighbor: Location, target: Location) -> Bool {
-  i128(neighbor.east - corner.east) * (target.east - corner.east)
-      + i128(neighbor.north - corner.north) * (target.north - corner.north)
-    > 0
-}
-
-inline fn sector_of(east: Int, north: Int) -> Int {
-  half = sector_count / 2
-  eastward = F64(east) / F64(east.abs() + north.abs() + 1)
-  ((eastward + 1.0) * F64(half / 2)).to_int_clamped(0, half - 1) + half * Int(north < 0)
+// Whether the dot product is surely negative. Rounding can make two products tie, but it can't
+// reverse their order.
+inline fn leads_away(edge: Step, target: Step) -> Bool {
+  edge.east * target.east < -(edge.north * target.north)
 }

@@ -41,13 +41,42 @@ pub inline fn Page.add(edit self, text: Str) {
   @bytes[start..@size].copy_from(text)
 }
 
-pub inline fn Page.add_plain_name(edit self, name: Str, width: Int) {
-  @add(name)
-  _ = @advance(width - name.size)
+// Adds a row that has a plain name and a number. The name is part of a longer text, which usually
+// lets it be copied as one vector, with blanks in place of what follows it.
+pub inline fn Page.add_plain_row(
+  edit self,
+  names: [u8],
+  start: Int,
+  end: Int,
+  name_width: Int,
+  millimetres: Int,
+  width: Int,
+) {
+  at = @advance(name_width + gap + width + 1)
+  edit row = @bytes[at..@size]
+  if end - start <= 16 and start + 16 <= names.size and row.size >= 16 {
+    (from, to) = (names[start..start + 16], u8(end - start))
+    var cell = [u8(0); 16]
+    for k in 0..16 {
+      cell[k] = if u8(k) < to { from[k] } else { ' ' }
+    }
+
+    row[..16].copy_from(cell)
+  } else {
+    row[..end - start].copy_from(names[start..end])
+  }
+
+  metres.write(edit row[..row.size - 1], millimetres)
+  row[row.size - 1] = '\n'
 }
 
 pub fn Page.add_name(edit self, name: Str, width: Int) {
-  if is_plain(name) { return @add_plain_name(name, width) }
+  if is_plain(name) {
+    @add(name)
+    _ = @advance(width - name.size)
+    return
+  }
+
   cell = shown(name)
   @add(cell)
   _ = @advance(width - unicode.display_width(cell))

@@ -18,8 +18,17 @@ const thousandths: List<u32> = List.filled_by(1000, n => ".{n.zero_pad(3)}".byte
 
 // Writes what `format` returns at the end of the cell, which has to have room for it.
 pub inline fn write(edit cell: [u8], millimetres: Int) {
-  var at = cell.size - 4, whole = u64(millimetres.abs()) / 1000
-  cell.store_le32(at, thousandths[Int(u64(millimetres.abs()) % 1000)])
+  size = u64(millimetres.abs())
+  var at = cell.size - 4, whole = size / 1000
+  cell.store_le32(at, thousandths[Int(size % 1000)])
+
+  // The point that's written before three digits is covered by the next one.
+  while whole >= 1000 {
+    at -= 3
+    cell.store_le32(at - 1, thousandths[Int(whole % 1000)])
+    whole /= 1000
+  }
+
   loop {
     at -= 1
     cell[at] = '0' + u8(whole % 10)

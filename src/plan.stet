@@ -5,6 +5,7 @@ import ./approach { Approach }
 import ./bores { Bore, Station, bounds_of, segment_at }
 import ./chords { Chords, Stretch, tolerance }
 import ./geometry { Bounds, Length, squared }
+import ./vectors { larger }
 
 // A box is skipped only if it's this many millimetres too far. One is for the fraction that a
 // distance loses when it's rounded down, and the other is far more than the floats' error.
@@ -101,10 +102,10 @@ data Pair { plan: Stretch, well: Stretch, at_least: F64 }
 inline fn Comparison.pair(self, plan: Stretch, well: Stretch) -> Pair {
   gap = @plan.chords.chord(plan).gap(@chords.chord(well))
   millimetres = gap - @plan.chords.sag(plan) - @chords.sag(well) - @error
-  Pair { plan, well, at_least: 1000.0 * max(0.0, millimetres) + 0.5 }
+  Pair { plan, well, at_least: 1000.0 * larger(0.0, millimetres) + 0.5 }
 }
 
-fn Comparison.search(self, pair: Pair, edit closest: Closest) {
+simd fn Comparison.search(self, pair: Pair, edit closest: Closest) {
   if pair.at_least >= F64(closest.limit(@plan.shallowest[pair.plan.first])) { return }
   if pair.plan.is_segment() and pair.well.is_segment() {
     planned = segment_at(@plan.bore.stations, pair.plan.first)

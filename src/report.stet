@@ -43,15 +43,16 @@ pub fn nearby_section(wells: [Nearby], surveyed_count: Size, within: Length) -> 
   page.finish()
 }
 
-pub fn unsurveyed_section(wells: Roster, listing: Listing) -> List<u8> {
+pub simd fn unsurveyed_section(wells: Roster, listing: Listing) -> List<u8> {
   title = "Unsurveyed wells, which could not be checked: {listing.count}\n"
   if listing.count == 0 { return title.into_bytes() }
 
   are_plain = layout.is_plain(wells.names)
   var name_width = name_heading.size, width = map_heading.size
   for well in 0..wells.count() {
-    name = wells.name(well)
-    name_width = max(name_width, if are_plain { name.size } else { layout.width_of(name) })
+    (start, end) = wells.name_range(well)
+    name_width =
+      max(name_width, if are_plain { end - start } else { layout.width_of(wells.name(well)) })
   }
 
   if listing.get(max(0, wells.located_count() - 1)).map_distance is some(farthest) {
@@ -66,8 +67,13 @@ pub fn unsurveyed_section(wells: Roster, listing: Listing) -> List<u8> {
   page.end_line()
   for place in 0..listing.count {
     listed = listing.get(place)
-    name = wells.name(listed.well)
-    if are_plain { page.add_plain_name(name, name_width) } else { page.add_name(name, name_width) }
+    if are_plain and listed.map_distance is some(distance) {
+      (start, end) = wells.name_range(listed.well)
+      page.add_plain_row(wells.names, start, end, name_width, distance, width)
+      continue
+    }
+
+    page.add_name(wells.name(listed.well), name_width)
     match listed.map_distance {
       some(distance) => page.add_metres(distance, width)
       none => page.add_word("unknown", width)

@@ -54,6 +54,13 @@ test "nearby wells are laid out as the library would" (
 
 test "so are unsurveyed wells" (wells: List<Unsurveyed>) { _ = check_unsurveyed(wells) }
 
+test "so are plain names of any size" {
+  names = List.filled_by(each(1, 3, 20), n => "Long name of a well!"[..n + 1])
+  _ = check_unsurveyed(names.map(name => {
+    Unsurveyed { name, location: Location { east: Int(7).pow(name.size % 15), north: 0 } }
+  }))
+}
+
 test "so are names that are wide, joined or unsafe" {
   name: Text = each(
     "A long plain name",

@@ -66,9 +66,18 @@ pub inline fn Roster.location(self, well: Size) -> Location {
   }
 }
 
-pub inline fn Roster.name(self, well: Size) -> Str {
+// Returns where a well's name starts and ends in `names`.
+pub inline fn Roster.name_range(self, well: Size) -> (Int, Int) {
   require well < @count()
 
-  start = if well == 0 { 0 } else { @ends.get(well - 1) }
-  @names.slice(start, @ends.get(well)) else fail Damaged {}
+  (start, end) = (if well == 0 { 0 } else { @ends.get(well - 1) }, @ends.get(well))
+  if not (0 <= start <= end <= @names.size) { fail Damaged {} }
+  (start, end)
+}
+
+pub fn Roster.name(self, well: Size) -> Str {
+  require well < @count()
+
+  (start, end) = @name_range(well)
+  @names.slice(start, end) else fail Damaged {}
 }

@@ -1,7 +1,8 @@
 // Made-up wells, for the tests of several modules.
 
 import random
-import ./bores { Bore, Location, Station, Unsurveyed, Well, Wells }
+import ./approach
+import ./bores { Bore, Location, Segment, Station, Unsurveyed, Well, Wells, segment_at }
 import ./builder { Builder, Runs }
 import ./geometry { Length, Point }
 import ./packed
@@ -183,4 +184,17 @@ pub fn in_file_order(wells: Wells) -> Wells {
     surveyed: wells.surveyed.sorted_by(well => copy well.name),
     unsurveyed: wells.unsurveyed.sorted_by(well => (well.location is none, copy well.name)),
   }
+}
+
+// Measures to every segment.
+pub fn plain_map_distance(planned: [Station], location: Location) -> Size {
+  flat = planned.map(at => Station { depth: 0, point: Point { ..at.point, elevation: 0 } })
+  place = Station {
+    depth: 0,
+    point: Point { east: location.east, north: location.north, elevation: 0 },
+  }
+
+  dot = Segment { top: place, bottom: place }
+  distances = List.filled_by(flat.size - 1, n => approach.between(segment_at(flat, n), dot))
+  (distances.min() else panic("a plan has a segment")).millimetres()
 }

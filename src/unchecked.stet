@@ -17,22 +17,28 @@ pub const key_bits = 22
 // them in order. If the numbers are too wide for that, `located` has the wells in place of `keys`.
 pub type Listing { pub readonly count: Size, keys: List<u64>, located: List<Unchecked> }
 
-pub fn Listing.new(wells: Roster, take footprint: Footprint, bits: Int = key_bits) -> Listing {
+pub simd fn Listing.new(wells: Roster, take footprint: Footprint, bits: Int = key_bits) -> Listing {
   // No unsurveyed well is left out, however far away it starts.
   claim if succeeds { result.count == wells.count() }
 
   if wells.located_count() > 1 << bits {
-    var located = List.filled_by(wells.located_count(), well => {
-      Unchecked { well, map_distance: footprint.distance_to(wells.location(well)) }
-    })
+    var located = List<Unchecked>()
+    footprint.measure_each(
+      wells.located_count(),
+      well => wells.location(well),
+      (well, distance) => { located.push(Unchecked { well, map_distance: distance }) },
+    )
 
     located.sort_by(listed => listed.map_distance else 0)
     return Listing { count: wells.count(), keys: [], located }
   }
 
-  var keys = List.filled_by(wells.located_count(), well => {
-    (u64(footprint.distance_to(wells.location(well))) << key_bits) + u64(well)
-  })
+  var keys = List.filled(wells.located_count(), u64(0))
+  footprint.measure_each(
+    keys.size,
+    well => wells.location(well),
+    (well, distance) => { keys[well] = (u64(distance) << key_bits) + u64(well) },
+  )
 
   numbers.sort_u64s(edit keys)
   Listing { count: wells.count(), keys, located: [] }

@@ -1,5 +1,6 @@
 import ./bores { Bore, Location, Station, Unsurveyed }
 import ./geometry { Point, max_length }
+import ./samples
 
 // Tries both ways of sorting.
 fn listed(wells: [Unsurveyed], planned: [Station]) -> List<(Text, Size?)> {
@@ -12,8 +13,12 @@ fn listed(wells: [Unsurveyed], planned: [Station]) -> List<(Text, Size?)> {
 }
 
 test "agrees with a plain sort" (wells: List<Unsurveyed>, planned: Bore) {
-  var footprint = Footprint(planned.stations)
-  plain = wells.map(well => (copy well.name, well.location.map(at => footprint.distance_to(at))))
+  plain = wells.map(
+    well => (
+      copy well.name,
+      well.location.map(at => samples.plain_map_distance(planned.stations, at)),
+    )
+  )
   expect listed(wells, planned.stations)
     == plain.sorted_by(((name, distance)) => (distance else Int.max_value(), copy name))
 }

@@ -36,4 +36,13 @@ pub fn Vector.fraction_nearest(self, target: Vector) -> F64 {
 pub fn Vector.length(self) -> F64 { @dot(self).sqrt() }
 
 // Returns the largest of the three parts, without its sign.
-pub fn Vector.extent(self) -> F64 { max(@east.abs(), max(@north.abs(), @up.abs())) }
+pub fn Vector.extent(self) -> F64 { larger(@east.abs(), larger(@north.abs(), @up.abs())) }
+
+// Unlike `max` and `min`, these are one instruction, since no number here is a NaN.
+pub inline fn larger(a: F64, b: F64) -> F64 {
+  if a > b { a } else { b }
+}
+
+pub inline fn smaller(a: F64, b: F64) -> F64 {
+  if a < b { a } else { b }
+}
