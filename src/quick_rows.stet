@@ -5,7 +5,6 @@
 // has the numbers. Apart from their digits, a file's tails come in a few *shapes*. Each shape is
 // worked out once, and then says where to find the digits of all four numbers at a stroke.
 
-import hint
 import masks
 import ./bores { Station, station_at }
 import ./rows { Column, Header }
@@ -160,7 +159,6 @@ inline fn Shape.rounded_station(self, fours: [i32; 16]) -> Station? {
 
 // Puts the shape of the tail that starts these bytes in a slot, or returns false if it isn't plain.
 fn QuickRows.learn(edit self, bytes: [u8], slot: Int) -> Bool {
-  hint.no_inline()
   shape = @shape_of(bytes) else return false
   if @shapes.size == max_shapes {
     @shapes.clear()

@@ -20,6 +20,11 @@ pub type Listing { pub readonly count: Size, keys: List<u64>, located: List<Unch
 pub simd fn Listing.new(wells: Roster, take footprint: Footprint, bits: Int = key_bits) -> Listing {
   // No unsurveyed well is left out, however far away it starts.
   claim if succeeds { result.count == wells.count() }
+  tested claim if succeeds {
+    every well in 0..wells.count() {
+      any place in 0..result.count { result.get(place).well == well }
+    }
+  }
 
   if wells.located_count() > 1 << bits {
     var located = List<Unchecked>()
