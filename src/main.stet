@@ -59,8 +59,8 @@ const plan_block_size = 32 * 1024
 // A smaller file is read before other cores could start.
 const min_size_for_cores = 2 * block_size
 
-// The system keeps large writes in large pages, which a search then reads faster.
-const write_size = 1024 * 1024
+// The file is written this much at a time.
+const write_size = 256 * 1024
 
 // Without a writer, the whole file stays in the packer.
 type Packing { packer: Packer, output: file_changes.Writer? }

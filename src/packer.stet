@@ -98,8 +98,8 @@ pub data Summary { surveyed_count: Size, unsurveyed_count: Size, size: Size }
 pub fn Packer.finish(take self) -> (List<u8>, Summary) {
   Packer { reader, file: started, writer: scratch } = take self
   var file = started, writer = scratch, rest = Runs(), surveyed_count = 0
-  unsurveyed = reader.finish((name, track) => {
-    rest.add(edit writer, name, track.radius, track.stations)
+  unsurveyed = reader.finish((name, radius, stations) => {
+    rest.add(edit writer, name, radius, stations)
     surveyed_count += 1
   })
 

@@ -12,8 +12,9 @@ pub data Track { radius: Length, stations: List<Station> = [], has_more: Bool = 
 // Forgets the stations so far, of which this is the last.
 pub fn Track.go_on_from(edit self, last: Station) { (@stations, @has_more) = ([last], true) }
 
-// What the rows so far say of one well.
-type Draft = depthless(Location?) | started(Track)
+// What the rows so far say of one well. A track that's down to its last station is put to rest, so
+// that most wells need no list.
+type Draft = depthless(Location?) | started(Track) | resting(radius: Length, last: Station)
 
 pub unique type Reader { scanner: Scanner, line_count: Size = 0, drafts: Map<Text, Draft> }
 
@@ -60,6 +61,10 @@ inline fn add_piece(
     :started(Track { radius: radius else fail Problem.empty(:radius) })
   })
 
+  if draft is :resting(known, last) {
+    draft = :started(Track { radius: known, stations: [last], has_more: true })
+  }
+
   :started(track) = edit draft else fail Problem.depthless_row_is_not_alone
   if radius is some(repeated) and repeated != track.radius { fail Problem.radius_changed }
   if track.stations.last() is some(above) and all[first].depth <= above.depth {
@@ -67,16 +72,19 @@ inline fn add_piece(
   }
 
   join(all[first..end], edit track)
+  if track.has_more and track.stations is [last] { draft = :resting(track.radius, last) }
 }
 
-// Passes on the surveyed wells and returns the others, each in the order of their first rows. One
-// station doesn't say where a well goes, so such a well counts as unsurveyed.
-pub fn Reader.finish(take self, add_surveyed: fn(take Text, take Track)) -> List<Unsurveyed> {
+// Passes on the surveyed wells' latest stations and returns the others, each in the order of their
+// first rows. One station doesn't say where a well goes, so such a well counts as unsurveyed.
+pub fn Reader.finish(take self, add_surveyed: fn(Str, Length, [Station])) -> List<Unsurveyed> {
   @scanner.end(@line_count)
   var unsurveyed = List<Unsurveyed>()
-  for name, draft in take @drafts {
-    match take draft {
-      :started(track) if track.has_more or track.stations.size >= 2 => add_surveyed(name, track)
+  for name, draft in @drafts {
+    match draft {
+      :started(track) if track.has_more or track.stations.size >= 2 =>
+        add_surveyed(name, track.radius, track.stations)
+      :resting(radius, last) => add_surveyed(name, radius, [last])
       :started(track) => {
         Point { east, north, .. } = track.stations[0].point
         unsurveyed.push(Unsurveyed { name, location: Location { east, north } })
@@ -95,8 +103,8 @@ pub fn Reader.add_text(edit self, text: [u8]) {
 
 pub fn Reader.wells(take self) -> Wells {
   var surveyed = List<Well>()
-  unsurveyed = @finish((take name, take track) => {
-    surveyed.push(Well { name, bore: Bore { radius: track.radius, stations: track.stations } })
+  unsurveyed = @finish((name, radius, stations) => {
+    surveyed.push(Well { name, bore: Bore { radius, stations: stations.list() } })
   })
 
   Wells { surveyed, unsurveyed }
