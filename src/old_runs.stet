@@ -10,35 +10,14 @@
 must not panic
 
 import ./bores { Station }
-import ./fields { Damaged, Fields, put_count, put_signed }
+import ./fields { Damaged, Fields }
 import ./geometry { Coordinate, Length, Point }
-
-// Longer runs make a smaller file, and shorter ones have tighter boxes.
-pub const max_segments = 16
 
 // A station's four numbers, in the order that they're written.
 type Numbers = [Coordinate; 4]
 
-fn numbers_of(station: Station) -> Numbers {
-  [station.depth, station.point.east, station.point.north, station.point.elevation]
-}
-
 // Returns what the next number would be if the path went straight on.
 fn predict(before_last: Coordinate, last: Coordinate) -> Int { last + (last - before_last) }
-
-pub fn put(edit output: List<u8>, well: Size, stations: [Station]) {
-  put_count(edit output, well)
-  var last: Numbers = [0; 4], before_last = last
-  for index, station in stations {
-    numbers = numbers_of(station)
-    for k in 0..4 {
-      put_signed(edit output, numbers[k] - predict(before_last[k], last[k]))
-    }
-
-    before_last = if index == 0 { numbers } else { last }
-    last = numbers
-  }
-}
 
 // Returns the well's number, and puts the run in `stations`, so that a search can reuse one list.
 pub fn read(bytes: [u8], edit stations: List<Station>) -> Size {

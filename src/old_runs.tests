@@ -1,8 +1,10 @@
 import ./bores { Stations }
+import ./fields { put_signed }
+import ./old_writer { put_run }
 
 test "a run reads back exactly" (well: Size, stations: Stations, stale: List<Station>) {
   var bytes = List<u8>(), found = stale
-  put(edit bytes, well, stations)
+  put_run(edit bytes, well, stations)
   expect read(bytes, edit found) == well
   expect found == stations
 }
@@ -14,7 +16,7 @@ test "the format, worked by hand" {
   })
 
   var bytes = List<u8>()
-  put(edit bytes, 7, stations)
+  put_run(edit bytes, 7, stations)
   expect bytes[..9] == [7, 0, 10, 0, 0, 20, 0, 2, 19]
   expect bytes[9..] == [0, 0, 4, 0, 0, 0, 4, 0]
 }

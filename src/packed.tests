@@ -1,6 +1,5 @@
 import random
 import ./bores { Bore, Well, Wells }
-import ./old_runs
 import ./old_writer
 import ./samples
 
@@ -21,7 +20,7 @@ test "every well comes back out of the file, with every segment" {
 
 test "a well that ends at or just past the end of a run" {
   var rng = random.new(1)
-  count = each(1, 2) * each(runs.max_segments, old_runs.max_segments)
+  count = each(1, 2) * each(runs.max_segments, old_writer.max_segments)
   bore = samples.crooked_bore(edit rng, 100_000, count + each(0, 1, 2))
   wells = Wells { surveyed: [Well { name: "A", bore }], unsurveyed: [] }
   check(wells)

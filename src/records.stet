@@ -1,4 +1,4 @@
-// A list of byte strings, any of which can be read without passing over the others:
+// Version 1's list of byte strings, any of which can be read without passing over the others:
 //
 //   count    how many records there are
 //   count    how many bytes they have in all
@@ -7,25 +7,12 @@
 
 must only panic explicitly
 
-import ./fields { Damaged, put_count }
-import ./source { Region, Source }
+import ./fields { Damaged }
+import ./source { Region }
 
 const offset_size = 8
 
 pub type Records { pub readonly count: Size, ends: Region, bytes: Region }
-
-pub inline fn put<T>(edit output: List<u8>, items: [T], put_item: fn(edit List<u8>, T)) {
-  var ends = List<u8>(), bytes = List<u8>()
-  for item in items {
-    put_item(edit bytes, item)
-    ends.put_le64(u64(bytes.size))
-  }
-
-  put_count(edit output, items.size)
-  put_count(edit output, bytes.size)
-  output.extend(ends)
-  output.extend(bytes)
-}
 
 pub fn read(edit input: Region) -> Records {
   count = input.count()
@@ -57,16 +44,4 @@ pub fn Records.map<T: Owned>(self, read_item: fn([u8]) -> T fails Damaged) -> Li
   }
 
   items
-}
-
-test "each record reads back, and there's none after the last" (items: List<List<u8>>) {
-  var output = List<u8>()
-  put(edit output, items, (edit bytes, item) => bytes.extend(item))
-  source = Source.loaded(output)
-  var input = source.whole()
-  records = read(edit input)
-  expect records.count == items.size and input.size == 0
-  for number, item in items { expect records.get(number) == item }
-  expect records.map(record => record.list()) == items
-  expect records.get(items.size) fails Damaged {}
 }
