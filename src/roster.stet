@@ -13,6 +13,7 @@ import ./geometry { Coordinate }
 import ./source { Region, Source }
 
 pub type Roster { east: Numbers, north: Numbers, ends: Numbers, pub readonly names: Text }
+  claim @east.count == @north.count <= @ends.count
 
 pub fn put(edit output: List<u8>, take wells: List<Unsurveyed>) {
   wells.sort_by(well => well.name[..])
@@ -35,16 +36,12 @@ pub fn put(edit output: List<u8>, take wells: List<Unsurveyed>) {
 
 pub fn read(region: Region) -> Roster {
   var input = region
-  roster = Roster {
-    east: columns.read(edit input).load(),
-    north: columns.read(edit input).load(),
-    ends: columns.read(edit input).load(),
-    names: input.cut(input.count()).bytes().into_text() else fail Damaged {},
-  }
-
-  if input.size > 0 or roster.north.count != roster.east.count { fail Damaged {} }
-  if roster.located_count() > roster.count() { fail Damaged {} }
-  roster
+  east = columns.read(edit input).load()
+  north = columns.read(edit input).load()
+  ends = columns.read(edit input).load()
+  names = input.cut(input.count()).bytes().into_text() else fail Damaged {}
+  if input.size > 0 or not (east.count == north.count <= ends.count) { fail Damaged {} }
+  Roster { east, north, ends, names }
 }
 
 pub fn of(take wells: List<Unsurveyed>) -> Roster {
