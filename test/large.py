@@ -41,3 +41,13 @@ everything = {name: clearance for name, clearance, *_ in nearby("1e9")}
 assert everything == {
     f"W{x}-{y}": f"{abs(100 * y - 15_010) - 5}.000" for x in range(SIDE) for y in range(SIDE)
 }
+
+# Damage stops the run wherever it is, though the search itself reads little of the file.
+with open("field", "rb") as file:
+    whole = file.read()
+for at in range(8, len(whole), len(whole) // 40):
+    with open("damaged", "wb") as file:
+        file.write(whole[:at] + bytes([whole[at] ^ 1]) + whole[at + 1 :])
+    command = [os.environ["PROGRAM"], "near", "damaged", "plan.csv", "--within", "0"]
+    refused = subprocess.run(command, capture_output=True, text=True)
+    assert (refused.returncode, refused.stdout) == (1, "") and "damaged, so" in refused.stderr, at

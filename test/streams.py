@@ -1,0 +1,50 @@
+#!/usr/bin/env python3
+"""Checks that pipes, devices and the number of cores change nothing, on a file of many blocks."""
+import os
+import subprocess
+
+HEADER = "well,radius,depth,east,north,elevation\n"
+
+
+def run(*arguments, cores=4, **options):
+    command = [os.environ["PROGRAM"], *arguments]
+    environment = {**os.environ, "STET_CORES": str(cores)}
+    return subprocess.run(command, env=environment, capture_output=True, check=True, **options).stdout
+
+
+def read(path):
+    with open(path, "rb") as file:
+        return file.read()
+
+
+def save(path, rows):
+    with open(path, "w") as file:
+        file.write("\ufeff" + HEADER)
+        file.writelines(f"W{n},2,{z},{n * 50 + z % 7}.25,{z * n % 11},{-z}\n" for n, z in rows)
+
+
+def report(rows):
+    save("other.csv", rows)
+    run("pack", "other.csv", "-o", "other")
+    return run("near", "other", "plan.csv", "--within", "1e9")
+
+
+by_well = [(n, z) for n in range(1500) for z in range(0, 30 * (n % 300 + 1), 30)]
+save("wells.csv", by_well)
+save("plan.csv", by_well[1000:1030])
+packed = run("pack", "wells.csv", "-o", "field")
+assert packed.startswith(b"Packed 1495 surveyed and 5 unsurveyed wells"), packed
+
+assert run("pack", "wells.csv", "-o", "/dev/null") == packed
+assert run("pack", "wells.csv", "-o", "one core", cores=1) == packed
+assert read("one core") == read("field")
+
+expected = run("near", "field", "plan.csv", "--within", "1e9")
+assert b"1495 of 1495" in expected
+assert run("near", "field", "plan.csv", "--within", "1e9", cores=1) == expected
+assert run("near", "/dev/stdin", "plan.csv", "--within", "1e9", input=read("field")) == expected
+assert run("near", "field", "/dev/stdin", "--within", "1e9", input=read("plan.csv")) == expected
+
+run("pack", "/dev/stdin", "-o", "piped", input=read("wells.csv"))
+assert run("near", "piped", "plan.csv", "--within", "1e9") == expected
+assert report(sorted(by_well, key=lambda row: row[1])) == expected
