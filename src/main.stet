@@ -132,7 +132,8 @@ fn pack_as_read(input: io.File, output: Path) -> Summary? {
   summary
 }
 
-fn pack_in_memory(input: io.File, output: Path) -> Summary {
+fn pack_file(input: io.File, output: Path) -> Summary {
+  if pack_as_read(input, output) is some(saved) { return saved }
   Packing { packer: filled, .. } = read_surveys(input, none)
   (file, summary) = filled.finish()
   io.save(output, file)
@@ -144,9 +145,7 @@ fn pack(input: cli.File, output: cli.File) {
     fail BadFile { name: output.text(), reason: "the packed file would replace the surveys" }
   }
 
-  file = io.open(input.path())
-  summary = (pack_as_read(file, output.path())
-      else pack_in_memory(file, output.path())) catch BadRow(row) {
+  summary = pack_file(io.open(input.path()), output.path()) catch BadRow(row) {
     fail BadFile { name: input.text(), reason: "{row}" }
   }
 

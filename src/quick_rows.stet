@@ -189,7 +189,7 @@ fn QuickRows.shape_of(self, bytes: [u8]) -> Shape? {
 
   var start = 0, count = 0
   for cell in tail.split(',') {
-    if @positions.find(@first_cell + count) is some(number) {
+    if @positions.find(Size(@first_cell + count)) is some(number) {
       blanks = cell.size - cell.trim_start().size
       if not shape.place(number, cell.trim(), start + blanks) { return none }
     }

@@ -17,6 +17,7 @@ pub const key_bits = 22
 // them in order. If the numbers are too wide for that, `located` has the wells in place of `keys`.
 pub type Listing { pub readonly count: Size, keys: List<u64>, located: List<Unchecked> }
 
+// Tests pass fewer `bits`, to reach the way that's otherwise only for millions of wells.
 pub simd fn Listing.new(wells: Roster, take footprint: Footprint, bits: Int = key_bits) -> Listing {
   // No unsurveyed well is left out, however far away it starts.
   claim if succeeds { result.count == wells.count() }
