@@ -8,6 +8,9 @@
 - **How near is near?** SPEC.md gives no distance, and a default would pass for safety advice, so
   the user has to give one.
 - **Does uncertainty grow with depth?** SPEC.md gives each path one radius, and so do we.
+- **Must damage stop a search that doesn't read the damaged part?** We say yes (rule 6), so every
+  search sums the whole file, which is over half of its time. A checksum for each part would spare
+  that, but would leave damage unnoticed until some search reached it.
 
 ## Rules that must always hold
 1. Packing never hides a well. The search lists every well that comparing each piece of each path
@@ -32,3 +35,5 @@
 - Columns may be in any order and either case. Other columns and empty rows are ignored.
 - A row with no depth has to be its well's only row, and has both `east` and `north` or neither.
 - `pack` replaces its output whole or not at all, and refuses to write over its input.
+- A packed file that changes in place while it's searched stops the run, and so does a CSV file of
+  512 KB or more that changes while it's packed.

@@ -46,9 +46,14 @@ A path runs straight from each station to the next. For an unsurveyed well, writ
 depth, and give `east` and `north` if they're known.
 
 ## Size and speed
-On a four-core machine, 100,000 wells with 10 million stations (446 MB of CSV) pack into 85 MB in
-2 s, using 630 MB of memory. Searching them within 50 m of a 100-station plan takes 0.03 s, and
-listing every one takes 3 s. The format is described at the top of src/packed.stet.
+On a four-core machine, 100,000 wells with 8 million stations (430 MB of CSV) pack into 39 MB in
+0.15 s, using 29 MB of memory. Searching them within 500 m of a plan takes 4 ms and 4 MB, within
+3,000 m about twice as long, and listing every well 0.4 s. `bench/basin.py` makes that basin and
+times it.
+
+Most of a search goes to checking the whole file for damage. Packing is fastest when each well's
+rows are together, and `well` and `radius` come before the other numbers. The format is described at
+the top of src/packed.stet. A file from the first release still opens, though it's slower to search.
 
 ## What's proved
 - A packed box unpacks to one that holds the original and stays inside its parent, and no side moves
@@ -59,16 +64,21 @@ listing every one takes 3 s. The format is described at the top of src/packed.st
   the limit plus its radius, its box is within the limit. Measuring between boxes is only tested.
 - The search lists no name twice. Each clearance is the distance that was found less both radii,
   rounded down to the millimetre. Finding that distance and the well's radius is only tested.
-- Sorting the unsurveyed wells for the report drops none.
-- No bytes can cause a panic while a file is opened or a stretch of a path is decoded.
+- No bytes can cause a panic while a file is opened or a stretch of a path is decoded. That the rest
+  of a search stays up on a forged file is only tested.
 
 ## What's only tested or checked
-- **That the whole search misses no well** is tested, though the facts about boxes that it rests on
-  are proved. It's compared with a comparison of every pair of segments, with wells just in and just
-  out of range, and with a separate version in exact fractions (test/exact.py).
+- **That the whole search misses no well** is tested. The facts about the tree's boxes are proved,
+  but the stretches of a well that are then skipped are chosen in floats, with a margin for their
+  error. It's compared with a comparison of every pair of segments, with wells just in and just out
+  of range, and with a separate version in exact fractions (test/exact.py).
 - Closest approaches and their depths are worked out in floats. They're tested against those
   fractions, a numeric search, and parallel and nearly parallel cases.
-- Reading CSV, getting every well and station back out of the file, and the report's layout are
-  tested, as are a crash while packing and a field of 90,000 wells (test/large.py).
+- **That every unsurveyed well is listed** is tested, as are the list's order and its map distances,
+  against a plain sort and a measurement to every segment.
+- Reading CSV and the report's layout are tested against plain versions. So is packing, with its
+  input cut into blocks of several sizes.
+- Getting every well and station back out of either version of the file is tested, as are a crash
+  while packing, pipes (test/streams.py) and a field of 90,000 wells (test/large.py).
 - That each box lies inside its parent is checked whenever a file is packed, and a checksum of the
-  whole file is checked whenever it's searched. That catches damage, but not forgery.
+  whole file is checked before any report is printed. That catches damage, but not forgery.
