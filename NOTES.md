@@ -35,5 +35,5 @@
 - Columns may be in any order and either case. Other columns and empty rows are ignored.
 - A row with no depth has to be its well's only row, and has both `east` and `north` or neither.
 - `pack` replaces its output whole or not at all, and refuses to write over its input.
-- A packed file that changes in place while it's searched stops the run, and so does a CSV file of
-  512 KB or more that changes while it's packed.
+- A packed file, a survey or a plan that changes in place while it's read stops the run. A change is
+  seen by the file's size and its time, so one that keeps both isn't.

@@ -81,6 +81,7 @@ fn read_surveys(input: io.File, take output: file_changes.Writer?) -> Packing {
   stat = input.stat()
   if stat.kind is not :file or stat.size < min_size_for_cores {
     blocks.read_each(input, block_size, text => packing.add_text(text))
+    source.fail_if_changed(input, stat)
     return packing
   }
 
@@ -110,7 +111,7 @@ fn read_surveys(input: io.File, take output: file_changes.Writer?) -> Packing {
   )
 
   // The blocks only fit together if they came from the same file.
-  if input.stat() != stat { fail input.error(:changed) }
+  source.fail_if_changed(input, stat)
   read
 }
 
@@ -157,8 +158,11 @@ fn pack(input: cli.File, output: cli.File) {
 
 fn read_plan(file: cli.File) -> Bore {
   var reader = surveys.Reader()
+  input = io.open(file.path())
+  before = input.stat()
   wells = {
-    blocks.read_each(io.open(file.path()), plan_block_size, text => reader.add_text(text))
+    blocks.read_each(input, plan_block_size, text => reader.add_text(text))
+    source.fail_if_changed(input, before)
     reader.wells()
   } catch BadRow(row) {
     fail BadFile { name: file.text(), reason: "{row}" }
@@ -175,9 +179,12 @@ fn answer(take file: io.File, plan: Plan, within: Length) -> (List<u8>, List<u8>
   before = file.stat()
   if before.kind is not :file { return query.answer(:loaded(file.read_all()), plan, within) }
 
-  // The search and the checksum read the file separately, so they have to see the same one.
   stored = Source.on_disk(file, Size(before.size))
-  stored.fail_if_changed(() => query.answer(stored, plan, within))
+  sections = query.answer(stored, plan, within)
+
+  // The search and the checksum read the file separately, so they have to see the same one.
+  if stored is :on_disk(searched, _) { source.fail_if_changed(searched, before) }
+  sections
 }
 
 // The whole report is made before any of it is printed, so a failure can't leave a shorter one.

@@ -17,11 +17,9 @@ pub fn Source.whole(self) -> Region {
   Region { source: self, start: 0, size }
 }
 
-pub fn Source.fail_if_changed<T: Owned, E>(self, f: fn() -> T fails E | io.Error) -> T {
-  match self {
-    :on_disk(file, _) => file.fail_if_changed(f)
-    :loaded(_) => f()
-  }
+// Call this after the last read, with a Stat from before the first. A pipe has no past to change.
+pub fn fail_if_changed(file: io.File, before: io.Stat) {
+  if before.kind is :file and file.stat() != before { fail file.error(:changed) }
 }
 
 // A part of a file. Reaching outside it fails with Damaged.
