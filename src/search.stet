@@ -40,6 +40,20 @@ pub fn nearby_wells(runs: [Found], plan_radius: Length) -> List<Nearby> {
     }
   }
 
+  // Every run's well is listed, and no farther away than that run.
+  claim every run in runs {
+    any well in result { well.name == run.name and well.approach <= run.approach }
+  }
+
+  // No other well is listed, and each has the approach and the radius of its own runs.
+  claim every well in result {
+    (any run in runs { run.name == well.name and run.approach == well.approach })
+      and any run in runs { run.name == well.name and run.radius == well.radius }
+  }
+
+  // The nearest come first.
+  claim every i in 1..result.size { result[i - 1].clearance <= result[i].clearance }
+
   // A clearance is the distance less both radii, and is rounded down by less than a millimetre.
   claim if succeeds {
     every well in result {
@@ -59,11 +73,23 @@ pub fn nearby_wells(runs: [Found], plan_radius: Length) -> List<Nearby> {
 
 // Returns the radius and the closest approach of each well, by its name.
 fn closest_of_each_well(runs: [Found]) -> Map<Text, (Length, Approach)> {
+  claim are_closest(result, runs)
+
   var wells = Map<Text, (Length, Approach)>()
-  for run in runs {
+  for done, run in runs {
+    invariant are_closest(wells, runs[..done])
+
     edit closest = wells.get_or_insert(run.name, (run.radius, run.approach))
     closest.1 = min(closest.1, run.approach)
   }
 
   wells
+}
+
+spec fn are_closest(wells: Map<Text, (Length, Approach)>, runs: [Found]) -> Bool {
+  (every run in runs { wells.get(run.name) is some(well) and well.1 <= run.approach })
+    and every name, well in wells {
+      (any run in runs { run.name == name and run.approach == well.1 })
+        and any run in runs { run.name == name and run.radius == well.0 }
+    }
 }
