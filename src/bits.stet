@@ -8,8 +8,9 @@ pub type BitWriter { at: Size = 0, partial: u64 = 0, used: Int where 0 <= it < 8
 
 pub fn BitWriter.new() -> BitWriter { BitWriter {} }
 
-// The buffer needs 8 bytes to spare.
 pub inline fn BitWriter.put(edit self, edit buffer: [u8], number: u64, width: Width) {
+  require @at + 8 <= buffer.size
+
   word = @partial | (number <<% @used)
   buffer.store_le64(@at, word)
   total = @used + width

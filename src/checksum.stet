@@ -13,6 +13,8 @@ const one: u32 = 0x8000_0000
 // Returns what these bytes of the body add to its checksum. If the shares cover each byte once,
 // their exclusive or is the checksum.
 pub fn share(body: Region, start: Size, end: Size) -> u32 {
+  claim never panics
+
   var rest = body.part(start, end), sum: u32 = 0
   var buffer = List.filled(min(rest.size, buffer_size), u8(0))
   while rest.size > 0 {

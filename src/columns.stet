@@ -14,6 +14,7 @@ type Width = Int where 1 <= it <= 7
 pub type Number = Int where -(1 << 55) <= it < 1 << 55
 
 pub type Column { pub readonly count: Size, least: Number, width: Width, bytes: Region }
+  claim @bytes.size == @count * @width
 
 pub inline fn put<T>(edit output: List<u8>, items: [T], number_of: fn(T) -> Number) {
   var least = if items.first() is some(first) { number_of(first) } else { 0 }
@@ -48,6 +49,7 @@ pub fn Column.get(self, index: Size) -> Int {
 
 // A column in memory. Its bytes have 7 more after them, so that any number is one load of 8.
 pub type Numbers { pub readonly count: Size, least: Number, width: Width, bytes: List<u8> }
+  claim @bytes.size == @count * @width + 7
 
 pub fn Column.load(self) -> Numbers {
   var bytes = List.filled(@bytes.size + 7, u8(0))

@@ -75,6 +75,9 @@ fn open_version_1(body: Region, checksum: u32) -> Packed {
 
 // Puts a leaf's run in `stations`, and returns its well's name and radius.
 pub fn Packed.read_run(self, leaf: Size, edit stations: List<Station>) -> (Text, Length) {
+  claim never panics
+  claim if succeeds { stations.size >= 2 }
+
   match @wells {
     :current(starts, _) => read_sized_run(@body.part(starts.get(leaf), @body.size), edit stations)
     :version_1(wells) => wells.read_run(leaf, edit stations)
@@ -91,6 +94,8 @@ fn read_sized_run(rest: Region, edit stations: List<Station>) -> (Text, Length) 
 }
 
 pub fn Packed.unsurveyed_wells(self) -> Roster {
+  claim never panics
+
   match @wells {
     :current(_, unsurveyed) => roster.read(unsurveyed)
     :version_1(wells) => roster.of(wells.unsurveyed_wells())

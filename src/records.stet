@@ -5,7 +5,7 @@
 //   offsets  where each record ends, in 8 bytes, lowest first
 //   bytes    the records, end to end
 
-must only panic explicitly
+must not panic
 
 import ./fields { Damaged }
 import ./source { Region }

@@ -75,6 +75,8 @@ pub inline fn Roster.name_range(self, well: Size) -> (Int, Int) {
 pub fn Roster.name(self, well: Size) -> Str {
   require well < @count()
 
+  claim never panics
+
   (start, end) = @name_range(well)
   @names.slice(start, end) else fail Damaged {}
 }

@@ -22,6 +22,8 @@
 // Nothing is rounded: a bad forecast only costs bits. Forecasts are part of the format, and use
 // only float operations that give the same answer on every machine.
 
+must not panic
+
 import leb128
 import ./bits { BitReader, Width }
 import ./bores { Station }

@@ -1,6 +1,6 @@
 // A packed file's bytes, which are read only as they're needed.
 
-must only panic explicitly
+must not panic
 
 import io
 import ./fields { Damaged, Fields, max_number_size }
