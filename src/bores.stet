@@ -22,6 +22,11 @@ pub inline fn station_at(depth: Int, east: Int, north: Int, elevation: Int) -> S
 // The straight piece of a path between two neighboring stations.
 pub data Segment { top: Station, bottom: Station }
 
+// The smallest box that holds a segment and everything within `radius` of it.
+pub spec fn Segment.bounds(self, radius: Length) -> Bounds {
+  Bounds.around(@top.point, radius).union(Bounds.around(@bottom.point, radius))
+}
+
 pub type Stations = List<Station> where it.size >= 2
 
 // The real hole may lie anywhere within `radius` of the line through the stations.

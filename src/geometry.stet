@@ -73,6 +73,8 @@ pub fn Bounds.squared_gap(self, other: Bounds) -> i128 {
 
 pub fn squared(n: Int) -> i128 { i128(n) * n }
 
+pub proof fn gap_is_symmetric(a: Bounds, b: Bounds) { claim a.squared_gap(b) == b.squared_gap(a) }
+
 // A box is never farther from anything than what's inside it, so it's safe to skip a distant one.
 pub proof fn outer_box_is_no_farther(outer: Bounds, inner: Bounds, other: Bounds) {
   require outer.holds(inner)
@@ -99,20 +101,25 @@ pub fn Span.width(self) -> Int { @high - @low }
 
 pub fn Span.middle(self) -> Int { (@low + @high) / 2 }
 
+spec fn Span.is_grown_from(self, bare: Span, radius: Int) -> Bool {
+  @low == bare.low - radius and @high == bare.high + radius
+}
+
 // A box that includes a well's radius is nearer by at least that radius, so a search that looks for
-// such boxes within `reach` misses no point that's within `reach + radius`.
+// such boxes within `reach` misses nothing that's within `reach + radius`.
 pub proof fn radius_brings_a_box_nearer(
-  point: Point,
+  bare: Bounds,
+  grown: Bounds,
   radius: Length,
   other: Bounds,
-  reach: Length,
+  reach: Int,
 ) {
-  require Bounds.around(point, 0).squared_gap(other) <= (reach + radius) * (reach + radius)
+  require grown.east.is_grown_from(bare.east, radius), grown.north.is_grown_from(bare.north, radius)
+  require grown.elevation.is_grown_from(bare.elevation, radius)
+  require reach >= 0, bare.squared_gap(other) <= (reach + radius) * (reach + radius)
 
-  claim Bounds.around(point, radius).squared_gap(other) <= reach * reach
+  claim grown.squared_gap(other) <= reach * reach
 
-  spec bare = Bounds.around(point, 0)
-  spec grown = Bounds.around(point, radius)
   shorter_on_each_axis(
     grown.east.gap(other.east),
     grown.north.gap(other.north),

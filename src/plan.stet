@@ -1,8 +1,10 @@
 // The planned path. Its boxes say which parts of the file's tree to look in, and its chords say
 // which of its segments to compare with a well's.
 
+part proofs/plan
+
 import ./approach { Approach }
-import ./bores { Bore, Station, bounds_of, segment_at }
+import ./bores { Bore, Segment, Station, bounds_of, segment_at }
 import ./chords { Chords, Stretch, tolerance }
 import ./geometry { Bounds, Length, squared }
 import ./vectors { larger }
@@ -25,8 +27,12 @@ pub type Plan {
   // level holds boxes 2n and 2n + 1 of the level before it.
   levels: List<List<Bounds>>,
 }
+  claim are_nested(@levels) and @levels[@levels.size - 1].size == 1
+  claim cover(@levels[0], @bore.stations)
 
 pub fn Plan.new(take bore: Bore) -> Plan {
+  claim result.bore == bore
+
   var shallowest = bore.stations.map(station => station.depth)
   for n in reverse 1..shallowest.size { shallowest[n - 1] = min(shallowest[n - 1], shallowest[n]) }
 
@@ -36,14 +42,17 @@ pub fn Plan.new(take bore: Bore) -> Plan {
 }
 
 fn levels_of(stations: [Station]) -> List<List<Bounds>> {
-  segments = (stations.size - 1).ceil_div(max_boxes)
-  var boxes = List.filled_by((stations.size - 1).ceil_div(segments), n => {
-    bounds_of(stations[n * segments..].first_items(segments + 1), 0)
-  })
+  require stations.size >= 2
 
-  var levels = List<List<Bounds>>()
+  claim are_nested(result) and result[result.size - 1].size == 1
+  claim cover(result[0], stations)
+
+  var boxes = lowest_level(stations), levels = List<List<Bounds>>()
   while boxes.size > 1 {
-    parents = boxes.chunks(2).map(pair => pair[0].union(pair[pair.size - 1]))
+    invariant boxes.size >= 1 and are_nested(levels + [boxes])
+    invariant cover((levels + [boxes])[0], stations)
+
+    parents = level_above(boxes)
     levels.push(replace(edit boxes, parents))
   }
 
@@ -51,15 +60,81 @@ fn levels_of(stations: [Station]) -> List<List<Bounds>> {
   levels
 }
 
+fn lowest_level(stations: [Station]) -> List<Bounds> {
+  require stations.size >= 2
+
+  claim result.size >= 1 and cover(result, stations)
+
+  segments = (stations.size - 1).ceil_div(max_boxes)
+  var boxes = List<Bounds>(), first = 0
+  while first < stations.size - 1 {
+    invariant 0 <= first < stations.size and cover(boxes, stations[..first + 1])
+    invariant first == 0 or boxes.size >= 1
+
+    last = min(first + segments, stations.size - 1)
+    box = bounds_of(stations[first..last + 1], 0)
+    prove every n in first..last { box.holds(segment_at(stations, n).bounds(0)) }
+    boxes.push(box)
+    first = last
+  }
+
+  boxes
+}
+
+fn level_above(boxes: [Bounds]) -> List<Bounds> {
+  claim are_parents(result, boxes)
+
+  List.filled_by(
+    boxes.size.ceil_div(2),
+    n => boxes[2 * n].union(boxes[min(2 * n + 1, boxes.size - 1)]),
+  )
+}
+
+// Whether comparing a piece of a well with each piece of the plan finds it within `reach`.
+pub spec fn Plan.reaches(self, well: Segment, reach: Int) -> Bool {
+  any n in 0..@bore.stations.size - 1 {
+    planned = segment_at(@bore.stations, n)
+    approach.between(planned, well) returns _
+      and approach.between(planned, well).millimetres() <= reach
+  }
+}
+
 // Returns false only if no part of the box is within `reach` of the plan's center line.
-pub fn Plan.may_reach(self, box: Bounds, reach: Int) -> Bool {
+pub fn Plan.may_reach(self, box: Bounds, reach: Size) -> Bool {
+  claim never panics except ["deep recursion"]
+
+  // A box is never passed over if a full comparison would flag a piece of a well that's inside it.
+  claim every well: Segment {
+    every radius: Length {
+      if box.holds(well.bounds(radius)) and @reaches(well, reach + radius) { result }
+    }
+  }
+
+  prove every well: Segment {
+    every radius: Length {
+      if box.holds(well.bounds(radius)) and @reaches(well, reach + radius) {
+        is_near_below(@levels, @levels.size - 1, 0, box, reach)
+      }
+    }
+  } by {
+    flagged_box_is_near(self, box, well, radius, reach)
+  }
+
   @may_reach_below(@levels.size - 1, 0, box, reach)
 }
 
-fn Plan.may_reach_below(self, level: Int, index: Int, box: Bounds, reach: Int) -> Bool {
+fn Plan.may_reach_below(self, level: Int, index: Int, box: Bounds, reach: Size) -> Bool {
+  proved require 0 <= level < @levels.size, 0 <= index < @levels[level].size
+  claim never panics except ["deep recursion"]
+  claim result == is_near_below(@levels, level, index, box, reach)
+
   if @levels[level][index].squared_gap(box) > squared(reach + slack) { return false }
   if level == 0 { return true }
   for child in 2 * index..min(2 * index + 2, @levels[level - 1].size) {
+    invariant every earlier in 2 * index..child {
+      not is_near_below(@levels, level - 1, earlier, box, reach)
+    }
+
     if @may_reach_below(level - 1, child, box, reach) { return true }
   }
 

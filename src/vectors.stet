@@ -27,8 +27,17 @@ pub fn Vector.dot(self, other: Vector) -> F64 {
   @east * other.east + @north * other.north + @up * other.up
 }
 
+// That also rules out a NaN.
+pub spec fn is_fraction(number: F64) -> Bool { 0.0 <= number <= 1.0 }
+
+pub spec fn Vector.is_under(self, limit: F64) -> Bool {
+  @east.abs() <= limit and @north.abs() <= limit and @up.abs() <= limit
+}
+
 // Returns the fraction of this vector, from 0 to 1, that ends nearest to the target.
 pub fn Vector.fraction_nearest(self, target: Vector) -> F64 {
+  claim if @is_under(1e13) and target.is_under(1e13) { is_fraction(result) }
+
   squared_size = @dot(self)
   if squared_size == 0.0 { 0.0 } else { (@dot(target) / squared_size).clamp(0.0, 1.0) }
 }
