@@ -2,6 +2,8 @@
 
 must not panic
 
+part proofs/fields
+
 import leb128
 
 pub data Damaged {}
@@ -12,25 +14,99 @@ pub const max_number_size = leb128.max_size
 pub data Fields { rest: [u8] }
 
 pub fn Fields.bytes(edit self, size: Int) -> [u8] {
+  claim succeeds == (0 <= size <= old @rest.size)
+  claim if succeeds {
+    result == (old @rest)[..size] and @rest == (old @rest)[size..]
+  }
+
   field = @rest.slice(0, size) else fail Damaged {}
   @rest = @rest[size..]
   field
 }
 
-pub fn Fields.count(edit self) -> Size { Size.of(@varint()) else fail Damaged {} }
+// What a file means, for claims. These read the number that starts at `at`, and say where it ends.
+pub spec fn count_at(file: [u8], at: Int) -> Int { Int(varint_at(file, at)) }
 
-pub fn Fields.signed(edit self) -> Int { leb128.from_zigzag(@varint()) }
+pub spec fn signed_at(file: [u8], at: Int) -> Int { leb128.from_zigzag(varint_at(file, at)) }
+
+pub spec fn after_number(file: [u8], at: Int) -> Int {
+  opaque
+
+  claim at <= result <= max(at, file.size)
+
+  if 0 <= at <= file.size { at + leb128.end(file[at..], 0) } else { at }
+}
+
+pub spec fn has_number(file: [u8], at: Int) -> Bool { 0 <= at < after_number(file, at) }
+
+spec fn varint_at(file: [u8], at: Int) -> u64 {
+  opaque
+  if 0 <= at <= file.size { leb128.first(file[at..]) } else { 0 }
+}
+
+pub fn Fields.count(edit self) -> Size {
+  claim if succeeds {
+    result == count_at(old @rest, 0) and @has_passed_number(old @rest)
+  }
+
+  Size.of(@varint()) else fail Damaged {}
+}
+
+pub fn Fields.signed(edit self) -> Int {
+  claim if succeeds {
+    result == signed_at(old @rest, 0) and @has_passed_number(old @rest)
+  }
+
+  leb128.from_zigzag(@varint())
+}
+
+pub spec fn Fields.has_passed_number(self, before: [u8]) -> Bool {
+  has_number(before, 0) and @rest == before[after_number(before, 0)..]
+}
 
 fn Fields.varint(edit self) -> u64 {
+  claim if succeeds {
+    result == varint_at(old @rest, 0) and @has_passed_number(old @rest)
+  }
+
   var size = 0
   number = leb128.read(@rest, edit size) else fail Damaged {}
   @rest = @rest[size..]
   number
 }
 
-pub fn put_count(edit output: List<u8>, count: Size) { leb128.put(edit output, u64(count)) }
+pub fn put_count(edit output: List<u8>, count: Size) {
+  claim adds_number(output, old output) and count_at(output, old output.size) == count
 
-pub fn put_signed(edit output: List<u8>, number: Int) { leb128.put_zigzag(edit output, number) }
+  put_varint(edit output, u64(count))
+}
+
+pub fn put_signed(edit output: List<u8>, number: Int) {
+  claim adds_number(output, old output) and signed_at(output, old output.size) == number
+
+  put_varint(edit output, leb128.zigzag(number))
+}
+
+inline fn put_varint(edit output: List<u8>, number: u64) {
+  claim adds_number(output, old output) and varint_at(output, old output.size) == number
+
+  leb128.put(edit output, number)
+  proof leb128.reads_back(output[old output.size..], number)
+}
+
+pub spec fn adds_number(output: [u8], before: [u8]) -> Bool {
+  output.starts_with(before)
+    and has_number(output, before.size)
+    and after_number(output, before.size) == output.size
+}
+
+// Whether the bytes of `from` between `start` and `end` are also in `to`, `shift` bytes later.
+pub spec fn is_copied(from: [u8], start: Int, end: Int, to: [u8], shift: Int) -> Bool {
+  0 <= start <= end <= from.size
+    and 0 <= start + shift
+    and end + shift <= to.size
+    and every at in start..end { to[at + shift] == from[at] }
+}
 
 test "fields read back as they were written" (count: Size, number: Int) {
   var output = List<u8>()
