@@ -36,6 +36,8 @@ spec fn is_snug(rounded: Span, child: Span, parent: Span) -> Bool {
 
 // Returns none if two opposite sides cross, which `pack` never makes them do.
 pub fn unpack(sides: Sides, parent: Bounds) -> Bounds? {
+  claim if result is some(box) { parent.holds(box) }
+
   Bounds {
     east: try unpack_span(sides[0], sides[1], parent.east),
     north: try unpack_span(sides[2], sides[3], parent.north),
