@@ -18,6 +18,8 @@ fn numbers_of(well: Nearby) -> [Int; 4] {
 
 // Ends with the blank line between the sections.
 pub fn nearby_section(wells: [Nearby], surveyed_count: Size, within: Length) -> List<u8> {
+  claim every well in wells { has_row(well.name.bytes) }
+
   var name_width = name_heading.size, widths = nearby_headings.map(heading => heading.size)
   for well in wells {
     name_width = max(name_width, layout.width_of(well.name))
@@ -32,7 +34,9 @@ pub fn nearby_section(wells: [Nearby], surveyed_count: Size, within: Length) -> 
   page.add_name(name_heading, name_width)
   for k, heading in nearby_headings { page.add_word(heading, widths[k]) }
   page.end_line()
-  for well in wells {
+  for done, well in wells {
+    invariant every earlier in wells[..done] { has_row(earlier.name.bytes) }
+
     page.add_name(well.name, name_width)
     for k, number in numbers_of(well) { page.add_metres(number, widths[k]) }
     if well.clearance <= 0 { page.add_word(collision_mark, collision_mark.size) }
@@ -43,7 +47,22 @@ pub fn nearby_section(wells: [Nearby], surveyed_count: Size, within: Length) -> 
   page.finish()
 }
 
+// Whether a row has been started with this name.
+pub spec fn has_row(name: [u8]) -> Bool {
+  (any Page.add_name(_, added, _) returned _ { added.bytes == name })
+    or any Page.add_plain_row(_, names, start, end, _, _, _) returned _ {
+      0 <= start <= end <= names.size and names[start..end] == name
+    }
+}
+
 pub simd fn unsurveyed_section(wells: Roster, listing: Listing) -> List<u8> {
+  proved require listing.count == wells.count()
+
+  // Every unsurveyed well is listed by its name.
+  claim if succeeds {
+    every well in 0..wells.count() { has_row(wells.name_of(well)) }
+  }
+
   title = "Unsurveyed wells, which could not be checked: {listing.count}\n"
   if listing.count == 0 { return title.into_bytes() }
 
@@ -66,6 +85,8 @@ pub simd fn unsurveyed_section(wells: Roster, listing: Listing) -> List<u8> {
   page.add_word(map_heading, width)
   page.end_line()
   for place in 0..listing.count {
+    invariant every done in 0..place { has_row(wells.name_of(listing.well_at(done))) }
+
     listed = listing.get(place)
     if are_plain and listed.map_distance is some(distance) {
       (start, end) = wells.name_range(listed.well)

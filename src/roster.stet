@@ -50,6 +50,15 @@ pub fn of(take wells: List<Unsurveyed>) -> Roster {
   read(Source.loaded(bytes).whole())
 }
 
+// The name that the roster has for a well.
+pub spec fn Roster.name_of(self, well: Int) -> [u8] { name_among(@names, @ends.all(), well) }
+
+spec fn name_among(names: [u8], ends: [Int], well: Int) -> [u8] {
+  if not (0 <= well < ends.size) { return [] }
+  start = if well == 0 { 0 } else { ends[well - 1] }
+  if 0 <= start <= ends[well] <= names.size { names[start..ends[well]] } else { [] }
+}
+
 pub fn Roster.count(self) -> Size { @ends.count }
 
 pub fn Roster.located_count(self) -> Size { @east.count }
@@ -67,6 +76,9 @@ pub inline fn Roster.location(self, well: Size) -> Location {
 pub inline fn Roster.name_range(self, well: Size) -> (Int, Int) {
   require well < @count()
 
+  claim if succeeds { 0 <= result.0 <= result.1 <= @names.size }
+  claim if succeeds { @names.bytes[result.0..result.1] == @name_of(well) }
+
   (start, end) = (if well == 0 { 0 } else { @ends.get(well - 1) }, @ends.get(well))
   if not (0 <= start <= end <= @names.size) { fail Damaged {} }
   (start, end)
@@ -76,6 +88,7 @@ pub fn Roster.name(self, well: Size) -> Str {
   require well < @count()
 
   claim never panics
+  claim if succeeds { result.bytes == @name_of(well) }
 
   (start, end) = @name_range(well)
   @names.slice(start, end) else fail Damaged {}
