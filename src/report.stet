@@ -60,7 +60,7 @@ pub simd fn unsurveyed_section(wells: Roster, listing: Listing) -> List<u8> {
 
   // Every unsurveyed well is listed by its name.
   claim if succeeds {
-    every well in 0..wells.count() { has_row(wells.name_of(well)) }
+    every name in wells.all_names() { has_row(name) }
   }
 
   title = "Unsurveyed wells, which could not be checked: {listing.count}\n"
@@ -85,7 +85,7 @@ pub simd fn unsurveyed_section(wells: Roster, listing: Listing) -> List<u8> {
   page.add_word(map_heading, width)
   page.end_line()
   for place in 0..listing.count {
-    invariant every done in 0..place { has_row(wells.name_of(listing.well_at(done))) }
+    invariant every done in 0..place { has_row(wells.all_names()[listing.well_at(done)]) }
 
     listed = listing.get(place)
     if are_plain and listed.map_distance is some(distance) {
