@@ -18,7 +18,7 @@ import ./source { Region }
 pub type OldWells {
   pub readonly runs: Records,
   pub readonly surveyed: Records,
-  unsurveyed: Records,
+  pub readonly unsurveyed: Records,
 }
 
 pub fn read(edit input: Region) -> OldWells {

@@ -13,14 +13,14 @@
 // builder.stet writes the file, and old_format.stet describes version 1, which can still be read.
 
 import ./bores { Station }
-import ./columns { Column }
-import ./fields { Damaged, Fields }
-import ./geometry { Length }
+import ./columns { Column, after_column, numbers_at }
+import ./fields { Damaged, Fields, after_number, count_at }
+import ./geometry { Bounds, Length }
 import ./old_format { OldWells }
 import ./roster { Roster }
 import ./runs
 import ./source { Region, Source }
-import ./tree { Tree }
+import ./tree { Tree, after_tree }
 
 pub const signature = "OLDBORE\u{2}"
 const old_signature = "OLDBORE\u{1}"
@@ -33,6 +33,34 @@ const usual_run_size = 1000
 // The file is of some other kind, or of another version of this format.
 pub data Unrecognized {}
 
+// What a file means, for claims. builder.stet is proved to write these parts, and this module to
+// read them.
+pub spec fn is_current(file: [u8]) -> Bool { file.starts_with(signature.bytes) }
+
+pub spec fn tree_start(file: [u8]) -> Int {
+  if not is_current(file) { return old_signature.size }
+  at = file.size - checksum_size - offset_size
+  if at >= 0 { Int.wrap(file.load_le64(at)) } else { 0 }
+}
+
+pub spec fn leaf_count(file: [u8]) -> Int { count_at(file, tree_start(file)) }
+
+pub spec fn leaf_box(file: [u8], leaf: Int) -> Bounds? {
+  tree.leaf_box(file, tree_start(file), leaf)
+}
+
+pub spec fn run_starts(file: [u8]) -> List<Int> {
+  numbers_at(file, after_tree(file, tree_start(file)))
+}
+
+pub spec fn roster_start(file: [u8]) -> Int {
+  after_number(file, after_column(file, after_tree(file, tree_start(file))))
+}
+
+pub spec fn unsurveyed_names(file: [u8]) -> List<List<u8>> {
+  roster.names_at(file, roster_start(file))
+}
+
 // A file whose parts stay on the disk until they're asked for. Nothing that's read from it can be
 // trusted until the CRC-32C of `body` has been found to be `checksum`.
 pub type Packed {
@@ -42,21 +70,54 @@ pub type Packed {
   pub readonly surveyed_count: Size,
   wells: StoredWells,
 }
+  claim @body.start == 0 and identical(@tree.boxes.source, @body.source)
+  claim if @wells is :current(starts, unsurveyed) {
+    identical(starts.bytes.source, @body.source) and identical(unsurveyed.source, @body.source)
+  }
 
 type StoredWells = current(starts: Column, unsurveyed: Region) | version_1(OldWells)
 
+// Whether this is what opening these bytes gives.
+pub spec fn Packed.is_opened_from(self, file: [u8]) -> Bool {
+  opaque
+  @body.size == file.size - checksum_size
+    and @tree.leaf_count == leaf_count(file)
+    and (every leaf in 0..@tree.leaf_count { @tree.leaf_box(file, leaf) == leaf_box(file, leaf) })
+    and match @wells {
+      :current(starts, unsurveyed) => is_current(file)
+        and starts.heading() == columns.heading_at(file, after_tree(file, tree_start(file)))
+        and unsurveyed.start == roster_start(file)
+      :version_1(_) => not is_current(file)
+    }
+}
+
+// Whether these are the bytes that it was opened from, and all that has been read agrees with them.
+pub spec fn Packed.holds(self, file: [u8]) -> Bool { @is_opened_from(file) and @body.is_in(file) }
+
 pub fn open(source: Source) -> Packed {
   claim never panics
+  claim if succeeds { identical(result.body.source, source) }
+  claim every file: List<u8> {
+    if succeeds and source.holds(file) { result.is_opened_from(file) }
+  }
 
-  file = source.whole()
-  start = file.part(0, min(file.size, signature.size)).bytes()
+  whole = source.whole()
+  start = whole.part(0, min(whole.size, signature.size)).bytes()
   if start != signature.bytes and start != old_signature.bytes { fail Unrecognized {} }
-  body = file.part(0, file.size - checksum_size)
-  checksum = file.part(body.size, file.size).bytes().load_le32(0)
+  prove every file: List<u8> {
+    if source.holds(file) { is_current(file) == (start == signature.bytes) }
+  }
+
+  body = whole.part(0, whole.size - checksum_size)
+  checksum = whole.part(body.size, whole.size).bytes().load_le32(0)
   if start == old_signature.bytes { return open_version_1(body, checksum) }
 
   end = body.size - offset_size
   var input = body.part(body.part(end, body.size).bytes().le_i64(0) else fail Damaged {}, end)
+  prove every file: List<u8> {
+    if source.holds(file) { input.start == tree_start(file) }
+  }
+
   boxes = tree.read(edit input)
   starts = columns.read(edit input)
   surveyed_count = input.count()
@@ -65,6 +126,17 @@ pub fn open(source: Source) -> Packed {
 }
 
 fn open_version_1(body: Region, checksum: u32) -> Packed {
+  proved require body.start == 0
+  claim if succeeds { identical(result.body.source, body.source) }
+  claim every file: List<u8> {
+    if succeeds
+        and body.is_in(file)
+        and not is_current(file)
+        and body.size == file.size - checksum_size {
+      result.is_opened_from(file)
+    }
+  }
+
   var input = body.part(old_signature.size, body.size)
   boxes = tree.read(edit input)
   wells = old_format.read(edit input)
@@ -95,6 +167,15 @@ fn read_sized_run(rest: Region, edit stations: List<Station>) -> (Text, Length) 
 
 pub fn Packed.unsurveyed_wells(self) -> Roster {
   claim never panics
+
+  // It returns each well that the file holds, by name. For version 1, it returns as many.
+  claim every file: List<u8> {
+    if succeeds and @holds(file) and is_current(file) {
+      result.all_names() == unsurveyed_names(file)
+    }
+  }
+
+  claim if succeeds and @wells is :version_1(wells) { result.count() == wells.unsurveyed.count }
 
   match @wells {
     :current(_, unsurveyed) => roster.read(unsurveyed)
