@@ -44,9 +44,23 @@ spec fn varint_at(file: [u8], at: Int) -> u64 {
   if 0 <= at <= file.size { leb128.first(file[at..]) } else { 0 }
 }
 
+// Whether what's left is all of these bytes from `at` on.
+pub spec fn Fields.is_at(self, bytes: [u8], at: Int) -> Bool {
+  0 <= at <= bytes.size and @rest == bytes[at..]
+}
+
+pub spec fn Fields.place_in(self, bytes: [u8]) -> Int { bytes.size - @rest.size }
+
 pub fn Fields.count(edit self) -> Size {
   claim if succeeds {
     result == count_at(old @rest, 0) and @has_passed_number(old @rest)
+  }
+
+  claim every bytes: List<u8> {
+    at = (old self).place_in(bytes)
+    if succeeds and (old self).is_at(bytes, at) {
+      result == count_at(bytes, at) and @is_at(bytes, after_number(bytes, at))
+    }
   }
 
   Size.of(@varint()) else fail Damaged {}
@@ -55,6 +69,13 @@ pub fn Fields.count(edit self) -> Size {
 pub fn Fields.signed(edit self) -> Int {
   claim if succeeds {
     result == signed_at(old @rest, 0) and @has_passed_number(old @rest)
+  }
+
+  claim every bytes: List<u8> {
+    at = (old self).place_in(bytes)
+    if succeeds and (old self).is_at(bytes, at) {
+      result == signed_at(bytes, at) and @is_at(bytes, after_number(bytes, at))
+    }
   }
 
   leb128.from_zigzag(@varint())
@@ -67,6 +88,13 @@ pub spec fn Fields.has_passed_number(self, before: [u8]) -> Bool {
 fn Fields.varint(edit self) -> u64 {
   claim if succeeds {
     result == varint_at(old @rest, 0) and @has_passed_number(old @rest)
+  }
+
+  claim every bytes: List<u8> {
+    at = (old self).place_in(bytes)
+    if succeeds and (old self).is_at(bytes, at) { is_same_number(old @rest, 0, bytes, at) }
+  } by {
+    number_is_copied(old @rest, 0, bytes, (old self).place_in(bytes))
   }
 
   var size = 0

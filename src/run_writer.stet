@@ -5,7 +5,7 @@ import ./bits { BitWriter, Width, max_width }
 import ./bores { Station }
 import ./fields { put_count, put_signed }
 import ./geometry { Length }
-import ./runs { Axis, Unit, block_size, max_segments }
+import ./runs { Axis, Unit, block_size, max_segments, whole }
 
 // One of the four numbers of each step of a run. The last step is repeated to fill its block.
 type Column = [F64; max_segments + block_size]
@@ -172,9 +172,9 @@ inline fn find_misses(
     (along_a, along_b) = (steps[a][at], steps[b][at])
     forecast = runs.forecast_main(steps[main][before], along_a, along_b, length)
     misses[0][k + 1] = whole(depth - usual)
-    misses[1][k + 1] = whole(along_a - runs.forecast_side(steps[a][before], grown, length))
-    misses[2][k + 1] = whole(along_b - runs.forecast_side(steps[b][before], grown, length))
-    misses[3][k + 1] = whole(steps[main][at] - forecast)
+    misses[1][k + 1] = whole(along_a) - runs.forecast_side(steps[a][before], grown, length)
+    misses[2][k + 1] = whole(along_b) - runs.forecast_side(steps[b][before], grown, length)
+    misses[3][k + 1] = whole(steps[main][at]) - forecast
   }
 }
 
@@ -223,9 +223,3 @@ inline fn put_numbers(
 }
 
 inline fn zigzag(number: Int) -> u64 { u64.wrap((number <<% 1) ^ (number >> 63)) }
-
-// Converts a whole number under 2^51, in a way that AVX2 has instructions for. Adding 1.5 × 2^52
-// leaves the number in a float's low bits.
-inline fn whole(number: F64) -> Int {
-  Int.wrap((number + 6755399441055744.0).bits() -% 0x4338_0000_0000_0000)
-}

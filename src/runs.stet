@@ -19,8 +19,9 @@
 // whether the misses or their changes are stored, and their width in 4 bits, or as 15 and then 6
 // bits. Each step's four numbers follow, zigzagged.
 //
-// Nothing is rounded: a bad forecast only costs bits. Forecasts are part of the format, and use
-// only float operations that give the same answer on every machine.
+// Nothing is rounded: a miss is a difference of whole numbers, so a bad forecast only costs bits.
+// Forecasts are part of the format, and use only float operations that give the same answer on
+// every machine. run_format.stet has the exact rules.
 
 must not panic
 
@@ -28,7 +29,10 @@ import leb128
 import ./bits { BitReader, Width }
 import ./bores { Station }
 import ./fields { Damaged, Fields }
-import ./geometry { Length }
+import ./geometry { Length, max_length }
+import ./run_format {
+  Block, Heading, block_at, block_start, four_of, is_at, misses_at, place_at, step_at,
+}
 
 // Longer runs make a smaller file, and shorter ones have tighter boxes.
 pub const max_segments = 256
@@ -42,21 +46,36 @@ pub type Unit = Int where 1 <= it <= 1000
 // An axis, by its place among a step's depth, east, north and elevation.
 pub type Axis = Int where 1 <= it <= 3
 
+// One of a step's four numbers, in its unit.
+pub type Step = Int where -2 * max_length <= it <= 2 * max_length
+pub type Forecast = Int where -(1 << 51) <= it < 1 << 51
+pub type Miss = Int where -(1 << 52) < it < 1 << 52
+
 pub inline fn other_axes(main: Axis) -> (Axis, Axis) { (main % 3 + 1, (main + 1) % 3 + 1) }
 
 pub inline fn growth(depth: F64, depth_before: F64) -> F64 {
   depth / if depth_before < 1.0 { 1.0 } else { depth_before }
 }
 
-pub inline fn forecast_side(before: F64, growth: F64, length: F64) -> F64 {
+pub inline fn forecast_side(before: F64, growth: F64, length: F64) -> Forecast {
+  claim result == run_format.side_forecast(before, growth, length)
+
   far = (before * growth).abs()
-  (if far < length { far } else { length }).round_half_even().copysign(before)
+  whole((if far < length { far } else { length }).round_half_even().copysign(before))
 }
 
-pub inline fn forecast_main(before: F64, first: F64, second: F64, length: F64) -> F64 {
+pub inline fn forecast_main(before: F64, first: F64, second: F64, length: F64) -> Forecast {
+  claim result == run_format.main_forecast(before, first, second, length)
+
   square = length * length - first * first - second * second
   far = (if square > 0.0 { square } else { 0.0 }).sqrt().round_half_even()
-  if before > 0.0 { far } else { -far }
+  whole(if before > 0.0 { far } else { -far })
+}
+
+// Converts a whole number under 2^51, in a way that AVX2 has instructions for. Adding 1.5 × 2^52
+// leaves the number in a float's low bits.
+pub inline fn whole(number: F64) -> Forecast {
+  Int((number + 6755399441055744.0).bits() & ((1 << 52) - 1)) - (1 << 51)
 }
 
 // Returns the well's name and radius, and puts the run in `stations`, so that a search can reuse
@@ -64,6 +83,7 @@ pub inline fn forecast_main(before: F64, first: F64, second: F64, length: F64) -
 pub fn read(bytes: [u8], edit stations: List<Station>) -> (Text, Length) {
   claim never panics
   claim if succeeds { stations.size >= 2 }
+  claim if succeeds { run_format.is_run(bytes, result.0.bytes, result.1, stations) }
 
   var input = Fields { rest: bytes }
   radius = Length.of(input.count()) else fail Damaged {}
@@ -71,45 +91,99 @@ pub fn read(bytes: [u8], edit stations: List<Station>) -> (Text, Length) {
   segment_count = input.count()
   if not (1 <= segment_count <= max_segments) { fail Damaged {} }
 
+  spec heading = run_format.heading_of(bytes)
+  prove heading.radius == radius, heading.name == name.bytes, heading.segment_count == segment_count
+  start = read_four(edit input, proof_only(bytes))
+  prove heading.start == four_of(start)
+  steps = read_steps(edit input, proof_only(bytes))
+  prove steps.meaning() == heading.steps
+
   stations.clear()
-  stations.push(station_at(input.signed(), input.signed(), input.signed(), input.signed()))
-  read_steps(edit input, segment_count, edit stations)
-  if stations.size < 2 { fail Damaged {} }
+  stations.push(station_at(start[0], start[1], start[2], start[3]))
+  steps.add_stations(segment_count, edit stations, proof_only(heading))
   (name, radius)
+}
+
+fn read_four(edit input: Fields, bytes: ProofOnly<List<u8>>) -> [Int; 4] {
+  spec at = (old input).place_in(bytes)
+  proved require input.is_at(bytes, at)
+  claim if succeeds { four_of(result) == run_format.four_at(bytes, at) }
+  claim if succeeds { input.is_at(bytes, run_format.after_four(bytes, at)) }
+
+  [input.signed(), input.signed(), input.signed(), input.signed()]
 }
 
 inline fn station_at(depth: Int, east: Int, north: Int, elevation: Int) -> Station {
   bores.station_at(depth, east, north, elevation) else fail Damaged {}
 }
 
-simd fn read_steps(edit input: Fields, count: Size, edit stations: List<Station>) {
+// All that follows the first station.
+data Steps { depth_unit: Unit, unit: Unit, first: [Step; 4], usual: Forecast, bits: [u8] }
+
+spec fn Steps.meaning(self) -> run_format.Steps {
+  run_format.Steps {
+    depth_unit: @depth_unit,
+    unit: @unit,
+    first: four_of(@first),
+    usual: @usual,
+    bits: @bits,
+  }
+}
+
+fn read_steps(edit input: Fields, bytes: ProofOnly<List<u8>>) -> Steps {
+  spec at = (old input).place_in(bytes)
+  proved require input.is_at(bytes, at)
+  claim if succeeds { result.meaning() == run_format.steps_at(bytes, at) }
+
   depth_unit = Unit.of(input.count()) else fail Damaged {}
   unit = Unit.of(input.count()) else fail Damaged {}
-  var step = [F64(input.signed()), F64(input.signed()), F64(input.signed()), F64(input.signed())]
-  usual = F64(input.signed())
-  scale = F64(depth_unit) / F64(unit)
-  var last = stations.last() else fail Damaged {}
-  last = moved(last, step, depth_unit, unit)
+  numbers = read_four(edit input, bytes)
+  first = [step_of(numbers[0]), step_of(numbers[1]), step_of(numbers[2]), step_of(numbers[3])]
+  usual = Forecast.of(input.signed()) else fail Damaged {}
+  Steps { depth_unit, unit, first, usual, bits: input.rest }
+}
+
+inline fn step_of(number: Int) -> Step { Step.of(number) else fail Damaged {} }
+
+simd fn Steps.add_stations(
+  self,
+  count: Size,
+  edit stations: List<Station>,
+  heading: ProofOnly<Heading>,
+) {
+  require stations.size == 1, 1 <= count <= max_segments
+
+  proved require @meaning() == heading.steps, is_at(stations[0], heading.start)
+  claim if succeeds { stations.size == count + 1 and are_placed(stations, heading) }
+
+  scale = F64(@depth_unit) / F64(@unit)
+  var step = @first, last = @moved(stations[0], step)
   stations.push(last)
 
-  var bits = BitReader(input.rest), misses = [0.0; 4]
-  for first in 1..count by block_size {
-    main = Axis.of(Int(bits.get(2))) else fail Damaged {}
-    (a, b) = other_axes(main)
-    codings = [coding(edit bits), coding(edit bits), coding(edit bits), coding(edit bits)]
-    for _ in first..min(first + block_size, count) {
-      for k in 0..4 {
-        misses[k] =
-          codings[k].carry * misses[k] + F64(leb128.from_zigzag(bits.get(codings[k].width)))
-      }
+  var bits = BitReader(@bits), misses: [Miss; 4] = [0; 4]
+  for number in 0..(count - 1).ceil_div(block_size) {
+    spec done = min(1 + number * block_size, count)
 
-      depth = usual + misses[0]
-      (grown, length) = (growth(depth, step[0]), (depth * scale).abs())
-      along_a = forecast_side(step[a], grown, length) + misses[1]
-      along_b = forecast_side(step[b], grown, length) + misses[2]
-      step[main] = forecast_main(step[main], along_a, along_b, length) + misses[3]
-      (step[0], step[a], step[b]) = (depth, along_a, along_b)
-      last = moved(last, step, depth_unit, unit)
+    invariant stations.size == done + 1 and are_placed(stations, heading) and last == stations[done]
+    invariant four_of(step) == step_at(heading.steps, done - 1)
+    invariant four_of(misses) == misses_at(@bits, done - 1)
+    invariant bits.bytes == @bits and bits.position <= 4000 * number
+    invariant done == count or bits.position == block_start(@bits, number)
+
+    spec block = block_at(@bits, Int(bits.position))
+    first = 1 + number * block_size
+    (main, codings) = read_codings(edit bits)
+    for n in first..min(first + block_size, count) {
+      invariant stations.size == n + 1 and are_placed(stations, heading) and last == stations[n]
+      invariant four_of(step) == step_at(heading.steps, n - 1)
+      invariant four_of(misses) == misses_at(@bits, n - 1)
+      invariant bits.bytes == @bits and bits.position == block.row_start(n - first)
+      invariant bits.position <= 4000 * number + 50 + 224 * (n - first)
+
+      prove run_format.block_of(@bits, n) == block, (n - 1) % block_size == n - first
+      misses = read_misses(edit bits, codings, misses, proof_only(block))
+      step = step_after(step, main, misses, @usual, scale)
+      last = @moved(last, step)
       stations.push(last)
     }
   }
@@ -117,27 +191,107 @@ simd fn read_steps(edit input: Fields, count: Size, edit stations: List<Station>
   if not bits.is_at_end() { fail Damaged {} }
 }
 
-// `carry` is 1 if a block has the changes in a miss, and 0 if it has the miss itself.
-data Coding { carry: F64, width: Width }
+spec fn are_placed(stations: [Station], heading: Heading) -> Bool {
+  every n, station in stations { is_at(station, place_at(heading, n)) }
+}
+
+// How a block stores one of the four misses: as it is, or as its change from the step before.
+pub data Coding { has_changes: Bool, width: Width }
+
+pub spec fn Coding.matches(self, stored: run_format.Coding) -> Bool {
+  @has_changes == stored.has_changes and @width == stored.width
+}
+
+pub spec fn are_codings_of(codings: [Coding; 4], block: Block) -> Bool {
+  codings[0].matches(block.depth)
+    and codings[1].matches(block.first)
+    and codings[2].matches(block.second)
+    and codings[3].matches(block.along)
+}
+
+inline fn read_codings(edit bits: BitReader) -> (Axis, [Coding; 4]) {
+  spec block = block_at(old bits.bytes, Int(old bits.position))
+  proved require bits.position < 1 << 32
+  claim bits.bytes == old bits.bytes and bits.position <= old bits.position + 50
+  claim if succeeds { result.0 == block.main and are_codings_of(result.1, block) }
+  claim if succeeds { bits.position == block.row_start(0) }
+
+  main = Axis.of(Int(bits.get(2))) else fail Damaged {}
+  (main, [coding(edit bits), coding(edit bits), coding(edit bits), coding(edit bits)])
+}
 
 inline fn coding(edit bits: BitReader) -> Coding {
-  carry = F64(bits.get(1))
+  spec stored = run_format.coding_at(old bits.bytes, Int(old bits.position))
+  proved require bits.position < 1 << 33
+  claim bits.bytes == old bits.bytes and bits.position <= old bits.position + 11
+  claim if succeeds { result.matches(stored) and bits.position == stored.end }
+
+  has_changes = bits.get(1) == 1
   width = bits.get(4)
   Coding {
-    carry,
+    has_changes,
     width: Width.of(if width == wide { bits.get(6) } else { width }) else fail Damaged {},
   }
 }
 
-inline fn moved(from: Station, step: [F64; 4], depth_unit: Unit, unit: Unit) -> Station {
-  station_at(
-    from.depth + depth_unit * whole(step[0]),
-    from.point.east + unit * whole(step[1]),
-    from.point.north + unit * whole(step[2]),
-    from.point.elevation + unit * whole(step[3]),
-  )
+inline fn read_misses(
+  edit bits: BitReader,
+  codings: [Coding; 4],
+  before: [Miss; 4],
+  block: ProofOnly<Block>,
+) -> [Miss; 4] {
+  proved require are_codings_of(codings, block), bits.position < 1 << 32
+  claim bits.bytes == old bits.bytes
+  claim if succeeds {
+    bits.position == old bits.position + block.row_start(1) - block.row_start(0)
+  }
+
+  claim if succeeds {
+    four_of(result) == block.misses(bits.bytes, Int(old bits.position), four_of(before))
+  }
+
+  [
+    read_miss(edit bits, codings[0], before[0]),
+    read_miss(edit bits, codings[1], before[1]),
+    read_miss(edit bits, codings[2], before[2]),
+    read_miss(edit bits, codings[3], before[3]),
+  ]
 }
 
-inline fn whole(step: F64) -> Int {
-  step.to_int(-2 * geometry.max_length, 2 * geometry.max_length) else fail Damaged {}
+inline fn read_miss(edit bits: BitReader, coding: Coding, before: Miss) -> Miss {
+  number = leb128.from_zigzag(bits.get(coding.width))
+  Miss.of(i128(number) + if coding.has_changes { before } else { 0 }) else fail Damaged {}
+}
+
+inline fn step_after(
+  before: [Step; 4],
+  main: Axis,
+  misses: [Miss; 4],
+  usual: Forecast,
+  scale: F64,
+) -> [Step; 4] {
+  claim if succeeds {
+    four_of(result) == run_format.step_after(four_of(before), main, four_of(misses), usual, scale)
+  } by {
+    cases main
+  }
+
+  (a, b) = other_axes(main)
+  depth = step_of(usual + misses[0])
+  (grown, length) = (growth(F64(depth), F64(before[0])), (F64(depth) * scale).abs())
+  along_a = step_of(forecast_side(F64(before[a]), grown, length) + misses[1])
+  along_b = step_of(forecast_side(F64(before[b]), grown, length) + misses[2])
+  forecast = forecast_main(F64(before[main]), F64(along_a), F64(along_b), length)
+  var step = [depth; 4]
+  (step[a], step[b], step[main]) = (along_a, along_b, step_of(forecast + misses[3]))
+  step
+}
+
+inline fn Steps.moved(self, from: Station, step: [Step; 4]) -> Station {
+  station_at(
+    from.depth + @depth_unit * step[0],
+    from.point.east + @unit * step[1],
+    from.point.north + @unit * step[2],
+    from.point.elevation + @unit * step[3],
+  )
 }
