@@ -39,6 +39,17 @@ pub spec fn after_number(file: [u8], at: Int) -> Int {
 
 pub spec fn has_number(file: [u8], at: Int) -> Bool { 0 <= at < after_number(file, at) }
 
+// A count, and then that many bytes.
+pub spec fn sized_at(file: [u8], at: Int) -> [u8] {
+  if at >= 0 and after_sized(file, at) <= file.size {
+    file[after_number(file, at)..after_sized(file, at)]
+  } else {
+    []
+  }
+}
+
+pub spec fn after_sized(file: [u8], at: Int) -> Int { after_number(file, at) + count_at(file, at) }
+
 spec fn varint_at(file: [u8], at: Int) -> u64 {
   opaque
   if 0 <= at <= file.size { leb128.first(file[at..]) } else { 0 }
@@ -105,12 +116,22 @@ fn Fields.varint(edit self) -> u64 {
 
 pub fn put_count(edit output: List<u8>, count: Size) {
   claim adds_number(output, old output) and count_at(output, old output.size) == count
+  claim every file: List<u8> {
+    if file.starts_with(output) { is_same_number(output, old output.size, file, 0) }
+  } by {
+    number_is_copied(output, old output.size, file, 0)
+  }
 
   put_varint(edit output, u64(count))
 }
 
 pub fn put_signed(edit output: List<u8>, number: Int) {
   claim adds_number(output, old output) and signed_at(output, old output.size) == number
+  claim every file: List<u8> {
+    if file.starts_with(output) { is_same_number(output, old output.size, file, 0) }
+  } by {
+    number_is_copied(output, old output.size, file, 0)
+  }
 
   put_varint(edit output, leb128.zigzag(number))
 }

@@ -10,7 +10,7 @@ part proofs/roster
 
 import ./bores { Location, Unsurveyed }
 import ./columns { Numbers, after_column, has_column, numbers_at }
-import ./fields { Damaged, after_number, count_at, has_number, is_copied, put_count }
+import ./fields { Damaged, after_sized, has_number, is_copied, put_count, sized_at }
 import ./geometry { Coordinate }
 import ./source { Region, Source }
 
@@ -20,7 +20,7 @@ pub type Roster { east: Numbers, north: Numbers, ends: Numbers, pub readonly nam
 // The names in the roster that starts at `at`.
 pub spec fn names_at(file: [u8], at: Int) -> List<List<u8>> {
   ends = ends_start(file, at)
-  names_among(text_at(file, after_column(file, ends)), numbers_at(file, ends))
+  names_among(sized_at(file, after_column(file, ends)), numbers_at(file, ends))
 }
 
 // The names of a roster in memory, by their wells' numbers.
@@ -52,9 +52,9 @@ fn put_names(edit output: List<u8>, wells: [Unsurveyed]) {
   spec at = old output.size
   claim output.starts_with(old output) and has_column(output, at)
   claim has_number(output, after_column(output, at))
-    and after_text(output, after_column(output, at)) == output.size
+    and after_sized(output, after_column(output, at)) == output.size
   claim are_names_of(
-    names_among(text_at(output, after_column(output, at)), numbers_at(output, at)),
+    names_among(sized_at(output, after_column(output, at)), numbers_at(output, at)),
     wells,
   )
 
@@ -77,7 +77,7 @@ fn put_names(edit output: List<u8>, wells: [Unsurveyed]) {
   output.extend(names)
   proof columns.column_is_copied(with_ends, at, output, 0)
   proof fields.number_is_copied(with_size, with_ends.size, output, 0)
-  prove text_at(output, with_ends.size) == names.bytes
+  prove sized_at(output, with_ends.size) == names.bytes
   prove every k, well in wells {
     names_among(names.bytes, numbers_at(output, at))[k] == well.name.bytes
   }
@@ -97,7 +97,7 @@ pub fn read(region: Region) -> Roster {
   prove every file: List<u8> {
     if region.is_in(file) {
       ends.all() == numbers_at(file, ends_start(file, region.start))
-        and names.bytes == text_at(file, after_column(file, ends_start(file, region.start)))
+        and names.bytes == sized_at(file, after_column(file, ends_start(file, region.start)))
     }
   }
 

@@ -1,24 +1,38 @@
 // Writes the runs that runs.stet describes and reads, a block of steps at a time in vectors.
 
-import math
-import ./bits { BitWriter, Width, max_width }
-import ./bores { Station }
-import ./fields { put_count, put_signed }
-import ./geometry { Length }
-import ./runs { Axis, Unit, block_size, max_segments, whole }
+part proofs/run_writer
 
-// One of the four numbers of each step of a run. The last step is repeated to fill its block.
-type Column = [F64; max_segments + block_size]
-type Row = [F64; block_size]
+import leb128
+import math
+import ./bits { BitWriter, Width, field_at, mask, max_width }
+import ./bores { Station }
+import ./fields { after_sized, has_number, put_count, put_signed, sized_at }
+import ./geometry { Length }
+import ./run_format { Four, block_at, block_of, block_start, four_of, misses_at, step_after }
+import ./runs { Axis, Coding, Forecast, Step, Unit, block_size, max_segments }
+
+// One of the four numbers of each step of a run. What follows the last step fills its block, and
+// is never written.
+type Column = [Step; max_segments + block_size]
+type Floats = [F64; max_segments + block_size]
 
 // No miss takes 6 bytes, which leaves room for the blocks' headings.
 const max_bytes = max_segments * 4 * 6 + 8
 
-// Holds only scratch space.
-pub type RunWriter { steps: [Column; 4], heading: List<u8> = [], buffer: [u8; max_bytes] }
+// Holds only scratch space. `floats` has the steps again, for the forecasts.
+pub type RunWriter {
+  steps: [Column; 4],
+  floats: [Floats; 4],
+  heading: List<u8> = [],
+  buffer: [u8; max_bytes],
+}
 
 pub fn RunWriter.new() -> RunWriter {
-  RunWriter { steps: [[0.0; max_segments + block_size]; 4], buffer: [0; max_bytes] }
+  RunWriter {
+    steps: [[0; max_segments + block_size]; 4],
+    floats: [[0.0; max_segments + block_size]; 4],
+    buffer: [0; max_bytes],
+  }
 }
 
 // Adds the run's size as a count, and then the run.
@@ -31,67 +45,93 @@ pub simd fn RunWriter.put(
 ) {
   require 2 <= stations.size <= max_segments + 1
 
+  spec at = old output.size
+  claim output.starts_with(old output)
+  claim has_number(output, at) and after_sized(output, at) == output.size
+
+  // The bytes mean just this name, this radius and these stations, to the millimetre.
+  claim run_format.is_run(sized_at(output, at), name.bytes, radius, stations)
+
   count = stations.size - 1
-  for n in 0..count {
-    (top, bottom) = (stations[n], stations[n + 1])
-    @steps[0][n] = F64(bottom.depth - top.depth)
-    @steps[1][n] = F64(bottom.point.east - top.point.east)
-    @steps[2][n] = F64(bottom.point.north - top.point.north)
-    @steps[3][n] = F64(bottom.point.elevation - top.point.elevation)
-  }
-
-  for k in 0..4 {
-    last = @steps[k][count - 1]
-    @steps[k][count..count + block_size].fill(last)
-  }
-
+  find_steps(stations, edit @steps)
   depth_unit = take_out_unit(edit @steps[..1], count)
   unit = take_out_unit(edit @steps[1..], count)
-  usual = usual_step(@steps[0][..count])
+  prove are_steps_of(@steps, depth_unit, unit, stations)
 
-  @heading.clear()
-  put_count(edit @heading, radius)
-  put_count(edit @heading, name.size)
-  @heading.extend(name)
-  put_count(edit @heading, count)
-  Station { depth, point } = stations[0]
-  for number in [depth, point.east, point.north, point.elevation] {
-    put_signed(edit @heading, number)
-  }
+  to_floats(@steps, count, edit @floats)
+  usual = usual_step(@floats[0][..count])
+  size = put_blocks(@steps, @floats, count, usual, F64(depth_unit) / F64(unit), edit @buffer)
 
-  put_count(edit @heading, depth_unit)
-  put_count(edit @heading, unit)
-  for k in 0..4 { put_signed(edit @heading, whole(@steps[k][0])) }
-  put_signed(edit @heading, whole(usual))
-
-  size = put_blocks(@steps, count, usual, F64(depth_unit) / F64(unit), edit @buffer)
+  first: [Int; 4] = [@steps[0][0], @steps[1][0], @steps[2][0], @steps[3][0]]
+  put_heading(edit @heading, name, radius, stations, depth_unit, unit, first, usual)
   put_count(edit output, @heading.size + size)
   output.extend(@heading)
   output.extend(@buffer[..size])
+
+  spec bytes = @heading + @buffer[..size]
+  prove sized_at(output, at) == bytes, bytes.starts_with(@heading)
+  prove run_format.heading_of(bytes).steps.bits == @buffer[..size]
+  proof stations_are_placed(run_format.heading_of(bytes), @steps, stations, count)
+}
+
+inline fn find_steps(stations: [Station], edit steps: [Column; 4]) {
+  require 2 <= stations.size <= max_segments + 1
+
+  claim are_steps_of(steps, 1, 1, stations)
+
+  for n in 0..stations.size - 1 {
+    invariant are_steps_of(steps, 1, 1, stations[..n + 1])
+
+    (top, bottom) = (stations[n], stations[n + 1])
+    steps[0][n] = bottom.depth - top.depth
+    steps[1][n] = bottom.point.east - top.point.east
+    steps[2][n] = bottom.point.north - top.point.north
+    steps[3][n] = bottom.point.elevation - top.point.elevation
+  }
 }
 
 // Divides the steps by the largest power of ten that they share, up to a metre, and returns it.
 inline fn take_out_unit(edit columns: [Column], count: Size) -> Unit {
-  var unit = 1
-  while unit < 1000 and are_whole_tens(columns, count) {
-    for edit column in columns {
-      for edit step in column[..count + block_size] { step = tenth(step) }
-    }
+  require count <= max_segments
 
-    unit *= 10
-  }
+  claim are_scaled(columns, result, old columns, count)
 
-  unit
+  if divide_evenly(edit columns, count, 1000) { return 1000 }
+  if divide_evenly(edit columns, count, 100) { return 100 }
+  if divide_evenly(edit columns, count, 10) { 10 } else { 1 }
 }
 
-inline fn are_whole_tens(columns: [Column], count: Size) -> Bool {
+// Returns false, having changed nothing, if any step would leave a remainder.
+inline fn divide_evenly(edit columns: [Column], count: Size, unit: Unit) -> Bool {
+  require count <= max_segments
+
+  claim if result { are_scaled(columns, unit, old columns, count) } else { columns == old columns }
+
+  if not columns.all(column => is_even(column, count, unit)) { return false }
+  for k in 0..columns.size {
+    invariant are_scaled(columns[..k], unit, (old columns)[..k], count)
+    invariant every later in k..columns.size { columns[later] == (old columns)[later] }
+
+    divide(edit columns[k], count, unit)
+  }
+
+  true
+}
+
+inline fn is_even(column: Column, count: Size, unit: Unit) -> Bool {
+  require count <= max_segments
+
+  claim if result { are_multiples(column, count, unit) }
+
   for first in 0..count by block_size {
-    var odd: u64 = 0
-    for column in columns {
-      row = row_at(column, first)
-      for k in 0..block_size {
-        odd |= if tenth(row[k]) * 10.0 == row[k] { 0 } else { 1 }
-      }
+    invariant are_multiples(column, first, unit)
+
+    var odd = 0
+    for k in 0..block_size {
+      invariant if odd == 0 { are_multiples(column, min(first + k, count), unit) }
+
+      step = if first + k < count { column[first + k] } else { 0 }
+      odd |= (quotient(step, unit) * unit) ^ step
     }
 
     if odd != 0 { return false }
@@ -100,50 +140,146 @@ inline fn are_whole_tens(columns: [Column], count: Size) -> Bool {
   true
 }
 
-inline fn tenth(step: F64) -> F64 { (step * 0.1).round_half_even() }
+inline fn divide(edit column: Column, count: Size, unit: Unit) {
+  require count <= max_segments
+
+  proved require are_multiples(column, count, unit)
+  claim every n in 0..count { unit * column[n] == (old column)[n] }
+
+  for edit step in column[..count] { step = quotient(step, unit) }
+}
+
+// Vectors can't divide integers. This is only used once multiplying it back has given the step.
+inline fn quotient(step: Step, unit: Unit) -> Forecast { runs.whole(F64(step) * (1.0 / F64(unit))) }
+
+spec fn are_multiples(column: Column, count: Int, unit: Unit) -> Bool {
+  count <= max_segments and every n in 0..count { quotient(column[n], unit) * unit == column[n] }
+}
+
+inline fn to_floats(steps: [Column; 4], count: Size, edit floats: [Floats; 4]) {
+  require count <= max_segments
+
+  claim are_floats_of(floats, steps, count)
+
+  for n in 0..count {
+    invariant are_floats_of(floats, steps, n)
+
+    for k in 0..4 { floats[k][n] = F64(steps[k][n]) }
+  }
+}
 
 // The last step is left out, since a hole seldom ends on a whole one.
-inline fn usual_step(depths: [F64]) -> F64 {
+inline fn usual_step(depths: [F64]) -> Forecast {
   regular = depths[..max(1, depths.size - 1)]
-  (math.sum(regular) / F64(regular.size)).round_half_even()
+  runs.whole((math.sum(regular) / F64(regular.size)).round_half_even())
 }
 
-inline fn row_at(column: Column, first: Int) -> Row {
-  require 0 <= first <= max_segments
+inline fn put_heading(
+  edit heading: List<u8>,
+  name: Str,
+  radius: Length,
+  stations: [Station],
+  depth_unit: Unit,
+  unit: Unit,
+  first: [Int; 4],
+  usual: Forecast,
+) {
+  require stations.size >= 2
 
-  var row = [0.0; block_size]
-  for k in 0..block_size { row[k] = column[first + k] }
-  row
+  claim every bytes: List<u8> {
+    found = run_format.heading_of(bytes)
+    if bytes.starts_with(heading) {
+      found.radius == radius
+        and found.name == name.bytes
+        and found.segment_count == stations.size - 1
+        and run_format.is_at(stations[0], found.start)
+        and found.steps == run_format.Steps {
+          depth_unit,
+          unit,
+          first: four_of(first),
+          usual,
+          bits: bytes[heading.size..],
+        }
+    }
+  }
+
+  heading.clear()
+  put_count(edit heading, radius)
+  put_count(edit heading, name.size)
+  heading.extend(name)
+  put_count(edit heading, stations.size - 1)
+  Station { depth, point } = stations[0]
+  put_four(edit heading, [depth, point.east, point.north, point.elevation])
+  put_count(edit heading, depth_unit)
+  put_count(edit heading, unit)
+  put_four(edit heading, first)
+  put_signed(edit heading, usual)
 }
+
+inline fn put_four(edit output: List<u8>, numbers: [Int; 4]) {
+  spec at = old output.size
+  claim output.starts_with(old output)
+  claim every bytes: List<u8> {
+    if bytes.starts_with(output) {
+      run_format.four_at(bytes, at) == four_of(numbers)
+        and run_format.after_four(bytes, at) == output.size
+    }
+  }
+
+  put_signed(edit output, numbers[0])
+  put_signed(edit output, numbers[1])
+  put_signed(edit output, numbers[2])
+  put_signed(edit output, numbers[3])
+}
+
+type Miss = Int where -(1 << 52) < it < 1 << 52
+
+// One of the four misses of a block's steps, after the last one of the block before.
+type Misses = [Miss; block_size + 1]
 
 // Returns how many bytes the blocks take.
 simd fn put_blocks(
   steps: [Column; 4],
+  floats: [Floats; 4],
   count: Size,
-  usual: F64,
+  usual: Forecast,
   scale: F64,
   edit buffer: [u8],
 ) -> Int {
-  require count <= max_segments
+  require 1 <= count <= max_segments
 
-  // Each list of misses starts with the last one of the block before.
-  var bits = BitWriter(), misses = [[0; block_size + 1]; 4], numbers = [[u64(0); block_size]; 4]
-  for first in 1..count by block_size {
-    size = min(block_size, count - first)
-    main = main_axis(steps, first + size / 2)
-    find_misses(steps, first, main, usual, scale, edit misses)
+  proved require are_floats_of(floats, steps, count)
+  claim 0 <= result <= buffer.size and are_stored(buffer[..result], steps, count, usual, scale)
 
-    bits.put(edit buffer, u64(main), 2)
-    var widths: [Width; 4] = [0; 4]
-    for k in 0..4 {
-      (has_changes, width) = narrowest(misses[k], size, edit numbers[k])
-      misses[k][0] = misses[k][block_size]
-      widths[k] = width
-      bits.put(edit buffer, u64(Int(has_changes) + 2 * min(width, runs.wide)), 5)
-      if width >= runs.wide { bits.put(edit buffer, u64(width), 6) }
+  var bits = BitWriter(), misses: [Misses; 4] = [[0; block_size + 1]; 4]
+  var numbers = [[u64(0); block_size]; 4]
+  for number in 0..(count - 1).ceil_div(block_size) {
+    spec done = min(1 + number * block_size, count)
+
+    invariant bits.is_in(buffer)
+    invariant every bytes: List<u8> {
+      if bits.leads_to(buffer, bytes) {
+        are_stored(bytes, steps, done, usual, scale)
+          and (done == count or is_ready(bytes, number, bits.position(), row_of(misses, 0)))
+      }
     }
 
-    put_numbers(numbers, widths, size, edit bits, edit buffer)
+    first = 1 + number * block_size
+    size = min(block_size, count - first)
+    main = main_axis(steps, first + size / 2)
+    find_misses(steps, floats, first, main, usual, scale, edit misses, proof_only(size))
+    put_block(main, misses, size, edit numbers, edit bits, edit buffer)
+    prove every bytes: List<u8> {
+      if bits.leads_to(buffer, bytes) {
+        are_stored(bytes, steps, first + size, usual, scale)
+          and (size < block_size
+            or is_ready(bytes, number + 1, bits.position(), row_of(misses, size)))
+      }
+    } by {
+      block_is_stored(bytes, number, main, misses, size, steps, usual, scale)
+    }
+
+    for k in 0..4 { misses[k][0] = misses[k][block_size] }
   }
 
   bits.size()
@@ -154,72 +290,232 @@ inline fn main_axis(steps: [Column; 4], at: Int) -> Axis {
   if up >= east and up >= north { 3 } else if north >= east { 2 } else { 1 }
 }
 
-type Misses = [Int; block_size + 1]
-
 inline fn find_misses(
   steps: [Column; 4],
+  floats: [Floats; 4],
   first: Int,
   main: Axis,
-  usual: F64,
+  usual: Forecast,
   scale: F64,
   edit misses: [Misses; 4],
+  size: ProofOnly<Int>,
 ) {
+  require 1 <= first <= max_segments
+
+  proved require 0 <= size <= block_size, are_floats_of(floats, steps, first + size)
+  claim row_of(misses, 0) == row_of(old misses, 0)
+  claim are_misses_of(misses, size, steps, first, main, usual, scale)
+
   (a, b) = runs.other_axes(main)
   for k in 0..block_size {
+    invariant row_of(misses, 0) == row_of(old misses, 0)
+    invariant are_misses_of(misses, min(k, size), steps, first, main, usual, scale)
+
     (at, before) = (first + k, first + k - 1)
-    depth = steps[0][at]
-    (grown, length) = (runs.growth(depth, steps[0][before]), (depth * scale).abs())
-    (along_a, along_b) = (steps[a][at], steps[b][at])
-    forecast = runs.forecast_main(steps[main][before], along_a, along_b, length)
-    misses[0][k + 1] = whole(depth - usual)
-    misses[1][k + 1] = whole(along_a) - runs.forecast_side(steps[a][before], grown, length)
-    misses[2][k + 1] = whole(along_b) - runs.forecast_side(steps[b][before], grown, length)
-    misses[3][k + 1] = whole(steps[main][at]) - forecast
+    depth = floats[0][at]
+    (grown, length) = (runs.growth(depth, floats[0][before]), (depth * scale).abs())
+    forecast = runs.forecast_main(floats[main][before], floats[a][at], floats[b][at], length)
+    spec earlier = misses
+    misses[0][k + 1] = steps[0][at] - usual
+    misses[1][k + 1] = steps[a][at] - runs.forecast_side(floats[a][before], grown, length)
+    misses[2][k + 1] = steps[b][at] - runs.forecast_side(floats[b][before], grown, length)
+    misses[3][k + 1] = steps[main][at] - forecast
+    prove every row in 0..k + 1 { row_of(misses, row) == row_of(earlier, row) }
+    prove if k < size {
+      step_after(step_of(steps, before), main, row_of(misses, k + 1), usual, scale)
+        == step_of(steps, at)
+    } by {
+      cases main
+    }
   }
 }
 
-// Chooses between the misses and their changes, and returns whether it's the changes, and the
-// width.
-inline fn narrowest(misses: Misses, size: Int, edit numbers: [u64; block_size]) -> (Bool, Width) {
+type Numbers = [u64; block_size]
+
+inline fn put_block(
+  main: Axis,
+  misses: [Misses; 4],
+  size: Int,
+  edit numbers: [Numbers; 4],
+  edit bits: BitWriter,
+  edit buffer: [u8],
+) {
+  require 1 <= size <= block_size
+
+  spec start = (old bits).position()
+  proved require bits.is_in(buffer)
+  claim bits.is_in(buffer)
+  claim every bytes: List<u8> {
+    if bits.leads_to(buffer, bytes) {
+      (old bits).leads_to(old buffer, bytes)
+        and has_block(bytes, start, main, misses, size)
+        and bits.position() == block_at(bytes, start).row_start(size)
+    }
+  }
+
+  var codings = [Coding { has_changes: false, width: 0 }; 4]
+  for k in 0..4 {
+    invariant every j in 0..k {
+      fit(numbers[j], codings[j].width, size)
+        and stand_for(numbers[j], codings[j].has_changes, misses[j], size)
+    }
+
+    codings[k] = narrowest(misses[k], size, edit numbers[k])
+  }
+
+  put_codings(main, codings, edit bits, edit buffer)
+  widths = [codings[0].width, codings[1].width, codings[2].width, codings[3].width]
+  put_numbers(numbers, widths, size, edit bits, edit buffer)
+  prove every bytes: List<u8> {
+    if bits.leads_to(buffer, bytes) { has_block(bytes, start, main, misses, size) }
+  } by {
+    rows_are_misses(bytes, block_at(bytes, start), codings, numbers, misses, size)
+  }
+}
+
+// Chooses between the misses and their changes.
+inline fn narrowest(misses: Misses, size: Int, edit numbers: Numbers) -> Coding {
+  proved require size <= block_size
+  claim fit(numbers, result.width, size) and stand_for(numbers, result.has_changes, misses, size)
+
   var plain = [u64(0); block_size], changes = [u64(0); block_size]
   var any_plain: u64 = 0, any_change: u64 = 0
   for k in 0..block_size {
+    invariant every j in 0..k { plain[j] <= any_plain and changes[j] <= any_change }
+    invariant stand_for(plain, false, misses, min(k, size))
+      and stand_for(changes, true, misses, min(k, size))
+
     plain[k] = if k < size { zigzag(misses[k + 1]) } else { 0 }
-    changes[k] = if k < size { zigzag(misses[k + 1] -% misses[k]) } else { 0 }
+    changes[k] = if k < size { zigzag(misses[k + 1] - misses[k]) } else { 0 }
     any_plain |= plain[k]
     any_change |= changes[k]
   }
 
   has_changes = any_change < any_plain
   for k in 0..block_size {
+    invariant every j in 0..k {
+      numbers[j] == if has_changes { changes[j] } else { plain[j] }
+    }
+
     numbers[k] = if has_changes { changes[k] } else { plain[k] }
   }
 
-  (has_changes, min(any_plain, any_change).bit_width())
+  width: Width = min(any_plain, any_change).bit_width()
+  prove min(any_plain, any_change) <= mask(width)
+  Coding { has_changes, width }
+}
+
+inline fn put_codings(main: Axis, codings: [Coding; 4], edit bits: BitWriter, edit buffer: [u8]) {
+  proved require bits.is_in(buffer)
+  claim bits.is_in(buffer)
+  claim every bytes: List<u8> {
+    block = block_at(bytes, (old bits).position())
+    if bits.leads_to(buffer, bytes) {
+      (old bits).leads_to(old buffer, bytes)
+        and block.main == main
+        and runs.are_codings_of(codings, block)
+        and bits.position() == block.row_start(0)
+    }
+  }
+
+  bits.put(edit buffer, u64(main), 2)
+  put_coding(codings[0], edit bits, edit buffer)
+  put_coding(codings[1], edit bits, edit buffer)
+  put_coding(codings[2], edit bits, edit buffer)
+  put_coding(codings[3], edit bits, edit buffer)
+}
+
+inline fn put_coding(coding: Coding, edit bits: BitWriter, edit buffer: [u8]) {
+  proved require bits.is_in(buffer)
+  claim bits.is_in(buffer)
+  claim every bytes: List<u8> {
+    stored = run_format.coding_at(bytes, (old bits).position())
+    if bits.leads_to(buffer, bytes) {
+      (old bits).leads_to(old buffer, bytes)
+        and coding.matches(stored)
+        and bits.position() == stored.end
+    }
+  }
+
+  bits.put(edit buffer, u64(Int(coding.has_changes)), 1)
+  bits.put(edit buffer, u64(min(coding.width, runs.wide)), 4)
+  if coding.width >= runs.wide { bits.put(edit buffer, u64(coding.width), 6) }
 }
 
 inline fn put_numbers(
-  numbers: [[u64; block_size]; 4],
+  numbers: [Numbers; 4],
   widths: [Width; 4],
   size: Int,
   edit bits: BitWriter,
   edit buffer: [u8],
 ) {
+  require 0 <= size <= block_size
+
+  spec start = (old bits).position()
+  proved require bits.is_in(buffer), every k in 0..4 { fit(numbers[k], widths[k], size) }
+  claim bits.is_in(buffer) and bits.position() == row_start(start, widths, size)
+  claim every bytes: List<u8> {
+    if bits.leads_to(buffer, bytes) {
+      (old bits).leads_to(old buffer, bytes) and has_rows(bytes, start, widths, numbers, size)
+    }
+  }
+
   total = widths[0] + widths[1] + widths[2] + widths[3]
   if total > max_width {
     for n in 0..size {
-      for k in 0..4 { bits.put(edit buffer, numbers[k][n], widths[k]) }
+      invariant bits.is_in(buffer) and bits.position() == row_start(start, widths, n)
+      invariant every bytes: List<u8> {
+        if bits.leads_to(buffer, bytes) {
+          (old bits).leads_to(old buffer, bytes) and has_rows(bytes, start, widths, numbers, n)
+        }
+      }
+
+      bits.put(edit buffer, numbers[0][n], widths[0])
+      bits.put(edit buffer, numbers[1][n], widths[1])
+      bits.put(edit buffer, numbers[2][n], widths[2])
+      bits.put(edit buffer, numbers[3][n], widths[3])
     }
 
     return
   }
 
-  var joined = [u64(0); block_size]
+  var rows = [u64(0); block_size]
   for n in 0..block_size {
-    for k in reverse 0..4 { joined[n] = (joined[n] <<% widths[k]) | numbers[k][n] }
+    invariant every j in 0..n { rows[j] == joined(numbers, widths, j) }
+
+    rows[n] = joined(numbers, widths, n)
   }
 
-  for n in 0..size { bits.put(edit buffer, joined[n], total) }
+  for n in 0..size {
+    invariant bits.is_in(buffer) and bits.position() == row_start(start, widths, n)
+    invariant every bytes: List<u8> {
+      if bits.leads_to(buffer, bytes) {
+        (old bits).leads_to(old buffer, bytes) and has_rows(bytes, start, widths, numbers, n)
+      }
+    }
+
+    proof row_fits(numbers, widths, n)
+    bits.put(edit buffer, rows[n], total)
+    prove every bytes: List<u8> {
+      if bits.leads_to(buffer, bytes) {
+        has_row(bytes, row_start(start, widths, n), widths, numbers, n)
+      }
+    } by {
+      row_is_split(bytes, row_start(start, widths, n), numbers, widths, n)
+    }
+  }
 }
 
-inline fn zigzag(number: Int) -> u64 { u64.wrap((number <<% 1) ^ (number >> 63)) }
+// A step's four numbers as one.
+inline fn joined(numbers: [Numbers; 4], widths: [Width; 4], n: Int) -> u64 {
+  require 0 <= n < block_size
+
+  last_two = (numbers[3][n] <<% widths[2]) | numbers[2][n]
+  (((last_two <<% widths[1]) | numbers[1][n]) <<% widths[0]) | numbers[0][n]
+}
+
+inline fn zigzag(number: Int) -> u64 {
+  claim leb128.from_zigzag(result) == number
+
+  u64.wrap((number <<% 1) ^ (number >> 63))
+}

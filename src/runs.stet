@@ -49,7 +49,6 @@ pub type Axis = Int where 1 <= it <= 3
 // One of a step's four numbers, in its unit.
 pub type Step = Int where -2 * max_length <= it <= 2 * max_length
 pub type Forecast = Int where -(1 << 51) <= it < 1 << 51
-pub type Miss = Int where -(1 << 52) < it < 1 << 52
 
 pub inline fn other_axes(main: Axis) -> (Axis, Axis) { (main % 3 + 1, (main + 1) % 3 + 1) }
 
@@ -160,13 +159,13 @@ simd fn Steps.add_stations(
   var step = @first, last = @moved(stations[0], step)
   stations.push(last)
 
-  var bits = BitReader(@bits), misses: [Miss; 4] = [0; 4]
+  var bits = BitReader(@bits), misses = [0; 4]
   for number in 0..(count - 1).ceil_div(block_size) {
     spec done = min(1 + number * block_size, count)
 
     invariant stations.size == done + 1 and are_placed(stations, heading) and last == stations[done]
     invariant four_of(step) == step_at(heading.steps, done - 1)
-    invariant four_of(misses) == misses_at(@bits, done - 1)
+    invariant four_of(misses) == misses_at(@bits, done - 1) and are_under(misses, 1 << 52)
     invariant bits.bytes == @bits and bits.position <= 4000 * number
     invariant done == count or bits.position == block_start(@bits, number)
 
@@ -176,13 +175,13 @@ simd fn Steps.add_stations(
     for n in first..min(first + block_size, count) {
       invariant stations.size == n + 1 and are_placed(stations, heading) and last == stations[n]
       invariant four_of(step) == step_at(heading.steps, n - 1)
-      invariant four_of(misses) == misses_at(@bits, n - 1)
+      invariant four_of(misses) == misses_at(@bits, n - 1) and are_under(misses, 1 << 52)
       invariant bits.bytes == @bits and bits.position == block.row_start(n - first)
       invariant bits.position <= 4000 * number + 50 + 224 * (n - first)
 
       prove run_format.block_of(@bits, n) == block, (n - 1) % block_size == n - first
       misses = read_misses(edit bits, codings, misses, proof_only(block))
-      step = step_after(step, main, misses, @usual, scale)
+      take_step(edit step, main, misses, @usual, scale)
       last = @moved(last, step)
       stations.push(last)
     }
@@ -237,18 +236,15 @@ inline fn coding(edit bits: BitReader) -> Coding {
 inline fn read_misses(
   edit bits: BitReader,
   codings: [Coding; 4],
-  before: [Miss; 4],
+  before: [Int; 4],
   block: ProofOnly<Block>,
-) -> [Miss; 4] {
+) -> [Int; 4] {
+  proved require are_under(before, 1 << 52)
   proved require are_codings_of(codings, block), bits.position < 1 << 32
-  claim bits.bytes == old bits.bytes
-  claim if succeeds {
-    bits.position == old bits.position + block.row_start(1) - block.row_start(0)
-  }
+  claim bits.bytes == old bits.bytes and are_under(result, 1 << 57)
+  claim bits.position == old bits.position + block.row_start(1) - block.row_start(0)
 
-  claim if succeeds {
-    four_of(result) == block.misses(bits.bytes, Int(old bits.position), four_of(before))
-  }
+  claim four_of(result) == block.misses(bits.bytes, Int(old bits.position), four_of(before))
 
   [
     read_miss(edit bits, codings[0], before[0]),
@@ -258,33 +254,37 @@ inline fn read_misses(
   ]
 }
 
-inline fn read_miss(edit bits: BitReader, coding: Coding, before: Miss) -> Miss {
-  number = leb128.from_zigzag(bits.get(coding.width))
-  Miss.of(i128(number) + if coding.has_changes { before } else { 0 }) else fail Damaged {}
+inline fn read_miss(edit bits: BitReader, coding: Coding, before: Int) -> Int {
+  leb128.from_zigzag(bits.get(coding.width)) + if coding.has_changes { before } else { 0 }
 }
 
-inline fn step_after(
-  before: [Step; 4],
+spec fn are_under(misses: [Int; 4], limit: Int) -> Bool {
+  every miss in misses { -limit < miss < limit }
+}
+
+inline fn take_step(
+  edit step: [Step; 4],
   main: Axis,
-  misses: [Miss; 4],
+  misses: [Int; 4],
   usual: Forecast,
   scale: F64,
-) -> [Step; 4] {
+) {
+  proved require are_under(misses, 1 << 57)
+  claim if succeeds { are_under(misses, 1 << 52) }
   claim if succeeds {
-    four_of(result) == run_format.step_after(four_of(before), main, four_of(misses), usual, scale)
+    four_of(step) == run_format.step_after(four_of(old step), main, four_of(misses), usual, scale)
   } by {
     cases main
   }
 
   (a, b) = other_axes(main)
   depth = step_of(usual + misses[0])
-  (grown, length) = (growth(F64(depth), F64(before[0])), (F64(depth) * scale).abs())
-  along_a = step_of(forecast_side(F64(before[a]), grown, length) + misses[1])
-  along_b = step_of(forecast_side(F64(before[b]), grown, length) + misses[2])
-  forecast = forecast_main(F64(before[main]), F64(along_a), F64(along_b), length)
-  var step = [depth; 4]
-  (step[a], step[b], step[main]) = (along_a, along_b, step_of(forecast + misses[3]))
-  step
+  (grown, length) = (growth(F64(depth), F64(step[0])), (F64(depth) * scale).abs())
+  along_a = step_of(forecast_side(F64(step[a]), grown, length) + misses[1])
+  along_b = step_of(forecast_side(F64(step[b]), grown, length) + misses[2])
+  forecast = forecast_main(F64(step[main]), F64(along_a), F64(along_b), length)
+  step[main] = step_of(forecast + misses[3])
+  (step[0], step[a], step[b]) = (depth, along_a, along_b)
 }
 
 inline fn Steps.moved(self, from: Station, step: [Step; 4]) -> Station {

@@ -43,6 +43,12 @@ proof fn word_is_split(stored: u64, partial: u64, used: Int, number: u64, width:
   }
 }
 
+pub proof fn joined_fits(low: u64, low_width: Width, high: u64, high_width: Width) {
+  require low_width + high_width <= max_width, low <= mask(low_width), high <= mask(high_width)
+
+  claim (high <<% low_width) | low <= mask(low_width + high_width) by { cases low_width }
+}
+
 // Two numbers that were put as one can be read apart.
 pub proof fn field_is_split(
   bytes: [u8],

@@ -4,17 +4,6 @@ part of roster
 
 spec fn ends_start(file: [u8], at: Int) -> Int { after_column(file, after_column(file, at)) }
 
-// A count, and then that many bytes.
-spec fn text_at(file: [u8], at: Int) -> [u8] {
-  if at >= 0 and after_text(file, at) <= file.size {
-    file[after_number(file, at)..after_text(file, at)]
-  } else {
-    []
-  }
-}
-
-spec fn after_text(file: [u8], at: Int) -> Int { after_number(file, at) + count_at(file, at) }
-
 spec fn names_among(text: [u8], ends: [Int]) -> List<List<u8>> {
   opaque
 
@@ -31,7 +20,7 @@ spec fn name_among(text: [u8], ends: [Int], well: Int) -> List<u8> {
 }
 
 pub spec fn after_roster(file: [u8], at: Int) -> Int {
-  after_text(file, after_column(file, ends_start(file, at)))
+  after_sized(file, after_column(file, ends_start(file, at)))
 }
 
 // Whether a whole roster starts at `at`.
@@ -56,5 +45,5 @@ pub proof fn roster_is_copied(from: [u8], at: Int, to: [u8], shift: Int) {
   columns.column_is_copied(from, north, to, shift)
   columns.column_is_copied(from, ends, to, shift)
   fields.number_is_copied(from, text, to, shift)
-  prove text_at(to, text + shift) == text_at(from, text)
+  prove sized_at(to, text + shift) == sized_at(from, text)
 }
