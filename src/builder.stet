@@ -4,12 +4,13 @@
 part proofs/builder
 
 import crc
-import ./bores { Station, Unsurveyed, bounds_of }
+import ./bores { Station, Unsurveyed, WellSegment, bounds_of }
 import ./columns
-import ./fields { after_number, put_count }
+import ./fields { after_number, has_sized, put_count, sized_at }
 import ./geometry { Bounds, Length }
 import ./packed
 import ./roster
+import ./run_format
 import ./run_writer { RunWriter }
 import ./runs { max_segments }
 import ./tree
@@ -19,16 +20,62 @@ data Leaf { bounds: Bounds, start: Size }
 
 // Some runs, end to end, each after its size.
 pub type Runs { bytes: List<u8> = [], leaves: List<Leaf> = [] }
+  claim are_true(@leaves, @bytes)
 
-pub fn Runs.new() -> Runs { Runs {} }
+pub spec fn Runs.has(self, part: WellSegment) -> Bool { lead_to(@leaves, @bytes, part) }
+
+pub fn Runs.new() -> Runs {
+  claim every part: WellSegment { not result.has(part) }
+
+  Runs {}
+}
 
 // Neighboring runs share a station, so that no segment falls between them.
 pub fn Runs.add(edit self, edit writer: RunWriter, name: Str, radius: Length, stations: [Station]) {
-  for first in 0..stations.size - 1 by max_segments {
-    run = stations[first..].first_items(max_segments + 1)
-    @leaves.push(Leaf { bounds: bounds_of(run, radius), start: @bytes.size })
-    writer.put(edit @bytes, name, radius, run)
+  // It adds every segment of these stations, and nothing else.
+  claim every part: WellSegment {
+    @has(part) == ((old self).has(part) or part.is_part_of(name.bytes, radius, stations))
   }
+
+  var first = 0
+  while first < stations.size - 1 {
+    invariant 0 <= first and first <= max(0, stations.size - 1) and are_true(@leaves, @bytes)
+    invariant every part: WellSegment {
+      lead_to(@leaves, @bytes, part)
+        == ((old self).has(part)
+          or part.is_part_of(name.bytes, radius, stations[..min(first + 1, stations.size)]))
+    }
+
+    last = min(first + max_segments, stations.size - 1)
+    @add_run(edit writer, name, radius, stations[first..last + 1])
+    proof bores.parts_join(
+      name.bytes,
+      radius,
+      stations[..first + 1],
+      stations[first..last + 1],
+      stations[..last + 1],
+    )
+    first = last
+  }
+}
+
+fn Runs.add_run(edit self, edit writer: RunWriter, name: Str, radius: Length, run: [Station]) {
+  require 2 <= run.size <= max_segments + 1
+
+  claim every part: WellSegment {
+    @has(part) == ((old self).has(part) or part.is_part_of(name.bytes, radius, run))
+  }
+
+  leaf = Leaf { bounds: bounds_of(run, radius), start: @bytes.size }
+  writer.put(edit @bytes, name, radius, run)
+  proof leaves_are_kept(@leaves, old @bytes, @bytes)
+  proof run_format.run_has_its_segments(sized_at(@bytes, leaf.start), name.bytes, radius, run)
+  prove every part: WellSegment {
+    if part.is_part_of(name.bytes, radius, run) { leaf.bounds.holds(part.bounds()) }
+  }
+
+  @leaves.push(leaf)
+  proof leaves_join(old @leaves, [leaf], @bytes)
 }
 
 // `unsaved` is the end of the file so far, and the `saved_size` bytes before it have the checksum
@@ -41,22 +88,48 @@ pub type Builder {
   saved: ProofOnly<List<u8>> = proof_only([]),
 }
   claim @saved.size == @saved_size and packed.is_current(@saved + @unsaved)
+  claim are_true(@leaves, @saved + @unsaved)
+
+pub spec fn Builder.has(self, part: WellSegment) -> Bool {
+  lead_to(@leaves, @saved + @unsaved, part)
+}
 
 // The whole file so far.
 pub spec fn Builder.file(self) -> List<u8> { @saved + @unsaved }
 
-pub fn Builder.new() -> Builder { Builder { unsaved: copy packed.signature.bytes } }
+pub fn Builder.new() -> Builder {
+  claim every part: WellSegment { not result.has(part) }
+
+  Builder { unsaved: copy packed.signature.bytes }
+}
 
 pub fn Builder.size(self) -> Size { @saved_size + @unsaved.size }
 
 pub fn Builder.add(edit self, more: Runs) {
-  for leaf in more.leaves { @leaves.push(Leaf { ..leaf, start: @size() + leaf.start }) }
+  claim every part: WellSegment { @has(part) == ((old self).has(part) or more.has(part)) }
+
+  shift = @size()
+  for done, leaf in more.leaves {
+    invariant @leaves.starts_with(old @leaves)
+    invariant are_moved(more.leaves[..done], @leaves[old @leaves.size..], shift)
+
+    @leaves.push(Leaf { ..leaf, start: shift + leaf.start })
+  }
+
   @unsaved.extend(more.bytes)
+  spec moved = @leaves[old @leaves.size..]
+  prove @leaves == old @leaves + moved
+  proof {
+    leaves_are_kept(old @leaves, old @saved + old @unsaved, @saved + @unsaved)
+    leaves_are_moved(more.leaves, more.bytes, moved, @saved + @unsaved, shift)
+    leaves_join(old @leaves, moved, @saved + @unsaved)
+  }
 }
 
 // Passes on as many whole pieces of the file as are ready, and forgets them.
 pub fn Builder.save_pieces<E>(edit self, piece_size: Size, save: fn([u8]) fails E) {
-  claim @file() == (old self).file() and @leaves == old @leaves
+  claim @file() == (old self).file()
+  claim every part: WellSegment { @has(part) == (old self).has(part) }
 
   size = @unsaved.size / piece_size * piece_size
   if size == 0 { return }
@@ -64,6 +137,7 @@ pub fn Builder.save_pieces<E>(edit self, piece_size: Size, save: fn([u8]) fails 
   (@saved_size, @saved_sum) = (@saved_size + size, crc.crc32c(@saved_sum, @unsaved[..size]))
   @saved = proof_only(@saved + @unsaved[..size])
   @unsaved.remove_range(0, size)
+  prove @saved + @unsaved == old @saved + old @unsaved
 }
 
 pub fn Builder.into_unsaved(take self) -> List<u8> { take @unsaved }
@@ -73,8 +147,9 @@ pub fn Builder.finish(edit self, surveyed_count: Size, take unsurveyed: List<Uns
   claim @file().starts_with((old self).file())
   claim roster.are_names_of(packed.unsurveyed_names(@file()), unsurveyed)
 
-  // The file has a leaf for each run and no others, and each has a box that holds its run's.
-  claim is_permutation(@leaves, old @leaves) and has_leaves(@file(), @leaves)
+  // The file has each segment that was added and no other, and its tree's boxes hold them.
+  claim every part: WellSegment { packed.has_segment(@file(), part) == (old self).has(part) }
+  claim packed.has_true_boxes(@file())
 
   runs_end = @size()
   tree.arrange(edit @leaves, leaf => leaf.bounds)
@@ -84,17 +159,12 @@ pub fn Builder.finish(edit self, surveyed_count: Size, take unsurveyed: List<Uns
   @unsaved.put_le_i64(runs_end)
   @unsaved.put_le32(crc.crc32c(@saved_sum, @unsaved))
   prove packed.tree_start(@saved + @unsaved) == runs_end
-  proof index_is_copied(indexed, at, @saved + @unsaved, @saved_size)
-}
-
-spec fn has_leaves(file: [u8], leaves: [Leaf]) -> Bool {
-  packed.leaf_count(file) == leaves.size
-    and packed.run_starts(file).size == leaves.size
-    and every n, leaf in leaves {
-      packed.run_starts(file)[n] == leaf.start
-        and packed.leaf_box(file, n) is some(box)
-        and box.holds(leaf.bounds)
-    }
+  proof {
+    index_is_copied(indexed, at, @saved + @unsaved, @saved_size)
+    order_is_ignored(@leaves, old @leaves, old @saved + old @unsaved)
+    leaves_are_kept(@leaves, old @saved + old @unsaved, @saved + @unsaved)
+    file_has_segments(@saved + @unsaved, @leaves)
+  }
 }
 
 // Writes the parts between the runs and the last two numbers.

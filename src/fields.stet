@@ -50,6 +50,10 @@ pub spec fn sized_at(file: [u8], at: Int) -> [u8] {
 
 pub spec fn after_sized(file: [u8], at: Int) -> Int { after_number(file, at) + count_at(file, at) }
 
+pub spec fn has_sized(file: [u8], at: Int) -> Bool {
+  has_number(file, at) and after_sized(file, at) <= file.size
+}
+
 spec fn varint_at(file: [u8], at: Int) -> u64 {
   opaque
   if 0 <= at <= file.size { leb128.first(file[at..]) } else { 0 }

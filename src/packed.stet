@@ -12,12 +12,13 @@
 // A count is a LEB128 varint, and a signed number is a zigzag one. Lengths are in millimetres.
 // builder.stet writes the file, and old_format.stet describes version 1, which can still be read.
 
-import ./bores { Station }
+import ./bores { Station, WellSegment }
 import ./columns { Column, after_column, numbers_at }
-import ./fields { Damaged, Fields, after_number, count_at }
+import ./fields { Damaged, Fields, after_number, count_at, sized_at }
 import ./geometry { Bounds, Length }
 import ./old_format { OldWells }
 import ./roster { Roster }
+import ./run_format
 import ./runs
 import ./source { Region, Source }
 import ./tree { Tree, after_tree }
@@ -51,6 +52,25 @@ pub spec fn leaf_box(file: [u8], leaf: Int) -> Bounds? {
 
 pub spec fn run_starts(file: [u8]) -> List<Int> {
   numbers_at(file, after_tree(file, tree_start(file)))
+}
+
+pub spec fn run_of(file: [u8], leaf: Int) -> [u8] {
+  sized_at(file, run_starts(file).get(leaf) else -1)
+}
+
+pub spec fn has_segment(file: [u8], part: WellSegment) -> Bool {
+  any leaf in 0..leaf_count(file) { run_format.has_segment(run_of(file, leaf), part) }
+}
+
+// Whether each leaf's box holds each segment of its run, with the well's radius around it.
+pub spec fn has_true_boxes(file: [u8]) -> Bool {
+  every leaf in 0..leaf_count(file) {
+    every part: WellSegment {
+      if run_format.has_segment(run_of(file, leaf), part) {
+        leaf_box(file, leaf) is some(box) and box.holds(part.bounds())
+      }
+    }
+  }
 }
 
 pub spec fn roster_start(file: [u8]) -> Int {
@@ -149,6 +169,11 @@ fn open_version_1(body: Region, checksum: u32) -> Packed {
 pub fn Packed.read_run(self, leaf: Size, edit stations: List<Station>) -> (Text, Length) {
   claim never panics
   claim if succeeds { stations.size >= 2 }
+  claim every file: List<u8> {
+    if succeeds and @holds(file) and is_current(file) {
+      run_format.is_run(run_of(file, leaf), result.0.bytes, result.1, stations)
+    }
+  }
 
   match @wells {
     :current(starts, _) => read_sized_run(@body.part(starts.get(leaf), @body.size), edit stations)
@@ -157,11 +182,33 @@ pub fn Packed.read_run(self, leaf: Size, edit stations: List<Station>) -> (Text,
 }
 
 fn read_sized_run(rest: Region, edit stations: List<Station>) -> (Text, Length) {
+  claim if succeeds { stations.size >= 2 }
+  claim every file: List<u8> {
+    if succeeds and rest.is_in(file) {
+      run_format.is_run(sized_at(file, rest.start), result.0.bytes, result.1, stations)
+    }
+  }
+
   bytes = rest.part(0, min(rest.size, usual_run_size)).bytes()
   var input = Fields { rest: bytes }
   size = input.count()
-  if size <= input.rest.size { return runs.read(input.rest[..size], edit stations) }
   start = bytes.size - input.rest.size
+  prove every file: List<u8> {
+    if rest.is_in(file) {
+      size == count_at(file, rest.start) and rest.start + start == after_number(file, rest.start)
+    }
+  } by {
+    fields.number_is_copied(bytes, 0, file, rest.start)
+  }
+
+  if size <= input.rest.size {
+    prove every file: List<u8> {
+      if rest.is_in(file) { sized_at(file, rest.start) == input.rest[..size] }
+    }
+
+    return runs.read(input.rest[..size], edit stations)
+  }
+
   runs.read(rest.part(start, start + size).bytes(), edit stations)
 }
 

@@ -5,7 +5,7 @@
 
 import leb128
 import ./bits { Width, field_at }
-import ./bores { Station }
+import ./bores { Station, WellSegment }
 import ./fields { after_number, count_at, signed_at }
 
 // Whether the bytes hold this stretch of this well.
@@ -16,6 +16,28 @@ pub spec fn is_run(bytes: [u8], name: [u8], radius: Int, stations: [Station]) ->
     and heading.radius == radius
     and heading.segment_count + 1 == stations.size
     and every n, station in stations { is_at(station, place_at(heading, n)) }
+}
+
+pub spec fn has_segment(bytes: [u8], part: WellSegment) -> Bool {
+  opaque
+  heading = heading_of(bytes)
+  heading.name == part.name
+    and heading.radius == part.radius
+    and any n in 0..heading.segment_count {
+      is_at(part.segment.top, place_at(heading, n))
+        and is_at(part.segment.bottom, place_at(heading, n + 1))
+    }
+}
+
+pub proof fn run_has_its_segments(bytes: [u8], name: [u8], radius: Int, stations: [Station]) {
+  require is_run(bytes, name, radius, stations)
+
+  claim every part: WellSegment {
+    has_segment(bytes, part) == part.is_part_of(name, radius, stations)
+  } by {
+    unfold is_run(bytes, name, radius, stations)
+    unfold has_segment(bytes, part)
+  }
 }
 
 // A depth, an east, a north and an elevation, or four numbers that go with them.

@@ -35,3 +35,84 @@ proof fn index_is_copied(from: [u8], at: Int, file: [u8], shift: Int) {
   fields.number_is_copied(from, count_start(from, at), file, shift)
   roster.roster_is_copied(from, roster_start(from, at), file, shift)
 }
+
+// Whether each leaf points to a whole run, and has a box that holds its segments.
+spec fn are_true(leaves: [Leaf], bytes: [u8]) -> Bool {
+  every leaf in leaves {
+    has_sized(bytes, leaf.start) and every part: WellSegment {
+      if run_format.has_segment(sized_at(bytes, leaf.start), part) {
+        leaf.bounds.holds(part.bounds())
+      }
+    }
+  }
+}
+
+spec fn lead_to(leaves: [Leaf], bytes: [u8], part: WellSegment) -> Bool {
+  any leaf in leaves { run_format.has_segment(sized_at(bytes, leaf.start), part) }
+}
+
+spec fn are_moved(leaves: [Leaf], moved: [Leaf], shift: Int) -> Bool {
+  moved.size == leaves.size and every n, leaf in leaves {
+    moved[n].bounds == leaf.bounds and moved[n].start == leaf.start + shift
+  }
+}
+
+proof fn leaves_are_moved(leaves: [Leaf], from: [u8], moved: [Leaf], to: [u8], shift: Int) {
+  require are_true(leaves, from), are_moved(leaves, moved, shift)
+  require fields.is_copied(from, 0, from.size, to, shift)
+
+  claim are_true(moved, to)
+  claim every part: WellSegment { lead_to(moved, to, part) == lead_to(leaves, from, part) }
+
+  prove every n in 0..leaves.size {
+    has_sized(to, moved[n].start)
+      and sized_at(to, moved[n].start) == sized_at(from, leaves[n].start)
+  } by {
+    fields.sized_is_copied(from, leaves[n].start, to, shift)
+  }
+}
+
+proof fn leaves_are_kept(leaves: [Leaf], from: [u8], to: [u8]) {
+  require are_true(leaves, from), to.starts_with(from)
+
+  claim are_true(leaves, to)
+  claim every part: WellSegment { lead_to(leaves, to, part) == lead_to(leaves, from, part) }
+
+  leaves_are_moved(leaves, from, leaves, to, 0)
+}
+
+proof fn leaves_join(first: [Leaf], second: [Leaf], bytes: [u8]) {
+  require are_true(first, bytes), are_true(second, bytes)
+
+  claim are_true(first + second, bytes)
+  claim every part: WellSegment {
+    lead_to(first + second, bytes, part)
+      == (lead_to(first, bytes, part) or lead_to(second, bytes, part))
+  }
+}
+
+proof fn order_is_ignored(leaves: [Leaf], before: [Leaf], bytes: [u8]) {
+  require is_permutation(leaves, before), are_true(before, bytes)
+
+  claim are_true(leaves, bytes)
+  claim every part: WellSegment { lead_to(leaves, bytes, part) == lead_to(before, bytes, part) }
+
+  prove (every leaf in leaves { before.has(leaf) }) and every leaf in before { leaves.has(leaf) }
+}
+
+proof fn file_has_segments(file: [u8], leaves: [Leaf]) {
+  require are_true(leaves, file)
+  require packed.leaf_count(file) == leaves.size, packed.run_starts(file).size == leaves.size
+  require every n, leaf in leaves {
+    packed.run_starts(file)[n] == leaf.start
+      and packed.leaf_box(file, n) is some(box)
+      and box.holds(leaf.bounds)
+  }
+
+  claim packed.has_true_boxes(file)
+  claim every part: WellSegment {
+    packed.has_segment(file, part) == lead_to(leaves, file, part)
+  }
+
+  prove every n, leaf in leaves { packed.run_of(file, n) == sized_at(file, leaf.start) }
+}

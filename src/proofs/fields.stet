@@ -22,6 +22,14 @@ pub proof fn number_is_copied(from: [u8], at: Int, to: [u8], shift: Int) {
   unfold varint_at(to, at + shift)
 }
 
+pub proof fn sized_is_copied(from: [u8], at: Int, to: [u8], shift: Int) {
+  require has_sized(from, at), is_copied(from, at, after_sized(from, at), to, shift)
+
+  claim has_sized(to, at + shift) and sized_at(to, at + shift) == sized_at(from, at)
+
+  number_is_copied(from, at, to, shift)
+}
+
 proof fn same_end(a: [u8], b: [u8], at: Int) {
   require at >= 0, 0 < leb128.end(a, at) <= b.size
   require every k in 0..leb128.end(a, at) { a[k] == b[k] }
