@@ -4,7 +4,7 @@ part proofs/approach
 
 import ./bores { Segment }
 import ./geometry { Length, Point }
-import ./vectors { Vector, difference, is_fraction }
+import ./vectors { Vector, View, difference, is_fraction, larger, smaller }
 
 // Approaches are ordered by distance, and those that tie by depth, so the closest is the same in
 // whatever order the segments are compared. A micrometre is coarse enough that parallel paths tie
@@ -25,6 +25,36 @@ pub spec fn is_beyond_boxes(found: Approach, plan: Segment, well: Segment) -> Bo
   plan.bounds(0).squared_gap(well.bounds(0)) <= reach * reach
 }
 
+// How far the well's segment is above the plan's, along a direction.
+pub spec fn separation(view: View, plan: Segment, well: Segment) -> F64 {
+  smaller(view.height(well.top.point), view.height(well.bottom.point))
+    - larger(view.height(plan.top.point), view.height(plan.bottom.point))
+}
+
+pub spec fn is_view_of(view: View, plan: Segment, well: Segment) -> Bool {
+  view.is_sound()
+    and view.sees(plan.top.point)
+    and view.sees(plan.bottom.point)
+    and view.sees(well.top.point)
+    and view.sees(well.bottom.point)
+}
+
+// Whether the distance is as great as the segments are apart along any direction, or all but.
+pub spec fn is_beyond_heights(found: Approach, plan: Segment, well: Segment) -> Bool {
+  every view: View {
+    if is_view_of(view, plan, well) {
+      1000.0 * (separation(view, plan, well) - 4e-13 * view.extent) <= F64(found.micrometres) + 0.5
+    }
+  }
+}
+
+// Whether the depth is one of the segment's.
+pub spec fn is_along(depth: Int, segment: Segment) -> Bool {
+  min(segment.top.depth, segment.bottom.depth)
+    <= depth
+    <= max(segment.top.depth, segment.bottom.depth)
+}
+
 pub fn between(plan: Segment, well: Segment) -> Approach {
   claim never panics
   claim terminates
@@ -32,6 +62,8 @@ pub fn between(plan: Segment, well: Segment) -> Approach {
 
   // Whatever the floats lose, two segments never seem nearer than their boxes by 2 mm or more.
   claim is_beyond_boxes(result, plan, well)
+  claim is_beyond_heights(result, plan, well)
+  claim is_along(result.plan_depth, plan) and is_along(result.well_depth, well)
 
   // Working from the plan's station keeps a map grid's large numbers out of the floats.
   along_plan = Vector.between(plan.top.point, plan.bottom.point)
@@ -59,7 +91,11 @@ pub fn between(plan: Segment, well: Segment) -> Approach {
   for done, (on_plan, on_well) in candidates {
     invariant (closest is none) == (done == 0)
     invariant if closest is some(best) {
-      best.micrometres <= max_micrometres and is_beyond_boxes(best, plan, well)
+      best.micrometres <= max_micrometres
+        and is_beyond_boxes(best, plan, well)
+        and is_beyond_heights(best, plan, well)
+        and is_along(best.plan_depth, plan)
+        and is_along(best.well_depth, well)
     }
 
     candidate = approach_at(plan, on_plan, well, on_well)
@@ -75,6 +111,8 @@ inline fn approach_at(plan: Segment, on_plan: F64, well: Segment, on_well: F64) 
   claim never panics
   claim result.micrometres <= max_micrometres
   claim is_beyond_boxes(result, plan, well)
+  claim is_beyond_heights(result, plan, well)
+  claim is_along(result.plan_depth, plan) and is_along(result.well_depth, well)
 
   apart = Vector.between(plan.top.point, well.top.point)
     .plus(Vector.between(well.top.point, well.bottom.point).scaled(on_well))
@@ -93,11 +131,17 @@ inline fn approach_at(plan: Segment, on_plan: F64, well: Segment, on_well: F64) 
     )
   }
 
-  Approach {
-    micrometres: nearest_whole(1000.0 * apart.dot(apart).sqrt()),
-    plan_depth: depth_at(plan, on_plan),
-    well_depth: depth_at(well, on_well),
+  micrometres = nearest_whole(1000.0 * apart.length())
+  prove every view: View {
+    if is_view_of(view, plan, well) {
+      1000.0 * (separation(view, plan, well) - 4e-13 * view.extent) <= F64(micrometres) + 0.5
+    }
+  } by {
+    height_is_separation(view, plan, on_plan, well, on_well)
+    length_is_beyond_height(view, apart, separation(view, plan, well), micrometres)
   }
+
+  Approach { micrometres, plan_depth: depth_at(plan, on_plan), well_depth: depth_at(well, on_well) }
 }
 
 // Returns how far along the plan's segment it comes closest to the endless line of the well's. Any
@@ -127,8 +171,7 @@ fn cross(from: Point, to: Point, segment: Segment) -> Vector {
 fn depth_at(segment: Segment, fraction: F64) -> Length {
   proved require is_fraction(fraction)
   claim never panics
-  claim min(segment.top.depth, segment.bottom.depth) <= result
-  claim result <= max(segment.top.depth, segment.bottom.depth)
+  claim is_along(result, segment)
 
   proof part_of_step(segment.bottom.depth - segment.top.depth, fraction)
   segment.top.depth + nearest_whole(fraction * F64(segment.bottom.depth - segment.top.depth))

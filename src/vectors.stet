@@ -1,5 +1,7 @@
 // Steps between points, in floats. A step between two Points is exact.
 
+part proofs/vectors
+
 import ./geometry { Point }
 
 pub fn difference(from: Point, to: Point) -> (Int, Int, Int) {
