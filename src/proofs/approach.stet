@@ -142,7 +142,7 @@ pub proof fn steps_are_separation(view: View, plan: Segment, well: Segment) {
 }
 
 // The ends of the plan's segment are at the heights a and b, and those of the well's at c and d.
-proof fn ends_are_apart(
+pub proof fn ends_are_apart(
   a: F64,
   b: F64,
   c: F64,

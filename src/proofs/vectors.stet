@@ -32,6 +32,7 @@ pub proof fn direction_is_unit(v: Vector) {
   require v.is_under(1e14), v.length() >= 1e-20
 
   claim v.over(v.length()).is_unit()
+  claim v.is_under(1.001 * v.length())
 
   parts_are_under_length(v)
 }
