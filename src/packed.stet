@@ -91,6 +91,7 @@ pub type Packed {
   wells: StoredWells,
 }
   claim @body.start == 0 and identical(@tree.boxes.source, @body.source)
+  claim if @wells is :current(starts, _) { starts.count == @tree.leaf_count }
   claim if @wells is :current(starts, unsurveyed) {
     identical(starts.bytes.source, @body.source) and identical(unsurveyed.source, @body.source)
   }
@@ -171,7 +172,8 @@ pub fn Packed.read_run(self, leaf: Size, edit stations: List<Station>) -> (Text,
   claim if succeeds { stations.size >= 2 }
   claim every file: List<u8> {
     if succeeds and @holds(file) and is_current(file) {
-      run_format.is_run(run_of(file, leaf), result.0.bytes, result.1, stations)
+      leaf < leaf_count(file)
+        and run_format.is_run(run_of(file, leaf), result.0.bytes, result.1, stations)
     }
   }
 

@@ -17,7 +17,7 @@ spec fn sag_of(vertices: [Vertex], first: Int, last: Int) -> F64 {
   }
 }
 
-spec fn chord_between(start: Vector, end: Vector) -> Chord {
+pub spec fn chord_between(start: Vector, end: Vector) -> Chord {
   Chord { start, along: end.minus(start) }
 }
 
