@@ -49,3 +49,12 @@ test "a distance that's a hair from a whole millimetre" {
   check(planned, List.filled_by(40, k => Location { east: 2 * k * k, north: 2 * k }))
   check(planned, List.filled_by(99, n => Location { east: 900_000_000_000, north: n * 100_000 }))
 }
+
+// These distances pass 999.5 micrometres over a whole millimetre, where the answer changes, in
+// steps as small as the floats' error. Without its margin, an estimate can round the wrong way.
+test "a distance that's within the floats' error of being rounded up" {
+  planned = [on_map(Location { east: 0, north: 0 }), on_map(Location { east: -5, north: 0 })]
+  east = 1 << each(24..40)
+  north = (2.0 * 0.9995 * F64(east)).sqrt().to_int() else 0
+  check(planned, List.filled_by(100, n => Location { east, north: north - 50 + n }))
+}

@@ -62,3 +62,20 @@ test "a box in the crook of a bent plan is out of reach" {
   box = Bounds.around(Point { east: 500, north: 0, elevation: -500 }, 100)
   expect plan.may_reach(box, 400) and not plan.may_reach(box, 390)
 }
+
+// At this distance the floats are out by about a tenth of a micrometre. Without their margin, the
+// chords put a few of these wells out of reach when they're just inside it.
+test "a well at the very limit is found from across the map" {
+  planned = straight(0, 0, 333, 1000)[..2]
+  plan = Plan(Bore { radius: 0, stations: planned.list() })
+  var rng = random.new(1)
+  for _ in 0..100_000 {
+    (east, north) = (rng.between(-max_length, max_length), rng.between(-max_length, max_length))
+    well =
+      [0, 1000].map(depth => Station { depth, point: Point { east, north, elevation: -depth } })
+    full = approach.between(segment_at(planned, 0), segment_at(well, 0))
+    var closest = Closest { reach: full.millimetres() }
+    plan.compare(well, edit closest)
+    expect closest.approach == full
+  }
+}
