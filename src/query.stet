@@ -28,10 +28,15 @@ type Job = list_unsurveyed | compare(first: Size, end: Size) | check(start: Size
 type Outcome = listed(List<u8>) | compared(List<Found>) | checked(u32)
 
 // Whether these are the wells that comparing each piece of the file with each piece of the plan
-// flags, each at its closest approach.
+// flags, each once and at its closest approach.
 pub spec fn are_flagged(wells: [Nearby], file: [u8], plan: Plan, within: Length) -> Bool {
   misses_none(wells, file, plan, within)
-    and every well in wells { is_real(well, file, plan, within) }
+    and (every i in 0..wells.size {
+      every j in 0..i { wells[i].name != wells[j].name }
+    })
+    and every well in wells {
+      is_real(well, file, plan, within) and has_clearance(well, file, plan)
+    }
 }
 
 spec fn misses_none(wells: [Nearby], file: [u8], plan: Plan, within: Length) -> Bool {
@@ -50,6 +55,13 @@ spec fn is_real(well: Nearby, file: [u8], plan: Plan, within: Length) -> Bool {
       and packed.has_segment(file, part)
       and is_flagged(plan, within, part, well.approach)
   }
+}
+
+spec fn has_clearance(well: Nearby, file: [u8], plan: Plan) -> Bool {
+  well.clearance == well.approach.micrometres / 1000 - well.radius - plan.bore.radius
+    and any part: WellSegment {
+      part.name == well.name.bytes and part.radius == well.radius and packed.has_segment(file, part)
+    }
 }
 
 // Returns the report's two sections.

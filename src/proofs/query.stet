@@ -104,7 +104,13 @@ proof fn wells_are_flagged(
   }
 
   require every well in wells {
-    any run in runs { run.name == well.name and run.approach == well.approach }
+    (any run in runs { run.name == well.name and run.approach == well.approach })
+      and (any run in runs { run.name == well.name and run.radius == well.radius })
+      and well.clearance == well.approach.micrometres / 1000 - well.radius - plan.bore.radius
+  }
+
+  require every i in 0..wells.size {
+    every j in 0..i { wells[i].name != wells[j].name }
   }
 
   claim are_flagged(wells, file, plan, within)
