@@ -61,8 +61,6 @@ pub inline fn BitWriter.put(edit self, edit buffer: [u8], number: u64, width: Wi
   buffer.store_le64(@at, word)
   total = @used + width
   proof if is_sound { word_is_joined(@partial, @used, number, width) }
-  prove every k in 0..8 { byte_at(buffer, @at + k) == (word >> (8 * k)) & 255 }
-  prove total & 56 == 8 * (total >> 3), total & 7 == total % 8, total >> 3 == total / 8
   @at += total >> 3
   @partial = word >> (total & 56)
   @used = total & 7

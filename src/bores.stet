@@ -68,31 +68,3 @@ pub data Location { east: Coordinate, north: Coordinate }
 pub data Unsurveyed { name: Text, location: Location? = none }
 
 pub data Wells { surveyed: List<Well>, unsurveyed: List<Unsurveyed> }
-
-// If one stretch starts where another ends, the two have all the segments of the whole.
-pub proof fn parts_join(
-  name: [u8],
-  radius: Int,
-  upper: [Station],
-  lower: [Station],
-  whole: [Station],
-) {
-  require upper.size >= 1,
-    lower.size >= 1,
-    upper[upper.size - 1] == lower[0],
-    whole == upper + lower[1..]
-
-  claim every part: WellSegment {
-    part.is_part_of(name, radius, whole)
-      == (part.is_part_of(name, radius, upper) or part.is_part_of(name, radius, lower))
-  }
-
-  prove every n in 0..upper.size { whole[n] == upper[n] }
-  prove every n in 0..lower.size - 1 {
-    whole[upper.size - 1 + n] == lower[n] and whole[upper.size + n] == lower[n + 1]
-  }
-
-  prove every n in upper.size - 1..whole.size - 1 {
-    whole[n] == lower[n - upper.size + 1] and whole[n + 1] == lower[n - upper.size + 2]
-  }
-}

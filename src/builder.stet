@@ -39,7 +39,7 @@ pub fn Runs.add(edit self, edit writer: RunWriter, name: Str, radius: Length, st
 
   var first = 0
   while first < stations.size - 1 {
-    invariant 0 <= first and first <= max(0, stations.size - 1) and are_true(@leaves, @bytes)
+    // The runs so far have the path down to `first`.
     invariant every part: WellSegment {
       lead_to(@leaves, @bytes, part)
         == ((old self).has(part)
@@ -48,13 +48,6 @@ pub fn Runs.add(edit self, edit writer: RunWriter, name: Str, radius: Length, st
 
     last = min(first + max_segments, stations.size - 1)
     @add_run(edit writer, name, radius, stations[first..last + 1])
-    proof bores.parts_join(
-      name.bytes,
-      radius,
-      stations[..first + 1],
-      stations[first..last + 1],
-      stations[..last + 1],
-    )
     first = last
   }
 }
@@ -70,12 +63,8 @@ fn Runs.add_run(edit self, edit writer: RunWriter, name: Str, radius: Length, ru
   writer.put(edit @bytes, name, radius, run)
   proof leaves_are_kept(@leaves, old @bytes, @bytes)
   proof run_format.run_has_its_segments(sized_at(@bytes, leaf.start), name.bytes, radius, run)
-  prove every part: WellSegment {
-    if part.is_part_of(name.bytes, radius, run) { leaf.bounds.holds(part.bounds()) }
-  }
 
   @leaves.push(leaf)
-  proof leaves_join(old @leaves, [leaf], @bytes)
 }
 
 // `unsaved` is the end of the file so far, and the `saved_size` bytes before it have the checksum
@@ -109,20 +98,13 @@ pub fn Builder.add(edit self, more: Runs) {
   claim every part: WellSegment { @has(part) == ((old self).has(part) or more.has(part)) }
 
   shift = @size()
-  for done, leaf in more.leaves {
-    invariant @leaves.starts_with(old @leaves)
-    invariant are_moved(more.leaves[..done], @leaves[old @leaves.size..], shift)
-
-    @leaves.push(Leaf { ..leaf, start: shift + leaf.start })
-  }
+  for leaf in more.leaves { @leaves.push(Leaf { ..leaf, start: shift + leaf.start }) }
 
   @unsaved.extend(more.bytes)
   spec moved = @leaves[old @leaves.size..]
-  prove @leaves == old @leaves + moved
   proof {
     leaves_are_kept(old @leaves, old @saved + old @unsaved, @saved + @unsaved)
     leaves_are_moved(more.leaves, more.bytes, moved, @saved + @unsaved, shift)
-    leaves_join(old @leaves, moved, @saved + @unsaved)
   }
 }
 
@@ -137,7 +119,6 @@ pub fn Builder.save_pieces<E>(edit self, piece_size: Size, save: fn([u8]) fails 
   (@saved_size, @saved_sum) = (@saved_size + size, crc.crc32c(@saved_sum, @unsaved[..size]))
   @saved = proof_only(@saved + @unsaved[..size])
   @unsaved.remove_range(0, size)
-  prove @saved + @unsaved == old @saved + old @unsaved
 }
 
 pub fn Builder.into_unsaved(take self) -> List<u8> { take @unsaved }
@@ -158,7 +139,6 @@ pub fn Builder.finish(edit self, surveyed_count: Size, take unsurveyed: List<Uns
   spec indexed = @unsaved
   @unsaved.put_le_i64(runs_end)
   @unsaved.put_le32(crc.crc32c(@saved_sum, @unsaved))
-  prove packed.tree_start(@saved + @unsaved) == runs_end
   proof {
     index_is_copied(indexed, at, @saved + @unsaved, @saved_size)
     order_is_ignored(@leaves, old @leaves, old @saved + old @unsaved)

@@ -53,8 +53,6 @@ pub simd fn Chords.new(stations: [Station], origin: Point) -> Chords {
   for done, vertex in vertices {
     invariant 0.0 <= extent <= 2e12 and every n in 0..done { vertices[n].place.is_under(extent) }
 
-    prove identical(vertex.place, Vector.between(origin, stations[done].point))
-    proof extent_grows(vertex.place, origin, stations[done].point, extent)
     extent = larger(extent, vertex.place.extent())
   }
 

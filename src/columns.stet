@@ -111,18 +111,14 @@ fn put_heading(edit output: List<u8>, count: Size, least: Number, width: Width) 
   claim heading_at(output, old output.size) == Heading { count, least, width, start: output.size }
 
   put_count(edit output, count)
-  spec counted = output
   put_signed(edit output, least)
-  spec with_least = output
   put_count(edit output, width)
-  proof fields.number_is_copied(counted, old output.size, output, 0)
-  proof fields.number_is_copied(with_least, counted.size, output, 0)
 }
 
 inline fn put_number(edit output: List<u8>, number: u64, width: Width) {
   proved require number < 1 << (8 * width)
   claim output.starts_with(old output) and output.size == old output.size + width
-  claim number_in(output, old output.size, width) == number by { cases width }
+  claim number_in(output, old output.size, width) == number
 
   output.put_le64(number)
   output.truncate(output.size - 8 + width)
@@ -147,8 +143,6 @@ pub fn Column.get(self, index: Size) -> Int {
   claim if succeeds { index < @count }
   claim every file: List<u8> {
     if succeeds and @bytes.is_in(file) { result == @heading().item(file, index) }
-  } by {
-    cases @width
   }
 
   var word = [u8(0); 8]
@@ -181,16 +175,6 @@ pub fn Column.load(self) -> Numbers {
 
   var bytes = List.filled(@bytes.size + 7, u8(0))
   @bytes.read_into(edit bytes[..@bytes.size])
-  prove every file: List<u8> {
-    every index in 0..@count {
-      if @bytes.is_in(file) {
-        number_in(bytes, index * @width, @width)
-          == number_in(file, @bytes.start + index * @width, @width)
-      }
-    }
-  } by {
-    item_is_copied(bytes, 0, @count, @width, index, file, @bytes.start)
-  }
 
   Numbers { count: @count, least: @least, width: @width, bytes }
 }

@@ -108,8 +108,6 @@ fn Fields.varint(edit self) -> u64 {
   claim every bytes: List<u8> {
     at = (old self).place_in(bytes)
     if succeeds and (old self).is_at(bytes, at) { is_same_number(old @rest, 0, bytes, at) }
-  } by {
-    number_is_copied(old @rest, 0, bytes, (old self).place_in(bytes))
   }
 
   var size = 0
@@ -122,8 +120,6 @@ pub fn put_count(edit output: List<u8>, count: Size) {
   claim adds_number(output, old output) and count_at(output, old output.size) == count
   claim every file: List<u8> {
     if file.starts_with(output) { is_same_number(output, old output.size, file, 0) }
-  } by {
-    number_is_copied(output, old output.size, file, 0)
   }
 
   put_varint(edit output, u64(count))
@@ -144,7 +140,6 @@ inline fn put_varint(edit output: List<u8>, number: u64) {
   claim adds_number(output, old output) and varint_at(output, old output.size) == number
 
   leb128.put(edit output, number)
-  proof leb128.reads_back(output[old output.size..], number)
 }
 
 pub spec fn adds_number(output: [u8], before: [u8]) -> Bool {

@@ -73,8 +73,6 @@ pub fn Bounds.squared_gap(self, other: Bounds) -> i128 {
 
 pub fn squared(n: Int) -> i128 { i128(n) * n }
 
-pub proof fn gap_is_symmetric(a: Bounds, b: Bounds) { claim a.squared_gap(b) == b.squared_gap(a) }
-
 // A box is never farther from anything than what's inside it, so it's safe to skip a distant one.
 pub proof fn outer_box_is_no_farther(outer: Bounds, inner: Bounds, other: Bounds) {
   require outer.holds(inner)

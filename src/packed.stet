@@ -203,13 +203,7 @@ fn read_sized_run(rest: Region, edit stations: List<Station>) -> (Text, Length) 
     fields.number_is_copied(bytes, 0, file, rest.start)
   }
 
-  if size <= input.rest.size {
-    prove every file: List<u8> {
-      if rest.is_in(file) { sized_at(file, rest.start) == input.rest[..size] }
-    }
-
-    return runs.read(input.rest[..size], edit stations)
-  }
+  if size <= input.rest.size { return runs.read(input.rest[..size], edit stations) }
 
   runs.read(rest.part(start, start + size).bytes(), edit stations)
 }

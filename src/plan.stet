@@ -64,9 +64,6 @@ fn levels_of(stations: [Station]) -> List<List<Bounds>> {
 
   var boxes = lowest_level(stations), levels = List<List<Bounds>>()
   while boxes.size > 1 {
-    invariant boxes.size >= 1 and are_nested(levels + [boxes])
-    invariant cover((levels + [boxes])[0], stations)
-
     parents = level_above(boxes)
     levels.push(replace(edit boxes, parents))
   }
@@ -83,12 +80,8 @@ fn lowest_level(stations: [Station]) -> List<Bounds> {
   segments = (stations.size - 1).ceil_div(max_boxes)
   var boxes = List<Bounds>(), first = 0
   while first < stations.size - 1 {
-    invariant 0 <= first < stations.size and cover(boxes, stations[..first + 1])
-    invariant first == 0 or boxes.size >= 1
-
     last = min(first + segments, stations.size - 1)
     box = bounds_of(stations[first..last + 1], 0)
-    prove every n in first..last { box.holds(segment_at(stations, n).bounds(0)) }
     boxes.push(box)
     first = last
   }
@@ -239,9 +232,9 @@ simd fn Comparison.search(self, pair: Pair, edit closest: Closest) {
   claim closest.is_sound() and @is_settled(pair, closest)
   claim has_improved(@plan, @stations, closest, old closest)
 
-  proof stretches_are_sound(self, pair.plan, pair.well)
   limit = closest.limit(@plan.shallowest[pair.plan.first])
   if pair.at_least >= F64(limit) {
+    // No approach in this pair is near enough, or shallow enough, to win.
     proof distant_pair_is_settled(self, pair, closest, limit)
     return
   }
@@ -257,13 +250,7 @@ simd fn Comparison.search(self, pair: Pair, edit closest: Closest) {
   var (first, second) = @split(pair)
   if second.at_least < first.at_least - 0.5 { swap(edit first, edit second) }
   @search(first, edit closest)
-  spec after_first = closest
   @search(second, edit closest)
-  prove every found: Approach {
-    if after_first.beats(found) { closest.beats(found) }
-  }
-
-  prove @is_settled(first, closest)
 }
 
 // Halves the stretch whose chord is the worse likeness.

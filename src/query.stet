@@ -123,16 +123,10 @@ fn jobs_for(leaf_count: Size, byte_count: Size) -> List<Job> {
 
   var jobs: List<Job> = [:list_unsurveyed]
   for first in 0..leaf_count by leaves_per_job {
-    invariant jobs.size > 0 and every n, job in jobs { (job is :list_unsurveyed) == (n == 0) }
-    invariant compare_all(jobs, min(first, leaf_count))
-
     jobs.push(:compare(first, min(first + leaves_per_job, leaf_count)))
   }
 
   for start in 0..byte_count by bytes_per_job {
-    invariant jobs.size > 0 and every n, job in jobs { (job is :list_unsurveyed) == (n == 0) }
-    invariant compare_all(jobs, leaf_count) and check_all(jobs, min(start, byte_count))
-
     jobs.push(:check(start, min(start + bytes_per_job, byte_count)))
   }
 
@@ -183,9 +177,7 @@ fn gather(take outcomes: List<Outcome>) -> (List<u8>, List<Found>, u32) {
   claim are_gathered(result.0, result.1, outcomes)
 
   var unsurveyed = List<u8>(), found = List<Found>(), sum: u32 = 0
-  for done, outcome in take outcomes {
-    invariant are_gathered(unsurveyed, found, (old outcomes)[..done])
-
+  for outcome in take outcomes {
     match take outcome {
       :listed(section) => unsurveyed = section
       :compared(wells) => found.append(wells)

@@ -109,9 +109,7 @@ pub fn of(take wells: List<Unsurveyed>) -> Roster {
 
   var bytes = List<u8>()
   put(edit bytes, wells)
-  spec file = bytes
   source = Source.loaded(bytes)
-  prove source.holds(file)
   read(source.whole())
 }
 

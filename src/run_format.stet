@@ -34,9 +34,6 @@ pub proof fn run_has_its_segments(bytes: [u8], name: [u8], radius: Int, stations
 
   claim every part: WellSegment {
     has_segment(bytes, part) == part.is_part_of(name, radius, stations)
-  } by {
-    unfold is_run(bytes, name, radius, stations)
-    unfold has_segment(bytes, part)
   }
 }
 

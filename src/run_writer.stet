@@ -80,8 +80,6 @@ inline fn find_steps(stations: [Station], edit steps: [Column; 4]) {
   claim are_steps_of(steps, 1, 1, stations)
 
   for n in 0..stations.size - 1 {
-    invariant are_steps_of(steps, 1, 1, stations[..n + 1])
-
     (top, bottom) = (stations[n], stations[n + 1])
     steps[0][n] = bottom.depth - top.depth
     steps[1][n] = bottom.point.east - top.point.east
@@ -108,12 +106,7 @@ inline fn divide_evenly(edit columns: [Column], count: Size, unit: Unit) -> Bool
   claim if result { are_scaled(columns, unit, old columns, count) } else { columns == old columns }
 
   if not columns.all(column => is_even(column, count, unit)) { return false }
-  for k in 0..columns.size {
-    invariant are_scaled(columns[..k], unit, (old columns)[..k], count)
-    invariant every later in k..columns.size { columns[later] == (old columns)[later] }
-
-    divide(edit columns[k], count, unit)
-  }
+  for k in 0..columns.size { divide(edit columns[k], count, unit) }
 
   true
 }
@@ -162,8 +155,6 @@ inline fn to_floats(steps: [Column; 4], count: Size, edit floats: [Floats; 4]) {
   claim are_floats_of(floats, steps, count)
 
   for n in 0..count {
-    invariant are_floats_of(floats, steps, n)
-
     for k in 0..4 { floats[k][n] = F64(steps[k][n]) }
   }
 }
@@ -256,7 +247,6 @@ simd fn put_blocks(
   for number in 0..(count - 1).ceil_div(block_size) {
     spec done = min(1 + number * block_size, count)
 
-    invariant bits.is_in(buffer)
     invariant every bytes: List<u8> {
       if bits.leads_to(buffer, bytes) {
         are_stored(bytes, steps, done, usual, scale)
@@ -354,14 +344,7 @@ inline fn put_block(
   }
 
   var codings = [Coding { has_changes: false, width: 0 }; 4]
-  for k in 0..4 {
-    invariant every j in 0..k {
-      fit(numbers[j], codings[j].width, size)
-        and stand_for(numbers[j], codings[j].has_changes, misses[j], size)
-    }
-
-    codings[k] = narrowest(misses[k], size, edit numbers[k])
-  }
+  for k in 0..4 { codings[k] = narrowest(misses[k], size, edit numbers[k]) }
 
   put_codings(main, codings, edit bits, edit buffer)
   widths = [codings[0].width, codings[1].width, codings[2].width, codings[3].width]
@@ -401,7 +384,6 @@ inline fn narrowest(misses: Misses, size: Int, edit numbers: Numbers) -> Coding 
   }
 
   width: Width = min(any_plain, any_change).bit_width()
-  prove min(any_plain, any_change) <= mask(width)
   Coding { has_changes, width }
 }
 
@@ -488,11 +470,6 @@ inline fn put_numbers(
 
   for n in 0..size {
     invariant bits.is_in(buffer) and bits.position() == row_start(start, widths, n)
-    invariant every bytes: List<u8> {
-      if bits.leads_to(buffer, bytes) {
-        (old bits).leads_to(old buffer, bytes) and has_rows(bytes, start, widths, numbers, n)
-      }
-    }
 
     proof row_fits(numbers, widths, n)
     bits.put(edit buffer, rows[n], total)

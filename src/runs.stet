@@ -164,7 +164,6 @@ simd fn Steps.add_stations(
     spec done = min(1 + number * block_size, count)
 
     invariant stations.size == done + 1 and are_placed(stations, heading) and last == stations[done]
-    invariant four_of(step) == step_at(heading.steps, done - 1)
     invariant four_of(misses) == misses_at(@bits, done - 1) and are_under(misses, 1 << 52)
     invariant bits.bytes == @bits and bits.position <= 4000 * number
     invariant done == count or bits.position == block_start(@bits, number)
@@ -177,7 +176,6 @@ simd fn Steps.add_stations(
       invariant four_of(step) == step_at(heading.steps, n - 1)
       invariant four_of(misses) == misses_at(@bits, n - 1) and are_under(misses, 1 << 52)
       invariant bits.bytes == @bits and bits.position == block.row_start(n - first)
-      invariant bits.position <= 4000 * number + 50 + 224 * (n - first)
 
       prove run_format.block_of(@bits, n) == block, (n - 1) % block_size == n - first
       misses = read_misses(edit bits, codings, misses, proof_only(block))

@@ -145,9 +145,6 @@ pub proof fn finds_join(
   require are_found(runs, file, leaves, plan, within), are_found(more, file, others, plan, within)
 
   claim are_found(runs + more, file, leaves + others, plan, within)
-
-  prove (every run in runs { (runs + more).has(run) })
-    and every run in more { (runs + more).has(run) }
 }
 
 // Returns the wells that the runs belong to, closest first, and then by name.

@@ -167,7 +167,6 @@ fn put_level<T>(
   }
 
   for index, child in children {
-    invariant output.starts_with(old output) and output.size == old output.size + index * box_size
     invariant every k in 0..index {
       unpacked(output, old output.size + k * box_size, parents[k / fanout]) is some(box)
         and box.holds(bounds_of(children[k]))
@@ -199,9 +198,7 @@ fn put_span(edit output: List<u8>, span: Span) {
     and after_span(output, old output.size) == output.size
 
   put_signed(edit output, span.low)
-  spec with_low = output
   put_signed(edit output, span.high)
-  proof fields.number_is_copied(with_low, old output.size, output, 0)
 }
 
 inline fn sides_at(bytes: [u8], at: Int) -> Sides {
@@ -303,7 +300,6 @@ pub fn Tree.find(self, is_near: fn(Bounds) -> Bool) -> List<Int> {
   for level, size in reverse @sizes {
     spec above = size_above(@sizes, @leaf_count, level)
 
-    invariant start <= @boxes.size
     invariant start == box_size * boxes_down_to(above)
       and every node in found { node.number < above }
     invariant every file: List<u8> {

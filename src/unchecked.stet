@@ -78,11 +78,7 @@ inline fn measure_wells(edit located: [Unchecked], wells: Roster, edit footprint
   footprint.measure_each(
     located.size,
     well => wells.location(well),
-    (well, distance) => {
-      invariant every k in 0..located.size { located[k].well == (old located)[k].well }
-
-      located[well].map_distance = distance
-    },
+    (well, distance) => { located[well].map_distance = distance },
   )
 }
 
@@ -93,11 +89,7 @@ inline fn measure_keys(edit keys: [u64], wells: Roster, edit footprint: Footprin
   footprint.measure_each(
     keys.size,
     well => wells.location(well),
-    (well, distance) => {
-      invariant every k in 0..keys.size { keys[k] % (1 << key_bits) == k }
-
-      keys[well] = (u64(distance) << key_bits) + u64(well)
-    },
+    (well, distance) => { keys[well] = (u64(distance) << key_bits) + u64(well) },
   )
 }
 

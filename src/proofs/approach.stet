@@ -14,9 +14,7 @@ spec fn gap_on_axis(a: Int, b: Int, c: Int, d: Int) -> Int {
 proof fn part_of_step(step: Step, fraction: F64) {
   require is_fraction(fraction)
 
-  claim F64(min(step, 0)) - 0.001 <= F64(step) * fraction <= F64(max(step, 0)) + 0.001 by {
-    cases step >= 0
-  }
+  claim F64(min(step, 0)) - 0.001 <= F64(step) * fraction <= F64(max(step, 0)) + 0.001
 }
 
 proof fn axis_is_beyond_boxes(
@@ -62,7 +60,7 @@ proof fn length_is_beyond_gaps(apart: Vector, east: Step, north: Step, up: Step)
 proof fn square_is_near(part: F64, gap: Step, whole: F64) {
   require gap >= 0, 0.0 <= whole <= 1e13, F64(gap) - 0.01 <= part.abs() <= whole + 1.2
 
-  claim F64(gap) * F64(gap) <= part * part + 0.1 * whole + 0.1 by { cases part >= 0.0 }
+  claim F64(gap) * F64(gap) <= part * part + 0.1 * whole + 0.1
 }
 
 proof fn height_is_separation(
@@ -280,7 +278,6 @@ proof fn length_is_beyond_height(view: View, apart: Vector, height: F64, microme
 
   claim 1000.0 * (height - 4e-13 * view.extent) <= F64(micrometres) + 0.5
 
-  vectors.length_is_under(apart, 2.1e12)
   vectors.height_is_under_length(view.direction, apart)
   rounding_loses_a_half(height, view.direction.dot(apart), apart.length(), micrometres, view.extent)
 }
@@ -296,10 +293,7 @@ proof fn rounding_loses_a_half(
   require height - 2e-13 * extent <= found, found.abs() <= length * 1.00000000000002 + 1e-19
   require (1000.0 * length).round().to_int() == micrometres
 
-  claim 1000.0 * (height - 4e-13 * extent) <= F64(micrometres) + 0.5 by {
-    cases length <= 6.4 * extent
-  }
+  claim 1000.0 * (height - 4e-13 * extent) <= F64(micrometres) + 0.5
 
-  prove 0 <= micrometres <= 4_100_000_000_000_000
   prove 1000.0 * length <= F64(micrometres) + 0.5 + 1e-15 * F64(micrometres) + 1e-14
 }

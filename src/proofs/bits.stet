@@ -16,14 +16,14 @@ spec fn word_at(bytes: [u8], at: Int) -> u64 {
 proof fn word_is_joined(partial: u64, used: Int, number: u64, width: Width) {
   require 0 <= used < 8, partial <= mask(used), number <= mask(width)
 
-  claim partial | (number <<% used) <= mask(used + width) by { cases used }
+  claim partial | (number <<% used) <= mask(used + width)
 }
 
 proof fn last_byte_is_partial(word: u64, total: Int) {
   require 0 <= total < 64, word <= mask(total)
 
   spec partial = word >> (8 * (total / 8))
-  claim partial <= mask(total % 8) and partial & 255 & mask(total % 8) == partial by { cases total }
+  claim partial <= mask(total % 8) and partial & 255 & mask(total % 8) == partial
 }
 
 proof fn word_is_stored(bytes: [u8], at: Int, word: u64, total: Int) {
@@ -38,15 +38,13 @@ proof fn word_is_split(stored: u64, partial: u64, used: Int, number: u64, width:
   require 0 <= used < 8, partial <= mask(used), number <= mask(width)
   require stored & mask(used + width) == partial | (number <<% used)
 
-  claim stored & 255 & mask(used) == partial and (stored >> used) & mask(width) == number by {
-    cases used
-  }
+  claim stored & 255 & mask(used) == partial and (stored >> used) & mask(width) == number
 }
 
 pub proof fn joined_fits(low: u64, low_width: Width, high: u64, high_width: Width) {
   require low_width + high_width <= max_width, low <= mask(low_width), high <= mask(high_width)
 
-  claim (high <<% low_width) | low <= mask(low_width + high_width) by { cases low_width }
+  claim (high <<% low_width) | low <= mask(low_width + high_width)
 }
 
 // Two numbers that were put as one can be read apart.
@@ -79,9 +77,7 @@ proof fn word_is_shifted(bytes: [u8], at: Int, skipped: Int) {
   require 0 <= skipped < 8
 
   claim (word_at(bytes, at + skipped) <<% (8 * skipped)) >> (8 * skipped)
-      == word_at(bytes, at) >> (8 * skipped) by {
-    cases skipped
-  }
+    == word_at(bytes, at) >> (8 * skipped)
 }
 
 proof fn parts_of_word(word: u64, low: u64, low_width: Width, high: u64, high_width: Width) {
@@ -91,16 +87,7 @@ proof fn parts_of_word(word: u64, low: u64, low_width: Width, high: u64, high_wi
   claim word & mask(low_width) == low and (word >> low_width) & mask(high_width) == high
 
   (whole, lower, upper) = (mask(low_width + high_width), mask(low_width), mask(high_width))
-  masks_are_split(low_width, high_width)
   halves_are_split(word, whole, low, low_width, high, upper)
-}
-
-proof fn masks_are_split(low_width: Width, high_width: Width) {
-  require low_width + high_width <= max_width
-
-  spec whole = mask(low_width + high_width)
-  claim whole & mask(low_width) == mask(low_width)
-    and whole >> low_width == mask(high_width) by bits
 }
 
 proof fn halves_are_split(word: u64, whole: u64, low: u64, width: Width, high: u64, upper: u64) {
@@ -110,13 +97,13 @@ proof fn halves_are_split(word: u64, whole: u64, low: u64, width: Width, high: u
     high <= upper
   require word & whole == (high <<% width) | low
 
-  claim word & mask(width) == low and (word >> width) & upper == high by { cases width }
+  claim word & mask(width) == low and (word >> width) & upper == high
 }
 
 proof fn shifts_add(word: u64, first: Int, second: Width) {
   require 0 <= first < 8
 
-  claim (word >> first) >> second == word >> (first + second) by { cases first }
+  claim (word >> first) >> second == word >> (first + second)
 }
 
 proof fn same_field(word: u64, later: u64, start: Int, width: Width) {
@@ -124,5 +111,5 @@ proof fn same_field(word: u64, later: u64, start: Int, width: Width) {
 
   require 0 <= start, start + width < 64, (later <<% skipped) >> skipped == word >> skipped
 
-  claim (later >> (start % 8)) & mask(width) == (word >> start) & mask(width) by { cases start }
+  claim (later >> (start % 8)) & mask(width) == (word >> start) & mask(width)
 }

@@ -28,8 +28,6 @@ proof fn index_is_copied(from: [u8], at: Int, file: [u8], shift: Int) {
   claim packed.run_starts(file) == columns.numbers_at(from, tree.after_tree(from, at))
   claim packed.unsurveyed_names(file) == roster.names_at(from, roster_start(from, at))
 
-  prove at <= tree.after_tree(from, at) <= count_start(from, at) <= roster_start(from, at)
-
   tree.tree_is_copied(from, at, file, shift)
   columns.column_is_copied(from, tree.after_tree(from, at), file, shift)
   fields.number_is_copied(from, count_start(from, at), file, shift)
@@ -81,23 +79,11 @@ proof fn leaves_are_kept(leaves: [Leaf], from: [u8], to: [u8]) {
   leaves_are_moved(leaves, from, leaves, to, 0)
 }
 
-proof fn leaves_join(first: [Leaf], second: [Leaf], bytes: [u8]) {
-  require are_true(first, bytes), are_true(second, bytes)
-
-  claim are_true(first + second, bytes)
-  claim every part: WellSegment {
-    lead_to(first + second, bytes, part)
-      == (lead_to(first, bytes, part) or lead_to(second, bytes, part))
-  }
-}
-
 proof fn order_is_ignored(leaves: [Leaf], before: [Leaf], bytes: [u8]) {
   require is_permutation(leaves, before), are_true(before, bytes)
 
   claim are_true(leaves, bytes)
   claim every part: WellSegment { lead_to(leaves, bytes, part) == lead_to(before, bytes, part) }
-
-  prove (every leaf in leaves { before.has(leaf) }) and every leaf in before { leaves.has(leaf) }
 }
 
 proof fn file_has_segments(file: [u8], leaves: [Leaf]) {
@@ -113,6 +99,4 @@ proof fn file_has_segments(file: [u8], leaves: [Leaf]) {
   claim every part: WellSegment {
     packed.has_segment(file, part) == lead_to(leaves, file, part)
   }
-
-  prove every n, leaf in leaves { packed.run_of(file, n) == sized_at(file, leaf.start) }
 }

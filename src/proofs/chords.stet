@@ -43,15 +43,6 @@ spec fn has_only_sags_changed(vertices: [Vertex], before: [Vertex], first: Int, 
   }
 }
 
-proof fn extent_grows(place: Vector, origin: Point, point: Point, extent: F64) {
-  require identical(place, Vector.between(origin, point)), 0.0 <= extent <= 2e12
-
-  spec grown = larger(extent, place.extent())
-  claim extent <= grown <= 2e12 and place.is_under(grown)
-
-  prove place.is_under(2e12)
-}
-
 proof fn sags_are_kept(before: [Vertex], after: [Vertex], extent: F64, first: Int, last: Int) {
   require is_measured(before, extent, first, last), after.size == before.size
   require every n in 0..after.size { identical(after[n].place, before[n].place) }
@@ -96,8 +87,6 @@ proof fn rest_is_short(rest: Vector, extent: F64) {
   require 1.0 <= extent <= 5e12, rest.is_under(4.1 * extent)
 
   claim 0.0 <= rest.length() <= 8.0 * extent
-
-  prove rest.dot(rest) <= 51.0 * extent * extent
 }
 
 proof fn middle_is_within_bend(u: Vector, start: Vector, end: Vector, middle: Vector, extent: F64) {
@@ -149,9 +138,6 @@ proof fn chord_has_height(u: Vector, start: Vector, end: Vector, extent: F64) {
 
   claim (u.dot(end.minus(start)) - (u.dot(end) - u.dot(start))).abs() <= 1e-14 * extent
   claim u.dot(end.minus(start)).abs() <= 6.3 * extent
-
-  vectors.heights_subtract(u, end, start, extent)
-  vectors.height_is_under(u, end.minus(start), 2.001 * extent)
 }
 
 proof fn rest_is_bent(
@@ -339,7 +325,6 @@ proof fn sags_add(
   spec sag = sag_from(bend, of_halves, extent)
   claim low - sag <= height <= high + sag
 
-  prove 0.0 <= bent <= 1e14
   prove low - bent <= low, high <= high + bent
   prove low - bent <= smaller(from, to) <= limit, -limit <= larger(from, to) <= high + bent
   sags_add_below(height, smaller(from, to), low, bend, of_half, of_halves, extent)
@@ -361,9 +346,7 @@ proof fn sags_add_below(
   require 0.0 <= bend <= 8.0 * (extent + 1.0), 0.0 <= of_half <= of_halves <= 1e30
   require low - (bend * (1.0 + 3e-14) + 6e-14 * (extent + 1.0)) <= half, half - of_half <= height
 
-  claim low - sag_from(bend, of_halves, extent) <= height by {
-    cases of_halves <= 7.0 * (extent + 1.0)
-  }
+  claim low - sag_from(bend, of_halves, extent) <= height
 }
 
 proof fn sags_add_above(
@@ -381,9 +364,7 @@ proof fn sags_add_above(
   require 0.0 <= bend <= 8.0 * (extent + 1.0), 0.0 <= of_half <= of_halves <= 1e30
   require half <= high + (bend * (1.0 + 3e-14) + 6e-14 * (extent + 1.0)), height <= half + of_half
 
-  claim height <= high + sag_from(bend, of_halves, extent) by {
-    cases of_halves <= 7.0 * (extent + 1.0)
-  }
+  claim height <= high + sag_from(bend, of_halves, extent)
 }
 
 // All that a search needs to know of a stretch.
@@ -410,8 +391,6 @@ proof fn places_are_under(vertices: [Vertex], stations: [Station], origin: Point
   require are_places(vertices, stations, origin, extent)
 
   claim every vertex in vertices { vertex.place.is_under(extent + 1.0) }
-
-  prove extent <= extent + 1.0
 }
 
 pub proof fn station_is_within_sag(
@@ -622,7 +601,6 @@ proof fn sum_is_divided(
     (z / length).abs() <= 6.4 * extent
   quotients_add(x, y, length, extent)
   quotients_subtract(x + y, z, length, extent)
-  prove if x + y - z > 0.0 { gap >= 0.0 }
   errors_add(
     x / length,
     y / length,
@@ -645,7 +623,7 @@ proof fn quotients_add(x: F64, y: F64, length: F64, extent: F64) {
     cases x >= 0.0, y >= 0.0, x + y >= 0.0
   }
 
-  claim ((x + y) / length).abs() <= 13.0 * extent by { cases x >= 0.0, y >= 0.0, x + y >= 0.0 }
+  claim ((x + y) / length).abs() <= 13.0 * extent
 }
 
 proof fn quotients_subtract(x: F64, y: F64, length: F64, extent: F64) {
@@ -656,7 +634,7 @@ proof fn quotients_subtract(x: F64, y: F64, length: F64, extent: F64) {
     cases x >= 0.0, y >= 0.0, x - y >= 0.0
   }
 
-  claim ((x - y) / length).abs() <= 20.0 * extent by { cases x >= 0.0, y >= 0.0, x - y >= 0.0 }
+  claim ((x - y) / length).abs() <= 20.0 * extent
 }
 
 proof fn errors_add(

@@ -26,9 +26,7 @@ spec fn has_heading(file: [u8], at: Int) -> Bool {
 proof fn masked_word(bytes: [u8], at: Int, width: Width) {
   require 0 <= at, at + 8 <= bytes.size
 
-  claim Int(bytes.load_le64(at) & ((u64(1) << (8 * width)) - 1)) == number_in(bytes, at, width) by {
-    cases width
-  }
+  claim Int(bytes.load_le64(at) & ((u64(1) << (8 * width)) - 1)) == number_in(bytes, at, width)
 }
 
 proof fn item_is_copied(
@@ -44,14 +42,6 @@ proof fn item_is_copied(
 
   spec at = start + index * width
   claim number_in(to, at + shift, width) == number_in(from, at, width)
-
-  prove start <= at and at + width <= start + count * width
-  prove every place in 0..7 {
-    byte_of(to, at + shift, width, place) == byte_of(from, at, width, place)
-  }
-
-  unfold number_in(to, at + shift, width)
-  unfold number_in(from, at, width)
 }
 
 proof fn heading_is_copied(from: [u8], at: Int, to: [u8], shift: Int) {
@@ -74,12 +64,5 @@ pub proof fn column_is_copied(from: [u8], at: Int, to: [u8], shift: Int) {
     and after_column(to, at + shift) == after_column(from, at) + shift
   claim numbers_at(to, at + shift) == numbers_at(from, at)
 
-  heading = heading_at(from, at)
-  prove heading.count * heading.width >= 0
   heading_is_copied(from, at, to, shift)
-  prove every index in 0..heading.count {
-    numbers_at(to, at + shift)[index] == numbers_at(from, at)[index]
-  } by {
-    item_is_copied(from, heading.start, heading.count, heading.width, index, to, shift)
-  }
 }

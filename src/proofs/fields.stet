@@ -13,13 +13,9 @@ pub proof fn number_is_copied(from: [u8], at: Int, to: [u8], shift: Int) {
 
   claim is_same_number(from, at, to, shift)
 
-  unfold after_number(from, at)
   size = leb128.end(from[at..], 0)
   same_end(from[at..], to[at + shift..], 0)
   same_value(from[at..], to[at + shift..], size)
-  unfold after_number(to, at + shift)
-  unfold varint_at(from, at)
-  unfold varint_at(to, at + shift)
 }
 
 pub proof fn sized_is_copied(from: [u8], at: Int, to: [u8], shift: Int) {

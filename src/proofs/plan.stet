@@ -44,11 +44,7 @@ proof fn top_is_near(levels: [List<Bounds>], level: Int, index: Int, box: Bounds
 
   claim is_near_below(levels, levels.size - 1, 0, box, reach)
 
-  if level + 1 < levels.size {
-    prove are_parents(levels[level + 1], levels[level])
-    geometry.outer_box_is_no_farther(levels[level + 1][index / 2], levels[level][index], box)
-    top_is_near(levels, level + 1, index / 2, box, reach)
-  }
+  if level + 1 < levels.size { top_is_near(levels, level + 1, index / 2, box, reach) }
 }
 
 proof fn flagged_box_is_near(plan: Plan, box: Bounds, well: Segment, radius: Length, reach: Size) {
@@ -91,10 +87,7 @@ proof fn boxes_are_near(
 
   claim plan_box.squared_gap(box) <= (reach + slack) * (reach + slack)
 
-  (found, limit) = (approach.between(planned, well).millimetres() + 2, reach + slack + radius)
-  prove found * found <= limit * limit
   geometry.outer_box_is_no_farther(plan_box, planned.bounds(0), well.bounds(0))
-  geometry.gap_is_symmetric(plan_box, well.bounds(0))
   geometry.radius_brings_a_box_nearer(
     well.bounds(0),
     well.bounds(radius),
@@ -103,5 +96,4 @@ proof fn boxes_are_near(
     reach + slack,
   )
   geometry.outer_box_is_no_farther(box, well.bounds(radius), plan_box)
-  geometry.gap_is_symmetric(plan_box, box)
 }

@@ -40,10 +40,8 @@ pub proof fn roster_is_copied(from: [u8], at: Int, to: [u8], shift: Int) {
 
   (north, ends) = (after_column(from, at), ends_start(from, at))
   text = after_column(from, ends)
-  prove at <= north <= ends <= text
   columns.column_is_copied(from, at, to, shift)
   columns.column_is_copied(from, north, to, shift)
   columns.column_is_copied(from, ends, to, shift)
   fields.number_is_copied(from, text, to, shift)
-  prove sized_at(to, text + shift) == sized_at(from, text)
 }

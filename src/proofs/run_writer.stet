@@ -197,9 +197,6 @@ proof fn block_is_stored(
 
   if size > 0 {
     block_is_stored(bytes, number, main, misses, size - 1, steps, usual, scale)
-    n = first + size - 1
-    prove (n - 1) / block_size == number, (n - 1) % block_size == size - 1
-    prove misses_at(bytes, n) == row_of(misses, size)
   }
 }
 
@@ -222,9 +219,5 @@ proof fn stations_are_placed(
 
   claim count == 0 or run_format.step_at(stored, count - 1) == step_of(steps, count - 1)
 
-  if count > 0 {
-    stations_are_placed(heading, steps, stations, count - 1)
-    prove run_format.step_at(stored, count - 1) == step_of(steps, count - 1)
-    prove run_format.is_at(stations[count], run_format.place_at(heading, count))
-  }
+  if count > 0 { stations_are_placed(heading, steps, stations, count - 1) }
 }

@@ -109,7 +109,6 @@ proof fn level_is_copied(from: [u8], root: Int, size: Int, to: [u8], shift: Int)
   span_is_copied(from, root, to, shift)
   span_is_copied(from, after_span(from, root), to, shift)
   span_is_copied(from, after_span(from, after_span(from, root)), to, shift)
-  prove root_at(to, root + shift) == root_at(from, root)
   prove every index in 0..size {
     level_box(to, root + shift, size, index) == level_box(from, root, size, index)
   } by {

@@ -20,14 +20,6 @@ pub proof fn parts_are_under_length(v: Vector) {
   claim 0.0 <= v.length() <= 2e14 and v.is_under(v.length() * 1.0001 + 1e-30)
 }
 
-pub proof fn length_is_under(v: Vector, extent: F64) {
-  require is_extent(extent), v.is_under(extent)
-
-  claim 0.0 <= v.length() <= 1.75 * extent
-
-  prove v.dot(v) <= 3.01 * extent * extent
-}
-
 pub proof fn direction_is_unit(v: Vector) {
   require v.is_under(1e14), v.length() >= 1e-20
 
@@ -50,10 +42,6 @@ proof fn units_agree_at_most(u: Vector, w: Vector) {
   require u.is_unit(), w.is_unit()
 
   claim u.dot(w).abs() <= 1.000000000000004
-
-  prove 2.0 * (u.east * w.east).abs() <= u.east * u.east + w.east * w.east + 1e-15
-  prove 2.0 * (u.north * w.north).abs() <= u.north * u.north + w.north * w.north + 1e-15
-  prove 2.0 * (u.up * w.up).abs() <= u.up * u.up + w.up * w.up + 1e-15
 }
 
 // This is Cauchy and Schwarz's inequality.
@@ -123,9 +111,7 @@ proof fn part_of_number(number: F64, fraction: F64, part: F64, extent: F64) {
     part.abs() <= 4.0 * extent
   require (part - number * fraction).abs() <= 4e-15 * extent
 
-  claim smaller(0.0, number) - 6e-15 * extent <= part <= larger(0.0, number) + 6e-15 * extent by {
-    cases number >= 0.0
-  }
+  claim smaller(0.0, number) - 6e-15 * extent <= part <= larger(0.0, number) + 6e-15 * extent
 }
 
 // A way to measure points: from an origin, and along a direction.
@@ -179,7 +165,6 @@ proof fn axis_is_difference(
 
   claim is_difference(u, a, b, step, extent)
 
-  prove identical(step, b - a)
   product_is_difference(u, a, b, extent)
 }
 
@@ -187,9 +172,6 @@ proof fn product_is_difference(u: F64, a: F64, b: F64, extent: F64) {
   require u.abs() <= 1.001, is_extent(extent), a.abs() <= extent, b.abs() <= extent
 
   claim is_difference(u, a, b, b - a, extent)
-
-  prove (b - a).abs() <= 2.001 * extent
-  prove (u * (b - a) - (u * b - u * a)).abs() <= 1.5e-15 * extent
 }
 
 proof fn axes_add(u: Vector, a: Vector, b: Vector, step: Vector, extent: F64) {
