@@ -56,29 +56,47 @@ rows are together, and `well` and `radius` come before the other numbers. The fo
 the top of src/packed.stet. A file from the first release still opens, though it's slower to search.
 
 ## What's proved
+These are about runs that succeed, on a file in today's format that doesn't change while it's read.
+A *segment* is the straight piece between two stations, and a *full comparison* measures each
+segment of each well against each segment of the plan, by `approach.between`.
+
+- **The file holds what was put into it** (src/builder.stet). Each path that the writer is given is
+  stored to the millimetre, with its well's name and radius, and no other segment is stored. The
+  tree's boxes hold every segment with its radius around it. The proof starts after the CSV has been
+  read and each well's rows joined up, and ends with the bytes in memory.
+- **The search misses no well** (`query.answer`). From such a file it finds every well that a full
+  comparison would flag, and no other. That covers the tree, the plan's boxes, the stretches that
+  are skipped, the margins for the floats' error, and the split into jobs.
+- **Each well is found once, at its closest approach,** with the depths that the full comparison
+  gives. Its clearance is that distance less both radii, rounded down to the millimetre. The proof
+  ends where these wells are handed over to be printed.
+- **Every unsurveyed well is listed.** Each one that the writer is given is stored by its name, and
+  the report starts a row with each name that's stored. The rest of the row isn't proved.
+- **A path's bytes keep their meaning.** The writer and the reader are each proved against
+  src/run_format.stet, which has its own statement of the forecasts. So changing them in the writer
+  and the reader alike fails the proof.
 - A packed box unpacks to one that holds the original and stays inside its parent, and no side moves
   by more than a 256th of the parent's width.
-- The box made for a stretch of a well holds each of its stations with the radius around it, and the
-  box made for a group of boxes holds them all.
-- A box is never farther from a piece of the plan than a box inside it. If a point is within
-  the limit plus its radius, its box is within the limit. Measuring between boxes is only tested.
-- The search lists no name twice. Each clearance is the distance that was found less both radii,
-  rounded down to the millimetre. Finding that distance and the well's radius is only tested.
-- No bytes can cause a panic while a file is opened or a stretch of a path is decoded. That the rest
-  of a search stays up on a forged file is only tested.
+- No bytes, in either version of the format, can cause a panic while a file is opened or summed, a
+  stretch of a path is decoded, or the list of unsurveyed wells is read. The same goes for walking
+  the tree, except that the depth of the stack isn't proved.
 
 ## What's only tested or checked
-- **That the whole search misses no well** is tested. The facts about the tree's boxes are proved,
-  but the stretches of a well that are then skipped are chosen in floats, with a margin for their
-  error. It's compared with a comparison of every pair of segments, with wells just in and just out
-  of range, and with a separate version in exact fractions (test/exact.py).
-- Closest approaches and their depths are worked out in floats. They're tested against those
-  fractions, a numeric search, and parallel and nearly parallel cases.
-- **That every unsurveyed well is listed** is tested, as are the list's order and its map distances,
-  against a plain sort and a measurement to every segment.
-- Reading CSV and the report's layout are tested against plain versions. So is packing, with its
-  input cut into blocks of several sizes.
-- Getting every well and station back out of either version of the file is tested, as are a crash
-  while packing, pipes (test/streams.py) and a field of 90,000 wells (test/large.py).
-- That each box lies inside its parent is checked whenever a file is packed, and a checksum of the
-  whole file is checked before any report is printed. That catches damage, but not forgery.
+- **That `approach.between` gives the true closest approach of two segments,** which the proofs of
+  the search take as their standard. It's proved not to fall short by more than the floats' error,
+  and to give depths that lie on the segments. That it's never too far, and that the depths are the
+  right ones, is tested against exact fractions (test/exact.py), a numeric search, and parallel and
+  nearly parallel cases.
+- **Reading CSV, joining up a well's rows and saving the file** are tested against plain versions,
+  with the input cut into blocks of several sizes. So are a crash while packing, pipes
+  (test/streams.py) and a field of 90,000 wells (test/large.py).
+- The report's text is tested against a plain version. So are the unsurveyed wells' locations, order
+  and map distances, including distances that are within the floats' error of being rounded up.
+- **That saved files still read the same** is tested on a file of each version in test/saved, and by
+  a separate reader of today's format (test/format.py). Only these tests hold the format of the
+  tree and of the other parts, and what a file from the first release means.
+- That a good file is never refused is tested, and so is that the rest of a search stays up on a
+  forged one.
+- A checksum of the whole file is checked before any report is printed. That catches damage, but not
+  forgery. Each input's size and time are checked once it has been read, and tests change each kind
+  of input while it's read. That each box lies inside its parent is checked as a file is packed.
