@@ -20,6 +20,7 @@
 4. Each well appears once, at its closest approach, with the depth along both paths.
 5. A well with no survey is never passed as clear. It's always listed, apart from the others.
 6. A damaged file or a row that can't be understood stops the run. It never makes a shorter report.
+7. A saved file keeps its meaning. A change to the format gets a new version number.
 
 ## Other rules
 - A number is rounded to the nearest millimetre as it's read, and can be at most 1,000,000,000 m
