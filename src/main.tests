@@ -97,6 +97,18 @@ test "the report, worked by hand" with scenarios {
   })
 }
 
+// Crossing comes near only between its second and third rows.
+test "a no-break space after a name doesn't cut the well in two" with scenarios {
+  with_packed_field(() => {
+    expected = run_command("near field plan.csv --within 0")
+    expect expected.stdout.contains("MAY COLLIDE")
+
+    write_file("pasted.csv", wells_csv.replace("Crossing,,200", "Crossing\u{a0},2,200"))
+    expect run_command("pack pasted.csv -o field").exit_code == 0
+    expect run_command("near field plan.csv --within 0") == expected
+  })
+}
+
 test "a field with no wells" with scenarios {
   with_tool(() => {
     write_file("empty.csv", header)

@@ -40,6 +40,14 @@ test "a well's rows needn't be together, or repeat its radius" {
   expect wells.unsurveyed == []
 }
 
+test "any kind of space at either end of a name is ignored" {
+  space = each(" ", "\t", "\u{b}", "\u{a0}", "\u{2003}", "\u{202f}", "\u{3000}", " \u{a0} ")
+  name = each("{space}A", "A{space}", "\"{space}A{space}\"")
+  expect parse(header + "A,1,0,0,0,0\n{name},1,5,0,0,-5\n")
+    == parse(header + "A,1,0,0,0,0\nA,1,5,0,0,-5\n")
+  expect refusal(header + "{space},1,0,0,0,0\n") == "line 2: well is empty"
+}
+
 test "a well with no depth or just one station is unsurveyed" {
   wells = parse(header + "Lost,,,,,\nMarked,,,-1,2,\nCollar,2,0,10,20,30\n")
   expect wells.surveyed == []
