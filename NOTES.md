@@ -32,7 +32,8 @@
 - Wells are listed by clearance and then by name. Unsurveyed ones are listed by map distance and
   then by name, with unknown locations last.
 - A well with just one station counts as unsurveyed, and is located at that station.
-- Names are compared exactly, apart from spaces at either end. A well's rows needn't be together.
+- Names are compared exactly, apart from spaces at either end, including no-break spaces and the
+  rest of Unicode's white space. A well's rows needn't be together.
 - Columns may be in any order and either case. Other columns and empty rows are ignored.
 - A row with no depth has to be its well's only row, and has both `east` and `north` or neither.
 - `pack` replaces its output whole or not at all, and refuses to write over its input.

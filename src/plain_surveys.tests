@@ -3,6 +3,7 @@
 
 import csv
 import system
+import unicode
 import ./bores { Bore, Location, Station, Unsurveyed, Well, Wells }
 import ./geometry { Coordinate, Length, Point, max_length }
 import ./rows { BadRow, Column, Problem }
@@ -95,7 +96,7 @@ data Row {
 
 fn Header.row(self, cells: [Text]) -> Row {
   if cells.size != @width { fail Problem.not_csv(:wrong_cell_count) }
-  well = cells[@positions[Int(Column.well)]].trim()
+  well = unicode.trim(cells[@positions[Int(Column.well)]])
   if well.is_empty() { fail Problem.empty(:well) }
 
   // Two stray quotes would otherwise turn all the rows between them into one name.

@@ -1,6 +1,7 @@
 // Reads the header and the rows of a survey from their cells. README.md describes the columns.
 
 import csv
+import unicode
 import ./geometry { Coordinate, Length }
 import ./metres
 
@@ -68,7 +69,7 @@ pub data Row {
 
 pub fn Header.row(self, cells: [Str]) -> Row {
   if cells.size != @width { fail Problem.not_csv(:wrong_cell_count) }
-  well = cells[@position(:well)].trim()
+  well = unicode.trim(cells[@position(:well)])
   if well.is_empty() { fail Problem.empty(:well) }
 
   // Two stray quotes would otherwise turn all the rows between them into one name.

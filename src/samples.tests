@@ -96,6 +96,7 @@ const odd_cells: [Str] = [
   "\u{a0}",
   "W0",
   "W1 ",
+  "W1\u{a0}",
 ]
 
 // Surveys in any layout that's allowed, in which a well's rows may be apart. About half of them
