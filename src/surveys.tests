@@ -68,6 +68,11 @@ test "a spreadsheet's export, with other columns in another order" {
   expect wells.surveyed == [Well { name: "Ames, 1", bore: Bore { radius: 4000, stations } }]
 }
 
+test "a spreadsheet whose first row is empty" {
+  table = header + "A,1,0,0,0,0\nA,1,5,0,0,-5\n"
+  expect parse(",,,,,\n" + table) == parse(table)
+}
+
 fn refusal(text: Str) -> Text {
   _ = parse(text) catch e { return "{e}" }
   "accepted"
