@@ -73,6 +73,28 @@ test "a spreadsheet whose first row is empty" {
   expect parse(",,,,,\n" + table) == parse(table)
 }
 
+type EmptyCell = bare | spaces | quoted | no_break_space
+
+table spelling(cell: EmptyCell) -> Str {
+  :bare           => ""
+  :spaces         => " \t"
+  :quoted         => "\"\""
+  :no_break_space => "\u{a0}"
+}
+
+test "empty rows of any width change nothing, wherever they are" (
+  gaps: [List<List<EmptyCell>>; 5],
+) {
+  rows = [header, "A,1,0,0,0,0\n", "U,,,1,2,\n", "A,,5,0,0,-5\n", ""]
+  var text = ""
+  for n, row in rows {
+    for cells in gaps[n] { text.add(cells.map(cell => spelling(cell)).join(",") + "\n") }
+    text.add(row)
+  }
+
+  expect parse_in_blocks(text, each(1, 1000)) == parse(rows.join(""))
+}
+
 fn refusal(text: Str) -> Text {
   _ = parse(text) catch e { return "{e}" }
   "accepted"
