@@ -116,6 +116,7 @@ fn Scanner.add_quoted(edit self, line: [u8], edit batch: Batch) {
       first_line = batch.line_count - (@quoted_lines - @quoted.line)
       cells = @quoted.row.map(cell => cell[..])
       if @header is some(header) { return batch.add_cells(header, cells, first_line) }
+      if are_blank(cells) { return }
       @header = Header.read(cells) catch problem { fail BadRow { line: first_line, problem } }
     }
   }
@@ -131,8 +132,10 @@ pub fn Scanner.end(edit self, line_count: Size) {
   if @header is none { fail BadRow { line: 1, problem: :no_header } }
 }
 
+fn are_blank(cells: [Str]) -> Bool { cells.all(cell => cell.is_blank()) }
+
 fn Batch.add_cells(edit self, header: Header, cells: [Str], line: Int) {
-  if cells.all(cell => cell.is_blank()) { return }
+  if are_blank(cells) { return }
   @add_row(header.row(cells), line) catch problem { fail BadRow { line, problem } }
 }
 

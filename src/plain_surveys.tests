@@ -65,12 +65,12 @@ fn sort_out(take drafts: Map<Text, Draft>) -> Wells {
 }
 
 fn Reader.add_row(edit self) {
+  if @rows.row.all(cell => cell.is_blank()) { return }
   header = @header else {
     @header = Header.read(@rows.row)
     return
   }
 
-  if @rows.row.all(cell => cell.is_blank()) { return }
   add_to_drafts(edit @drafts, header.row(@rows.row))
 }
 

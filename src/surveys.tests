@@ -101,7 +101,8 @@ fn refusal(text: Str) -> Text {
 }
 
 test "a bad header is refused" {
-  expect refusal("") == "line 1: there's no header"
+  expect refusal(each("", ",,\n \n")) == "line 1: there's no header"
+  expect refusal(",,\nwell\n") == "line 2: the header has no column called radius"
   expect refusal("well,depth\n") == "line 1: the header has no column called radius"
   expect refusal("Depth," + header) == "line 1: the header has two columns called depth"
   expect refusal(header) == "accepted"
