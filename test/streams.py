@@ -38,6 +38,7 @@ assert packed.startswith(b"Packed 1495 surveyed and 5 unsurveyed wells"), packed
 assert run("pack", "wells.csv", "-o", "/dev/null") == packed
 assert run("pack", "wells.csv", "-o", "one core", cores=1) == packed
 assert read("one core") == read("field")
+assert run("pack", "wells.csv", "-o", "/dev/stdout") == read("field")
 
 expected = run("near", "field", "plan.csv", "--within", "1e9")
 assert b"1495 of 1495" in expected
