@@ -38,7 +38,20 @@ assert packed.startswith(b"Packed 1495 surveyed and 5 unsurveyed wells"), packed
 assert run("pack", "wells.csv", "-o", "/dev/null") == packed
 assert run("pack", "wells.csv", "-o", "one core", cores=1) == packed
 assert read("one core") == read("field")
-assert run("pack", "wells.csv", "-o", "/dev/stdout") == read("field")
+
+# However the output is named, and whatever else leads to it, it gets the packed file and no more.
+for name, streams in [
+    ("/dev/stdout", ""),
+    ("/dev/stdout", "2>&1"),
+    ("/dev/fd/1", ""),
+    ("/dev/stderr", "2>&1"),
+    ("/dev/stderr", "2>&1 >/dev/null"),
+    ("/dev/fd/3", "3>&1"),
+]:
+    for sink in ["> sent", "| cat > sent"]:
+        line = f'{{ "$PROGRAM" pack wells.csv -o {name} {streams}; }} {sink}'
+        subprocess.run(["bash", "-o", "pipefail", "-c", line], check=True)
+        assert read("sent") == read("field"), line
 
 expected = run("near", "field", "plan.csv", "--within", "1e9")
 assert b"1495 of 1495" in expected
