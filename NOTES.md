@@ -36,6 +36,8 @@
   rest of Unicode's white space. A well's rows needn't be together.
 - Columns may be in any order and either case. Other columns and empty rows are ignored.
 - A row with no depth has to be its well's only row, and has both `east` and `north` or neither.
-- `pack` replaces its output whole or not at all, and refuses to write over its input.
+- `pack` replaces its output whole or not at all, and refuses to write over its input. If it's
+  killed, a hidden file may stay beside the output until the next `pack` to that name.
+- `pack` prints no summary if the packed file itself goes to standard output.
 - A packed file, a survey or a plan that changes in place while it's read stops the run. A change is
   seen by the file's size and its time, so one that keeps both isn't.

@@ -146,9 +146,13 @@ fn pack(input: cli.File, output: cli.File) {
     fail BadFile { name: output.text(), reason: "the packed file would replace the surveys" }
   }
 
+  is_printed = io.is_same_file(output.path(), "/dev/stdout")
   summary = pack_file(io.open(input.path()), output.path()) catch BadRow(row) {
     fail BadFile { name: input.text(), reason: "{row}" }
   }
+
+  // The summary would become part of the packed file.
+  if is_printed { return }
 
   io.write_stdout(
     "Packed {summary.surveyed_count} surveyed and {summary.unsurveyed_count} unsurveyed wells "
