@@ -199,6 +199,28 @@ test "a large file is read on several cores, and its lines are still counted" wi
   })
 }
 
+// One long empty row takes up the room, before the header or after it.
+test "a large file is read to its last byte, wherever its last row starts" with scenarios {
+  (first, second) = each(("", header), (header, ""))
+  start = min_size_for_cores + each(-1, 0, 1)
+  before = first.pad_end(start - second.size - 1) + "\n" + second
+  with_tool(() => {
+    write_file("large.csv", before + "U,,,,,")
+    expect run_command("pack large.csv -o field").stdout.starts_with("Packed 0 surveyed and 1 un")
+
+    write_file("large.csv", before + "U")
+    expect run_command("pack large.csv -o field")
+      == refused("large.csv: line 3: a row has a different number of cells than the header")
+  })
+}
+
+test "no row is read twice if the header is in a later block" with scenarios {
+  with_tool(() => {
+    write_file("large.csv", " ".repeat(block_size) + "\n" + wells_csv + " ".repeat(block_size))
+    expect run_command("pack large.csv -o field").stdout.starts_with("Packed 3 surveyed and 2 un")
+  })
+}
+
 // Runs a command once for each of its file operations, just before which another program rewrites
 // the file. Returns what `outcome_of` makes of the runs, leaving out any that's like the one
 // before.

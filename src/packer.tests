@@ -2,7 +2,7 @@ import crc
 import random
 import ./bores { Wells }
 import ./plain_surveys
-import ./rows { BadRow }
+import ./rows { BadRow, Problem }
 import ./samples
 
 // Does what main does with a large file, with blocks of a few lines.
@@ -33,15 +33,16 @@ fn pack_and_unpack(text: [u8], lines_per_block: Size) -> Wells {
 
 type Outcome = accepted(Wells) | refused(BadRow)
 
+fn outcome_of(text: [u8], lines_per_block: Size) -> Outcome {
+  Outcome.accepted(pack_and_unpack(text, lines_per_block)) catch BadRow(row) { :refused(row) }
+}
+
 fn check(text: [u8], block_sizes: [Size]) {
   expected = Outcome.accepted(samples.in_file_order(plain_surveys.parse(text))) catch row {
     Outcome.refused(row)
   }
 
-  for size in block_sizes {
-    found = Outcome.accepted(pack_and_unpack(text, size)) catch BadRow(row) { :refused(row) }
-    expect found == expected
-  }
+  for size in block_sizes { expect outcome_of(text, size) == expected }
 }
 
 test "packs what the plain reader reads, however the lines are cut into blocks" (seed: u32) {
@@ -62,4 +63,24 @@ test "joins pieces of any size, packed or not" (pieces: [(Bool, Bool, PieceSize)
   }
 
   check(text, [100, 2000])
+}
+
+// The row may come while its well is on the fast path, is being joined up or has been put to rest.
+test "a row that disagrees with its well is refused, however many came before it" {
+  count = each(1, 2, min_stations, max_segments + 1)
+  rows = List.filled_by(count, n => "A,2,{n},0,0,{-n}\n").join("")
+  between = each("", "B,,,,,\n")
+  (row, problem) = each(
+    ("A,3,999,0,0,0\n", Problem.radius_changed),
+    ("A,2,{count - 1},0,0,0\n", Problem.not_deeper),
+    ("A,,,,,\n", Problem.depthless_row_is_not_alone),
+  )
+
+  before = "well,radius,depth,east,north,elevation\n" + rows + between
+  expect outcome_of(before + row + "\n".repeat(100), each(2, 1000))
+    == :refused(BadRow { line: before.count("\n") + 1, problem })
+}
+
+test "a byte-order mark in a name is kept, even at the start of a block" {
+  check("well,radius,depth,east,north,elevation\n\u{feff}A,,,,,\"\"\n", [1, 2])
 }

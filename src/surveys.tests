@@ -125,6 +125,7 @@ test "a bad row is refused, with its line" {
     ("A,1,10,0,0,0", "depth isn't greater than on this well's last row"),
     ("A,1,,0,0,0", "a row with no depth has to be its well's only row"),
     ("U,1,0,0,0,0", "a row with no depth has to be its well's only row"),
+    ("U,,,1,2,", "a row with no depth has to be its well's only row"),
     ("\"B,1,0,0,0,0\nC\",1,0,0,0,0", "the well's name has a line break"),
     ("\"B,1,0,0,0,0\nC,1,0,0,0,0", "a quote isn't closed"),
   )
