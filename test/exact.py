@@ -47,8 +47,8 @@ def approaches(plan_top, plan_bottom, top, bottom):
     w = minus(plan_top[1], top[1])
     a, b, c, d, e = dot(u, u), dot(u, v), dot(v, v), dot(u, w), dot(v, w)
     places = [(0, 0), (0, 1), (1, 0), (1, 1)]
-    places += [(s, Fraction(e + b * s, c)) for s in (0, 1)]
-    places += [(Fraction(b * t - d, a), t) for t in (0, 1)]
+    places += [(s, Fraction(e + b * s, c)) for s in (0, 1) if c]
+    places += [(Fraction(b * t - d, a), t) for t in (0, 1) if a]
     if determinant := a * c - b * b:
         places.append((Fraction(b * e - c * d, determinant), Fraction(a * e - b * d, determinant)))
     for s, t in places:
@@ -61,13 +61,17 @@ def approaches(plan_top, plan_bottom, top, bottom):
             )
 
 
-def expected_row(name, well, plan):
-    squared, plan_depth, well_depth = min(
+def closest(well, plan):
+    return min(
         approach
         for plan_segment in zip(plan[1], plan[1][1:])
         for segment in zip(well[1], well[1][1:])
         for approach in approaches(*plan_segment, *segment)
     )
+
+
+def expected_row(name, well, plan):
+    squared, plan_depth, well_depth = closest(well, plan)
     distance = math.isqrt(math.floor(squared))
     return distance - plan[0] - well[0], name, distance, round(plan_depth), round(well_depth)
 
@@ -93,3 +97,45 @@ for within in [0, rows[30][0] - 1, rows[30][0], rows[-1][0]]:
     ]
     assert expected, "this limit tests nothing"
     assert found == expected, (within, [pair for pair in zip(found, expected) if pair[0] != pair[1]])
+
+
+def awkward(origin, step, size):
+    """Returns a path along a line, or all but, which may run backward, stand still or lie apart."""
+    apart, wobble = rng.choice([0, 5, size]), rng.choice([0, 1, 3, size])
+    start = [part + rng.randint(-apart, apart) for part in origin]
+    stations = []
+    for index in range(rng.randint(2, 5)):
+        along = rng.randint(-2, 2)
+        point = [a + along * b + rng.randint(-wobble, wobble) for a, b in zip(start, step)]
+        stations.append((index * 11 * (size + 3), point))  # No segment is longer than its depths.
+    return 0, stations
+
+
+def place_at(path, depth):
+    for (top, start), (bottom, end) in zip(path[1], path[1][1:]):
+        if top <= depth <= bottom:
+            return [a + Fraction(depth - top, bottom - top) * (b - a) for a, b in zip(start, end)]
+
+
+# The search's proofs take it on trust that a distance is never too far, and that its depths are
+# right. Rounding to the micrometre may add half of one, and the floats a little more.
+MARGIN = Fraction(6, 10_000)
+for size in [3, 100, 30_000, 10**6, 10**8, 10**10] * 10:
+    origin = [rng.choice([0, rng.randint(-9 * 10**11, 9 * 10**11)]) for _ in range(3)]
+    step = [rng.choice([0, rng.randint(-size, size), size]) for _ in range(3)]
+    wells = {f"W{number}": awkward(origin, step, size) for number in range(30)}
+    plan = awkward(origin, step, size)
+    save("wells.csv", wells)
+    save("plan.csv", {"Plan": plan})
+    run("pack", "wells.csv", "-o", "field")
+    report = run("near", "field", "plan.csv", "--within", "1e9")
+    found = [line.split()[:5] for line in report.splitlines() if line.startswith("W")]
+    assert sorted(row[0] for row in found) == sorted(wells)
+    for name, _, *numbers in found:
+        distance, plan_depth, well_depth = (int(number.replace(".", "")) for number in numbers)
+        squared = closest(wells[name], plan)[0]
+        assert max(0, distance - MARGIN) ** 2 <= squared < (distance + 1) ** 2, (wells[name], plan)
+
+        # Each depth is rounded by up to half a millimetre.
+        gap = minus(place_at(plan, plan_depth), place_at(wells[name], well_depth))
+        assert dot(gap, gap) < (distance + 2) ** 2, (wells[name], plan)
