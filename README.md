@@ -45,6 +45,9 @@ in metres, and both files have to use the same map grid and the same datum.
 A path runs straight from each station to the next. For an unsurveyed well, write one row with no
 depth, and give `east` and `north` if they're known.
 
+Check the counts that `pack` prints against your records. A cell that starts with a quote runs on to
+the next quote, even over many rows, so don't use a bare `"` as a ditto mark.
+
 ## Size and speed
 On a four-core machine, 100,000 wells with 8 million stations (430 MB of CSV) pack into 39 MB in
 0.15 s, using 29 MB of memory. Searching them within 500 m of a plan takes 4 ms and 4 MB, within
@@ -70,8 +73,9 @@ segment of each well against each segment of the plan, by `approach.between`.
 - **Each well is found once, at its closest approach,** with the depths that the full comparison
   gives. Its clearance is that distance less both radii, rounded down to the millimetre. The proof
   ends where these wells are handed over to be printed.
-- **Every unsurveyed well is listed.** Each one that the writer is given is stored by its name, and
-  the report starts a row with each name that's stored. The rest of the row isn't proved.
+- **Every unsurveyed well reaches the report.** Each one that the writer is given is stored by its
+  name, and each name that's stored is handed to the code that lays out a row. That the row is then
+  in the printed text is only tested.
 - **A path's bytes keep their meaning.** The writer and the reader are each proved against
   src/run_format.stet, which has its own statement of the forecasts. So changing them in the writer
   and the reader alike fails the proof.
@@ -85,13 +89,16 @@ segment of each well against each segment of the plan, by `approach.between`.
 - **That `approach.between` gives the true closest approach of two segments,** which the proofs of
   the search take as their standard. It's proved not to fall short by more than the floats' error,
   and to give depths that lie on the segments. That it's never too far, and that the depths are the
-  right ones, is tested against exact fractions (test/exact.py), a numeric search, and parallel and
-  nearly parallel cases.
+  right ones, is tested against a numeric search and against exact fractions (test/exact.py),
+  including parallel and nearly parallel paths with steps from millimetres to thousands of
+  kilometres.
 - **Reading CSV, joining up a well's rows and saving the file** are tested against plain versions,
   with the input cut into blocks of several sizes. So are a crash while packing, pipes
   (test/streams.py) and a field of 90,000 wells (test/large.py).
-- The report's text is tested against a plain version. So are the unsurveyed wells' locations, order
-  and map distances, including distances that are within the floats' error of being rounded up.
+- The report's text, with its `MAY COLLIDE` marks, is tested against a plain version. So are the
+  unsurveyed wells' locations, order and map distances, including distances that are within the
+  floats' error of being rounded up. That `near` searches with the plan and the limit that it was
+  given, and prints both sections, is tested on reports that were worked by hand.
 - **That saved files still read the same** is tested on a file of each version in test/saved, and by
   a separate reader of today's format (test/format.py). Only these tests hold the format of the
   tree and of the other parts, and what a file from the first release means.
