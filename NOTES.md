@@ -1,6 +1,24 @@
 # Notes
 
 ## Open questions
+- **May a cell in another column run over several lines?** CSV allows it, and so do we. But then two
+  stray quotes, such as ditto marks in a column of notes, turn all the rows between them into one
+  note, and **those wells are left out with no warning**. Refusing line breaks in every cell would
+  stop that, and would also refuse real notes of several lines. We recommend it, if you have none.
+- **Are names that look alike the same well?** We say no. So `Ames 7` and `AMES 7`, or a name with a
+  zero-width character in it, are two wells, and the piece of path between their rows isn't checked.
+  We could refuse such a pair, or join it.
+- **Should a survey that may be cut short be refused?** A CSV file has no checksum, and we accept a
+  last line with no ending. So one that stops early, as when a pipe's writer dies, is usually packed
+  as far as it goes. Requiring the ending would catch most cuts, and refuse some hand-made files.
+- **Should an impossible survey be refused?** We don't check that two stations are no farther apart
+  than their depths allow. That would catch some slips and mixed units, but needs a tolerance.
+- **Can an input be changed in place while a run reads it?** We notice by its size and its time. A
+  write that keeps both, as one through a memory mapping can, leaves `pack` with a mix of old and
+  new rows. Reading each input twice would catch more of those, and would be slower.
+- **Must all rounding be toward danger?** We round to the nearest in two places (see Other rules).
+  So a clearance can be half a micrometre more than the stored numbers give, and up to 3 mm more
+  than finer numbers in the CSV would. Rounding outward would show some exact 20.000s as 19.999.
 - **What does a survey look like?** SPEC.md names no format. We read CSV with a position for each
   station. Surveys that have only inclination and azimuth have to be worked into positions first.
 - **What lies between two stations?** We take a straight line. A real bore curves, so the radius has
@@ -16,7 +34,8 @@
 1. Packing never hides a well. The search lists every well that comparing each piece of each path
    with each piece of the plan would flag, and no other.
 2. A packed box always holds the box that it stands for.
-3. Both paths' uncertainty comes off the clearance, and a clearance is never shown as more than it is.
+3. Both paths' uncertainty comes off the clearance, and a clearance is never shown as more than it
+   is, once the inputs are rounded to the millimetre and the distance to the micrometre.
 4. Each well appears once, at its closest approach, with the depth along both paths.
 5. A well with no survey is never passed as clear. It's always listed, apart from the others.
 6. A damaged file or a row that can't be understood stops the run. It never makes a shorter report.
@@ -26,7 +45,7 @@
 - A number is rounded to the nearest millimetre as it's read, and can be at most 1,000,000,000 m
   either side of zero. A depth or a radius can't be negative.
 - A distance is worked out to the nearest micrometre, and then rounded down to the millimetre. So a
-  well that's less than a millimetre beyond the limit is listed too.
+  well that's up to 0.999 mm beyond the limit is listed too.
 - If two places are equally close, as on parallel paths, the report gives the one that's shallowest
   on the plan, and then on the well.
 - Wells are listed by clearance and then by name. Unsurveyed ones are listed by map distance and
