@@ -109,6 +109,35 @@ test "a no-break space after a name doesn't cut the well in two" with scenarios 
   })
 }
 
+fn check_refusal(surveys: Str, message: Str) {
+  with_tool(() => {
+    write_file("field", "an older file")
+    write_file("bad.csv", surveys)
+    expect run_command("pack bad.csv -o field") == refused("bad.csv: {message}")
+    expect read_file("field") == "an older file"
+  })
+}
+
+const open_quote = "a quote isn't closed on its line, and a cell can't have a line break"
+
+test "ditto marks don't swallow the rows between them" with scenarios {
+  dittos = """
+    well,radius,depth,east,north,elevation,notes
+    Ames 7,2,0,20,0,0,cased
+    Ames 7,,1000,20,0,-1000,"
+    Harper 1,2,0,1,0,0,open
+    Harper 1,,1000,1,0,-1000,"
+
+    """
+
+  check_refusal(dittos, "line 3: {open_quote}")
+  with_packed_field(() => {
+    write_file("plan.csv", dittos)
+    expect run_command("near field plan.csv --within 30")
+      == refused("plan.csv: line 3: {open_quote}")
+  })
+}
+
 test "a field with no wells" with scenarios {
   with_tool(() => {
     write_file("empty.csv", header)
