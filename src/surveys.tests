@@ -95,6 +95,39 @@ test "empty rows of any width change nothing, wherever they are" (
   expect parse_in_blocks(text, each(1, 1000)) == parse(rows.join(""))
 }
 
+table Note | cell: Str           | is_whole: Bool {
+  bare     | `open`              | true
+  quoted   | `"cased, 7"" pipe"` | true
+  escaped  | `""""`              | true
+  ditto    | `"`                 | false
+  opening  | `"as above`         | false
+  closing  | `7"`                | false
+}
+
+table Ending | text: Str {
+  lf         | "\n"
+  cr_lf      | "\r\n"
+  cr         | "\r"
+}
+
+test "whatever the notes and line endings, each row is read or the survey is refused" (
+  rows: List<(Note, Ending)>,
+) {
+  is_note_first = each(true, false)
+  var text = if is_note_first { "note," + header } else { header.replace("\n", ",note\n") }
+  for n, (note, ending) in rows {
+    text.add(if is_note_first { "{note.cell},W{n},,,,," } else { "W{n},,,,,,{note.cell}" })
+    text.add(ending.text)
+  }
+
+  wells = parse_in_blocks(text, each(1, 1000)) catch _ {
+    expect rows.any(((note, ending)) => not note.is_whole or ending is :cr)
+    return
+  }
+
+  expect wells.unsurveyed == List.filled_by(rows.size, n => Unsurveyed { name: "W{n}" })
+}
+
 fn refusal(text: Str) -> Text {
   _ = parse(text) catch e { return "{e}" }
   "accepted"
@@ -131,6 +164,20 @@ test "a bad row is refused, with its line" {
   )
 
   expect refusal(start + row) == "line 4: {reason}"
+}
+
+// A break at the end of a name, a number or an empty cell would otherwise be trimmed away.
+test "a line break in any cell of any row is refused, at the line where the cell starts" {
+  rows = [",,,,,,", header.trim() + ",note", "A,1,0,0,0,0,", ",,,,,,", "A,1,5,0,0,-5,ok"]
+  (broken, column, ending) = (each(0..rows.size), each(0..7), each(Ending.all))
+  var text = ""
+  for n, row in rows {
+    var cells = row.split(',').map(cell => "{cell}")
+    if n == broken { cells[column] = "\"{cells[column]}{ending.text}\"" }
+    text.add(cells.join(",") + "\n")
+  }
+
+  expect refusal(text + "\n".repeat(100)).starts_with("line {broken + 1}: a quote isn't closed")
 }
 
 test "a row with too few or too many cells is refused" {
