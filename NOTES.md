@@ -1,10 +1,6 @@
 # Notes
 
 ## Open questions
-- **May a cell in another column run over several lines?** CSV allows it, and so do we. But then two
-  stray quotes, such as ditto marks in a column of notes, turn all the rows between them into one
-  note, and **those wells are left out with no warning**. Refusing line breaks in every cell would
-  stop that, and would also refuse real notes of several lines. We recommend it, if you have none.
 - **Are names that look alike the same well?** We say no. So `Ames 7` and `AMES 7`, or a name with a
   zero-width character in it, are two wells, and the piece of path between their rows isn't checked.
   We could refuse such a pair, or join it.
@@ -40,6 +36,7 @@
 5. A well with no survey is never passed as clear. It's always listed, apart from the others.
 6. A damaged file or a row that can't be understood stops the run. It never makes a shorter report.
 7. A saved file keeps its meaning. A change to the format gets a new version number.
+8. Every row of an accepted survey or plan is read as a row. None is swallowed by another's cell.
 
 ## Other rules
 - A number is rounded to the nearest millimetre as it's read, and can be at most 1,000,000,000 m

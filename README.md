@@ -45,8 +45,13 @@ in metres, and both files have to use the same map grid and the same datum.
 A path runs straight from each station to the next. For an unsurveyed well, write one row with no
 depth, and give `east` and `north` if they're known.
 
-Check the counts that `pack` prints against your records. A cell that starts with a quote runs on to
-the next quote, even over many rows, so don't use a bare `"` as a ditto mark.
+These slips could hide a well, so they're refused like any bad row, with the line that's at fault:
+
+- **A line break (CR or LF) inside a quoted cell,** in any column or in the header. Two ditto marks
+  (`"`) would otherwise turn the rows between them into one note. A quoted cell that's on one line
+  may have commas and doubled quotes.
+
+Check the counts that `pack` prints against your records.
 
 ## Size and speed
 On a four-core machine, 100,000 wells with 8 million stations (430 MB of CSV) pack into 39 MB in

@@ -17,22 +17,19 @@ pub type Content =
   | half_located(missing: Column)
   | surveyed(radius: Length?, first: Size, end: Size)
 
-// Reading stops at the first bad row, which comes after all the pieces. The lines of a last row
-// whose quote is still open start at `unfinished_at`, and aren't in `finished_lines`.
+// Reading stops at the first bad row, which comes after all the pieces.
 pub data Batch {
   pieces: List<Piece> = [],
   names: Text = "",
   stations: List<Station> = [],
   bad_row: BadRow? = none,
   line_count: Size = 0,
-  finished_lines: Size = 0,
-  unfinished_at: Size = 0,
 }
 
 pub fn Batch.name_of(self, piece: Piece) -> Str { @names[piece.name_start..piece.name_end] }
 
-// Only the lines that need it go through `quoted`, which has been given `quoted_lines` of them.
-pub unique type Scanner { quoted: csv.LineReader, quoted_lines: Size, pub readonly header: Header? }
+// Each line is a row. Only those that need it go through `quoted`.
+pub unique type Scanner { quoted: csv.LineReader, pub readonly header: Header? }
 
 // With a header, it starts at a row in the middle of a file.
 pub fn Scanner.new(take header: Header?) -> Scanner {
@@ -41,10 +38,8 @@ pub fn Scanner.new(take header: Header?) -> Scanner {
 
   // The library drops a byte-order mark from the first line that it's given.
   if header is not none { _ = quoted.add_line("") }
-  Scanner { quoted, quoted_lines: Int(header is not none), header }
+  Scanner { quoted, header }
 }
-
-pub fn Scanner.is_mid_row(self) -> Bool { @quoted.is_mid_row() }
 
 // Rows on a real map grid are longer than this.
 const short_row_size = 40
@@ -60,23 +55,20 @@ pub fn Scanner.scan(edit self, text: [u8]) -> Batch {
     line = text[start..end - Int(has_ending and end > start and text[end - 1] == '\r')]
     at = end + Int(has_ending)
 
-    (was_mid_row, station_count) = (@is_mid_row(), batch.stations.size)
-    @add_line(line, edit cells, edit batch) catch bad_row {
-      batch.bad_row = bad_row
+    station_count = batch.stations.size
+    batch.line_count += 1
+    @add_line(line, edit cells, edit batch) catch problem {
+      batch.bad_row = BadRow { line: batch.line_count, problem }
       break
     }
 
-    if batch.stations.size > station_count and not was_mid_row {
+    if batch.stations.size > station_count {
       if quick is none and @header is some(header) { quick = quick_rows.for_header(header) }
       if edit quick is some(rows) and rows.head_size(line) is some(head_size) {
         at = rows.add_stations(text, start, head_size, at, edit batch.stations)
         batch.line_count += batch.stations.size - station_count - 1
         batch.extend_last_piece()
       }
-    }
-
-    if not @is_mid_row() {
-      (batch.finished_lines, batch.unfinished_at) = (batch.line_count, at)
     }
   }
 
@@ -86,9 +78,8 @@ pub fn Scanner.scan(edit self, text: [u8]) -> Batch {
 fn Scanner.add_line(edit self, line: [u8], edit cells: List<Str>, edit batch: Batch) {
   from line
 
-  batch.line_count += 1
-  if not @is_mid_row() and @header is some(header) and split(line, edit cells) {
-    batch.add_cells(header, cells, batch.line_count)
+  if @header is some(header) and split(line, edit cells) {
+    batch.add_cells(header, cells)
   } else {
     @add_quoted(line, edit batch)
   }
@@ -107,36 +98,25 @@ fn split(line: [u8], edit cells: List<Str>) -> Bool {
   true
 }
 
+// No cell may have a line break, or two stray quotes would turn the rows between them into one
+// cell.
 fn Scanner.add_quoted(edit self, line: [u8], edit batch: Batch) {
-  @quoted_lines += 1
   match @quoted.add_line(line) {
-    :need_input => {}
-    :invalid(kind) => fail @not_csv(kind, batch.line_count)
+    :need_input => if @quoted.is_mid_row() { fail Problem.line_break_in_quotes }
+    :invalid(kind) => fail Problem.not_csv(kind)
     :row => {
-      first_line = batch.line_count - (@quoted_lines - @quoted.line)
+      if line.has('\r') { fail Problem.line_break_in_quotes }
       cells = @quoted.row.map(cell => cell[..])
-      if @header is some(header) { return batch.add_cells(header, cells, first_line) }
-      if are_blank(cells) { return }
-      @header = Header.read(cells) catch problem { fail BadRow { line: first_line, problem } }
+      if @header is some(header) { return batch.add_cells(header, cells) }
+      if not are_blank(cells) { @header = Header.read(cells) }
     }
   }
 }
 
-fn Scanner.not_csv(self, kind: csv.ErrorKind, last_line: Int) -> BadRow {
-  BadRow { line: last_line - (@quoted_lines - @quoted.error_line()), problem: :not_csv(kind) }
-}
-
-// Checks that the file may end here, after this many lines.
-pub fn Scanner.end(edit self, line_count: Size) {
-  if @quoted.end() is :invalid(kind) { fail @not_csv(kind, line_count) }
-  if @header is none { fail BadRow { line: 1, problem: :no_header } }
-}
-
 fn are_blank(cells: [Str]) -> Bool { cells.all(cell => cell.is_blank()) }
 
-fn Batch.add_cells(edit self, header: Header, cells: [Str], line: Int) {
-  if are_blank(cells) { return }
-  @add_row(header.row(cells), line) catch problem { fail BadRow { line, problem } }
+fn Batch.add_cells(edit self, header: Header, cells: [Str]) {
+  if not are_blank(cells) { @add_row(header.row(cells), @line_count) }
 }
 
 fn Batch.add_row(edit self, row: Row, line: Int) {

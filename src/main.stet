@@ -98,15 +98,10 @@ fn read_surveys(input: io.File, take output: file_changes.Writer?) -> Packing {
     offsets,
     :in_order,
     packing,
-    at => (at, packer.pack_block(blocks.read_at(input, at, block_size).text(), header)),
-    (edit so_far, take next) => {
-      (at, block) = take next
-      if so_far.packer.reader.is_mid_row() {
-        so_far.add_text(blocks.read_at(input, at, block_size).text())
-      } else {
-        so_far.packer.add_block(block)
-        so_far.save_some()
-      }
+    at => packer.pack_block(blocks.read_at(input, at, block_size).text(), header),
+    (edit so_far, take block) => {
+      so_far.packer.add_block(block)
+      so_far.save_some()
     },
   )
 

@@ -201,11 +201,11 @@ test "a file from the first release gives the same report as a new one" with sce
   })
 }
 
-// Every row has a note of two lines, the second of which looks like a row. So some blocks start
-// inside a quote.
+// Every row has a long note, the second half of which looks like a row. So the file is cut into
+// blocks inside quotes.
 fn large_csv() -> Text {
   var text = "well,radius,depth,east,north,elevation,note\n", count = 0
-  note = "\"{"a".repeat(2000)}\nGhost,,,,,,{"b".repeat(2000)}\""
+  note = "\"{"a".repeat(2000)} Ghost,,,,,,{"b".repeat(2000)}\""
   while text.size < min_size_for_cores + 3 * block_size {
     text.add("W{count / 100},1,{count},{count / 100},0,{-count},{note}\n")
     count += 1
@@ -226,6 +226,14 @@ test "a large file is read on several cores, and its lines are still counted" wi
     expect run_command("pack large.csv -o field")
       == refused("large.csv: line {line}: depth isn't greater than on this well's last row")
   })
+}
+
+// The next block may start with the note's second line, which is a bad row too.
+test "a note of two lines is refused at its first, wherever a block starts" with scenarios {
+  text = large_csv()
+  at = each(1, 2) * block_size + each(-2, -1, 0)
+  line = text[..at].count("\n") + 1
+  check_refusal(text[..at] + "\n" + text[at + 1..], "line {line}: {open_quote}")
 }
 
 // One long empty row takes up the room, before the header or after it.

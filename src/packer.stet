@@ -13,18 +13,11 @@ import ./surveys { Reader, Track }
 const min_stations = 32
 
 // `runs` has the pieces that are marked in `is_packed`, and the batch has only their two ends.
-// `unfinished` has the lines of a last row whose quote is still open.
-pub type PackedBlock { batch: Batch, is_packed: List<Bool>, runs: Runs, unfinished: List<u8> }
+pub type PackedBlock { batch: Batch, is_packed: List<Bool>, runs: Runs }
 
-// Packs a block on the guess that it starts between two rows.
 pub fn pack_block(text: [u8], header: Header) -> PackedBlock {
-  var scanner = Scanner(header), batch = scanner.scan(text), unfinished = List<u8>()
-  if batch.bad_row is none {
-    unfinished.extend(text[batch.unfinished_at..])
-    batch.line_count = batch.finished_lines
-  }
-
-  PackedBlock { ..pack_batch(batch), unfinished }
+  var scanner = Scanner(header)
+  pack_batch(scanner.scan(text))
 }
 
 fn pack_batch(take batch: Batch) -> PackedBlock {
@@ -48,7 +41,7 @@ fn pack_batch(take batch: Batch) -> PackedBlock {
   }
 
   batch.stations = kept
-  PackedBlock { batch, is_packed, runs: all, unfinished: [] }
+  PackedBlock { batch, is_packed, runs: all }
 }
 
 pub unique type Packer { pub readonly reader: Reader, pub file: Builder, writer: Box<RunWriter> }
@@ -58,18 +51,9 @@ pub fn Packer.new() -> Packer {
 }
 
 // The text has to be whole lines, though the file's last may have no ending.
-pub fn Packer.add_text(edit self, text: [u8]) { @add(pack_batch(@reader.scan(text))) }
+pub fn Packer.add_text(edit self, text: [u8]) { @add_block(pack_batch(@reader.scan(text))) }
 
-// If the reader is in the middle of a row, the block's guess was wrong, so use `add_text` instead.
 pub fn Packer.add_block(edit self, take block: PackedBlock) {
-  require not @reader.is_mid_row()
-
-  unfinished = block.unfinished.take()
-  @add(block)
-  if not unfinished.is_empty() { @add_text(unfinished) }
-}
-
-fn Packer.add(edit self, take block: PackedBlock) {
   @reader.add_batch(block.batch, (n, name, stations, edit track) => {
     if block.is_packed[n] {
       track.stations.push(stations[0])

@@ -9,7 +9,7 @@ import ./samples
 fn pack_and_unpack(text: [u8], lines_per_block: Size) -> Wells {
   var packer = Packer(), file = List<u8>()
   for lines in text.split_inclusive('\n').chunks(lines_per_block) {
-    if packer.reader.header() is some(header) and not packer.reader.is_mid_row() {
+    if packer.reader.header() is some(header) {
       packer.add_block(pack_block(concat(lines), header))
     } else {
       packer.add_text(concat(lines))

@@ -10,7 +10,10 @@ import ./rows { BadRow, Column, Problem }
 
 pub fn parse(text: [u8]) -> Wells {
   var reader = Reader.new()
-  for line in text.lines() { reader.add_line(line) }
+  for n, line in text.lines() {
+    reader.add_line(line) catch problem { fail BadRow { line: n + 1, problem } }
+  }
+
   reader.finish()
 }
 
@@ -30,18 +33,14 @@ fn Reader.new() -> Reader {
 
 fn Reader.add_line(edit self, line: [u8]) {
   match @rows.add_line(line) {
-    :need_input => {}
-    :invalid(kind) => fail BadRow { line: @rows.error_line(), problem: :not_csv(kind) }
-    :row => @add_row() catch problem { fail BadRow { line: @rows.line, problem } }
+    :need_input => if @rows.end() is :invalid(_) { fail Problem.line_break_in_quotes }
+    :invalid(kind) => fail Problem.not_csv(kind)
+    :row => @add_row()
   }
 }
 
 // Returns the wells in the order of their first rows.
 fn Reader.finish(take self) -> Wells {
-  if @rows.end() is :invalid(kind) {
-    fail BadRow { line: @rows.error_line(), problem: :not_csv(kind) }
-  }
-
   if @header is none { fail BadRow { line: 1, problem: :no_header } }
   sort_out(take @drafts)
 }
@@ -65,6 +64,7 @@ fn sort_out(take drafts: Map<Text, Draft>) -> Wells {
 }
 
 fn Reader.add_row(edit self) {
+  if @rows.row.any(cell => cell.has('\r')) { fail Problem.line_break_in_quotes }
   if @rows.row.all(cell => cell.is_blank()) { return }
   header = @header else {
     @header = Header.read(@rows.row)
@@ -98,9 +98,6 @@ fn Header.row(self, cells: [Text]) -> Row {
   if cells.size != @width { fail Problem.not_csv(:wrong_cell_count) }
   well = unicode.trim(cells[@positions[Int(Column.well)]])
   if well.is_empty() { fail Problem.empty(:well) }
-
-  // Two stray quotes would otherwise turn all the rows between them into one name.
-  if well.has('\n') { fail Problem.name_has_line_break }
 
   Row {
     well,

@@ -9,13 +9,13 @@ pub type Column = well | radius | depth | east | north | elevation
 
 pub type Problem =
   | not_csv(csv.ErrorKind)
+  | line_break_in_quotes
   | no_header
   | missing_column(Column)
   | repeated_column(Column)
   | empty(Column)
   | not_a_number(Column)
   | negative(Column)
-  | name_has_line_break
   | radius_changed
   | not_deeper
   | depthless_row_is_not_alone
@@ -26,13 +26,14 @@ pub BadRow is Shown {
   fn text(self) -> Text {
     reason: Text = match @problem {
       :not_csv(kind) => "{kind.message()}"
+      :line_break_in_quotes =>
+        "a quote isn't closed on its line, and a cell can't have a line break"
       :no_header => "there's no header"
       :missing_column(column) => "the header has no column called {column.name}"
       :repeated_column(column) => "the header has two columns called {column.name}"
       :empty(column) => "{column.name} is empty"
       :not_a_number(column) => "{column.name} isn't a number from -1000000000 to 1000000000"
       :negative(column) => "{column.name} is negative"
-      :name_has_line_break => "the well's name has a line break"
       :radius_changed => "radius isn't the one on this well's first row"
       :not_deeper => "depth isn't greater than on this well's last row"
       :depthless_row_is_not_alone => "a row with no depth has to be its well's only row"
@@ -71,9 +72,6 @@ pub fn Header.row(self, cells: [Str]) -> Row {
   if cells.size != @width { fail Problem.not_csv(:wrong_cell_count) }
   well = unicode.trim(cells[@position(:well)])
   if well.is_empty() { fail Problem.empty(:well) }
-
-  // Two stray quotes would otherwise turn all the rows between them into one name.
-  if well.has('\n') { fail Problem.name_has_line_break }
 
   Row {
     well,

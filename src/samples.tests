@@ -92,6 +92,8 @@ const odd_cells: [Str] = [
   "1\r",
   "1,2",
   "1\n",
+  "\"1\r\"",
+  "\"a\nW0,1,2,3,4,5,6\n\"",
   "\u{feff}W0",
   "\u{a0}",
   "W0",
@@ -130,7 +132,7 @@ pub fn untidy_csv(edit rng: random.Rng) -> List<u8> {
     }
 
     cells.push(
-      if rng.below(20) > 0 { "ok" } else { one_of(edit rng, ["é", "\"a\nW0,1,2,3,4,5,6\n\""]) }
+      if rng.below(20) > 0 { "ok" } else { one_of(edit rng, ["é", "\"a,\"\"W0,1,2,3,4,5,6\""]) }
     )
     if rng.below(40) == 0 { cells = ["U{line}", "", "", "1", "2", "", ""] }
     if rng.below(100) < oddness { cells[rng.below(7)] = one_of(edit rng, odd_cells) }

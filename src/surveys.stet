@@ -22,8 +22,6 @@ pub fn Reader.new() -> Reader { Reader { scanner: Scanner(none), drafts: Map() }
 
 pub fn Reader.header(self) -> read Header? { @scanner.header }
 
-pub fn Reader.is_mid_row(self) -> Bool { @scanner.is_mid_row() }
-
 // The text has to be whole lines, though the file's last may have no ending.
 pub fn Reader.scan(edit self, text: [u8]) -> Batch { @scanner.scan(text) }
 
@@ -78,7 +76,7 @@ inline fn add_piece(
 // Passes on the surveyed wells' latest stations and returns the others, each in the order of their
 // first rows. One station doesn't say where a well goes, so such a well counts as unsurveyed.
 pub fn Reader.finish(take self, add_surveyed: fn(Str, Length, [Station])) -> List<Unsurveyed> {
-  @scanner.end(@line_count)
+  if @header() is none { fail BadRow { line: 1, problem: :no_header } }
   var unsurveyed = List<Unsurveyed>()
   for name, draft in @drafts {
     match draft {

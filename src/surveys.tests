@@ -61,7 +61,7 @@ test "a well with no depth or just one station is unsurveyed" {
 test "a spreadsheet's export, with other columns in another order" {
   wells = parse(
     "\u{feff}Elevation, North,East,Note,Depth,Radius,Well\r\n"
-      + "3,2,1,\"two\r\nlines\",0,4,\"Ames, 1\"\r\n,,,,,,\r\n\r\n0,2,1,,3,4,\"Ames, 1\""
+      + "3,2,1,\"one, \"\"line\"\"\",0,4,\"Ames, 1\"\r\n,,,,,,\r\n\r\n0,2,1,,3,4,\"Ames, 1\""
   )
 
   stations: List<Station> = [station(0, 1000, 2000, 3000), station(3000, 1000, 2000, 0)]
@@ -142,6 +142,7 @@ test "a bad header is refused" {
 }
 
 test "a bad row is refused, with its line" {
+  open_quote = "a quote isn't closed on its line, and a cell can't have a line break"
   start = header + "A,1,10,0,0,0\nU,,,,,\n"
   (row, reason) = each(
     (",1,0,0,0,0", "well is empty"),
@@ -159,8 +160,9 @@ test "a bad row is refused, with its line" {
     ("A,1,,0,0,0", "a row with no depth has to be its well's only row"),
     ("U,1,0,0,0,0", "a row with no depth has to be its well's only row"),
     ("U,,,1,2,", "a row with no depth has to be its well's only row"),
-    ("\"B,1,0,0,0,0\nC\",1,0,0,0,0", "the well's name has a line break"),
-    ("\"B,1,0,0,0,0\nC,1,0,0,0,0", "a quote isn't closed"),
+    ("\"B,1,0,0,0,0\nC\",1,0,0,0,0", open_quote),
+    ("\"B,1,0,0,0,0\nC,1,0,0,0,0", open_quote),
+    ("B,1,0,0,0,\"0", open_quote),
   )
 
   expect refusal(start + row) == "line 4: {reason}"
