@@ -138,6 +138,37 @@ test "ditto marks don't swallow the rows between them" with scenarios {
   })
 }
 
+fn alike(line: Int, name: Str, earlier: Str) -> Text {
+  "line {line}: the names \"{name}\" and \"{earlier}\" differ only in case, spaces or invisible "
+    + "characters"
+}
+
+test "a well that's spelled in two ways isn't cut in two" with scenarios {
+  surveys = """
+    Ames 7,2,500,-100,0,-400
+    Ames 7,2,560,-40,0,-400
+    AMES 7,2,640,40,0,-400
+    AMES 7,2,700,100,0,-400
+
+    """
+
+  check_refusal(header + surveys, alike(4, "AMES 7", "Ames 7"))
+}
+
+test "nor may an unsurveyed well's name be like another" with scenarios {
+  pasted = "\u{200b} Old\u{a0} Mill"
+  surveys = """
+    Old Mill,,,85,40,
+    Harper 1,2,0,50,0,0
+    Harper 1,,300,50,0,-300
+    {pasted},2,0,85,40,0
+    {pasted},,300,85,40,-300
+
+    """
+
+  check_refusal(header + surveys, alike(5, pasted, "Old Mill"))
+}
+
 test "a field with no wells" with scenarios {
   with_tool(() => {
     write_file("empty.csv", header)
