@@ -129,6 +129,17 @@ fn Row.location(self) -> Location? {
   }
 }
 
+pub const invisible = "\u{ad}\u{200b}\u{200c}\u{200d}\u{2060}\u{feff}"
+pub const white_space = "\t\n\u{b}\u{c}\r \u{85}\u{a0}\u{1680}\u{2000}\u{2001}\u{2002}\u{2003}"
+  + "\u{2004}\u{2005}\u{2006}\u{2007}\u{2008}\u{2009}\u{200a}\u{2028}\u{2029}\u{202f}\u{205f}\u{3000}"
+
+// Names are alike if these are the same.
+pub fn words_of(name: Str) -> List<Text> {
+  visible = name.char_list().filter(c => not invisible.char_list().has(c))
+  words = visible.split_where(c => white_space.char_list().has(c))
+  words.filter(word => not word.is_empty()).map(word => Text.from_chars(word).lower_ascii())
+}
+
 fn add_to_drafts(edit drafts: Map<Text, Draft>, row: Row) {
   depth = row.depth else {
     if drafts.has(row.well) { fail Problem.depthless_row_is_not_alone }

@@ -1,4 +1,5 @@
 import random
+import unicode
 import ./geometry { Coordinate, Point }
 import ./plain_surveys
 import ./samples
@@ -180,6 +181,51 @@ test "a line break in any cell of any row is refused, at the line where the cell
   }
 
   expect refusal(text + "\n".repeat(100)).starts_with("line {broken + 1}: a quote isn't closed")
+}
+
+table Part   | text: Str {
+  lower      | "z"
+  upper      | "Z"
+  accented   | "ñ"
+  capital    | "Ñ"
+  space      | " "
+  no_break   | "\u{a0}"
+  zero_width | "\u{200b}"
+}
+
+type Parts = List<Part> where it.size <= 2
+
+// An unsurveyed well, one with a station and one with a path.
+table Rows  | text: Str {
+  depthless | "NAME,,,,,\n"
+  collar    | "NAME,1,0,0,0,0\n"
+  path      | "NAME,1,0,0,0,0\nNAME,,5,0,0,-5\n"
+}
+
+// The two names differ only in the middle, so that many pairs are alike.
+test "two names are refused if they're alike, and are otherwise two wells" (
+  start: Parts,
+  middles: (Parts, Parts),
+  end: Parts,
+  rows: (Rows, Rows),
+) {
+  spelled =
+    [middles.0, middles.1].map(middle => { (start + middle + end).map(part => part.text).join("") })
+
+  (first, second) = (unicode.trim(spelled[0]), unicode.trim(spelled[1]))
+  if first == second or first.is_blank() or second.is_blank() { return }
+  before = header + rows.0.text.replace("NAME", spelled[0]) + each("", "Other,,,,,\n")
+  text = before + rows.1.text.replace("NAME", spelled[1])
+  if plain_surveys.words_of(first) == plain_surveys.words_of(second) {
+    line = before.count("\n") + 1
+    expect refusal(text).starts_with("line {line}: the names \"{second}\" and \"{first}\" differ")
+  } else {
+    wells = parse(text)
+    for name in [first, second] {
+      expect wells.surveyed.any(well => well.name == name)
+        or wells.unsurveyed.any(well => well.name == name)
+    }
+  }
 }
 
 test "a row with too few or too many cells is refused" {
