@@ -1,9 +1,6 @@
 # Notes
 
 ## Open questions
-- **Are names that look alike the same well?** We say no. So `Ames 7` and `AMES 7`, or a name with a
-  zero-width character in it, are two wells, and the piece of path between their rows isn't checked.
-  We could refuse such a pair, or join it.
 - **Should a survey that may be cut short be refused?** A CSV file has no checksum, and we accept a
   last line with no ending. So one that stops early, as when a pipe's writer dies, is usually packed
   as far as it goes. Requiring the ending would catch most cuts, and refuse some hand-made files.
@@ -48,8 +45,8 @@
 - Wells are listed by clearance and then by name. Unsurveyed ones are listed by map distance and
   then by name, with unknown locations last.
 - A well with just one station counts as unsurveyed, and is located at that station.
-- Names are compared exactly, apart from spaces at either end, including no-break spaces and the
-  rest of Unicode's white space. A well's rows needn't be together.
+- A name loses any Unicode white space at its ends, and is otherwise shown as it's spelled. A well's
+  rows needn't be together.
 - Columns may be in any order and either case. Other columns and empty rows are ignored.
 - A row with no depth has to be its well's only row, and has both `east` and `north` or neither.
 - `pack` replaces its output whole or not at all, and refuses to write over its input. If it's

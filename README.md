@@ -50,6 +50,11 @@ These slips could hide a well, so they're refused like any bad row, with the lin
 - **A line break (CR or LF) inside a quoted cell,** in any column or in the header. Two ditto marks
   (`"`) would otherwise turn the rows between them into one note. A quoted cell that's on one line
   may have commas and doubled quotes.
+- **Two different names that are alike,** such as `Ames 7` and `AMES 7`, surveyed or not. The path
+  between their rows would go unchecked. Names are alike if they're equal once U+00AD, U+200B to
+  U+200D, U+2060 and U+FEFF are dropped, then Unicode white space is removed at the ends and each run
+  of it inside is made one space, and A to Z are made a to z. Names that differ only by white space
+  at the ends are one well.
 
 Check the counts that `pack` prints against your records.
 

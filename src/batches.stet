@@ -5,12 +5,13 @@ import csv
 import system
 import ./bores { Location, Station }
 import ./geometry { Length, Point }
+import ./names
 import ./quick_rows { QuickRows }
 import ./rows { BadRow, Column, Header, Problem, Row }
 
 // Neighboring rows of one well that agree with each other. So if they disagree with the well's
 // earlier rows, it's the first of them that's at fault. Its line is counted from its block's first.
-pub data Piece { name_start: Size, name_end: Size, line: Int, content: Content }
+pub data Piece { name_start: Size, name_end: Size, key_end: Size, line: Int, content: Content }
 
 pub type Content =
   | depthless(Location?)
@@ -27,6 +28,9 @@ pub data Batch {
 }
 
 pub fn Batch.name_of(self, piece: Piece) -> Str { @names[piece.name_start..piece.name_end] }
+
+// Each name is followed by its key (names.stet).
+pub fn Batch.key_of(self, piece: Piece) -> Str { @names[piece.name_end..piece.key_end] }
 
 // Each line is a row. Only those that need it go through `quoted`.
 pub unique type Scanner { quoted: csv.LineReader, pub readonly header: Header? }
@@ -152,7 +156,9 @@ fn Batch.is_continued_by(self, row: Row, depth: Length) -> Bool {
 fn Batch.start_piece(edit self, name: Str, line: Int, content: Content) {
   name_start = @names.size
   @names.add(name)
-  @pieces.push(Piece { name_start, name_end: @names.size, line, content })
+  name_end = @names.size
+  names.add_key(edit @names, name)
+  @pieces.push(Piece { name_start, name_end, key_end: @names.size, line, content })
 }
 
 fn Batch.extend_last_piece(edit self) {

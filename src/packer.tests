@@ -74,6 +74,7 @@ test "a row that disagrees with its well is refused, however many came before it
     ("A,3,999,0,0,0\n", Problem.radius_changed),
     ("A,2,{count - 1},0,0,0\n", Problem.not_deeper),
     ("A,,,,,\n", Problem.depthless_row_is_not_alone),
+    ("a,2,{count},0,0,{-count}\n", Problem.alike_names("a", "A")),
   )
 
   before = "well,radius,depth,east,north,elevation\n" + rows + between

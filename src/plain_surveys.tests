@@ -129,8 +129,9 @@ fn Row.location(self) -> Location? {
   }
 }
 
-pub const invisible = "\u{ad}\u{200b}\u{200c}\u{200d}\u{2060}\u{feff}"
-pub const white_space = "\t\n\u{b}\u{c}\r \u{85}\u{a0}\u{1680}\u{2000}\u{2001}\u{2002}\u{2003}"
+const invisible = "\u{ad}\u{200b}\u{200c}\u{200d}\u{2060}\u{feff}"
+
+const white_space = "\t\n\u{b}\u{c}\r \u{85}\u{a0}\u{1680}\u{2000}\u{2001}\u{2002}\u{2003}"
   + "\u{2004}\u{2005}\u{2006}\u{2007}\u{2008}\u{2009}\u{200a}\u{2028}\u{2029}\u{202f}\u{205f}\u{3000}"
 
 // Names are alike if these are the same.
@@ -140,8 +141,16 @@ pub fn words_of(name: Str) -> List<Text> {
   words.filter(word => not word.is_empty()).map(word => Text.from_chars(word).lower_ascii())
 }
 
+fn check_name(drafts: Map<Text, Draft>, name: Str) {
+  if drafts.has(name) { return }
+  for earlier, _ in drafts {
+    if words_of(earlier) == words_of(name) { fail Problem.alike_names(name, earlier) }
+  }
+}
+
 fn add_to_drafts(edit drafts: Map<Text, Draft>, row: Row) {
   depth = row.depth else {
+    check_name(drafts, row.well)
     if drafts.has(row.well) { fail Problem.depthless_row_is_not_alone }
     drafts[row.well] = :depthless(row.location())
     return
@@ -151,6 +160,7 @@ fn add_to_drafts(edit drafts: Map<Text, Draft>, row: Row) {
   elevation = row.elevation else fail Problem.empty(:elevation)
   station = Station { depth, point: Point { east, north, elevation } }
 
+  check_name(drafts, row.well)
   edit draft = drafts.get(row.well) else {
     drafts[row.well] = :started(row.radius else fail Problem.empty(:radius), [station])
     return

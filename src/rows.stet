@@ -16,6 +16,7 @@ pub type Problem =
   | empty(Column)
   | not_a_number(Column)
   | negative(Column)
+  | alike_names(name: Text, earlier: Text)
   | radius_changed
   | not_deeper
   | depthless_row_is_not_alone
@@ -34,6 +35,8 @@ pub BadRow is Shown {
       :empty(column) => "{column.name} is empty"
       :not_a_number(column) => "{column.name} isn't a number from -1000000000 to 1000000000"
       :negative(column) => "{column.name} is negative"
+      :alike_names(name, earlier) =>
+        "the names \"{name}\" and \"{earlier}\" differ only in case, spaces or invisible characters"
       :radius_changed => "radius isn't the one on this well's first row"
       :not_deeper => "depth isn't greater than on this well's last row"
       :depthless_row_is_not_alone => "a row with no depth has to be its well's only row"

@@ -97,6 +97,7 @@ const odd_cells: [Str] = [
   "\u{feff}W0",
   "\u{a0}",
   "W0",
+  "w0",
   "W1 ",
   "W1\u{a0}",
 ]

@@ -1,7 +1,7 @@
 // Reads wells from CSV that has a row for each station. It joins their pieces in the order of the
 // file, and checks them against each other.
 
-import ./batches { Batch, Content, Scanner }
+import ./batches { Batch, Content, Piece, Scanner }
 import ./bores { Bore, Location, Station, Unsurveyed, Well, Wells }
 import ./geometry { Length, Point }
 import ./rows { BadRow, Header, Problem }
@@ -16,9 +16,13 @@ pub fn Track.go_on_from(edit self, last: Station) { (@stations, @has_more) = ([l
 // that most wells need no list.
 type Draft = depthless(Location?) | started(Track) | resting(radius: Length, last: Station)
 
-pub unique type Reader { scanner: Scanner, line_count: Size = 0, drafts: Map<Text, Draft> }
+// The name is as its first row spells it.
+type Entry { name: Text, draft: Draft }
 
-pub fn Reader.new() -> Reader { Reader { scanner: Scanner(none), drafts: Map() } }
+// The wells are kept by their names' keys, so names that are alike can't be two wells.
+pub unique type Reader { scanner: Scanner, line_count: Size = 0, entries: Map<Text, Entry> }
+
+pub fn Reader.new() -> Reader { Reader { scanner: Scanner(none), entries: Map() } }
 
 pub fn Reader.header(self) -> read Header? { @scanner.header }
 
@@ -30,7 +34,7 @@ pub fn Reader.scan(edit self, text: [u8]) -> Batch { @scanner.scan(text) }
 pub inline fn Reader.add_batch(edit self, batch: Batch, join: fn(Int, Str, [Station], edit Track)) {
   for n, piece in batch.pieces {
     name = batch.name_of(piece)
-    add_piece(edit @drafts, name, piece.content, batch.stations, (stations, edit track) => {
+    add_piece(edit @entries, batch, piece, (stations, edit track) => {
       join(n, name, stations, edit track)
     }) catch problem {
       fail BadRow { line: @line_count + piece.line, problem }
@@ -42,35 +46,44 @@ pub inline fn Reader.add_batch(edit self, batch: Batch, join: fn(Int, Str, [Stat
 }
 
 inline fn add_piece(
-  edit drafts: Map<Text, Draft>,
-  name: Str,
-  content: Content,
-  all: [Station],
+  edit entries: Map<Text, Entry>,
+  batch: Batch,
+  piece: Piece,
   join: fn([Station], edit Track),
 ) {
-  :surveyed(radius, first, end) = content else {
-    if drafts.has(name) { fail Problem.depthless_row_is_not_alone }
-    if content is :half_located(missing) { fail Problem.empty(missing) }
-    if content is :depthless(location) { drafts[name] = :depthless(location) }
+  (name, count) = (batch.name_of(piece), entries.size)
+  edit entry = entries.get_or_insert_by(batch.key_of(piece), () => Entry {
+    name,
+    draft: first_draft(piece.content),
+  })
+
+  if entry.name != name { fail Problem.alike_names(name, entry.name) }
+  :surveyed(radius, first, end) = piece.content else {
+    if entries.size == count { fail Problem.depthless_row_is_not_alone }
     return
   }
 
-  edit draft = drafts.get_or_insert_by(name, () => {
-    :started(Track { radius: radius else fail Problem.empty(:radius) })
-  })
-
+  edit draft = entry.draft
   if draft is :resting(known, last) {
     draft = :started(Track { radius: known, stations: [last], has_more: true })
   }
 
   :started(track) = edit draft else fail Problem.depthless_row_is_not_alone
   if radius is some(repeated) and repeated != track.radius { fail Problem.radius_changed }
-  if track.stations.last() is some(above) and all[first].depth <= above.depth {
+  if track.stations.last() is some(above) and batch.stations[first].depth <= above.depth {
     fail Problem.not_deeper
   }
 
-  join(all[first..end], edit track)
+  join(batch.stations[first..end], edit track)
   if track.has_more and track.stations is [last] { draft = :resting(track.radius, last) }
+}
+
+fn first_draft(content: Content) -> Draft {
+  match content {
+    :surveyed(radius, _, _) => :started(Track { radius: radius else fail Problem.empty(:radius) })
+    :half_located(missing) => fail Problem.empty(missing)
+    :depthless(location) => :depthless(location)
+  }
 }
 
 // Passes on the surveyed wells' latest stations and returns the others, each in the order of their
@@ -78,7 +91,8 @@ inline fn add_piece(
 pub fn Reader.finish(take self, add_surveyed: fn(Str, Length, [Station])) -> List<Unsurveyed> {
   if @header() is none { fail BadRow { line: 1, problem: :no_header } }
   var unsurveyed = List<Unsurveyed>()
-  for name, draft in @drafts {
+  for _, entry in @entries {
+    Entry { name, draft } = entry
     match draft {
       :started(track) if track.has_more or track.stations.size >= 2 =>
         add_surveyed(name, track.radius, track.stations)

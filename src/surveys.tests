@@ -228,6 +228,14 @@ test "two names are refused if they're alike, and are otherwise two wells" (
   }
 }
 
+test "names that have nothing but invisible characters are alike" {
+  expect parse(header + "\u{200b},,,1,2,\n").unsurveyed.size == 1
+  expect parse(header + "\u{200b},,,1,2,\n\u{ad},,,1,2,\n") fails BadRow {
+    line: 3,
+    problem: :alike_names(_, _),
+  }
+}
+
 test "a row with too few or too many cells is refused" {
   expect parse(header + each("A,1,0,0,0", "A,1,0,0,0,0,5")) fails BadRow {
     line: 2,
