@@ -169,6 +169,67 @@ test "nor may an unsurveyed well's name be like another" with scenarios {
   check_refusal(header + surveys, alike(5, pasted, "Old Mill"))
 }
 
+const too_far = "this station is farther from the well's last one than their depths allow"
+
+test "a mistyped station doesn't take a well away from the plan" with scenarios {
+  surveys = """
+    Harper 1,2,0,40,0,0
+    Harper 1,,300,40,0,-300
+    Harper 1,,400,1001,0,-392
+    Harper 1,,500,40,0,-484
+
+    """
+
+  check_refusal(header + surveys, "line 4: {too_far}")
+}
+
+test "a gain of 100 m doesn't allow 104.001 m, even if the rows are apart" with scenarios {
+  surveys = """
+    Ames 7,2,0,20,0,0
+    Harper 1,2,0,50,0,0
+    Harper 1,,300,50,0,-300
+    Ames 7,,100,20,0,-104.001
+
+    """
+
+  check_refusal(header + surveys, "line 5: {too_far}")
+}
+
+// Each well moves 104 m in 100 m of hole.
+test "surveys just inside the rules are accepted, and a mistyped plan isn't" with scenarios {
+  surveys = [
+    `well,radius,depth,east,north,elevation,notes`,
+    `Ames 1 1,2,0,20,0,0,"cased, 7"" pipe"`,
+    `Ames 11,2,0,64.4,0,-100,`,
+    `Ames 1 1,,100,20,0,-104,""""`,
+    `Ames 11 ,,100,2,0,-183.2,open`,
+  ]
+
+  with_tool(() => {
+    write_file("wells.csv", surveys.join("\n"))
+    expect run_command("pack wells.csv -o field")
+      == CommandResult { stdout: "Packed 2 surveyed and 0 unsurveyed wells into 125 bytes.\n" }
+
+    write_file("plan.csv", header + "Relief 1,1,0,0,0,0\nRelief 1,,1000,0,0,-1000\n")
+    expect run_command("near field plan.csv --within 30") == CommandResult {
+      stdout: """
+        Surveyed wells with a clearance of 30.000 m or less: 2 of 2
+
+        well      clearance  distance  plan depth  well depth
+        Ames 11      -1.000     2.000     183.200     100.000  MAY COLLIDE
+        Ames 1 1     17.000    20.000       0.000       0.000
+
+        Unsurveyed wells, which could not be checked: 0
+
+        """,
+    }
+
+    write_file("slipped.csv", header + "Relief 1,1,0,0,0,0\nRelief 1,,100,0,0,-1000\n")
+    expect run_command("near field slipped.csv --within 30")
+      == refused("slipped.csv: line 3: {too_far}")
+  })
+}
+
 test "a field with no wells" with scenarios {
   with_tool(() => {
     write_file("empty.csv", header)
