@@ -1,6 +1,7 @@
 import crc
 import random
 import ./bores { Wells }
+import ./metres
 import ./plain_surveys
 import ./rows { BadRow, Problem }
 import ./samples
@@ -80,6 +81,64 @@ test "a row that disagrees with its well is refused, however many came before it
   before = "well,radius,depth,east,north,elevation\n" + rows + between
   expect outcome_of(before + row + "\n".repeat(100), each(2, 1000))
     == :refused(BadRow { line: before.count("\n") + 1, problem })
+}
+
+// Steps whose lengths are whole numbers.
+table Direction | parts: [Int; 3] | length: Int {
+  straight      | [1, 0, 0]       | 1
+  flat          | [3, 4, 0]       | 5
+  slanted       | [2, 3, 6]       | 7
+}
+
+table Stretch | count: Int {
+  one         | 1
+  two         | 2
+  packed      | min_stations
+  full        | max_segments + 1
+}
+
+type Scale = Int where 3002 <= it <= 100_000_000_000
+
+// Rows that go straight down from a station, a metre at a time.
+fn rows_from(depth: Int, point: [Int; 3], count: Int) -> Text {
+  rows = List.filled_by(count, n => {
+    numbers = [depth + 1000 * n, point[0], point[1], point[2] - 1000 * n]
+    "A,2,{numbers.map(number => metres.format(number)).join(",")}\n"
+  })
+
+  rows.join("")
+}
+
+test "a step of any size and direction needs just the depth that the rule says, wherever it is" (
+  direction: Direction,
+  scale: Scale,
+  turn: u8,
+  is_negative: [Bool; 3],
+  above: Stretch,
+  below: Stretch,
+  is_apart: Bool,
+) {
+  least_gain = ((scale * direction.length - 3000) * 100).ceil_div(101)
+  drop = 1000 * (above.count - 1)
+  var point = [0, 0, -drop]
+  for k in 0..3 {
+    point[k] += direction.parts[(k + Int(turn)) % 3] * if is_negative[k] { -scale } else { scale }
+  }
+
+  start = "well,radius,depth,east,north,elevation\nB,,,,,\n" + rows_from(0, [0, 0, 0], above.count)
+  before = start + if is_apart { "C,,,,,\n" } else { "" }
+  for gain in [least_gain, least_gain - 1] {
+    text = before + rows_from(drop + gain, point, below.count) + "D,,,,,".pad_end(100)
+    for size in [2, 40, 1000] {
+      match outcome_of(text, size) {
+        :accepted(wells) => {
+          expect gain == least_gain
+          expect wells.surveyed[0].bore.stations.size == above.count + below.count
+        }
+        :refused(row) => expect gain < least_gain and row.line == before.count("\n") + 1
+      }
+    }
+  }
 }
 
 test "a byte-order mark in a name is kept, even at the start of a block" {
