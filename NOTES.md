@@ -4,8 +4,6 @@
 - **Should a survey that may be cut short be refused?** A CSV file has no checksum, and we accept a
   last line with no ending. So one that stops early, as when a pipe's writer dies, is usually packed
   as far as it goes. Requiring the ending would catch most cuts, and refuse some hand-made files.
-- **Should an impossible survey be refused?** We don't check that two stations are no farther apart
-  than their depths allow. That would catch some slips and mixed units, but needs a tolerance.
 - **Can an input be changed in place while a run reads it?** We notice by its size and its time. A
   write that keeps both, as one through a memory mapping can, leaves `pack` with a mix of old and
   new rows. Reading each input twice would catch more of those, and would be slower.

@@ -55,12 +55,16 @@ These slips could hide a well, so they're refused like any bad row, with the lin
   U+200D, U+2060 and U+FEFF are dropped, then Unicode white space is removed at the ends and each run
   of it inside is made one space, and A to Z are made a to z. Names that differ only by white space
   at the ends are one well.
+- **Two successive stations of a well or a plan that are too far apart:** more than 1.01 times their
+  gain in depth, plus 3 m, once the numbers are rounded to the millimetre. So a gain of 100 m allows
+  104.000 m and not 104.001 m.
 
+Smaller slips still get through, and so do other spellings: `Ames 1 1` and `Ames 11` are two wells.
 Check the counts that `pack` prints against your records.
 
 ## Size and speed
 On a four-core machine, 100,000 wells with 8 million stations (430 MB of CSV) pack into 39 MB in
-0.15 s, using 29 MB of memory. Searching them within 500 m of a plan takes 4 ms and 4 MB, within
+0.15 s, using 33 MB of memory. Searching them within 500 m of a plan takes 4 ms and 4 MB, within
 3,000 m about twice as long, and listing every well 0.4 s. `bench/basin.py` makes that basin and
 times it.
 
@@ -89,6 +93,9 @@ segment of each well against each segment of the plan, by `approach.between`.
 - **A path's bytes keep their meaning.** The writer and the reader are each proved against
   src/run_format.stet, which has its own statement of the forecasts. So changing them in the writer
   and the reader alike fails the proof.
+- The check of two successive stations (`Station.can_follow`) passes a deeper station that's no
+  farther away than its gain in depth, and never one where a coordinate moves by more than the limit.
+  The limit on a slanting step, and that every pair of stations is checked, are only tested.
 - A packed box unpacks to one that holds the original and stays inside its parent, and no side moves
   by more than a 256th of the parent's width.
 - No bytes, in either version of the format, can cause a panic while a file is opened or summed, a
@@ -104,7 +111,8 @@ segment of each well against each segment of the plan, by `approach.between`.
   kilometres.
 - **Reading CSV, joining up a well's rows and saving the file** are tested against plain versions,
   with the input cut into blocks of several sizes. So are a crash while packing, pipes
-  (test/streams.py) and a field of 90,000 wells (test/large.py).
+  (test/streams.py) and a field of 90,000 wells (test/large.py). The three slips above are also tested
+  on generated notes, names and steps.
 - The report's text, with its `MAY COLLIDE` marks, is tested against a plain version. So are the
   unsurveyed wells' locations, order and map distances, including distances that are within the
   floats' error of being rounded up. That `near` searches with the plan and the limit that it was

@@ -137,20 +137,21 @@ fn Batch.add_row(edit self, row: Row, line: Int) {
     elevation: row.elevation else fail Problem.empty(:elevation),
   }
 
-  if not @is_continued_by(row, depth) {
+  station = Station { depth, point }
+  if not @is_continued_by(row, station) {
     @start_piece(row.well, line, :surveyed(row.radius, @stations.size, @stations.size))
   }
 
-  @stations.push(Station { depth, point })
+  @stations.push(station)
   @extend_last_piece()
 }
 
-fn Batch.is_continued_by(self, row: Row, depth: Length) -> Bool {
+fn Batch.is_continued_by(self, row: Row, station: Station) -> Bool {
   piece = @pieces.last() else return false
   :surveyed(radius, _, end) = piece.content else return false
   @name_of(piece) == row.well
     and (row.radius is none or row.radius == radius)
-    and depth > @stations[end - 1].depth
+    and station.can_follow(@stations[end - 1])
 }
 
 fn Batch.start_piece(edit self, name: Str, line: Int, content: Content) {

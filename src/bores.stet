@@ -2,7 +2,8 @@
 
 must not panic
 
-import ./geometry { Bounds, Coordinate, Length, Point }
+import ./geometry { Bounds, Coordinate, Length, Point, squared }
+import ./vectors { difference }
 
 // A surveyed place. Its depth is measured along the hole.
 pub data Station { depth: Length, point: Point }
@@ -17,6 +18,29 @@ pub inline fn station_at(depth: Int, east: Int, north: Int, elevation: Int) -> S
       elevation: try Coordinate.of(elevation),
     },
   }
+}
+
+// Whether a well's next station could be this one. It has to be deeper, and no farther away than
+// 1.01 times the gain in depth, plus 3 m.
+pub inline fn Station.can_follow(self, above: Station) -> Bool {
+  spec step = difference(above.point, @point)
+  spec moves = [step.0, step.1, step.2]
+  spec hole = @depth - above.depth
+
+  // A real hole is no shorter than a straight line, so it's never refused.
+  claim if hole > 0 and moves.sum(n => n * n) <= hole * hole { result }
+
+  // No coordinate can jump.
+  claim if result {
+    every n in moves { 100 * n.abs() <= 101 * hole + 300_000 }
+  }
+
+  // Hundredths of a millimetre keep the comparison exact.
+  (east, north, up) = difference(above.point, @point)
+  gain = @depth - above.depth
+  gain > 0
+    and squared(100 * east) + squared(100 * north) + squared(100 * up)
+      <= squared(101 * gain + 300_000)
 }
 
 // The straight piece of a path between two neighboring stations.

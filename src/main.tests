@@ -3,6 +3,8 @@
 import sim
 import tasks
 import server/scenarios { CommandResult, check_all_or_nothing, read_file, run_command, write_file }
+import ./plain_surveys
+import ./samples
 
 const header = "well,radius,depth,east,north,elevation\n"
 
@@ -290,6 +292,19 @@ test "a file from the first release gives the same report as a new one" with sce
     printed = run_command("near old plan.csv --within 30")
     expect printed.stdout.contains("Ames 7       26.887    35.387     750.000     749.849")
     expect printed == run_command("near new plan.csv --within 30")
+  })
+}
+
+test "a packed file is searched even if its survey would now be refused" with scenarios {
+  rows = "A,2,0,40,0,0\nA,,100,1001,0,-100\nB,2,0,30,0,0\nB,,9,30,0,-9\n"
+  var wells = plain_surveys.parse(header + rows, allows_jumps: true)
+  wells.surveyed[1].name = "a"
+  with_tool(() => {
+    write_file("field", samples.encode(wells))
+    expect run_command("near field plan.csv --within 40").stdout.contains("""
+      a        26.500    30.000      10.000       0.000
+      A        36.500    40.000      10.000       0.000
+      """)
   })
 }
 

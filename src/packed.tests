@@ -36,7 +36,7 @@ const saved_version_2: [u8] = embed "../test/saved/version2.bores"
 
 test "a saved file still has the wells that were packed into it" {
   expect samples.unpack_all(each(saved_version_1, saved_version_2))
-    == samples.in_file_order(plain_surveys.parse(saved_wells))
+    == samples.in_file_order(plain_surveys.parse(saved_wells, allows_jumps: true))
 }
 
 test "a saved file's boxes still lead to each of its runs" {

@@ -74,6 +74,7 @@ test "a row that disagrees with its well is refused, however many came before it
   (row, problem) = each(
     ("A,3,999,0,0,0\n", Problem.radius_changed),
     ("A,2,{count - 1},0,0,0\n", Problem.not_deeper),
+    ("A,2,{count},5,0,{-count}\n", Problem.too_far),
     ("A,,,,,\n", Problem.depthless_row_is_not_alone),
     ("a,2,{count},0,0,{-count}\n", Problem.alike_names("a", "A")),
   )

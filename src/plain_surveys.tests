@@ -8,8 +8,9 @@ import ./bores { Bore, Location, Station, Unsurveyed, Well, Wells }
 import ./geometry { Coordinate, Length, Point, max_length }
 import ./rows { BadRow, Column, Problem }
 
-pub fn parse(text: [u8]) -> Wells {
-  var reader = Reader.new()
+// Earlier releases accepted stations that are any distance apart, which `allows_jumps` still does.
+pub fn parse(text: [u8], allows_jumps: Bool = false) -> Wells {
+  var reader = Reader.new(allows_jumps)
   for n, line in text.lines() {
     reader.add_line(line) catch problem { fail BadRow { line: n + 1, problem } }
   }
@@ -23,12 +24,17 @@ type Draft = depthless(Location?) | started(radius: Length, stations: List<Stati
 // The position in a row of each Column.
 type Header { positions: List<Int>, width: Size }
 
-unique type Reader { rows: csv.LineReader, header: Header?, drafts: Map<Text, Draft> }
+unique type Reader {
+  rows: csv.LineReader,
+  header: Header?,
+  drafts: Map<Text, Draft>,
+  allows_jumps: Bool,
+}
 
-fn Reader.new() -> Reader {
+fn Reader.new(allows_jumps: Bool) -> Reader {
   var rows = csv.line_reader(',')
   rows.max_row_bytes = system.no_limit
-  Reader { rows, header: none, drafts: Map() }
+  Reader { rows, header: none, drafts: Map(), allows_jumps }
 }
 
 fn Reader.add_line(edit self, line: [u8]) {
@@ -71,7 +77,7 @@ fn Reader.add_row(edit self) {
     return
   }
 
-  add_to_drafts(edit @drafts, header.row(@rows.row))
+  add_to_drafts(edit @drafts, header.row(@rows.row), @allows_jumps)
 }
 
 fn Header.read(cells: [Text]) -> Header {
@@ -148,7 +154,7 @@ fn check_name(drafts: Map<Text, Draft>, name: Str) {
   }
 }
 
-fn add_to_drafts(edit drafts: Map<Text, Draft>, row: Row) {
+fn add_to_drafts(edit drafts: Map<Text, Draft>, row: Row, allows_jumps: Bool) {
   depth = row.depth else {
     check_name(drafts, row.well)
     if drafts.has(row.well) { fail Problem.depthless_row_is_not_alone }
@@ -168,6 +174,16 @@ fn add_to_drafts(edit drafts: Map<Text, Draft>, row: Row) {
 
   :started(radius, stations) = edit draft else fail Problem.depthless_row_is_not_alone
   if row.radius is some(repeated) and repeated != radius { fail Problem.radius_changed }
-  if stations.last() is some(above) and depth <= above.depth { fail Problem.not_deeper }
+  above = stations[stations.size - 1]
+  if depth <= above.depth { fail Problem.not_deeper }
+  if is_jump(above, station) and not allows_jumps { fail Problem.too_far }
   stations.push(station)
+}
+
+// Whether the distance is more than 1.01 times the gain in depth, plus 3 m.
+fn is_jump(top: Station, bottom: Station) -> Bool {
+  (a, b) = (top.point, bottom.point)
+  moves = [a.east - b.east, a.north - b.north, a.elevation - b.elevation]
+  hundredths = i128(bottom.depth - top.depth) * 101 + 300_000
+  moves.sum(n => i128(n) * n) > hundredths * hundredths / 10_000
 }

@@ -80,7 +80,7 @@ pub simd fn QuickRows.add_stations(
 ) -> Size {
   require head_start <= start <= text.size
 
-  var at = start, above = (stations.last() else return start).depth
+  var at = start, above = stations.last() else return start
   while at + head_size + window <= text.size {
     if not are_same(text, at, head_start, head_size) { break }
     tail = window_at(text, at + head_size)
@@ -89,9 +89,9 @@ pub simd fn QuickRows.add_stations(
     slot = Int((punctuation *% 0x9e37_79b9_7f4a_7c15) >> (64 - slot_bits))
     if @shapes.get(Int(@slots[slot]) - 1) is some(shape) and shape.fits(tail) {
       station = shape.station(tail) else break
-      if station.depth <= above { break }
+      if not station.can_follow(above) { break }
       stations.push(station)
-      (at, above) = (at + head_size + masks.first_set_bit(ends) + 1, station.depth)
+      (at, above) = (at + head_size + masks.first_set_bit(ends) + 1, station)
     } else if not @learn(text[at + head_size..][..window], slot) {
       break
     }

@@ -1,14 +1,16 @@
 import ./geometry { Coordinate, Point }
 import ./metres
 
-// Returns the east of a row, if the fast path takes it.
+const collar = Station { depth: 0, point: Point { east: 0, north: 0, elevation: 0 } }
+
+// Returns the east of a row, if the fast path takes it. The row is deep enough to reach any east,
+// and its depth needs no rounding.
 fn quick_east(cell: Str) -> Coordinate? {
   header = Header.read(["well", "radius", "depth", "east", "north", "elevation"])
   var rows = for_header(header) else panic("the well comes first")
-  var stations: List<Station> = [
-    Station { depth: 0, point: Point { east: 0, north: 0, elevation: 0 } },
-  ]
-  _ = rows.add_stations("A,1,0,0,0,0\nA,1,5,{cell},0,0\n".pad_end(99), 0, 4, 12, edit stations)
+  var stations: List<Station> = [collar]
+  text = "A,1,0,0,0,0\nA,1,999999999,{cell},0,0\n"
+  _ = rows.add_stations(text.pad_end(99), 0, 4, 12, edit stations)
   (try stations.get(1)).point.east
 }
 
@@ -48,15 +50,17 @@ test "more shapes than are kept" {
     }
   })
 
-  var text = "", expected = List<Station>()
-  for n, at in points {
-    text.add("A,1,{n},{at.east},{at.north},{at.elevation}\n")
-    point = Point { east: 1000 * at.east, north: 1000 * at.north, elevation: 1000 * at.elevation }
-    expected.push(Station { depth: 1000 * n, point })
-  }
+  // One well isn't deep enough for all these steps, so the points are shared among several.
+  for part in points.chunks(64) {
+    var text = "A,1,0,0,0,0\n", stations: List<Station> = [collar], expected = copy stations
+    for n, at in part {
+      depth = 15_000_000 * (n + 1)
+      text.add("A,1,{depth},{at.east},{at.north},{at.elevation}\n")
+      point = Point { east: 1000 * at.east, north: 1000 * at.north, elevation: 1000 * at.elevation }
+      expected.push(Station { depth: 1000 * depth, point })
+    }
 
-  var stations = expected[..1].list()
-  second = text.find_or_end('\n') + 1
-  expect rows.add_stations(text + " ".repeat(window), 0, 4, second, edit stations) == text.size
-  expect stations == expected
+    expect rows.add_stations(text + " ".repeat(window), 0, 4, 12, edit stations) == text.size
+    expect stations == expected
+  }
 }

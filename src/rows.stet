@@ -19,6 +19,7 @@ pub type Problem =
   | alike_names(name: Text, earlier: Text)
   | radius_changed
   | not_deeper
+  | too_far
   | depthless_row_is_not_alone
 
 pub data BadRow { line: Int, problem: Problem }
@@ -39,6 +40,7 @@ pub BadRow is Shown {
         "the names \"{name}\" and \"{earlier}\" differ only in case, spaces or invisible characters"
       :radius_changed => "radius isn't the one on this well's first row"
       :not_deeper => "depth isn't greater than on this well's last row"
+      :too_far => "this station is farther from the well's last one than their depths allow"
       :depthless_row_is_not_alone => "a row with no depth has to be its well's only row"
     }
 

@@ -70,11 +70,12 @@ inline fn add_piece(
 
   :started(track) = edit draft else fail Problem.depthless_row_is_not_alone
   if radius is some(repeated) and repeated != track.radius { fail Problem.radius_changed }
-  if track.stations.last() is some(above) and batch.stations[first].depth <= above.depth {
-    fail Problem.not_deeper
+  stations = batch.stations[first..end]
+  if track.stations.last() is some(above) and not stations[0].can_follow(above) {
+    fail if stations[0].depth <= above.depth { Problem.not_deeper } else { Problem.too_far }
   }
 
-  join(batch.stations[first..end], edit track)
+  join(stations, edit track)
   if track.has_more and track.stations is [last] { draft = :resting(track.radius, last) }
 }
 

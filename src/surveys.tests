@@ -158,6 +158,10 @@ test "a bad row is refused, with its line" {
     ("B,1,-5,0,0,0", "depth is negative"),
     ("A,2,20,0,0,0", "radius isn't the one on this well's first row"),
     ("A,1,10,0,0,0", "depth isn't greater than on this well's last row"),
+    (
+      "A,1,110,104,0,0.001",
+      "this station is farther from the well's last one than their depths allow",
+    ),
     ("A,1,,0,0,0", "a row with no depth has to be its well's only row"),
     ("U,1,0,0,0,0", "a row with no depth has to be its well's only row"),
     ("U,,,1,2,", "a row with no depth has to be its well's only row"),
@@ -234,6 +238,12 @@ test "names that have nothing but invisible characters are alike" {
     line: 3,
     problem: :alike_names(_, _),
   }
+}
+
+test "a step is measured once its numbers are rounded to the millimetre" {
+  start = header + "A,1,0.0004,0,0,0.0004\n"
+  expect refusal(start + "A,1,99.9996,0,0,-104.0004") == "accepted"
+  expect parse(start + "A,1,100.0004,0,0,-104.0006") fails BadRow { line: 3, problem: :too_far }
 }
 
 test "a row with too few or too many cells is refused" {

@@ -17,11 +17,12 @@ def metres(millimetres):
 def crooked(station_count):
     """Returns a radius and stations of (depth, point), in millimetres."""
     point = [500_000_000 + rng.randrange(400_000), 6_200_000_000 + rng.randrange(400_000), 90_000]
-    step, stations = [0, 0, -30_000], []
-    for index in range(station_count):
-        stations.append((index * 30_000, tuple(point)))
+    depth, step, stations = 0, [0, 0, -30_000], []
+    for _ in range(station_count):
+        stations.append((depth, tuple(point)))
         step = [part + rng.randint(-4000, 4000) for part in step]
         point = [a + b for a, b in zip(point, step)]
+        depth += max(30_000, math.ceil(math.hypot(*step)))
     return rng.randrange(15_000), stations
 
 
