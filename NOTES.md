@@ -7,9 +7,6 @@
 - **Can an input be changed in place while a run reads it?** We notice by its size and its time. A
   write that keeps both, as one through a memory mapping can, leaves `pack` with a mix of old and
   new rows. Reading each input twice would catch more of those, and would be slower.
-- **Must all rounding be toward danger?** We round to the nearest in two places (see Other rules).
-  So a clearance can be half a micrometre more than the stored numbers give, and up to 3 mm more
-  than finer numbers in the CSV would. Rounding outward would show some exact 20.000s as 19.999.
 - **What does a survey look like?** SPEC.md names no format. We read CSV with a position for each
   station. Surveys that have only inclination and azimuth have to be worked into positions first.
 - **What lies between two stations?** We take a straight line. A real bore curves, so the radius has
@@ -25,8 +22,9 @@
 1. Packing never hides a well. The search lists every well that comparing each piece of each path
    with each piece of the plan would flag, and no other.
 2. A packed box always holds the box that it stands for.
-3. Both paths' uncertainty comes off the clearance, and a clearance is never shown as more than it
-   is, once the inputs are rounded to the millimetre and the distance to the micrometre.
+3. Both paths' uncertainty comes off the clearance, and a clearance is never over 3 mm more than the
+   CSV's own numbers give. Once those are rounded to the millimetre and the distance to the
+   micrometre, it's never shown as more than it is.
 4. Each well appears once, at its closest approach, with the depth along both paths.
 5. A well with no survey is never passed as clear. It's always listed, apart from the others.
 6. A damaged file or a row that can't be understood stops the run. It never makes a shorter report.

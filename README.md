@@ -109,6 +109,9 @@ segment of each well against each segment of the plan, by `approach.between`.
   right ones, is tested against a numeric search and against exact fractions (test/exact.py),
   including parallel and nearly parallel paths with steps from millimetres to thousands of
   kilometres.
+- **That a clearance is never over 3 mm more than the CSV's own numbers give** is tested against exact
+  fractions (test/exact.py). That includes the worst case, in which every coordinate and both radii
+  round the wrong way, and add 2.73 mm.
 - **Reading CSV, joining up a well's rows and saving the file** are tested against plain versions,
   with the input cut into blocks of several sizes. So are a crash while packing, pipes
   (test/streams.py) and a field of 90,000 wells (test/large.py). The three slips above are also tested

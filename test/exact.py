@@ -4,6 +4,7 @@ import math
 import os
 import random
 import subprocess
+from decimal import Decimal
 from fractions import Fraction
 
 HEADER = "well,radius,depth,east,north,elevation\n"
@@ -26,12 +27,12 @@ def crooked(station_count):
     return rng.randrange(15_000), stations
 
 
-def save(path, wells):
+def save(path, wells, spelled=metres):
     with open(path, "w") as file:
         file.write(HEADER)
         for name, (radius, stations) in wells.items():
             for depth, point in stations:
-                file.write(",".join([name, *map(metres, [radius, depth, *point])]) + "\n")
+                file.write(",".join([name, *map(spelled, [radius, depth, *point])]) + "\n")
 
 
 def dot(a, b):
@@ -140,3 +141,55 @@ for size in [3, 100, 30_000, 10**6, 10**8, 10**10] * 10:
         # Each depth is rounded by up to half a millimetre.
         gap = minus(place_at(plan, plan_depth), place_at(wells[name], well_depth))
         assert dot(gap, gap) < (distance + 2) ** 2, (wells[name], plan)
+
+
+# From here on, the CSV has numbers that are finer than a millimetre, which has this many units.
+FINE = 10_000
+
+
+def refined(path, lean):
+    """Returns a path that rounds to this one, given how far off each coordinate should be."""
+    radius, stations = path
+    return radius * FINE + FINE // 2 - 1, [
+        (depth * FINE + abs(lean()), [part * FINE + lean() for part in point])
+        for depth, point in stations
+    ]
+
+
+def greatest_excess(wells, plan):
+    """Returns the most millimetres by which a clearance is over what the CSV's numbers give."""
+    for path, paths in [("wells.csv", wells), ("plan.csv", {"Plan": plan})]:
+        save(path, paths, lambda number: f"{Decimal(number) / (1000 * FINE):f}")
+    run("pack", "wells.csv", "-o", "field")
+    report = run("near", "field", "plan.csv", "--within", "1e9")
+    found = [line.split()[:2] for line in report.splitlines() if line.startswith("W")]
+    assert sorted(name for name, _ in found) == sorted(wells)
+    excesses = []
+    for name, clearance in found:
+        distance = math.isqrt(math.floor(closest(wells[name], plan)[0]))
+        true_clearance = Fraction(distance - wells[name][0] - plan[0], FINE)
+        excesses.append(int(clearance.replace(".", "")) - true_clearance)
+    return max(excesses)
+
+
+def anywhere():
+    return rng.randrange(1 - FINE // 2, FINE // 2)
+
+
+def diagonal(corner, way):
+    return 1000, [(n * 2000, [part + way * n * 1000 for part in corner]) for n in range(5)]
+
+
+# A clearance is never over 3 mm more than the CSV's own numbers give.
+wells = {f"W{number}": refined(crooked(rng.randint(2, 10)), anywhere) for number in range(100)}
+assert greatest_excess(wells, refined(crooked(10), anywhere)) <= 3
+
+# At worst, the paths are apart along a diagonal. Rounding moves each of them 0.866 mm away from the
+# other, and takes 0.5 mm off each radius.
+for origin in [0, -6_200_000_000, 999_000_000_000]:
+    plan = refined(diagonal([origin] * 3, -1), lambda: FINE // 2 - 1)
+    wells = {
+        f"W{gap}": refined(diagonal([origin + gap] * 3, 1), lambda: 1 - FINE // 2)
+        for gap in range(1, 100)
+    }
+    assert 2.7 < greatest_excess(wells, plan) <= 3, origin
