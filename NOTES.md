@@ -1,22 +1,7 @@
 # Notes
 
 ## Open questions
-- **Should a survey that may be cut short be refused?** A CSV file has no checksum, and we accept a
-  last line with no ending. So one that stops early, as when a pipe's writer dies, is usually packed
-  as far as it goes. Requiring the ending would catch most cuts, and refuse some hand-made files.
-- **Can an input be changed in place while a run reads it?** We notice by its size and its time. A
-  write that keeps both, as one through a memory mapping can, leaves `pack` with a mix of old and
-  new rows. Reading each input twice would catch more of those, and would be slower.
-- **What does a survey look like?** SPEC.md names no format. We read CSV with a position for each
-  station. Surveys that have only inclination and azimuth have to be worked into positions first.
-- **What lies between two stations?** We take a straight line. A real bore curves, so the radius has
-  to cover that too. Nothing is assumed above the first station or below the last.
-- **How near is near?** SPEC.md gives no distance, and a default would pass for safety advice, so
-  the user has to give one.
-- **Does uncertainty grow with depth?** SPEC.md gives each path one radius, and so do we.
-- **Must damage stop a search that doesn't read the damaged part?** We say yes (rule 6), so every
-  search sums the whole file, which is over half of its time. A checksum for each part would spare
-  that, but would leave damage unnoticed until some search reached it.
+None.
 
 ## Rules that must always hold
 1. Packing never hides a well. The search lists every well that comparing each piece of each path
@@ -28,7 +13,8 @@
 4. Each well appears once, at its closest approach, with the depth along both paths.
 5. A well with no survey is never passed as clear. It's always listed, apart from the others.
 6. A damaged file or a row that can't be understood stops the run. It never makes a shorter report.
-7. A saved file keeps its meaning. A change to the format gets a new version number.
+7. A saved file keeps its meaning, even if its survey would now be refused. A change to the format
+   gets a new version number.
 8. Every row of an accepted survey or plan is read as a row. None is swallowed by another's cell.
 
 ## Other rules
@@ -40,6 +26,10 @@
   on the plan, and then on the well.
 - Wells are listed by clearance and then by name. Unsurveyed ones are listed by map distance and
   then by name, with unknown locations last.
+- `--within` has no default. Damage anywhere in a packed file stops a search, even one that wouldn't
+  have read that part.
+- Nothing is assumed above a path's first station or below its last. A real bore curves between
+  stations, and its radius has to cover that.
 - A well with just one station counts as unsurveyed, and is located at that station.
 - A name loses any Unicode white space at its ends, and is otherwise shown as it's spelled. A well's
   rows needn't be together.

@@ -52,15 +52,16 @@ These slips could hide a well, so they're refused like any bad row, with the lin
   may have commas and doubled quotes.
 - **Two different names that are alike,** such as `Ames 7` and `AMES 7`, surveyed or not. The path
   between their rows would go unchecked. Names are alike if they're equal once U+00AD, U+200B to
-  U+200D, U+2060 and U+FEFF are dropped, then Unicode white space is removed at the ends and each run
-  of it inside is made one space, and A to Z are made a to z. Names that differ only by white space
-  at the ends are one well.
+  U+200D, U+2060 and U+FEFF are dropped, then Unicode white space is removed at the ends and each
+  run of it inside is made one space, and A to Z are made a to z. Names that differ only by white
+  space at the ends are one well.
 - **Two successive stations of a well or a plan that are too far apart:** more than 1.01 times their
   gain in depth, plus 3 m, once the numbers are rounded to the millimetre. So a gain of 100 m allows
   104.000 m and not 104.001 m.
 
 Smaller slips still get through, and so do other spellings: `Ames 1 1` and `Ames 11` are two wells.
-Check the counts that `pack` prints against your records.
+A last line needs no ending, so a CSV file that's cut short may go unnoticed. Check the counts that
+`pack` prints against your records.
 
 ## Size and speed
 On a four-core machine, 100,000 wells with 8 million stations (430 MB of CSV) pack into 39 MB in
@@ -94,8 +95,8 @@ segment of each well against each segment of the plan, by `approach.between`.
   src/run_format.stet, which has its own statement of the forecasts. So changing them in the writer
   and the reader alike fails the proof.
 - The check of two successive stations (`Station.can_follow`) passes a deeper station that's no
-  farther away than its gain in depth, and never one where a coordinate moves by more than the limit.
-  The limit on a slanting step, and that every pair of stations is checked, are only tested.
+  farther away than its gain in depth, and never one where a coordinate moves by more than the
+  limit. The limit on a slanting step, and that every pair of stations is checked, are only tested.
 - A packed box unpacks to one that holds the original and stays inside its parent, and no side moves
   by more than a 256th of the parent's width.
 - No bytes, in either version of the format, can cause a panic while a file is opened or summed, a
@@ -109,13 +110,13 @@ segment of each well against each segment of the plan, by `approach.between`.
   right ones, is tested against a numeric search and against exact fractions (test/exact.py),
   including parallel and nearly parallel paths with steps from millimetres to thousands of
   kilometres.
-- **That a clearance is never over 3 mm more than the CSV's own numbers give** is tested against exact
-  fractions (test/exact.py). That includes the worst case, in which every coordinate and both radii
-  round the wrong way, and add 2.73 mm.
+- **That a clearance is never over 3 mm more than the CSV's own numbers give** is tested against
+  exact fractions (test/exact.py). That includes the worst case, in which every coordinate and both
+  radii round the wrong way, and add 2.73 mm.
 - **Reading CSV, joining up a well's rows and saving the file** are tested against plain versions,
   with the input cut into blocks of several sizes. So are a crash while packing, pipes
-  (test/streams.py) and a field of 90,000 wells (test/large.py). The three slips above are also tested
-  on generated notes, names and steps.
+  (test/streams.py) and a field of 90,000 wells (test/large.py). The three slips above are also
+  tested on generated notes, names and steps.
 - The report's text, with its `MAY COLLIDE` marks, is tested against a plain version. So are the
   unsurveyed wells' locations, order and map distances, including distances that are within the
   floats' error of being rounded up. That `near` searches with the plan and the limit that it was
