@@ -9,17 +9,31 @@ None.
 2. A packed box always holds the box that it stands for.
 3. Both paths' uncertainty comes off the clearance, and a clearance is never over 3 mm more than the
    CSV's own numbers give. Once those are rounded to the millimetre and the distance to the
-   micrometre, it's never shown as more than it is.
+   micrometre, it's never shown as more than it is. A path that's given by angles is held to rule 9.
 4. Each well appears once, at its closest approach, with the depth along both paths.
 5. A well with no survey is never passed as clear. It's always listed, apart from the others.
 6. A damaged file or a row that can't be understood stops the run. It never makes a shorter report.
 7. A saved file keeps its meaning, even if its survey would now be refused. A change to the format
    gets a new version number.
 8. Every row of an accepted survey or plan is read as a row. None is swallowed by another's cell.
+9. Cutting a corner never hides a well. A clearance is never over 3 mm more than the arcs give,
+   however long or sharp they are. The arcs use lengths as rounded to the millimetre, and angles
+   unrounded.
+10. Where the well or the plan bends, a distance, a clearance or a map distance is off by at most
+    100 mm, and the two depths name places whose distance is within 100 mm of the one shown. A path
+    that never bends is packed and reported as its rows' positions would be, to the millimetre.
+11. Every well in the usual file or the file of angles is searched or listed as unsurveyed, or the
+    run stops.
 
 ## Other rules
 - A number is rounded to the nearest millimetre as it's read, and can be at most 1,000,000,000 m
   either side of zero. A depth or a radius can't be negative.
+- A depth in feet is turned into metres first, and is then rounded and held to that limit. An arc
+  leaves the range of coordinates if any point of it would be rounded to a number outside it.
+- Two rows of angles that name the same direction make no bend. So 0 and 360 are one azimuth, and
+  the azimuth doesn't matter at an inclination of 0 or 180. A turn may be over 120 degrees by the
+  floats' error, which is about 1e-12 of a degree.
+- The usual file is checked before the file of angles, and the first bad row is the one reported.
 - A distance is worked out to the nearest micrometre, and then rounded down to the millimetre. So a
   well that's up to 0.999 mm beyond the limit is listed too.
 - If two places are equally close, as on parallel paths, the report gives the one that's shallowest
@@ -29,14 +43,15 @@ None.
 - `--within` has no default. Damage anywhere in a packed file stops a search, even one that wouldn't
   have read that part.
 - Nothing is assumed above a path's first station or below its last. A real bore curves between
-  stations, and its radius has to cover that.
-- A well with just one station counts as unsurveyed, and is located at that station.
+  stations that are given by position, and its radius has to cover that.
+- A well with just one station and no angles below it counts as unsurveyed, and is located at that
+  station.
 - A name loses any Unicode white space at its ends, and is otherwise shown as it's spelled. A well's
   rows needn't be together.
 - Columns may be in any order and either case. Other columns and empty rows are ignored.
 - A row with no depth has to be its well's only row, and has both `east` and `north` or neither.
-- `pack` replaces its output whole or not at all, and refuses to write over its input. If it's
-  killed, a hidden file may stay beside the output until the next `pack` to that name.
+- `pack` replaces its output whole or not at all, and refuses to write over either input. If
+  it's killed, a hidden file may stay beside the output until the next `pack` to that name.
 - `pack` prints no summary if the packed file itself goes to standard output.
-- A packed file, a survey or a plan that changes in place while it's read stops the run. A change is
-  seen by the file's size and its time, so one that keeps both isn't.
+- A packed file, a survey, a plan or a file of angles that changes in place while it's read stops
+  the run. A change is seen by the file's size and its time, so one that keeps both isn't.
