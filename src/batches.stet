@@ -1,10 +1,9 @@
 // Reads a block of CSV lines into pieces of wells. It needs nothing from earlier blocks but the
 // header, so blocks can be read on different cores. surveys.stet then joins the pieces.
 
-import csv
-import system
 import ./bores { Location, Station }
 import ./geometry { Length, Point }
+import ./lines { Splitter }
 import ./names
 import ./quick_rows { QuickRows }
 import ./rows { BadRow, Column, Header, Problem, Row }
@@ -32,17 +31,11 @@ pub fn Batch.name_of(self, piece: Piece) -> Str { @names[piece.name_start..piece
 // Each name is followed by its key (names.stet).
 pub fn Batch.key_of(self, piece: Piece) -> Str { @names[piece.name_end..piece.key_end] }
 
-// Each line is a row. Only those that need it go through `quoted`.
-pub unique type Scanner { quoted: csv.LineReader, pub readonly header: Header? }
+pub unique type Scanner { splitter: Splitter, pub readonly header: Header? }
 
 // With a header, it starts at a row in the middle of a file.
 pub fn Scanner.new(take header: Header?) -> Scanner {
-  var quoted = csv.line_reader(',')
-  quoted.max_row_bytes = system.no_limit
-
-  // The library drops a byte-order mark from the first line that it's given.
-  if header is not none { _ = quoted.add_line("") }
-  Scanner { quoted, header }
+  Scanner { splitter: Splitter(is_past_first_line: header is not none), header }
 }
 
 // Rows on a real map grid are longer than this.
@@ -54,10 +47,8 @@ pub fn Scanner.scan(edit self, text: [u8]) -> Batch {
   batch.stations.reserve(text.size / short_row_size)
   while at < text.size {
     start = at
-    end = start + text[start..].find_or_end('\n')
-    has_ending = end < text.size
-    line = text[start..end - Int(has_ending and end > start and text[end - 1] == '\r')]
-    at = end + Int(has_ending)
+    (line, next) = lines.line_at(text, start)
+    at = next
 
     station_count = batch.stations.size
     batch.line_count += 1
@@ -82,45 +73,12 @@ pub fn Scanner.scan(edit self, text: [u8]) -> Batch {
 fn Scanner.add_line(edit self, line: [u8], edit cells: List<Str>, edit batch: Batch) {
   from line
 
-  if @header is some(header) and split(line, edit cells) {
-    batch.add_cells(header, cells)
-  } else {
-    @add_quoted(line, edit batch)
-  }
-}
-
-const needs_library = ascii_set("\"\r")
-
-// Returns false unless the line's cells are simply what's between its commas.
-fn split(line: [u8], edit cells: List<Str>) -> Bool {
-  from line
-
-  text = line.utf8() else return false
-  if line.find_in(needs_library) is not none { return false }
-  cells.clear()
-  for cell in text.split(',') { cells.push(cell) }
-  true
-}
-
-// No cell may have a line break, or two stray quotes would turn the rows between them into one
-// cell.
-fn Scanner.add_quoted(edit self, line: [u8], edit batch: Batch) {
-  match @quoted.add_line(line) {
-    :need_input => if @quoted.is_mid_row() { fail Problem.line_break_in_quotes }
-    :invalid(kind) => fail Problem.not_csv(kind)
-    :row => {
-      if line.has('\r') { fail Problem.line_break_in_quotes }
-      cells = @quoted.row.map(cell => cell[..])
-      if @header is some(header) { return batch.add_cells(header, cells) }
-      if not are_blank(cells) { @header = Header.read(cells) }
+  @splitter.split(line, edit cells, row => {
+    match @header {
+      some(header) => batch.add_row(header.row(row), batch.line_count)
+      none => @header = Header.read(row)
     }
-  }
-}
-
-fn are_blank(cells: [Str]) -> Bool { cells.all(cell => cell.is_blank()) }
-
-fn Batch.add_cells(edit self, header: Header, cells: [Str]) {
-  if not are_blank(cells) { @add_row(header.row(cells), @line_count) }
+  })
 }
 
 fn Batch.add_row(edit self, row: Row, line: Int) {
