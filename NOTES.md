@@ -28,8 +28,11 @@ None.
 ## Other rules
 - A number is rounded to the nearest millimetre as it's read, and can be at most 1,000,000,000 m
   either side of zero. A depth or a radius can't be negative.
-- A depth in feet is turned into metres first, and is then rounded and held to that limit. An arc
-  leaves the range of coordinates if any point of it would be rounded to a number outside it.
+- A depth in feet is turned into metres first, and is then rounded and held to that limit. A path
+  leaves the range of coordinates if any point of it, even between rows, is over 0.49 mm outside.
+- A path that bends anywhere is kept as straight pieces that stay within 24 mm of its arcs, and its
+  radius grows by 24 mm to cover that. So its clearance is 24 mm less than the distance less both
+  radii, or 48 mm if both paths bend. A radius with no room to grow gets shorter pieces instead.
 - Two rows of angles that name the same direction make no bend. So 0 and 360 are one azimuth, and
   the azimuth doesn't matter at an inclination of 0 or 180. A turn may be over 120 degrees by the
   floats' error, which is about 1e-12 of a degree.

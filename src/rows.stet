@@ -21,6 +21,10 @@ pub type Problem =
   | not_deeper
   | too_far
   | depthless_row_is_not_alone
+  | above_start
+  | no_direction_at_start
+  | too_sharp
+  | leaves_range
 
 pub data BadRow { line: Int, problem: Problem }
 
@@ -42,6 +46,12 @@ pub BadRow is Shown {
       :not_deeper => "depth isn't greater than on this well's last row"
       :too_far => "this station is farther from the well's last one than their depths allow"
       :depthless_row_is_not_alone => "a row with no depth has to be its well's only row"
+      :above_start => "depth is less than at this well's start"
+      :no_direction_at_start =>
+        "a well's first angles have to be at its start's depth, unless that's 0 and inclination is "
+          + "at most 5"
+      :too_sharp => "the well turns by more than 120 degrees from its last direction"
+      :leaves_range => "the path leaves the range of coordinates, -1000000000 to 1000000000"
     }
 
     "line {@line}: {reason}"
