@@ -8,6 +8,12 @@ pub fn parse(text: Str) -> Coordinate? {
   try (metres * 1000.0).round().to_int(-max_length, max_length)
 }
 
+// The same for a number of feet. 304.8 isn't an exact float, and might tip a half the wrong way.
+pub fn parse_feet(text: Str) -> Coordinate? {
+  feet = try text.to_float()
+  try (feet * 3048.0 / 10.0).round().to_int(-max_length, max_length)
+}
+
 pub fn format(millimetres: Int) -> Text {
   sign = if millimetres < 0 { "-" } else { "" }
   "{sign}{millimetres.abs() / 1000}.{(millimetres.abs() % 1000).zero_pad(3)}"
@@ -41,6 +47,8 @@ pub inline fn write(edit cell: [u8], millimetres: Int) {
 
 expect parse("12") == 12_000 and parse("-0.0016") == -2 and parse("1e9") == max_length
 expect parse(each("", "12 m", "1,5", "nan", "inf", "1000000000.001", "-1e400")) is none
+expect parse_feet("1000") == 304_800 and parse_feet("0.625") == 191 and parse_feet("0.0017") == 1
+expect parse_feet("3e9") == 914_400_000_000 and parse_feet(each("3.3e9", "1e308", "1 ft")) is none
 expect format(-5) == "-0.005" and format(0) == "0.000" and format(12_340) == "12.340"
 
 test "what's printed reads back the same" (millimetres: Coordinate) {

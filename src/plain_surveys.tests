@@ -83,7 +83,7 @@ fn Reader.add_row(edit self) {
 fn Header.read(cells: [Text]) -> Header {
   names = cells.map(cell => cell.trim().lower_ascii())
   var positions = List<Int>()
-  for column in Column.all {
+  for column in [Column.well, :radius, :depth, :east, :north, :elevation] {
     if names.count(name => name == column.name) > 1 { fail Problem.repeated_column(column) }
     positions.push(names.find(column.name) else fail Problem.missing_column(column))
   }

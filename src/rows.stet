@@ -5,7 +5,7 @@ import unicode
 import ./geometry { Coordinate, Length }
 import ./metres
 
-pub type Column = well | radius | depth | east | north | elevation
+pub type Column = well | radius | depth | east | north | elevation | inclination | azimuth | unit
 
 pub type Problem =
   | not_csv(csv.ErrorKind)
@@ -21,6 +21,8 @@ pub type Problem =
   | not_deeper
   | too_far
   | depthless_row_is_not_alone
+  | not_an_angle(Column, most: Int)
+  | not_a_unit
   | above_start
   | no_direction_at_start
   | too_sharp
@@ -46,6 +48,8 @@ pub BadRow is Shown {
       :not_deeper => "depth isn't greater than on this well's last row"
       :too_far => "this station is farther from the well's last one than their depths allow"
       :depthless_row_is_not_alone => "a row with no depth has to be its well's only row"
+      :not_an_angle(column, most) => "{column.name} isn't a number from 0 to {most}"
+      :not_a_unit => "unit isn't m or ft"
       :above_start => "depth is less than at this well's start"
       :no_direction_at_start =>
         "a well's first angles have to be at its start's depth, unless that's 0 and inclination is "
@@ -58,17 +62,26 @@ pub BadRow is Shown {
   }
 }
 
-// The position in a row of each Column.
+// Returns the position of a column among a header's cells, if it's there.
+pub fn find_column(cells: [Str], column: Column) -> Size? {
+  names = cells.map(cell => cell.trim().lower_ascii())
+  if names.count(name => name == column.name) > 1 { fail Problem.repeated_column(column) }
+  names.find(column.name)
+}
+
+pub fn needed_column(cells: [Str], column: Column) -> Size {
+  find_column(cells, column) else fail Problem.missing_column(column)
+}
+
+// The other columns are only for a file of angles.
+const survey_columns: [Column; 6] = [:well, :radius, :depth, :east, :north, :elevation]
+
+// The position in a row of each of a survey's columns.
 pub type Header { positions: List<Size>, pub readonly width: Size }
 
 pub fn Header.read(cells: [Str]) -> Header {
-  names = cells.map(cell => cell.trim().lower_ascii())
   var positions = List<Size>()
-  for column in Column.all {
-    if names.count(name => name == column.name) > 1 { fail Problem.repeated_column(column) }
-    positions.push(names.find(column.name) else fail Problem.missing_column(column))
-  }
-
+  for column in survey_columns { positions.push(needed_column(cells, column)) }
   Header { positions, width: cells.size }
 }
 

@@ -1,0 +1,71 @@
+// Reads the header and the rows of a file of angles from their cells. README.md describes the
+// columns.
+
+import unicode
+import ./courses { Reading }
+import ./geometry { Length }
+import ./metres
+import ./rows { Column, Problem, find_column, needed_column }
+
+// The position in a row of each column.
+pub type Header {
+  well: Size,
+  depth: Size,
+  inclination: Size,
+  azimuth: Size,
+  unit: Size?,
+  width: Size,
+}
+
+pub fn Header.read(cells: [Str]) -> Header {
+  Header {
+    well: needed_column(cells, :well),
+    depth: needed_column(cells, :depth),
+    inclination: needed_column(cells, :inclination),
+    azimuth: needed_column(cells, :azimuth),
+    unit: find_column(cells, :unit),
+    width: cells.size,
+  }
+}
+
+pub data Row { well: Str, reading: Reading }
+
+pub fn Header.row(self, cells: [Str]) -> Row {
+  if cells.size != @width { fail Problem.not_csv(:wrong_cell_count) }
+  well = unicode.trim(cells[@well])
+  if well.is_empty() { fail Problem.empty(:well) }
+
+  depth = @depth_in(cells)
+  inclination = angle(cells[@inclination], :inclination, 180)
+  needs_azimuth = inclination > 0.0 or not cells[@azimuth].trim().is_empty()
+  azimuth = if needs_azimuth { angle(cells[@azimuth], :azimuth, 360) } else { 0.0 }
+  Row { well, reading: Reading { depth, inclination, azimuth } }
+}
+
+fn Header.depth_in(self, cells: [Str]) -> Length {
+  cell = filled(cells[@depth], :depth)
+  unit = if @unit is some(position) { filled(cells[position], :unit) } else { "m" }
+  number = if unit.equals_no_case_ascii("m") {
+    metres.parse(cell)
+  } else if unit.equals_no_case_ascii("ft") {
+    metres.parse_feet(cell)
+  } else {
+    fail Problem.not_a_unit
+  }
+
+  Length.of(number else fail Problem.not_a_number(:depth)) else fail Problem.negative(:depth)
+}
+
+fn angle(cell: Str, column: Column, most: Int) -> F64 {
+  if filled(cell, column).to_float() is some(degrees) and 0.0 <= degrees <= F64(most) {
+    return degrees
+  }
+
+  fail Problem.not_an_angle(column, most)
+}
+
+fn filled(cell: Str, column: Column) -> Str {
+  text = cell.trim()
+  if text.is_empty() { fail Problem.empty(column) }
+  text
+}
