@@ -19,3 +19,9 @@ pub fn add_key(edit text: Text, name: Str) {
     has_gap = false
   }
 }
+
+pub fn key_of(name: Str) -> Text {
+  var key = ""
+  add_key(edit key, name)
+  key
+}

@@ -23,6 +23,9 @@ pub type Problem =
   | depthless_row_is_not_alone
   | not_an_angle(Column, most: Int)
   | not_a_unit
+  | no_start(name: Text)
+  | depthless_start
+  | several_starts
   | above_start
   | no_direction_at_start
   | too_sharp
@@ -50,6 +53,9 @@ pub BadRow is Shown {
       :depthless_row_is_not_alone => "a row with no depth has to be its well's only row"
       :not_an_angle(column, most) => "{column.name} isn't a number from 0 to {most}"
       :not_a_unit => "unit isn't m or ft"
+      :no_start(name) => "no row of the other file gives the start of \"{name}\""
+      :depthless_start => "this well's row in the other file has no depth"
+      :several_starts => "this well has several rows in the other file, so it can't have angles"
       :above_start => "depth is less than at this well's start"
       :no_direction_at_start =>
         "a well's first angles have to be at its start's depth, unless that's 0 and inclination is "

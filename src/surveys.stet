@@ -4,6 +4,7 @@
 import ./batches { Batch, Content, Piece, Scanner }
 import ./bores { Bore, Location, Station, Unsurveyed, Well, Wells }
 import ./geometry { Length, Point }
+import ./names
 import ./rows { BadRow, Header, Problem }
 
 // A well's latest stations. If `has_more`, there were others above them.
@@ -85,6 +86,24 @@ fn first_draft(content: Content) -> Draft {
     :half_located(missing) => fail Problem.empty(missing)
     :depthless(location) => :depthless(location)
   }
+}
+
+// Returns the radius and the only station of a well that has angles.
+pub fn Reader.start_of(self, name: Str) -> (Length, Station) {
+  entry = @entries.get(names.key_of(name)) else fail Problem.no_start(name)
+  if entry.name != name { fail Problem.alike_names(name, entry.name) }
+  match entry.draft {
+    :depthless(_) => fail Problem.depthless_start
+    :started(track) if track.stations.size == 1 and not track.has_more =>
+      (track.radius, track.stations[0])
+    :started(_) | :resting(_, _) => fail Problem.several_starts
+  }
+}
+
+// Puts the path that a well's angles give in place of its start.
+pub fn Reader.replace_start(edit self, name: Str, take track: Track) {
+  edit entry = @entries.get(names.key_of(name)) else panic("a well that has angles has a start")
+  entry.draft = :started(track)
 }
 
 // Passes on the surveyed wells' latest stations and returns the others, each in the order of their
