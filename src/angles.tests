@@ -20,11 +20,7 @@ fn paths_of(text: Str, lines_per_block: Size = 1000) -> List<(Text, Length, List
     reader.add_text(concat(block), starts)
   }
 
-  reader.finish().map(well => {
-    var stations = List<Station>()
-    well.course.each_station(station => stations.push(station))
-    (copy well.name, well.course.radius(), stations)
-  })
+  reader.finish().map(well => (copy well.name, well.course.radius(), well.course.stations()))
 }
 
 test "a well's rows needn't be together, and each well leaves its own start" {

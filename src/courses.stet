@@ -98,6 +98,12 @@ pub fn Course.each_station(self, add: fn(Station)) {
   }
 }
 
+pub fn Course.stations(self) -> List<Station> {
+  var all = List<Station>()
+  @each_station(next => all.push(next))
+  all
+}
+
 // Returns where a piece ends, if a length is cut into `count` that are as even as can be.
 fn cut_at(length: Length, piece: Int, count: Int) -> Length { Length(i128(length) * piece / count) }
 

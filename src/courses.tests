@@ -16,12 +16,6 @@ fn course_of(start: Station, readings: [(Length, F64, F64)], radius: Length = 20
   course
 }
 
-fn Course.stations(self) -> List<Station> {
-  var all = List<Station>()
-  @each_station(next => all.push(next))
-  all
-}
-
 test "a path that never bends has a station for each row, and keeps its radius" {
   start = station(500_000, 4000, 50_000, -450_000)
   course = course_of(start, [(500_000, 30.0, 0.0), (600_000, 30.0, 360.0), (700_002, 30.0, 0.0)])

@@ -5,6 +5,7 @@ import cores
 import file_changes
 import io
 import system
+import ./angles { AngledWell }
 import ./blocks
 import ./bores { Bore }
 import ./fields { Damaged }
@@ -16,7 +17,7 @@ import ./plan { Plan }
 import ./query
 import ./rows { BadRow }
 import ./source { Source }
-import ./surveys
+import ./surveys { Track }
 
 // Lists the old wells that come near a planned drilling path.
 type Command =
@@ -28,7 +29,8 @@ data PackOptions {
 }
 
 data NearOptions {
-  within: Metres,  // list a well if its clearance is this many metres or less
+  within: Metres,     // list a well if its clearance is this many metres or less
+  angles: cli.File?,  // a CSV file with the plan's depths, inclinations and azimuths
 }
 
 data Metres { millimetres: Length }
@@ -46,7 +48,7 @@ Metres is FromText {
 }
 
 Command is cli.Cli
-NearOptions is cli.Cli { within as "--within METRES" }
+NearOptions is cli.Cli { within as "--within METRES", angles as "--angles FILE" }
 PackOptions is cli.Cli { out as "-o --out FILE" }
 
 // What's wrong with one of the files that the user named.
@@ -61,6 +63,20 @@ const min_size_for_cores = 2 * block_size
 
 // The file is written this much at a time.
 const write_size = 256 * 1024
+
+fn read_angles(file: cli.File, starts: surveys.Reader) -> List<AngledWell> {
+  starts.fail_if_empty()
+  var reader = angles.Reader()
+  input = io.open(file.path())
+  before = input.stat()
+  {
+    blocks.read_each(input, block_size, text => reader.add_text(text, starts))
+    source.fail_if_changed(input, before)
+    reader.finish()
+  } catch BadRow(row) {
+    fail BadFile { name: file.text(), reason: "{row}" }
+  }
+}
 
 // Without a writer, the whole file stays in the packer.
 type Packing { packer: Packer, output: file_changes.Writer? }
@@ -155,13 +171,20 @@ fn pack(input: cli.File, output: cli.File) {
   )
 }
 
-fn read_plan(file: cli.File) -> Bore {
+fn read_plan(file: cli.File, angles_file: cli.File?) -> Bore {
   var reader = surveys.Reader()
   input = io.open(file.path())
   before = input.stat()
   wells = {
     blocks.read_each(input, plan_block_size, text => reader.add_text(text))
     source.fail_if_changed(input, before)
+    if angles_file is some(named) {
+      for well in read_angles(named, reader) {
+        track = Track { radius: well.course.radius(), stations: well.course.stations() }
+        reader.replace_start(well.name, track)
+      }
+    }
+
     reader.wells()
   } catch BadRow(row) {
     fail BadFile { name: file.text(), reason: "{row}" }
@@ -187,8 +210,8 @@ fn answer(take file: io.File, plan: Plan, within: Length) -> (List<u8>, List<u8>
 }
 
 // The whole report is made before any of it is printed, so a failure can't leave a shorter one.
-fn near(packed_file: cli.File, plan_file: cli.File, within: Length) {
-  plan = Plan(read_plan(plan_file))
+fn near(packed_file: cli.File, plan_file: cli.File, angles_file: cli.File?, within: Length) {
+  plan = Plan(read_plan(plan_file, angles_file))
   (nearby, unsurveyed) = answer(io.open(packed_file.path()), plan, within) catch e {
     reason: Text = match e {
       packed.Unrecognized(_) => "it isn't a packed file that this version can read"
@@ -207,7 +230,7 @@ fn run(command: Command) {
   match command {
     :pack(wells, options) => pack(wells, options.out)
     :near(packed_file, plan_file, options) =>
-      near(packed_file, plan_file, options.within.millimetres)
+      near(packed_file, plan_file, options.angles, options.within.millimetres)
   }
 }
 

@@ -457,3 +457,68 @@ test "surveys that change while they're read aren't packed" with scenarios {
     expect outcomes.last() == "0 Packed 0 surveyed and {count}"
   })
 }
+
+const angles_header = "well,depth,inclination,azimuth\n"
+
+test "a plan that never bends is reported just as its positions are" with scenarios {
+  with_packed_field(() => {
+    write_file("start.csv", header + "Plan,1.5,0,0,0,10\n")
+    write_file("angles.csv", angles_header + "Plan,260,0,215\n")
+    expect run_command("near field start.csv --angles angles.csv --within 17.5")
+      == run_command(near_command)
+  })
+}
+
+// The plan is at east 55.938 and elevation -135.047 at depth 150, and ends at east 190.986.
+// That place is in the middle of a segment, which cuts the corner by 22 mm.
+test "a plan that bends meets a well that's 56 m from the line between its ends" with scenarios {
+  with_tool(() => {
+    level = "Level,0,0,55.938,-50,-135.047\nLevel,,100,55.938,50,-135.047\n"
+    write_file("wells.csv", header + level + "Marked,,,200,0,\n")
+    write_file("start.csv", header + "Plan,0,0,0,0,0\n")
+    write_file("angles.csv", angles_header + "Plan,0,0,\nPlan,300,90,90\n")
+    expect run_command("pack wells.csv -o field").exit_code == 0
+    expect run_command("near field start.csv --angles angles.csv --within 0") == CommandResult {
+      stdout: """
+        Surveyed wells with a clearance of 0.000 m or less: 1 of 1
+
+        well   clearance  distance  plan depth  well depth
+        Level     -0.002     0.022     150.000      50.000  MAY COLLIDE
+
+        Unsurveyed wells, which could not be checked: 1
+
+        well    map distance
+        Marked         9.014
+
+        """,
+    }
+  })
+}
+
+test "a plan with angles is still one path, and the file at fault is named" with scenarios {
+  not_one = "start.csv: a plan must be one well, with two stations or more"
+  (start, angles, message) = each(
+    (header + "P,1,0,0,0,0", "P,0,0,", not_one),
+    (header + "P,1,0,0,0,0\nQ,1,0,0,0,0", "P,9,0,", not_one),
+    (header + "P,1,0,0,0,0\nQ,1,0,0,0,0", "P,9,0,\nQ,9,0,", not_one),
+    (header + "P,1,0,0,0,0", "P,9,0,\nP,19,1,", "angles.csv: line 3: azimuth is empty"),
+    (header + "P,,0,0,0,0", "P,9,1,", "start.csv: line 2: radius is empty"),
+    ("", "P,9,0,", "start.csv: line 1: there's no header"),
+  )
+
+  with_packed_field(() => {
+    write_file("start.csv", start)
+    write_file("angles.csv", angles_header + angles)
+    expect run_command("near field start.csv --angles angles.csv --within 5") == refused(message)
+  })
+}
+
+test "angles that change while they're read give no report" with scenarios {
+  with_packed_field(() => {
+    write_file("plan.csv", header + "Plan,1.5,0,0,0,10\n")
+    (before, after) = (angles_header + "Plan,260,0,", angles_header + "Plan,026,0,")
+    command = near_command + " --angles angles.csv"
+    expect outcomes_of_rewriting("angles.csv", before, after, command, first_line)
+      == [listed(1), has_changed("angles.csv"), listed(2)]
+  })
+}

@@ -88,6 +88,11 @@ fn first_draft(content: Content) -> Draft {
   }
 }
 
+// Call this once the whole file has been read.
+pub fn Reader.fail_if_empty(self) {
+  if @header() is none { fail BadRow { line: 1, problem: :no_header } }
+}
+
 // Returns the radius and the only station of a well that has angles.
 pub fn Reader.start_of(self, name: Str) -> (Length, Station) {
   entry = @entries.get(names.key_of(name)) else fail Problem.no_start(name)
@@ -109,7 +114,7 @@ pub fn Reader.replace_start(edit self, name: Str, take track: Track) {
 // Passes on the surveyed wells' latest stations and returns the others, each in the order of their
 // first rows. One station doesn't say where a well goes, so such a well counts as unsurveyed.
 pub fn Reader.finish(take self, add_surveyed: fn(Str, Length, [Station])) -> List<Unsurveyed> {
-  if @header() is none { fail BadRow { line: 1, problem: :no_header } }
+  @fail_if_empty()
   var unsurveyed = List<Unsurveyed>()
   for _, entry in @entries {
     Entry { name, draft } = entry
