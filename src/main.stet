@@ -25,7 +25,8 @@ type Command =
   | near(packed: cli.File, plan: cli.File, NearOptions)  // list the wells near a planned path
 
 data PackOptions {
-  out: cli.File,  // the packed file to write
+  out: cli.File,      // the packed file to write
+  angles: cli.File?,  // a CSV file with the wells' depths, inclinations and azimuths
 }
 
 data NearOptions {
@@ -49,7 +50,7 @@ Metres is FromText {
 
 Command is cli.Cli
 NearOptions is cli.Cli { within as "--within METRES", angles as "--angles FILE" }
-PackOptions is cli.Cli { out as "-o --out FILE" }
+PackOptions is cli.Cli { out as "-o --out FILE", angles as "--angles FILE" }
 
 // What's wrong with one of the files that the user named.
 data BadFile { name: Text, reason: Text }
@@ -60,6 +61,9 @@ const plan_block_size = 32 * 1024
 
 // A smaller file is read before other cores could start.
 const min_size_for_cores = 2 * block_size
+
+// Wells that have angles are handed to a core this many at a time.
+const courses_per_job = 128
 
 // The file is written this much at a time.
 const write_size = 256 * 1024
@@ -126,13 +130,32 @@ fn read_surveys(input: io.File, take output: file_changes.Writer?) -> Packing {
   read
 }
 
+fn read_field(
+  input: io.File,
+  angles_file: cli.File?,
+  take output: file_changes.Writer?,
+) -> Packing {
+  packing = read_surveys(input, output)
+  wells = read_angles(angles_file else return packing, packing.packer.reader)
+  cores.fold(
+    List.filled_by(wells.size.ceil_div(courses_per_job), n => n * courses_per_job),
+    :in_order,
+    packing,
+    first => packer.pack_courses(wells[first..].first_items(courses_per_job)),
+    (edit so_far, take courses) => {
+      so_far.packer.add_courses(courses)
+      so_far.save_some()
+    },
+  )
+}
+
 // Writes the file as the surveys are read. Returns none, having read nothing, if that can't be done
 // at this path, as for a device.
-fn pack_as_read(input: io.File, output: Path) -> Summary? {
+fn pack_as_read(input: io.File, angles_file: cli.File?, output: Path) -> Summary? {
   var summary: Summary? = none, has_begun = false
   file_changes.save_by_writer(output, (edit writer) => {
     has_begun = true
-    Packing { packer: filled, output: lent } = read_surveys(input, writer.take())
+    Packing { packer: filled, output: lent } = read_field(input, angles_file, writer.take())
     writer = lent else panic("the writer is only lent")
     (rest, totals) = filled.finish()
     writer.add(rest)
@@ -144,21 +167,22 @@ fn pack_as_read(input: io.File, output: Path) -> Summary? {
   summary
 }
 
-fn pack_file(input: io.File, output: Path) -> Summary {
-  if pack_as_read(input, output) is some(saved) { return saved }
-  Packing { packer: filled, .. } = read_surveys(input, none)
+fn pack_file(input: io.File, angles_file: cli.File?, output: Path) -> Summary {
+  if pack_as_read(input, angles_file, output) is some(saved) { return saved }
+  Packing { packer: filled, .. } = read_field(input, angles_file, none)
   (file, summary) = filled.finish()
   io.save(output, file)
   summary
 }
 
-fn pack(input: cli.File, output: cli.File) {
-  if io.is_same_file(input.path(), output.path()) {
+fn pack(input: cli.File, angles_file: cli.File?, output: cli.File) {
+  is_angles = angles_file is some(named) and io.is_same_file(named.path(), output.path())
+  if is_angles or io.is_same_file(input.path(), output.path()) {
     fail BadFile { name: output.text(), reason: "the packed file would replace the surveys" }
   }
 
   is_printed = io.is_same_file(output.path(), "/dev/stdout")
-  summary = pack_file(io.open(input.path()), output.path()) catch BadRow(row) {
+  summary = pack_file(io.open(input.path()), angles_file, output.path()) catch BadRow(row) {
     fail BadFile { name: input.text(), reason: "{row}" }
   }
 
@@ -228,7 +252,7 @@ fn near(packed_file: cli.File, plan_file: cli.File, angles_file: cli.File?, with
 
 fn run(command: Command) {
   match command {
-    :pack(wells, options) => pack(wells, options.out)
+    :pack(wells, options) => pack(wells, options.angles, options.out)
     :near(packed_file, plan_file, options) =>
       near(packed_file, plan_file, options.angles, options.within.millimetres)
   }

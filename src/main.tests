@@ -522,3 +522,172 @@ test "angles that change while they're read give no report" with scenarios {
       == [listed(1), has_changed("angles.csv"), listed(2)]
   })
 }
+
+const mixed_wells = """
+  well,radius,depth,east,north,elevation
+  Harper 1,2,0,10,0,0
+  Ames 7,3,0,-200,6,0
+  Ames 7 ST,1.5,500,4,50,-450
+  County 12,4,0,0,-25,0
+  County 12,,400,0,-25,-400
+  Old Mill,5,0,-30,-40,0
+  Dutch Hollow,5,0,0,-80,0
+  """
+
+const mixed_angles = """
+  Well,Depth,Unit,Azimuth,Inclination,tool
+  Harper 1,500,ft,,0,gyro
+  Ames 7,0,m,90,30,
+  Harper 1,1000,FT,215,0,gyro
+  Ames 7 ST,500,m,180,90,
+  Ames 7,600,m,90,30,
+  Ames 7 ST,600,m,180,90,
+  Dutch Hollow,0,m,,0,
+  """
+
+const pack_angles = "pack wells.csv -o field --angles angles.csv"
+
+fn with_mixed_field(scene: fn()) {
+  with_tool(() => {
+    write_file("wells.csv", mixed_wells)
+    write_file("angles.csv", mixed_angles)
+    expect run_command(pack_angles)
+      == CommandResult { stdout: "Packed 4 surveyed and 2 unsurveyed wells into 247 bytes.\n" }
+    scene()
+  })
+}
+
+test "a field may mix wells that are given by angles and by positions" with scenarios {
+  with_mixed_field(() => {
+    write_file("plan.csv", header + "Relief 1,1,0,0,0,0\nRelief 1,,1000,0,0,-1000\n")
+    printed = run_command("near field plan.csv --within 30")
+    expect printed == CommandResult {
+      stdout: """
+        Surveyed wells with a clearance of 30.000 m or less: 4 of 4
+
+        well       clearance  distance  plan depth  well depth
+        Ames 7 ST      1.500     4.000     450.000     550.000
+        Ames 7         2.000     6.000     346.410     400.000
+        Harper 1       7.000    10.000       0.000       0.000
+        County 12     20.000    25.000       0.000       0.000
+
+        Unsurveyed wells, which could not be checked: 2
+
+        well          map distance
+        Old Mill            50.000
+        Dutch Hollow        80.000
+
+        """,
+    }
+  })
+}
+
+test "a level plan in feet, against that field" with scenarios {
+  with_mixed_field(() => {
+    write_file("level.csv", header + "Relief 2,2.5,304.8,-50,0,-320\n")
+    write_file(
+      "level-angles.csv",
+      "well,depth,inclination,azimuth,unit\nRelief 2,1000,90,90,ft\nRelief 2,1400,90,90,ft\n",
+    )
+    printed = run_command("near field level.csv --angles level-angles.csv --within 15")
+    expect printed == CommandResult {
+      stdout: """
+        Surveyed wells with a clearance of 15.000 m or less: 2 of 4
+
+        well      clearance  distance  plan depth  well depth
+        Ames 7        0.500     6.000     339.552     369.504
+        Harper 1     10.700    15.200     364.800     304.800
+
+        Unsurveyed wells, which could not be checked: 2
+
+        well          map distance
+        Old Mill            40.000
+        Dutch Hollow        80.000
+
+        """,
+    }
+  })
+}
+
+test "a plan that bends, and passes clear of that field" with scenarios {
+  with_mixed_field(() => {
+    write_file("bend.csv", header + "Relief 3,1,0,-91.493,30,-354.507\n")
+    write_file("bend-angles.csv", angles_header + "Relief 3,0,0,\nRelief 3,300,90,90\n")
+    printed = run_command("near field bend.csv --angles bend-angles.csv --within 30")
+    expect printed == CommandResult {
+      stdout: """
+        Surveyed wells with a clearance of 30.000 m or less: 0 of 4
+
+        Unsurveyed wells, which could not be checked: 2
+
+        well          map distance
+        Old Mill            70.000
+        Dutch Hollow       110.000
+
+        """,
+    }
+  })
+}
+
+test "pack writes nothing if a row of angles is bad, and names its line" with scenarios {
+  (more, angles, message) = each(
+    ("", "Harper 1,100,5,40\nAmes 7,100,5.001,40\n", "line 3: a well's first angles have to be"),
+    ("", "Ames 7,0,0,\nAmes 7,100,2,40\nAMES 7,200,4,40\n", alike(4, "AMES 7", "Ames 7")),
+    (
+      "Ames 7,,100,-200,6,-100\n",
+      "Harper 1,100,0,\nAmes 7,100,0,\nAmes 7,200,3,40\n",
+      "line 3: this well has several rows",
+    ),
+    (
+      "",
+      "Harper 1,0,0,\nHarper 1,300,90,350\nHarper 1,600,90,109\nHarper 1,900,90,230\n",
+      "line 5: the well turns by more than 120 degrees",
+    ),
+    ("", "Harper 1,0,90,90\nHarper 1,1e9,90,90\n", "line 3: the path leaves the range"),
+  )
+
+  with_tool(() => {
+    write_file("field", "an older file")
+    write_file("wells.csv", header + "Harper 1,2,0,10,0,0\nAmes 7,3,0,-200,6,0\n" + more)
+    write_file("angles.csv", angles_header + angles)
+    printed = run_command(pack_angles)
+    expect printed.exit_code == 1 and printed.stdout == ""
+    expect printed.stderr.starts_with("oldbores: angles.csv: {message}")
+    expect read_file("field") == "an older file"
+  })
+}
+
+test "nor if the angles are missing or in the way" with scenarios {
+  with_mixed_field(() => {
+    expect run_command("pack wells.csv -o new --angles none.csv")
+      == refused("none.csv: no such file or folder")
+    expect read_file("new") is none
+
+    expect run_command("pack wells.csv -o ./angles.csv --angles angles.csv")
+      == refused("./angles.csv: the packed file would replace the surveys")
+    expect read_file("angles.csv") == mixed_angles
+  })
+}
+
+test "whatever fails while angles are packed, the file is the old one or the new" with scenarios {
+  with_mixed_field(() => {
+    write_file("field", "an older file")
+    check_all_or_nothing(pack_angles)
+  })
+}
+
+// The sizes are those at which a track is packed or cut into runs.
+test "a well that never bends packs to the same bytes as its positions" with scenarios {
+  count = each(1, 2, 31, 32, 256, 257, 258, 300, 513)
+  rows = List.filled_by(count, n => "A,2,{10 * n},7,{5 * n},{-8.660254038 * F64(n)}\n")
+  with_tool(() => {
+    write_file("positions.csv", header + rows.join(""))
+    write_file("wells.csv", header + rows[0])
+    write_file(
+      "angles.csv",
+      angles_header + List.filled_by(count, n => "A,{10 * n},30,0\n").join(""),
+    )
+    expect run_command(pack_angles) == run_command("pack positions.csv -o same")
+    expect scenarios.read_file_bytes("field") == scenarios.read_file_bytes("same")
+  })
+}

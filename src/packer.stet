@@ -1,6 +1,7 @@
 // Turns blocks of CSV into a packed file. Most wells lie whole inside a block, and are packed by
 // the core that reads it. The rest are joined up as the blocks are added in order.
 
+import ./angles { AngledWell }
 import ./batches { Batch, Piece, Scanner }
 import ./bores { Station }
 import ./builder { Builder, Runs }
@@ -44,6 +45,35 @@ fn pack_batch(take batch: Batch) -> PackedBlock {
   PackedBlock { batch, is_packed, runs: all }
 }
 
+// Each well's track has what `runs` doesn't, as if its stations had been rows of the usual file.
+pub type PackedCourses { tracks: List<(Text, Track)>, runs: Runs }
+
+pub fn pack_courses(wells: [AngledWell]) -> PackedCourses {
+  var all = Runs(), writer = RunWriter(), tracks = List<(Text, Track)>()
+  for well in wells {
+    var track = Track { radius: well.course.radius() }
+    well.course.each_station(station => {
+      track.stations.push(station)
+      if track.stations.size > max_segments {
+        pack_track(edit track, well.name, edit all, edit writer)
+      }
+    })
+
+    if track.stations.size >= min_stations {
+      pack_track(edit track, well.name, edit all, edit writer)
+    }
+
+    tracks.push((well.name, track))
+  }
+
+  PackedCourses { tracks, runs: all }
+}
+
+fn pack_track(edit track: Track, name: Str, edit all: Runs, edit writer: RunWriter) {
+  all.add(edit writer, name, track.radius, track.stations)
+  track.go_on_from(track.stations[track.stations.size - 1])
+}
+
 pub unique type Packer { pub readonly reader: Reader, pub file: Builder, writer: Box<RunWriter> }
 
 pub fn Packer.new() -> Packer {
@@ -68,12 +98,16 @@ pub fn Packer.add_block(edit self, take block: PackedBlock) {
     track.stations.extend(stations)
     may_go_on = n == block.batch.pieces.size - 1
     if track.stations.size >= if may_go_on { max_segments } else { min_stations } {
-      block.runs.add(edit @writer, name, track.radius, track.stations)
-      track.go_on_from(stations[stations.size - 1])
+      pack_track(edit track, name, edit block.runs, edit @writer)
     }
   })
 
   @file.add(block.runs)
+}
+
+pub fn Packer.add_courses(edit self, take courses: PackedCourses) {
+  @file.add(courses.runs)
+  for (name, track) in take courses.tracks { @reader.replace_start(name, track) }
 }
 
 pub data Summary { surveyed_count: Size, unsurveyed_count: Size, size: Size }

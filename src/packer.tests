@@ -1,6 +1,6 @@
 import crc
 import random
-import ./bores { Wells }
+import ./bores { Bore, Well, Wells }
 import ./metres
 import ./plain_surveys
 import ./rows { BadRow, Problem }
@@ -144,4 +144,40 @@ test "a step of any size and direction needs just the depth that the rule says, 
 
 test "a byte-order mark in a name is kept, even at the start of a block" {
   check("well,radius,depth,east,north,elevation\n\u{feff}A,,,,,\"\"\n", [1, 2])
+}
+
+// How many rows of angles a well has, or 0 if it's given by positions.
+type RowCount = Int where 0 <= it <= 40
+
+test "every well is packed with all its stations, or is unsurveyed" (counts: [RowCount; 6]) {
+  var usual = "well,radius,depth,east,north,elevation\n", table = "well,depth,inclination,azimuth\n"
+  for n, count in counts {
+    usual.add("W{n},2,0,{n},0,0\n")
+    if count == 0 { usual.add("W{n},2,9,{n},0,-9\n") }
+    for row in 0..count { table.add("W{n},{50 * row},{10 * n},{row * 9}\n") }
+  }
+
+  var packer = Packer(), reader = angles.Reader()
+  packer.add_text(usual)
+  reader.add_text(table, packer.reader)
+  wells = reader.finish()
+  for some_wells in wells.chunks(4) { packer.add_courses(pack_courses(some_wells)) }
+
+  var expected = plain_surveys.parse(usual)
+  for well in wells {
+    if well.course.stations().size == 1 { continue }
+    expected.unsurveyed.retain(other => other.name != well.name)
+    bore = Bore { radius: well.course.radius(), stations: well.course.stations() }
+    expected.surveyed.push(Well { name: well.name, bore })
+  }
+
+  expect expected.unsurveyed.size == counts.count(count => count == 1)
+  expect samples.unpack_all(packer.finish().0) == samples.in_file_order(expected)
+}
+
+test "a well's rows aren't taken for one start once they've been packed" {
+  rows = rows_from(0, [0, 0, 0], each(2, min_stations, max_segments + 1))
+  var packer = Packer()
+  packer.add_text("well,radius,depth,east,north,elevation\nB,,,,,\n" + rows + each("", "C,,,,,\n"))
+  expect packer.reader.start_of("A") fails :several_starts
 }
