@@ -62,3 +62,15 @@ assert run("near", "field", "/dev/stdin", "--within", "1e9", input=read("plan.cs
 run("pack", "/dev/stdin", "-o", "piped", input=read("wells.csv"))
 assert run("near", "piped", "plan.csv", "--within", "1e9") == expected
 assert report(sorted(by_well, key=lambda row: row[1])) == expected
+
+# Nor do they change what's packed from angles.
+save("starts.csv", [(n, 0) for n in range(1500)])
+with open("angles.csv", "w") as file:
+    file.write("\ufeffwell,depth,inclination,azimuth\n")
+    file.writelines(f"W{n},{z},{z / 100},{n % 360}\n" for n, z in by_well)
+
+bent = run("pack", "starts.csv", "-o", "bent", "--angles", "angles.csv")
+assert bent.startswith(b"Packed 1495 surveyed and 5 unsurveyed wells"), bent
+assert run("pack", "starts.csv", "-o", "/dev/stdout", "--angles", "angles.csv") == read("bent")
+run("pack", "starts.csv", "-o", "piped", "--angles", "/dev/stdin", input=read("angles.csv"), cores=1)
+assert read("piped") == read("bent")
