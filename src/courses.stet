@@ -27,7 +27,7 @@ pub data Reading { depth: Length, inclination: Inclination, azimuth: Azimuth }
 // Which way the hole points at some depth.
 data Aim { depth: Length, direction: Vector }
 
-// The first aim is at the start's depth, and the last is at `end`.
+// `end` is where the last aim is.
 pub type Course {
   given_radius: Length,
   start: Station,
@@ -35,12 +35,27 @@ pub type Course {
   end: Place,
   bends: Bool = false,
 }
+  claim if @aims.size > 0 { @aims[0].depth == @start.depth }
+  claim every n in 1..@aims.size { @aims[n - 1].depth < @aims[n].depth }
 
 pub fn Course.new(radius: Length, start: Station) -> Course {
   Course { given_radius: radius, start, end: Place(start.point) }
 }
 
 pub fn Course.add(edit self, reading: Reading) {
+  // No direction is made up, except straight down from a wellhead to a row that's nearly so.
+  claim if succeeds and old @aims.is_empty() and reading.depth != @start.depth {
+    @start.depth == 0 and reading.inclination <= 5.0
+  }
+
+  // A row that's accepted is the path's new end, and those above it keep their depths.
+  claim if succeeds {
+    @aims.size > old @aims.size and @aims[@aims.size - 1].depth == reading.depth
+  }
+
+  claim every n in 0..old @aims.size { @aims[n].depth == (old @aims)[n].depth }
+  claim @start == old @start and @given_radius == old @given_radius
+
   aim = Aim {
     depth: reading.depth,
     direction: arcs.direction(reading.inclination, reading.azimuth),
@@ -76,6 +91,10 @@ fn arc_between(top: Aim, bottom: Aim) -> Arc {
 
 // How far the real hole may be from the segments.
 pub fn Course.radius(self) -> Length {
+  // None of the uncertainty that was given is lost, and little is added.
+  claim @given_radius <= result <= @given_radius + 24
+  claim if not @bends { result == @given_radius }
+
   if @bends { min(@given_radius + margin, max_length) } else { @given_radius }
 }
 
@@ -106,6 +125,16 @@ pub fn Course.stations(self) -> List<Station> {
 
 // Returns where a piece ends, if a length is cut into `count` that are as even as can be.
 fn cut_at(length: Length, piece: Int, count: Int) -> Length { Length(i128(length) * piece / count) }
+
+// Every piece gains some depth, and none is longer than its sag allows.
+pub proof fn pieces_are_short(length: Length, longest: Length, piece: Int) {
+  spec count = length.ceil_div(longest)
+
+  require longest >= 1, 0 <= piece < length.ceil_div(longest)
+
+  claim 1 <= cut_at(length, piece + 1, count) - cut_at(length, piece, count) <= longest
+  claim cut_at(length, 0, count) == 0 and cut_at(length, count, count) == length
+}
 
 // An unrounded place, as the nearest point and the step from there. So the floats' error goes with
 // the length of the path, and not with the map grid's large numbers or the count of rows.
