@@ -33,6 +33,8 @@ None.
 - A path that bends anywhere is kept as straight pieces that stay within 24 mm of its arcs, and its
   radius grows by 24 mm to cover that. So its clearance is 24 mm less than the distance less both
   radii, or 48 mm if both paths bend. A radius with no room to grow gets shorter pieces instead.
+- The order of the runs in a packed file follows how its inputs are laid out. So a field of long,
+  straight wells has the same runs by angles as by positions, but maybe in another order.
 - Two rows of angles that name the same direction make no bend. So 0 and 360 are one azimuth, and
   the azimuth doesn't matter at an inclination of 0 or 180. A turn may be over 120 degrees by the
   floats' error, which is about 1e-12 of a degree.

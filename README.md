@@ -63,11 +63,67 @@ Smaller slips still get through, and so do other spellings: `Ames 1 1` and `Ames
 A last line needs no ending, so a CSV file that's cut short may go unnoticed. Check the counts that
 `pack` prints against your records.
 
+## Surveys as angles
+`--angles FILE` gives paths as depth, inclination and azimuth: the old wells' for `pack`, and the
+plan's for `near`.
+
+    ./oldbores pack example/starts.csv -o bent.bores --angles example/angles.csv
+    ./oldbores near bent.bores example/plan-start.csv --angles example/plan-angles.csv --within 30
+
+```text
+Surveyed wells with a clearance of 30.000 m or less: 2 of 2
+
+well        clearance  distance  plan depth  well depth
+Baker 2        -5.049     0.999     750.000     757.890  MAY COLLIDE
+Baker 2 ST     19.163    26.211     664.951     675.895
+
+Unsurveyed wells, which could not be checked: 1
+
+well      map distance
+Old Mill       104.043
+```
+
+**Azimuths from true or magnetic north need correcting to the map's north first. A mistyped angle
+gets through,** if it breaks no rule below, and it moves all of the path from there down.
+
+The file is CSV, under the rules above for cells and names, and a well's rows needn't be together.
+
+| Column | What it holds |
+|-|-|
+| `well` | The well's name, as the usual file spells it |
+| `depth` | The depth along the hole, which has to increase down a well's rows |
+| `inclination` | Degrees from straight down, 0 to 180 |
+| `azimuth` | Degrees clockwise from the map's north, 0 to 360. It may be empty where the inclination is 0 |
+| `unit` | Optional: `m` or `ft` (0.3048 m), in either case, for this row's depth. If the column is there, every row fills it. Otherwise depths are metres |
+
+The usual file and the report stay in metres. A well that has angles has exactly one row in the
+usual file, with a depth. That *start* gives its radius, and its wellhead or the point where a
+sidetrack leaves. Its first row of angles is at that depth. It may be deeper only if the start's
+depth is 0 and the row's inclination is at most 5, and the hole then leaves the start straight down.
+A field may mix wells given by angles and by positions. A start with no angles below it is an
+unsurveyed well.
+
+From each row to the next, the path is the circular arc that has both rows' directions and is as
+long as their gain in depth (minimum curvature). A row that breaks these rules is refused with its
+file's name and line. So is a turn of more than 120 degrees, and a path that leaves the range of
+coordinates.
+
+A path that never bends is packed and reported as its rows' positions would be. One that bends
+anywhere is kept as straight pieces within 24 mm of its arcs, and **its radius grows by 24 mm** so
+that cutting a corner can't hide a well. That's why the clearances above are 48 mm less than the
+distances less both radii. Where the well or the plan bends:
+
+- A clearance is never over 3 mm more than the arcs give, and at most 100 mm less.
+- A distance or a map distance is off by at most 100 mm.
+- The two depths name places on the paths whose distance is within 100 mm of the one shown. On paths
+  that are nearly parallel, those may be a long way from the very closest places.
+
 ## Size and speed
 On a four-core machine, 100,000 wells with 8 million stations (430 MB of CSV) pack into 39 MB in
 0.15 s, using 33 MB of memory. Searching them within 500 m of a plan takes 4 ms and 4 MB, within
 3,000 m about twice as long, and listing every well 0.4 s. `bench/basin.py` makes that basin and
-times it.
+times it. As many wells with 8 million rows of angles, turning a degree or two in each 30 m, pack
+into 80 MB in 2.4 s, using 500 MB of memory. Sharper bends make a larger file.
 
 Most of a search goes to checking the whole file for damage. Packing is fastest when each well's
 rows are together, and `well` and `radius` come before the other numbers. The format is described at
@@ -76,7 +132,8 @@ the top of src/packed.stet. A file from the first release still opens, though it
 ## What's proved
 These are about runs that succeed, on a file in today's format that doesn't change while it's read.
 A *segment* is the straight piece between two stations, and a *full comparison* measures each
-segment of each well against each segment of the plan, by `approach.between`.
+segment of each well against each segment of the plan, by `approach.between`. For a path
+that's given by angles, they're about the segments and the grown radius that stand for its arcs.
 
 - **The file holds what was put into it** (src/builder.stet). Each path that the writer is given is
   stored to the millimetre, with its well's name and radius, and no other segment is stored. The
@@ -97,6 +154,9 @@ segment of each well against each segment of the plan, by `approach.between`.
 - The check of two successive stations (`Station.can_follow`) passes a deeper station that's no
   farther away than its gain in depth, and never one where a coordinate moves by more than the
   limit. The limit on a slanting step, and that every pair of stations is checked, are only tested.
+- A path's rows of angles (src/courses.stet) are accepted only if their depths increase, and the
+  first is at the start's depth, or has an inclination of at most 5 below a start at depth 0. The
+  radius that's worked out for it is at least the one that was given, and at most 24 mm more.
 - A packed box unpacks to one that holds the original and stays inside its parent, and no side moves
   by more than a 256th of the parent's width.
 - No bytes, in either version of the format, can cause a panic while a file is opened or summed, a
@@ -113,6 +173,11 @@ segment of each well against each segment of the plan, by `approach.between`.
 - **That a clearance is never over 3 mm more than the CSV's own numbers give** is tested against
   exact fractions (test/exact.py). That includes the worst case, in which every coordinate and both
   radii round the wrong way, and add 2.73 mm.
+- **That cutting a corner never hides a well,** and the limits of 3 mm and 100 mm, are tested
+  against a separate version of the arcs (test/arcs.py), with lengths from millimetres to 100,000
+  km. Other tests hold each segment within 24 mm of its arc, and run a basin of 8 million rows and
+  arcs of 900,000 km (test/large_angles.py). Reading angles, their other refusals, that a straight
+  path packs as its positions do, and that every well of both files is packed are only tested too.
 - **Reading CSV, joining up a well's rows and saving the file** are tested against plain versions,
   with the input cut into blocks of several sizes. So are a crash while packing, pipes
   (test/streams.py) and a field of 90,000 wells (test/large.py). The three slips above are also

@@ -691,3 +691,28 @@ test "a well that never bends packs to the same bytes as its positions" with sce
     expect scenarios.read_file_bytes("field") == scenarios.read_file_bytes("same")
   })
 }
+
+const example_files = embed "../example/"
+
+test "README.md's example with angles" with scenarios {
+  with_tool(() => {
+    for (name, contents) in example_files { write_file(name, contents) }
+    expect run_command("pack starts.csv -o bent.bores --angles angles.csv").exit_code == 0
+    printed = run_command("near bent.bores plan-start.csv --angles plan-angles.csv --within 30")
+    expect printed == CommandResult {
+      stdout: """
+        Surveyed wells with a clearance of 30.000 m or less: 2 of 2
+
+        well        clearance  distance  plan depth  well depth
+        Baker 2        -5.049     0.999     750.000     757.890  MAY COLLIDE
+        Baker 2 ST     19.163    26.211     664.951     675.895
+
+        Unsurveyed wells, which could not be checked: 1
+
+        well      map distance
+        Old Mill       104.043
+
+        """,
+    }
+  })
+}
