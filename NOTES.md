@@ -1,7 +1,9 @@
 # Notes
 
 ## Open questions
-None.
+- Is it right that a clearance in feet is rounded down? The ticket for `--feet` has every length
+  "rounded to two decimal places", but the nearest hundredth can be 1.5 mm more than the clearance,
+  which rule 3 forbids. So a clearance of 26.889 m (88.2185 ft) shows as 88.21, and not as 88.22.
 
 ## Rules that must always hold
 1. Packing never hides a well. The search lists every well that comparing each piece of each path
@@ -9,7 +11,8 @@ None.
 2. A packed box always holds the box that it stands for.
 3. Both paths' uncertainty comes off the clearance, and a clearance is never over 3 mm more than the
    CSV's own numbers give. Once those are rounded to the millimetre and the distance to the
-   micrometre, it's never shown as more than it is. A path that's given by angles is held to rule 9.
+   micrometre, it's never shown as more than it is, in metres or in feet. A path that's given by
+   angles is held to rule 9.
 4. Each well appears once, at its closest approach, with the depth along both paths.
 5. A well with no survey is never passed as clear. It's always listed, apart from the others.
 6. A damaged file or a row that can't be understood stops the run. It never makes a shorter report.
@@ -24,12 +27,15 @@ None.
     that never bends is packed and reported as its rows' positions would be, to the millimetre.
 11. Every well in the usual file or the file of angles is searched or listed as unsurveyed, or the
     run stops.
+12. A report in feet has the same wells, in the same order and with the same `MAY COLLIDE` marks, as
+    the report in metres for the same limit.
 
 ## Other rules
 - A number is rounded to the nearest millimetre as it's read, and can be at most 1,000,000,000 m
   either side of zero. A depth or a radius can't be negative.
-- A depth in feet is turned into metres first, and is then rounded and held to that limit. A path
-  leaves the range of coordinates if any point of it, even between rows, is over 0.49 mm outside.
+- A depth or a `--within` in feet is turned into metres first, and is then rounded and held to that
+  limit. A path leaves the range of coordinates if any point of it, even between rows, is over
+  0.49 mm outside.
 - A path that bends anywhere is kept as straight pieces that stay within 24 mm of its arcs, and its
   radius grows by 24 mm to cover that. So its clearance is 24 mm less than the distance less both
   radii, or 48 mm if both paths bend. A radius with no room to grow gets shorter pieces instead.
@@ -41,6 +47,11 @@ None.
 - The usual file is checked before the file of angles, and the first bad row is the one reported.
 - A distance is worked out to the nearest micrometre, and then rounded down to the millimetre. So a
   well that's up to 0.999 mm beyond the limit is listed too.
+- A report in feet converts the millimetres that the report in metres shows. A clearance is rounded
+  down to a hundredth of a foot, and the other lengths and the limit to the nearest hundredth.
+- The millimetres still decide which wells are listed, their order and their marks. So a clearance
+  of 1 to 3 mm shows as 0.00 ft with no mark, and a well that's left out may have the same clearance
+  in feet as one that's listed.
 - If two places are equally close, as on parallel paths, the report gives the one that's shallowest
   on the plan, and then on the well.
 - Wells are listed by clearance and then by name. Unsurveyed ones are listed by map distance and
