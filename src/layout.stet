@@ -2,7 +2,7 @@
 // names, and the others are aligned right.
 
 import unicode
-import ./metres
+import ./units { Unit }
 
 const gap = 2
 
@@ -23,10 +23,12 @@ pub fn width_of(name: Str) -> Int {
 }
 
 // `bytes` is blank from `size` on, so padding costs nothing.
-pub type Page { bytes: List<u8>, size: Size = 0 }
+pub type Page { unit: Unit, bytes: List<u8>, size: Size = 0 }
 
 // The page grows if it has to.
-pub fn Page.new(expected_size: Size) -> Page { Page { bytes: List.filled(expected_size, u8(' ')) } }
+pub fn Page.new(unit: Unit, expected_size: Size) -> Page {
+  Page { unit, bytes: List.filled(expected_size, u8(' ')) }
+}
 
 // Moves past some blanks, and returns where they start.
 inline fn Page.advance(edit self, count: Int) -> Size {
@@ -41,7 +43,7 @@ pub inline fn Page.add(edit self, text: Str) {
   @bytes[start..@size].copy_from(text)
 }
 
-// Adds a row that has a plain name and a number. The name is part of a longer text, which usually
+// Adds a row that has a plain name and a figure. The name is part of a longer text, which usually
 // lets it be copied as one vector, with blanks in place of what follows it.
 pub inline fn Page.add_plain_row(
   edit self,
@@ -49,7 +51,7 @@ pub inline fn Page.add_plain_row(
   start: Int,
   end: Int,
   name_width: Int,
-  millimetres: Int,
+  figure: Int,
   width: Int,
 ) {
   at = @advance(name_width + gap + width + 1)
@@ -66,7 +68,7 @@ pub inline fn Page.add_plain_row(
     row[..end - start].copy_from(names[start..end])
   }
 
-  metres.write(edit row[..row.size - 1], millimetres)
+  @unit.write(edit row[..row.size - 1], figure)
   row[row.size - 1] = '\n'
 }
 
@@ -87,9 +89,9 @@ pub inline fn Page.add_word(edit self, word: Str, width: Int) {
   @add(word)
 }
 
-pub inline fn Page.add_metres(edit self, millimetres: Int, width: Int) {
+pub inline fn Page.add_figure(edit self, figure: Int, width: Int) {
   start = @advance(gap + width)
-  metres.write(edit @bytes[start..@size], millimetres)
+  @unit.write(edit @bytes[start..@size], figure)
 }
 
 pub inline fn Page.end_line(edit self) {

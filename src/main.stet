@@ -223,10 +223,12 @@ fn read_plan(file: cli.File, angles_file: cli.File?) -> Bore {
 
 fn answer(take file: io.File, plan: Plan, within: Length) -> (List<u8>, List<u8>) {
   before = file.stat()
-  if before.kind is not :file { return query.answer(:loaded(file.read_all()), plan, within) }
+  if before.kind is not :file {
+    return query.answer(:loaded(file.read_all()), plan, within, :metres)
+  }
 
   stored = Source.on_disk(file, Size(before.size))
-  sections = query.answer(stored, plan, within)
+  sections = query.answer(stored, plan, within, :metres)
 
   // The search and the checksum read the file separately, so they have to see the same one.
   if stored is :on_disk(searched, _) { source.fail_if_changed(searched, before) }

@@ -16,6 +16,7 @@ import ./report
 import ./search { Found, Nearby, is_flagged }
 import ./source { Source }
 import ./unchecked { Listing }
+import ./units { Unit }
 
 // The jobs are short, so that the cores finish together.
 const leaves_per_job = 64
@@ -65,14 +66,14 @@ spec fn has_clearance(well: Nearby, file: [u8], plan: Plan) -> Bool {
 }
 
 // Returns the report's two sections.
-pub fn answer(source: Source, plan: Plan, within: Length) -> (List<u8>, List<u8>) {
+pub fn answer(source: Source, plan: Plan, within: Length, unit: Unit) -> (List<u8>, List<u8>) {
   // A write between two reads would leave the next two claims saying nothing.
   claim never uses files except [files.read]
 
   // Packing never hides a well, if the file's boxes are true, as Builder.finish proves them to be.
   claim every file: List<u8> {
     if succeeds and source.holds(file) and packed.is_current(file) and packed.has_true_boxes(file) {
-      any report.nearby_section(wells, _, _) returned section {
+      any report.nearby_section(wells, _, _, _) returned section {
         section == result.0 and are_flagged(wells, file, plan, within)
       }
     }
@@ -86,13 +87,13 @@ pub fn answer(source: Source, plan: Plan, within: Length) -> (List<u8>, List<u8>
   }
 
   claim if succeeds {
-    any report.unsurveyed_section(_, _) returned section { section == result.1 }
+    any report.unsurveyed_section(_, _, _) returned section { section == result.1 }
   }
 
   file = packed.open(source)
   leaves = search.leaves_near(file, plan, within)
   jobs = jobs_for(leaves.size, file.body.size)
-  outcomes = run_all(jobs, file, leaves, plan, within)
+  outcomes = run_all(jobs, file, leaves, plan, within, unit)
   spec all = outcomes
   prove jobs[0] is :list_unsurveyed and all[0] is :listed(_)
   prove every bytes: List<u8> {
@@ -112,7 +113,7 @@ pub fn answer(source: Source, plan: Plan, within: Length) -> (List<u8>, List<u8>
     wells_are_flagged(nearby, found, leaves, bytes, plan, within)
   }
 
-  (report.nearby_section(nearby, file.surveyed_count, within), unsurveyed)
+  (report.nearby_section(nearby, file.surveyed_count, within, unit), unsurveyed)
 }
 
 // The longest job goes first.
@@ -133,7 +134,14 @@ fn jobs_for(leaf_count: Size, byte_count: Size) -> List<Job> {
   jobs
 }
 
-fn run_all(jobs: [Job], file: Packed, leaves: [Int], plan: Plan, within: Length) -> List<Outcome> {
+fn run_all(
+  jobs: [Job],
+  file: Packed,
+  leaves: [Int],
+  plan: Plan,
+  within: Length,
+  unit: Unit,
+) -> List<Outcome> {
   claim if succeeds {
     result.size == jobs.size and every n, job in jobs { is_listed(job, result[n]) }
   }
@@ -147,13 +155,13 @@ fn run_all(jobs: [Job], file: Packed, leaves: [Int], plan: Plan, within: Length)
   }
 
   if jobs.size < min_jobs_for_cores {
-    jobs.map(job => run(job, file, leaves, plan, within))
+    jobs.map(job => run(job, file, leaves, plan, within, unit))
   } else {
-    cores.map(jobs, job => run(job, file, leaves, plan, within))
+    cores.map(jobs, job => run(job, file, leaves, plan, within, unit))
   }
 }
 
-fn run(job: Job, file: Packed, leaves: [Int], plan: Plan, within: Length) -> Outcome {
+fn run(job: Job, file: Packed, leaves: [Int], plan: Plan, within: Length, unit: Unit) -> Outcome {
   claim if succeeds { is_listed(job, result) }
   claim every bytes: List<u8> {
     if succeeds and file.holds(bytes) and packed.is_current(bytes) {
@@ -164,7 +172,8 @@ fn run(job: Job, file: Packed, leaves: [Int], plan: Plan, within: Length) -> Out
   match job {
     :list_unsurveyed => {
       wells = file.unsurveyed_wells()
-      :listed(report.unsurveyed_section(wells, Listing(wells, Footprint(plan.bore.stations))))
+      listing = Listing(wells, Footprint(plan.bore.stations))
+      :listed(report.unsurveyed_section(wells, listing, unit))
     }
     :compare(first, end) =>
       :compared(search.closest_approaches(file, leaves[first..end], plan, within))

@@ -21,7 +21,7 @@ fn sample_plan() -> Plan {
 }
 
 fn report_on(file: [u8], within: Length) -> Text {
-  (nearby, unsurveyed) = answer(:loaded(file.list()), sample_plan(), within)
+  (nearby, unsurveyed) = answer(:loaded(file.list()), sample_plan(), within, :metres)
   (nearby + unsurveyed).into_text() else panic("a report is text")
 }
 

@@ -2,32 +2,44 @@
 
 import ./geometry { Length }
 import ./layout { Page }
-import ./metres
 import ./roster { Roster }
 import ./search { Nearby }
 import ./unchecked { Listing }
+import ./units { Unit }
 
 const name_heading = "well"
 const nearby_headings = ["clearance", "distance", "plan depth", "well depth"]
 const map_heading = "map distance"
 const collision_mark = "MAY COLLIDE"
 
-fn numbers_of(well: Nearby) -> [Int; 4] {
-  [well.clearance, well.approach.millimetres(), well.approach.plan_depth, well.approach.well_depth]
+// The clearance is rounded down, so that it's never shown as more than it is.
+fn figures_of(well: Nearby, unit: Unit) -> [Int; 4] {
+  [
+    unit.floor_figure(well.clearance),
+    unit.nearest_figure(well.approach.millimetres()),
+    unit.nearest_figure(well.approach.plan_depth),
+    unit.nearest_figure(well.approach.well_depth),
+  ]
 }
 
 // Ends with the blank line between the sections.
-pub fn nearby_section(wells: [Nearby], surveyed_count: Size, within: Length) -> List<u8> {
+pub fn nearby_section(
+  wells: [Nearby],
+  surveyed_count: Size,
+  within: Length,
+  unit: Unit,
+) -> List<u8> {
   claim every well in wells { has_row(well.name.bytes) }
 
   var name_width = name_heading.size, widths = nearby_headings.map(heading => heading.size)
   for well in wells {
     name_width = max(name_width, layout.width_of(well.name))
-    for k, number in numbers_of(well) { widths[k] = max(widths[k], metres.format(number).size) }
+    for k, figure in figures_of(well, unit) { widths[k] = max(widths[k], unit.format(figure).size) }
   }
 
-  var page = Page(0)
-  page.add("Surveyed wells with a clearance of {metres.format(within)} m or less: ")
+  var page = Page(unit, 0)
+  limit = unit.format(unit.nearest_figure(within))
+  page.add("Surveyed wells with a clearance of {limit} {unit.symbol} or less: ")
   page.add("{wells.size} of {surveyed_count}\n\n")
   if wells.is_empty() { return page.finish() }
 
@@ -38,7 +50,7 @@ pub fn nearby_section(wells: [Nearby], surveyed_count: Size, within: Length) -> 
     invariant every earlier in wells[..done] { has_row(earlier.name.bytes) }
 
     page.add_name(well.name, name_width)
-    for k, number in numbers_of(well) { page.add_metres(number, widths[k]) }
+    for k, figure in figures_of(well, unit) { page.add_figure(figure, widths[k]) }
     if well.clearance <= 0 { page.add_word(collision_mark, collision_mark.size) }
     page.end_line()
   }
@@ -55,7 +67,7 @@ pub spec fn has_row(name: [u8]) -> Bool {
     }
 }
 
-pub simd fn unsurveyed_section(wells: Roster, listing: Listing) -> List<u8> {
+pub simd fn unsurveyed_section(wells: Roster, listing: Listing, unit: Unit) -> List<u8> {
   proved require listing.count == wells.count()
 
   // Every unsurveyed well is listed by its name.
@@ -75,10 +87,10 @@ pub simd fn unsurveyed_section(wells: Roster, listing: Listing) -> List<u8> {
   }
 
   if listing.get(max(0, wells.located_count() - 1)).map_distance is some(farthest) {
-    width = max(width, metres.format(farthest).size)
+    width = max(width, unit.format(unit.nearest_figure(farthest)).size)
   }
 
-  var page = Page(title.size + 1 + (listing.count + 1) * (name_width + width + 3))
+  var page = Page(unit, title.size + 1 + (listing.count + 1) * (name_width + width + 3))
   page.add(title)
   page.end_line()
   page.add_name(name_heading, name_width)
@@ -90,13 +102,13 @@ pub simd fn unsurveyed_section(wells: Roster, listing: Listing) -> List<u8> {
     listed = listing.get(place)
     if are_plain and listed.map_distance is some(distance) {
       (start, end) = wells.name_range(listed.well)
-      page.add_plain_row(wells.names, start, end, name_width, distance, width)
+      page.add_plain_row(wells.names, start, end, name_width, unit.nearest_figure(distance), width)
       continue
     }
 
     page.add_name(wells.name(listed.well), name_width)
     match listed.map_distance {
-      some(distance) => page.add_metres(distance, width)
+      some(distance) => page.add_figure(unit.nearest_figure(distance), width)
       none => page.add_word("unknown", width)
     }
 

@@ -3,6 +3,7 @@ import ./approach
 import ./bores { Location, Station, Unsurveyed }
 import ./footprint { Footprint }
 import ./geometry { Coordinate, Point }
+import ./metres
 
 // The plain version of a section, which leaves the layout to the library.
 fn plain_section(title: Str, take headings: List<Text>, take rows: List<List<Text>>) -> Text {
@@ -12,53 +13,70 @@ fn plain_section(title: Str, take headings: List<Text>, take rows: List<List<Tex
   "{title}\n\n{unicode.format_table(rows, alignments)}"
 }
 
-fn check_nearby(wells: [Nearby]) {
+// The plain version of a length. Floats are fine enough, since 381 mm is exactly 1.25 ft, and so a
+// whole count of millimetres is either on a hundredth or well clear of it.
+fn plain_length(millimetres: Int, unit: Unit, rounds_down: Bool = false) -> Text {
+  if unit is :metres { return metres.format(millimetres) }
+  hundredths = F64(millimetres) / 304.8 * 100.0
+  ((hundredths + if rounds_down { 0.001 } else { 0.5 }).floor() / 100.0).to_fixed(2)
+}
+
+fn check_nearby(wells: [Nearby], unit: Unit) {
   rows = wells.map(
     well => [
       copy well.name,
-      metres.format(well.clearance),
-      metres.format(well.approach.millimetres()),
-      metres.format(well.approach.plan_depth),
-      metres.format(well.approach.well_depth),
+      plain_length(well.clearance, unit, rounds_down: true),
+      plain_length(well.approach.millimetres(), unit),
+      plain_length(well.approach.plan_depth, unit),
+      plain_length(well.approach.well_depth, unit),
       if well.clearance <= 0 { "MAY COLLIDE" } else { "" },
     ].list()
   )
 
-  title = "Surveyed wells with a clearance of 1.500 m or less: {wells.size} of 9"
+  limit = if unit is :feet { "4.92 ft" } else { "1.500 m" }
+  title = "Surveyed wells with a clearance of {limit} or less: {wells.size} of 9"
   headings: List<Text> = ["well", "clearance", "distance", "plan depth", "well depth"]
-  expect nearby_section(wells, 9, 1500) == "{plain_section(title, headings, rows)}\n".bytes
+  expect nearby_section(wells, 9, 1500, unit) == "{plain_section(title, headings, rows)}\n".bytes
 }
 
-fn check_unsurveyed(wells: [Unsurveyed]) -> Text {
+fn check_unsurveyed(wells: [Unsurveyed], unit: Unit) -> Text {
   origin = Station { depth: 0, point: Point { east: 0, north: 0, elevation: 0 } }
   all = roster.of(wells.list())
   listing = Listing(all, Footprint([origin, origin]))
   rows = List.filled_by(listing.count, place => {
     listed = listing.get(place)
-    ["{all.name(listed.well)}", listed.map_distance.map(metres.format) else "unknown"].list()
+    distance: Text = listed.map_distance.map(length => plain_length(length, unit)) else "unknown"
+    ["{all.name(listed.well)}", distance].list()
   })
 
   title = "Unsurveyed wells, which could not be checked: {wells.size}"
   text = plain_section(title, ["well", "map distance"], rows)
-  expect unsurveyed_section(all, listing) == text.bytes
+  expect unsurveyed_section(all, listing, unit) == text.bytes
   text
 }
 
 test "nearby wells are laid out as the library would" (
   wells: List<(Text, Coordinate, approach.Approach)>,
+  unit: Unit,
 ) {
-  check_nearby(wells.map(((name, clearance, at)) => {
-    Nearby { name, radius: 0, clearance, approach: at }
-  }))
+  check_nearby(
+    wells.map(((name, clearance, at)) => { Nearby { name, radius: 0, clearance, approach: at } }),
+    unit,
+  )
 }
 
-test "so are unsurveyed wells" (wells: List<Unsurveyed>) { _ = check_unsurveyed(wells) }
+test "so are unsurveyed wells" (wells: List<Unsurveyed>, unit: Unit) {
+  _ = check_unsurveyed(wells, unit)
+}
 
 test "so are plain names of any size" {
   names = List.filled_by(each(1, 3, 20), n => "Long name of a well!"[..n + 1])
-  _ = check_unsurveyed(names.map(name => {
-    Unsurveyed { name, location: Location { east: Int(7).pow(name.size % 15), north: 0 } }
-  }))
+  _ = check_unsurveyed(
+    names.map(name => {
+      Unsurveyed { name, location: Location { east: Int(7).pow(name.size % 15), north: 0 } }
+    }),
+    each(Unit.all),
+  )
 }
 
 test "so are names that are wide, joined or unsafe" {
@@ -72,22 +90,43 @@ test "so are names that are wide, joined or unsafe" {
     "\u{200f}",
   )
 
-  _ = check_unsurveyed([Unsurveyed { name }, Unsurveyed { name: "B" }])
+  unit = each(Unit.all)
+  _ = check_unsurveyed([Unsurveyed { name }, Unsurveyed { name: "B" }], unit)
   at = approach.Approach { micrometres: 5, plan_depth: 0, well_depth: 0 }
-  check_nearby([name, "B"].map(each_name => {
-    Nearby { name: each_name, radius: 0, clearance: -1, approach: at }
-  }))
+  check_nearby(
+    [name, "B"].map(each_name => {
+      Nearby { name: each_name, radius: 0, clearance: -1, approach: at }
+    }),
+    unit,
+  )
 }
 
 test "a name can't move the cursor or start a line of its own" {
-  expect check_unsurveyed([
-    Unsurveyed { name: "A\u{1b}[2J\nB", location: Location { east: 0, north: 0 } },
-  ]).ends_with("\nA\u{fffd}[2J\u{fffd}B         0.000\n")
+  expect check_unsurveyed(
+    [Unsurveyed { name: "A\u{1b}[2J\nB", location: Location { east: 0, north: 0 } }],
+    :metres,
+  ).ends_with("\nA\u{fffd}[2J\u{fffd}B         0.000\n")
 }
 
 test "paths whose uncertainties just touch may collide" {
   clearance = each(-1, 0, 1)
   at = approach.Approach { micrometres: 5_000_000, plan_depth: 0, well_depth: 0 }
-  text = nearby_section([Nearby { name: "A", radius: 0, clearance, approach: at }], 1, 10)
+  well = Nearby { name: "A", radius: 0, clearance, approach: at }
+  text = nearby_section([well], 1, 10, each(Unit.all))
   expect text.contains("MAY COLLIDE") == (clearance != 1)
+}
+
+// 26.889 m is 88.2185 ft.
+test "a clearance in feet is rounded down, and the other lengths to the nearest" {
+  at = approach.Approach { micrometres: 26_889_000, plan_depth: 26_889, well_depth: 26_889 }
+  well = Nearby { name: "A", radius: 0, clearance: 26_889, approach: at }
+  expect nearby_section([well], 1, 26_889, :feet)
+    == """
+      Surveyed wells with a clearance of 88.22 ft or less: 1 of 1
+
+      well  clearance  distance  plan depth  well depth
+      A         88.21     88.22       88.22       88.22
+
+
+      """.bytes
 }

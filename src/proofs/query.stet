@@ -16,7 +16,7 @@ spec fn check_all(jobs: [Job], byte_count: Int) -> Bool {
 
 spec fn is_listed(job: Job, outcome: Outcome) -> Bool {
   if outcome is :listed(section) {
-    any report.unsurveyed_section(_, _) returned made { made == section }
+    any report.unsurveyed_section(_, _, _) returned made { made == section }
   } else {
     job is not :list_unsurveyed
   }
