@@ -10,7 +10,6 @@ import ./blocks
 import ./bores { Bore }
 import ./fields { Damaged }
 import ./geometry { Length }
-import ./metres
 import ./packed
 import ./packer { Packer, Summary }
 import ./plan { Plan }
@@ -18,8 +17,10 @@ import ./query
 import ./rows { BadRow }
 import ./source { Source }
 import ./surveys { Track }
+import ./units { Unit }
 
 // Lists the old wells that come near a planned drilling path.
+// With near --feet, the report and --within are in feet, but not the files.
 type Command =
   | pack(wells: cli.File, PackOptions)  // pack the surveys in a CSV file into a small file
   | near(packed: cli.File, plan: cli.File, NearOptions)  // list the wells near a planned path
@@ -30,26 +31,24 @@ data PackOptions {
 }
 
 data NearOptions {
-  within: Metres,     // list a well if its clearance is this many metres or less
+  within: Text,       // list a well if its clearance is this many metres or less
+  feet: Bool,         // use feet for the report and --within, but not for the files
   angles: cli.File?,  // a CSV file with the plan's depths, inclinations and azimuths
 }
 
-data Metres { millimetres: Length }
-
-Metres is Shown {
-  fn text(self) -> Text { metres.format(@millimetres) }
+fn NearOptions.unit(self) -> Unit {
+  if @feet { :feet } else { :metres }
 }
 
-Metres is FromText {
-  misfit = "must be a number from 0 to 1000000000"
-
-  fn read(text: Str) -> Metres? {
-    Metres { millimetres: try Length.of(try metres.parse(text)) }
-  }
+// `--within` is read once its unit is known, since `--feet` may come after it.
+fn NearOptions.limit(self) -> Length {
+  if @unit().parse(@within) is some(millimetres) and millimetres >= 0 { return millimetres }
+  most: LogLine = if @feet { "3280839895.01" } else { "1000000000" }
+  fail cli.invalid("oldbores", "--within must be a number from 0 to {most}")
 }
 
 Command is cli.Cli
-NearOptions is cli.Cli { within as "--within METRES", angles as "--angles FILE" }
+NearOptions is cli.Cli { within as "--within LENGTH", angles as "--angles FILE" }
 PackOptions is cli.Cli { out as "-o --out FILE", angles as "--angles FILE" }
 
 // What's wrong with one of the files that the user named.
@@ -221,14 +220,14 @@ fn read_plan(file: cli.File, angles_file: cli.File?) -> Bore {
   wells.surveyed[0].bore
 }
 
-fn answer(take file: io.File, plan: Plan, within: Length) -> (List<u8>, List<u8>) {
+fn answer(take file: io.File, plan: Plan, within: Length, unit: Unit) -> (List<u8>, List<u8>) {
   before = file.stat()
   if before.kind is not :file {
-    return query.answer(:loaded(file.read_all()), plan, within, :metres)
+    return query.answer(:loaded(file.read_all()), plan, within, unit)
   }
 
   stored = Source.on_disk(file, Size(before.size))
-  sections = query.answer(stored, plan, within, :metres)
+  sections = query.answer(stored, plan, within, unit)
 
   // The search and the checksum read the file separately, so they have to see the same one.
   if stored is :on_disk(searched, _) { source.fail_if_changed(searched, before) }
@@ -236,9 +235,15 @@ fn answer(take file: io.File, plan: Plan, within: Length) -> (List<u8>, List<u8>
 }
 
 // The whole report is made before any of it is printed, so a failure can't leave a shorter one.
-fn near(packed_file: cli.File, plan_file: cli.File, angles_file: cli.File?, within: Length) {
+fn near(
+  packed_file: cli.File,
+  plan_file: cli.File,
+  angles_file: cli.File?,
+  within: Length,
+  unit: Unit,
+) {
   plan = Plan(read_plan(plan_file, angles_file))
-  (nearby, unsurveyed) = answer(io.open(packed_file.path()), plan, within) catch e {
+  (nearby, unsurveyed) = answer(io.open(packed_file.path()), plan, within, unit) catch e {
     reason: Text = match e {
       packed.Unrecognized(_) => "it isn't a packed file that this version can read"
       Damaged(_) => "it's damaged, so pack the surveys again"
@@ -256,7 +261,7 @@ fn run(command: Command) {
   match command {
     :pack(wells, options) => pack(wells, options.angles, options.out)
     :near(packed_file, plan_file, options) =>
-      near(packed_file, plan_file, options.angles, options.within.millimetres)
+      near(packed_file, plan_file, options.angles, options.limit(), options.unit())
   }
 }
 
@@ -264,6 +269,7 @@ fn main() -> u8 {
   command = cli.read<Command>("oldbores") catch e { return cli.report(e) }
   run(command) catch e {
     message = match e {
+      cli.Error(wrong) => return cli.report(wrong)
       BadFile(file) => "{file.name}: {file.reason}"
       io.Error(error) => "{error.unquoted()}"
     }

@@ -716,3 +716,195 @@ test "README.md's example with angles" with scenarios {
     }
   })
 }
+
+const rig_wells = """
+  well,radius,depth,east,north,elevation
+  Harper 1,3.048,0,3.048,-100,-250
+  Harper 1,,200,3.048,100,-250
+  Ames 7,1,0,330.714,0,-400
+  County 12,3,0,0,-35.004,0
+  County 12,,400,0,-35.004,-400
+  Baker 2,8,0,0,40.005,0
+  Baker 2,,400,0,40.005,-400
+  Far Ridge,4.572,0,-609600,0,0
+  Far Ridge,,500,-609600,0,-500
+  Old Mill,,,-30,-40,
+  Dutch Hollow,,,,,
+  """
+
+const feet_header = "well,depth,inclination,azimuth,unit\n"
+
+// Baker 2's clearance is 30.481 m, which is just over 100 ft.
+fn with_rig_field(scene: fn()) {
+  with_tool(() => {
+    write_file("wells.csv", rig_wells)
+    write_file("angles.csv", feet_header + "Ames 7,0,90,270,ft\nAmes 7,1003,90,270,ft\n")
+    write_file("plan.csv", header + "Relief 1,1.524,0,0,0,0\nRelief 1,,1000,0,0,-1000\n")
+    expect run_command(pack_angles)
+      == CommandResult { stdout: "Packed 5 surveyed and 2 unsurveyed wells into 279 bytes.\n" }
+    scene()
+  })
+}
+
+test "a report in feet, whichever option comes first" with scenarios {
+  options = each("--within 100 --feet", "--feet --within 100")
+  with_rig_field(() => {
+    expect run_command("near field plan.csv {options}") == CommandResult {
+      stdout: """
+        Surveyed wells with a clearance of 100.00 ft or less: 3 of 5
+
+        well       clearance  distance  plan depth  well depth
+        Harper 1       -5.00     10.00      820.21      328.08  MAY COLLIDE
+        Ames 7         73.74     82.02     1312.34     1003.00
+        County 12     100.00    114.84        0.00        0.00
+
+        Unsurveyed wells, which could not be checked: 2
+
+        well          map distance
+        Old Mill            164.04
+        Dutch Hollow       unknown
+
+        """,
+    }
+  })
+}
+
+test "the same limit in metres gives the same wells" with scenarios {
+  with_rig_field(() => {
+    expect run_command("near field plan.csv --within 30.48") == CommandResult {
+      stdout: """
+        Surveyed wells with a clearance of 30.480 m or less: 3 of 5
+
+        well       clearance  distance  plan depth  well depth
+        Harper 1      -1.524     3.048     250.000     100.000  MAY COLLIDE
+        Ames 7        22.476    25.000     400.000     305.714
+        County 12     30.480    35.004       0.000       0.000
+
+        Unsurveyed wells, which could not be checked: 2
+
+        well          map distance
+        Old Mill            50.000
+        Dutch Hollow       unknown
+
+        """,
+    }
+  })
+}
+
+test "a hundredth of a foot less leaves a well out" with scenarios {
+  with_rig_field(() => {
+    expect run_command("near field plan.csv --feet --within 99.99") == CommandResult {
+      stdout: """
+        Surveyed wells with a clearance of 99.99 ft or less: 2 of 5
+
+        well      clearance  distance  plan depth  well depth
+        Harper 1      -5.00     10.00      820.21      328.08  MAY COLLIDE
+        Ames 7        73.74     82.02     1312.34     1003.00
+
+        Unsurveyed wells, which could not be checked: 2
+
+        well          map distance
+        Old Mill            164.04
+        Dutch Hollow       unknown
+
+        """,
+    }
+  })
+}
+
+test "a limit in feet may be a larger number than one in metres" with scenarios {
+  with_rig_field(() => {
+    expect run_command("near field plan.csv --within 2000000000 --feet") == CommandResult {
+      stdout: """
+        Surveyed wells with a clearance of 2000000000.00 ft or less: 5 of 5
+
+        well        clearance    distance  plan depth  well depth
+        Harper 1        -5.00       10.00      820.21      328.08  MAY COLLIDE
+        Ames 7          73.74       82.02     1312.34     1003.00
+        County 12      100.00      114.84        0.00        0.00
+        Baker 2        100.00      131.25        0.00        0.00
+        Far Ridge  1999980.00  2000000.00        0.00        0.00
+
+        Unsurveyed wells, which could not be checked: 2
+
+        well          map distance
+        Old Mill            164.04
+        Dutch Hollow       unknown
+
+        """,
+    }
+  })
+}
+
+test "--feet doesn't change how a plan or its angles are read" with scenarios {
+  with_rig_field(() => {
+    write_file("level.csv", header + "Relief 2,1.524,304.8,-60,-24.76,-250\n")
+    write_file("turns.csv", feet_header + "Relief 2,1000,90,90,ft\nRelief 2,1400,90,90,ft\n")
+    printed = run_command("near field level.csv --angles turns.csv --feet --within 0.01")
+    expect printed == CommandResult {
+      stdout: """
+        Surveyed wells with a clearance of 0.01 ft or less: 1 of 5
+
+        well      clearance  distance  plan depth  well depth
+        Harper 1     -15.00      0.00     1206.85      246.85  MAY COLLIDE
+
+        Unsurveyed wells, which could not be checked: 2
+
+        well          map distance
+        Old Mill             50.00
+        Dutch Hollow       unknown
+
+        """,
+    }
+  })
+}
+
+test "a limit is rounded to the millimetre, and then held to one range" with scenarios {
+  (options, shown) = each(
+    ("--within -0.001 --feet", "0.00 ft or less: 1"),
+    ("--within 100.0016 --feet", "100.00 ft or less: 3"),
+    ("--within 100.0017 --feet", "100.00 ft or less: 4"),
+    ("--within 3280839895.014 --feet", "3280839895.01 ft or less: 5"),
+    ("--within 1000000000", "1000000000.000 m or less: 5"),
+  )
+
+  with_rig_field(() => {
+    expect first_line(run_command("near field plan.csv {options}"))
+      == "0 Surveyed wells with a clearance of {shown} of 5"
+  })
+}
+
+test "outside that range it's a wrong command line, before any file is read" with scenarios {
+  (options, most) = each(
+    ("--within 3280839896 --feet", "3280839895.01"),
+    ("--feet --within 3280839895.015", "3280839895.01"),
+    ("--feet --within -0.002", "3280839895.01"),
+    ("--feet --within 100ft", "3280839895.01"),
+    ("--feet --within nan", "3280839895.01"),
+    ("--within 1000000000.001", "1000000000"),
+  )
+
+  with_tool(() => {
+    expect run_command("near none none.csv {options}") == CommandResult {
+      exit_code: 2,
+      stderr: "oldbores: --within must be a number from 0 to {most} (see --help)\n",
+    }
+  })
+}
+
+test "--feet takes no value, and pack doesn't take it" with scenarios {
+  command = each("near field plan.csv --within 5 --feet=yes", "pack wells.csv -o new --feet")
+  with_packed_field(() => {
+    printed = run_command(command)
+    expect printed.exit_code == 2 and printed.stdout == "" and printed.stderr.contains("--feet")
+  })
+}
+
+test "the help says what --feet covers" with scenarios {
+  with_tool(() => {
+    expect run_command("--help").stdout
+      .contains("--feet, the report and --within are in feet, but not the files")
+    expect run_command("near --help").stdout
+      .contains("use feet for the report and --within, but not for the files")
+  })
+}
