@@ -53,8 +53,9 @@ class Path:
             self.arcs.append(Arc(start, top, bottom))
             start = self.arcs[-1].at(bottom[0])
 
-    def at(self, depth):
-        return next(arc for arc in self.arcs if arc.top <= depth <= arc.bottom).at(depth)
+    def at(self, depth, slack=0):
+        arc = next(arc for arc in self.arcs if arc.top - slack <= depth <= arc.bottom + slack)
+        return arc.at(min(max(depth, arc.top), arc.bottom))
 
     def any_place(self):
         return self.at(rng.uniform(self.rows[0][0], self.rows[-1][0]))
@@ -138,11 +139,13 @@ def run(*arguments):
     return subprocess.check_output([os.environ["PROGRAM"], *arguments], text=True)
 
 
-def report(within):
-    """Returns each row's numbers, by its well's name."""
-    text = run("near", "field", "plan.csv", "--angles", "plan-angles.csv", "--within", within)
+def report(within, *options):
+    """Returns each row's numbers in millimetres, by its well's name."""
+    plan_files = "plan.csv", "--angles", "plan-angles.csv"
+    text = run("near", "field", *plan_files, "--within", within, *options)
     rows = [line.split()[:5] for line in text.splitlines() if line[:2] in ("W-", "U-")]
-    return {name: [int(number.replace(".", "")) for number in numbers] for name, *numbers in rows}
+    step = 3.048 if "--feet" in options else 1
+    return {name: [int(cell.replace(".", "")) * step for cell in cells] for name, *cells in rows}
 
 
 def from_above(place):
@@ -160,20 +163,25 @@ for size in [3, 100, 30_000, 10**6, 10**8, 10**11] * 6:
     save("wells", wells, locations)
     save("plan", {"Plan": plan})
     run("pack", "wells.csv", "-o", "field", "--angles", "wells-angles.csv")
-    found, colliding = report("1e9"), report("0")
-    assert sorted(found) == sorted([*wells, *locations])
+    reports, colliding = [report("1e9"), report("3280839895.01", "--feet")], report("0")
+    assert all(sorted(found) == sorted([*wells, *locations]) for found in reports)
 
     for name, well in wells.items():
-        clearance, distance, plan_depth, well_depth = found[name]
         true_distance = least_distance(plan.arcs, well.arcs)
         true_clearance = true_distance - plan.radius - well.radius
-        case = size, name, found[name], true_distance, true_clearance
-        assert true_clearance - 100 <= clearance <= true_clearance + 2.9, case
-        assert name in colliding or true_clearance > -2.9, case
-        assert abs(distance - true_distance) <= 99.9, case
-        assert abs(distance - math.dist(plan.at(plan_depth), well.at(well_depth))) <= 100, case
+        # In feet, the depth of a path's end may be rounded to just beyond it.
+        for found, slack in zip(reports, [0, 1.524]):
+            clearance, distance, plan_depth, well_depth = found[name]
+            case = size, name, found[name], true_distance, true_clearance
+            assert true_clearance - 100 <= clearance <= true_clearance + 2.9, case
+            assert name in colliding or true_clearance > -2.9, case
+            assert abs(distance - true_distance) <= 99.9, case
+            places = plan.at(plan_depth, slack), well.at(well_depth, slack)
+            assert abs(distance - math.dist(*places)) <= 100, case
 
     for name, location in locations.items():
         upright = Arc([*location, 0], (0, 0, 0), (1, 0, 0))
         true_distance = least_distance(plan.arcs, [upright], from_above)
-        assert abs(found[name][0] - true_distance) <= 99.9, (size, name, found[name], true_distance)
+        for found in reports:
+            case = size, name, found[name], true_distance
+            assert abs(found[name][0] - true_distance) <= 99.9, case

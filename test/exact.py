@@ -164,8 +164,11 @@ def greatest_excess(wells, plan):
     report = run("near", "field", "plan.csv", "--within", "1e9")
     found = [line.split()[:2] for line in report.splitlines() if line.startswith("W")]
     assert sorted(name for name, _ in found) == sorted(wells)
+    report = run("near", "field", "plan.csv", "--within", "3e9", "--feet")
+    in_feet = dict(line.split()[:2] for line in report.splitlines() if line.startswith("W"))
     excesses = []
     for name, clearance in found:
+        assert Fraction(in_feet[name]) * Fraction("0.3048") <= Fraction(clearance), name
         distance = math.isqrt(math.floor(closest(wells[name], plan)[0]))
         true_clearance = Fraction(distance - wells[name][0] - plan[0], FINE)
         excesses.append(int(clearance.replace(".", "")) - true_clearance)
@@ -180,7 +183,7 @@ def diagonal(corner, way):
     return 1000, [(n * 2000, [part + way * n * 1000 for part in corner]) for n in range(5)]
 
 
-# A clearance is never over 3 mm more than the CSV's own numbers give.
+# A clearance is never over 3 mm more than the CSV's own numbers give, in metres or in feet.
 wells = {f"W{number}": refined(crooked(rng.randint(2, 10)), anywhere) for number in range(100)}
 assert greatest_excess(wells, refined(crooked(10), anywhere)) <= 3
 

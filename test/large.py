@@ -1,7 +1,9 @@
 #!/usr/bin/env python3
 """Packs and searches a grid of 90,000 wells with 3.6 million stations, whose answer is known."""
+import math
 import os
 import subprocess
+from fractions import Fraction
 
 HEADER = "well,radius,depth,east,north,elevation\n"
 SIDE = 300
@@ -11,8 +13,8 @@ def run(*arguments):
     return subprocess.check_output([os.environ["PROGRAM"], *arguments], text=True)
 
 
-def nearby(within):
-    report = run("near", "field", "plan.csv", "--within", within)
+def nearby(within, *options):
+    report = run("near", "field", "plan.csv", "--within", within, *options)
     return [line.split() for line in report.splitlines() if line.startswith("W")]
 
 
@@ -41,6 +43,18 @@ everything = {name: clearance for name, clearance, *_ in nearby("1e9")}
 assert everything == {
     f"W{x}-{y}": f"{abs(100 * y - 15_010) - 5}.000" for x in range(SIDE) for y in range(SIDE)
 }
+
+
+def feet(metres, rounded):
+    return f"{rounded(Fraction(metres) / Fraction('0.003048')) / 100:.2f}"
+
+
+# In feet it's the same rows in the same order. 278.87 ft is 85.000 m, which just reaches a row.
+for in_feet, in_metres in [("278.86", "84.997"), ("278.87", "85"), ("3280839895.01", "1e9")]:
+    assert nearby(in_feet, "--feet") == [
+        [name, feet(clearance, math.floor), *(feet(length, round) for length in lengths)]
+        for name, clearance, *lengths in nearby(in_metres)
+    ]
 
 # Damage stops the run wherever it is, though the search itself reads little of the file.
 with open("field", "rb") as file:
