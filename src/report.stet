@@ -12,8 +12,10 @@ const nearby_headings = ["clearance", "distance", "plan depth", "well depth"]
 const map_heading = "map distance"
 const collision_mark = "MAY COLLIDE"
 
-// The clearance is rounded down, so that it's never shown as more than it is.
 fn figures_of(well: Nearby, unit: Unit) -> [Int; 4] {
+  // A clearance is never shown as more than it is, which its nearest figure could be.
+  claim unit.length_of(result[0]) <= 1000 * well.clearance < unit.length_of(result[0] + 1)
+
   [
     unit.floor_figure(well.clearance),
     unit.nearest_figure(well.approach.millimetres()),

@@ -22,8 +22,15 @@ pub fn Unit.parse(self, text: Str) -> Coordinate? {
   }
 }
 
+// The micrometres that a figure stands for. This has its own statement of how long a foot is.
+pub spec fn Unit.length_of(self, figure: Int) -> Int {
+  if self is :feet { figure * 304_800 / 100 } else { figure * 1000 }
+}
+
 // No whole count of millimetres is halfway between two figures.
 pub inline fn Unit.nearest_figure(self, millimetres: Int) -> Int {
+  claim 2 * (@length_of(result) - 1000 * millimetres).abs() < @length_of(1)
+
   match self {
     :metres => millimetres
     :feet => (1000 * millimetres + hundredth / 2).floor_div(hundredth)
@@ -32,6 +39,8 @@ pub inline fn Unit.nearest_figure(self, millimetres: Int) -> Int {
 
 // Returns the greatest figure that's no more than the length.
 pub fn Unit.floor_figure(self, millimetres: Int) -> Int {
+  claim @length_of(result) <= 1000 * millimetres < @length_of(result + 1)
+
   match self {
     :metres => millimetres
     :feet => (1000 * millimetres).floor_div(hundredth)
