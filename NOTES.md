@@ -47,11 +47,9 @@
 - The usual file is checked before the file of angles, and the first bad row is the one reported.
 - A distance is worked out to the nearest micrometre, and then rounded down to the millimetre. So a
   well that's up to 0.999 mm beyond the limit is listed too.
-- A report in feet converts the millimetres that the report in metres shows. A clearance is rounded
-  down to a hundredth of a foot, and the other lengths and the limit to the nearest hundredth.
-- The millimetres still decide which wells are listed, their order and their marks. So a clearance
-  of 1 to 3 mm shows as 0.00 ft with no mark, and a well that's left out may have the same clearance
-  in feet as one that's listed.
+- A report in feet converts the millimetres that the report in metres shows, which still decide the
+  wells and their order. So a well that's left out may have the same clearance in feet as one that's
+  listed. The first line gives the limit to the nearest hundredth of a foot.
 - If two places are equally close, as on parallel paths, the report gives the one that's shallowest
   on the plan, and then on the well.
 - Wells are listed by clearance and then by name. Unsurveyed ones are listed by map distance and

@@ -30,6 +30,36 @@ location to the plan as seen from above, and isn't a clearance, since the well m
 The exit code is 0 for any report, 1 for a file that's bad or can't be read or written, and 2 for a
 wrong command line.
 
+## A report in feet
+`near --feet` gives every length in the report in feet (0.3048 m), to two decimal places, and takes
+`--within` in feet too.
+
+    ./oldbores pack example/wells.csv -o field.bores
+    ./oldbores near field.bores example/plan.csv --within 100 --feet
+
+```text
+Surveyed wells with a clearance of 100.00 ft or less: 2 of 3
+
+well      clearance  distance  plan depth  well depth
+Harper 1      -7.96     11.73     2460.63     2471.05  MAY COLLIDE
+Ames 7        88.21    116.10     2460.63     2460.13
+
+Unsurveyed wells, which could not be checked: 2
+
+well          map distance
+Old Mill            341.35
+Dutch Hollow       unknown
+```
+
+**`--feet` covers the report and `--within`, and not the files.** Positions and radii are still
+metres, and a depth in a file of angles still follows its `unit`. One packed file serves both kinds
+of report, so `pack` doesn't take the option.
+
+The limit can be up to 3,280,839,895.01 ft, and is rounded to the millimetre. The wells, their order
+and their marks are those of the report in metres for that limit, which here is 30.48 m. A clearance
+is rounded down, so that it's never shown as more than it is, and the other lengths are rounded to
+the nearest hundredth. So a clearance of 1 to 3 mm shows as `0.00`, and isn't marked.
+
 ## The surveys
 Both files are CSV with a header, and a row for each station. A plan has just one well. Lengths are
 in metres, and both files have to use the same map grid and the same datum.
@@ -96,12 +126,12 @@ The file is CSV, under the rules above for cells and names, and a well's rows ne
 | `azimuth` | Degrees clockwise from the map's north, 0 to 360. It may be empty where the inclination is 0 |
 | `unit` | Optional: `m` or `ft` (0.3048 m), in either case, for this row's depth. If the column is there, every row fills it. Otherwise depths are metres |
 
-The usual file and the report stay in metres. A well that has angles has exactly one row in the
-usual file, with a depth. That *start* gives its radius, and its wellhead or the point where a
-sidetrack leaves. Its first row of angles is at that depth. It may be deeper only if the start's
-depth is 0 and the row's inclination is at most 5, and the hole then leaves the start straight down.
-A field may mix wells given by angles and by positions. A start with no angles below it is an
-unsurveyed well.
+The usual file stays in metres, and so does the report without `--feet`. A well that has angles has
+exactly one row in the usual file, with a depth. That *start* gives its radius, and its wellhead or
+the point where a sidetrack leaves. Its first row of angles is at that depth. It may be deeper only
+if the start's depth is 0 and the row's inclination is at most 5, and the hole then leaves the start
+straight down. A field may mix wells given by angles and by positions. A start with no angles below
+it is an unsurveyed well.
 
 From each row to the next, the path is the circular arc that has both rows' directions and is as
 long as their gain in depth (minimum curvature). A row that breaks these rules is refused with its
@@ -145,6 +175,9 @@ that's given by angles, they're about the segments and the grown radius that sta
 - **Each well is found once, at its closest approach,** with the depths that the full comparison
   gives. Its clearance is that distance less both radii, rounded down to the millimetre. The proof
   ends where these wells are handed over to be printed.
+- **Turning a clearance into feet never adds to it** (src/report.stet), and takes off less than
+  0.01 ft. The conversion that's used for the other lengths gives the nearest hundredth
+  (src/units.stet). Putting those numbers into the text is only tested.
 - **Every unsurveyed well reaches the report.** Each one that the writer is given is stored by its
   name, and each name that's stored is handed to the code that lays out a row. That the row is then
   in the printed text is only tested.
@@ -186,6 +219,9 @@ that's given by angles, they're about the segments and the grown radius that sta
   unsurveyed wells' locations, order and map distances, including distances that are within the
   floats' error of being rounded up. That `near` searches with the plan and the limit that it was
   given, and prints both sections, is tested on reports that were worked by hand.
+- **That a report in feet has the same wells, order and marks** as one in metres is tested, on
+  generated rows and on the field of 90,000 wells. So is reading `--within` in feet. The limits of
+  3 mm and 100 mm are tested in both units.
 - **That saved files still read the same** is tested on a file of each version in test/saved, and by
   a separate reader of today's format (test/format.py). Only these tests hold the format of the
   tree and of the other parts, and what a file from the first release means.

@@ -908,3 +908,26 @@ test "the help says what --feet covers" with scenarios {
       .contains("use feet for the report and --within, but not for the files")
   })
 }
+
+test "README.md's example in feet" with scenarios {
+  with_tool(() => {
+    for (name, contents) in example_files { write_file(name, contents) }
+    expect run_command("pack wells.csv -o field.bores").exit_code == 0
+    expect run_command("near field.bores plan.csv --within 100 --feet") == CommandResult {
+      stdout: """
+        Surveyed wells with a clearance of 100.00 ft or less: 2 of 3
+
+        well      clearance  distance  plan depth  well depth
+        Harper 1      -7.96     11.73     2460.63     2471.05  MAY COLLIDE
+        Ames 7        88.21    116.10     2460.63     2460.13
+
+        Unsurveyed wells, which could not be checked: 2
+
+        well          map distance
+        Old Mill            341.35
+        Dutch Hollow       unknown
+
+        """,
+    }
+  })
+}
