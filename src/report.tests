@@ -13,12 +13,12 @@ fn plain_section(title: Str, take headings: List<Text>, take rows: List<List<Tex
   "{title}\n\n{unicode.format_table(rows, alignments)}"
 }
 
-// The plain version of a length. Floats are fine enough, since 381 mm is exactly 1.25 ft, and so a
-// whole count of millimetres is either on a hundredth or well clear of it.
+// The plain version of a length. 381 mm is exactly 125 hundredths of a foot.
 fn plain_length(millimetres: Int, unit: Unit, rounds_down: Bool = false) -> Text {
   if unit is :metres { return metres.format(millimetres) }
-  hundredths = F64(millimetres) / 304.8 * 100.0
-  ((hundredths + if rounds_down { 0.001 } else { 0.5 }).floor() / 100.0).to_fixed(2)
+  var hundredths = (125 * millimetres).floor_div(381)
+  if not rounds_down and (125 * millimetres).floor_mod(381) > 190 { hundredths += 1 }
+  (F64(hundredths) / 100.0).to_fixed(2)
 }
 
 fn check_nearby(wells: [Nearby], unit: Unit) {
@@ -129,4 +129,10 @@ test "a clearance in feet is rounded down, and the other lengths to the nearest"
 
 
       """.bytes
+}
+
+// That's 183,458,744,761.354987 ft, which floats would round up.
+test "a huge distance that's nearly halfway between two hundredths" {
+  at = approach.Approach { micrometres: 55_918_225_403_261_000, plan_depth: 0, well_depth: 0 }
+  check_nearby([Nearby { name: "A", radius: 0, clearance: 0, approach: at }], :feet)
 }
