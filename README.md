@@ -160,41 +160,47 @@ rows are together, and `well` and `radius` come before the other numbers. The fo
 the top of src/packed.stet. A file from the first release still opens, though it's slower to search.
 
 ## What's proved
-These are about runs that succeed, on a file in today's format that doesn't change while it's read.
-A *segment* is the straight piece between two stations, and a *full comparison* measures each
-segment of each well against each segment of the plan, by `approach.between`. For a path
-that's given by angles, they're about the segments and the grown radius that stand for its arcs.
+A *segment* is the straight piece between two stations. A *full comparison* measures each segment of
+each well against each segment of the plan.
 
-- **The file holds what was put into it** (src/builder.stet). Each path that the writer is given is
-  stored to the millimetre, with its well's name and radius, and no other segment is stored. The
-  tree's boxes hold every segment with its radius around it. The proof starts after the CSV has been
-  read and each well's rows joined up, and ends with the bytes in memory.
-- **The search misses no well** (`query.answer`). From such a file it finds every well that a full
-  comparison would flag, and no other. That covers the tree, the plan's boxes, the stretches that
-  are skipped, the margins for the floats' error, and the split into jobs.
-- **Each well is found once, at its closest approach,** with the depths that the full comparison
-  gives. Its clearance is that distance less both radii, rounded down to the millimetre. The proof
-  ends where these wells are handed over to be printed.
-- **Turning a clearance into feet never adds to it** (src/report.stet), and takes off less than
-  0.01 ft. The conversion that's used for the other lengths gives the nearest hundredth
-  (src/units.stet). Putting those numbers into the text is only tested.
-- **Every unsurveyed well reaches the report.** Each one that the writer is given is stored by its
-  name, and each name that's stored is handed to the code that lays out a row. That the row is then
-  in the printed text is only tested.
-- **A path's bytes keep their meaning.** The writer and the reader are each proved against
-  src/run_format.stet, which has its own statement of the forecasts. So changing them in the writer
-  and the reader alike fails the proof.
-- The check of two successive stations (`Station.can_follow`) passes a deeper station that's no
-  farther away than its gain in depth, and never one where a coordinate moves by more than the
-  limit. The limit on a slanting step, and that every pair of stations is checked, are only tested.
-- A path's rows of angles (src/courses.stet) are accepted only if their depths increase, and the
-  first is at the start's depth, or has an inclination of at most 5 below a start at depth 0. The
-  radius that's worked out for it is at least the one that was given, and at most 24 mm more.
-- A packed box unpacks to one that holds the original and stays inside its parent, and no side moves
-  by more than a 256th of the parent's width.
-- No bytes, in either version of the format, can cause a panic while a file is opened or summed, a
-  stretch of a path is decoded, or the list of unsurveyed wells is read. The same goes for walking
-  the tree, except that the depth of the stack isn't proved.
+The proofs cover the middle of the job, from a well's segments to the list of nearby wells. **A slip
+in these other steps could still hide a well, and they're only tested:**
+
+- reading the CSV, joining up each well's rows, and handing every well over to be packed
+- turning angles into segments, with a radius that has grown enough to cover the arcs
+- measuring two segments (`approach.between`), which the search and a full comparison both rely on
+- saving the file, and printing the report with its numbers and its `MAY COLLIDE` marks
+
+The rules below are proved of runs that succeed, on a file in today's format that doesn't change
+while it's read.
+
+- **The file holds what was put into it** (src/builder.stet). Each path that's handed over is stored
+  to the millimetre, with its well's name and radius, and no other segment is stored. The tree's
+  boxes hold every segment with its radius around it.
+- **The search misses no well** (src/query.stet). In such a file, it finds every well that a full
+  comparison puts within the limit, and no other.
+- **Each well is found once, at its closest approach,** with the depths that a full comparison
+  gives. Its clearance is that distance less both radii, rounded down to the millimetre.
+- **No unsurveyed well is lost between packing and the report.** Each one that's handed over is
+  stored, and its name reaches the code that prints a row.
+- **Turning a clearance into feet never adds to it,** and takes off less than 0.01 ft
+  (src/report.stet). The conversion for other lengths turns whole millimetres into the nearest
+  hundredth of a foot (src/units.stet).
+- **A path's bytes keep their meaning.** The code that writes them and the code that reads them both
+  follow a separate description of the format (src/run_format.stet).
+- **A packed box holds the original,** and stays inside its parent. No side moves by more than a
+  256th of the parent's width (src/quantize.stet).
+- **The check for stations that are too far apart passes any real hole,** where each station is
+  deeper than the last and no farther from it than the gain in depth. It refuses a step whose east,
+  north or elevation alone changes by more than the limit (src/bores.stet). The limit on a slanting
+  step, and that every step is checked, are only tested.
+- **A well's angles are accepted only if their depths increase from its start.** The first row is at
+  the start's depth, unless that's 0 and the row's inclination is at most 5. The well's radius never
+  shrinks, and grows by at most 24 mm (src/courses.stet).
+
+It's also proved that no damaged or forged file, in either format, can crash the code that opens it,
+works out its checksum, or reads its paths and its unsurveyed wells. Nor can it crash the walk
+through the tree, except that running out of stack isn't ruled out.
 
 ## What's only tested or checked
 - **That `approach.between` gives the true closest approach of two segments,** which the proofs of
