@@ -42,8 +42,8 @@ leaves out a well that it should warn of, with exit code 0.
    downward. `A,2,0,200,0,0 / A,,500,0,0,-450` meets the plan, but with `450` it isn't listed.
 4. **Gaps that you've already accepted,** which do hide a well:
    - A file that's cut short. With the start `A,2,0,200,0,-500`, the angles
-     `A,0,90,270 / A,400,90,270` meet the plan. Without the last byte A isn't listed, and the counts
-     that README.md says to check are the same.
+     `A,0,90,270 / A,400,90,270` meet the plan. If the file stops at `27`, A isn't listed, and the
+     counts that README.md says to check are the same.
    - Names that look the same but aren't "alike": `Ås 7` with its ring as a separate character on
      some rows, or a name that ends in U+200E. The path between the two spellings goes unchecked.
    - Positions that are far apart on a bend. Given by its two ends, a quarter circle of 300 m isn't
