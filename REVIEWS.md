@@ -64,3 +64,70 @@ leaves out a well that it should warn of, with exit code 0.
 - Large inputs: 500,000 wells in one place, 4.3 million unsurveyed wells, a path of 3 million
   stations and a line of 100 MB each took under 3 s. The slowest was listing all of 90,000 wells for
   an upright plan of 30,000 stations with 1 cm of noise, which took 44 s, or 1.4 s within 3,000 m.
+
+## 2027-01-09, a second review, of d266364
+One bug: a CSV file with a block of zeros in it can be accepted, which hides wells. I saw no panic,
+and no wrong answer from a sound file. The code hasn't changed, so the two bugs above still stand.
+The header and the plan are as above, and each search is `near --within 30`, unless another is given.
+
+### Bug
+**A CSV file that's damaged in the middle can make a shorter report, with exit code 0.** The damage
+is a block of zero bytes, as a crash, a rescued disk or an unfinished download can leave.
+
+    { echo well,radius,depth,east,north,elevation,note
+      for k in $(seq 0 199); do for d in 0 500; do
+        echo "W$k,2,$d,$((50 * (k - 80))),0,$((-d)),gyro survey of 1974"
+      done; done; } > wells.csv
+    dd if=/dev/zero of=wells.csv bs=4096 seek=1 count=1 conv=notrunc
+
+Without the `dd`, the report has `W80  -3.000 … MAY COLLIDE`. With it, `pack` should stop, since by
+rule 6 in NOTES.md a damaged file never makes a shorter report, and README.md excuses only one that's
+cut short. **`pack` succeeds, 51 wells are gone, and the report says `0 of 147`,** without W80.
+
+- The counts needn't change. Take `A,2,0,100,0,0,cased / A,2,500,0,0,-480,open /
+  A,2,1000,100,0,-960,open` under the same header, and zero the 22 bytes after `ca`. It's still one
+  surveyed well, but its `MAY COLLIDE` row is gone. A plan and a file of angles do the same.
+- I zeroed each inner 4 KB block of a 400-well survey in turn. With a column of notes, 23 of 253
+  files were accepted. With just the six columns, and the radius on each row, 3 of 165 were.
+
+### For the owner to decide
+An owner could have wanted each of these, but each can hurt a user, and exits with 0.
+
+1. **Should a well that's only partly surveyed be pointed out?** NOTES.md assumes nothing above the
+   first station or below the last, and the report doesn't say when that matters.
+   - `A,2,400,0,0,-400 / A,,900,0,0,-900` has no survey of its top 400 m. The plan
+     `P,1,0,0,0,0 / P,,300,0,0,-300` runs straight down that part, and A is in neither list.
+   - `A,2,0,40,0,0` alone is listed as unsurveyed, 40 m away. Add `A,,1,40,0,-1`, a survey of its
+     first metre, and it's in neither list.
+2. **Should a `radius` column in a file of angles be refused?** It's ignored. With the start
+   `A,2,0,40,0,0` and `well,depth,inclination,azimuth,radius / A,0,0,,2 / A,900,0,,45`, A isn't
+   listed, though 45 m reaches the plan. The usual file refuses a radius that grows like that.
+3. **Should a second `--angles` be refused?** The first is dropped unread, even if there's no such
+   file. Take the starts `A,2,0,150,0,0 / B,2,0,900,0,0`, with `A,0,0, / A,500,45,270` in one file
+   and B's angles in another. The first alone gives `MAY COLLIDE`. With both, A is only listed as
+   unsurveyed, 150 m away. A second `--within` wins too.
+4. **Should `pack` refuse to replace a file that isn't a packed one?** `pack starts.csv -o angles.csv`,
+   with `-o` typed for `--angles`, destroys the angles. `cat wells.csv | oldbores pack /dev/stdin -o
+   wells.csv` destroys the survey.
+5. **Should a search that's plainly of the wrong thing be questioned?** Swap `east` and `north` in
+   example/plan.csv, and the report is `0 of 3`, for a plan that's 8,000 km from the field. A survey
+   with only a header packs, and gives `0 of 0`. So does a whole survey with a last column of notes,
+   if its lines end in U+0085 or U+2028.
+
+### What I tried
+- The basin of bench/basin.py, with 40 plans. The first release's program, today's on the first
+  release's 80 MB file, and today's on rows by well and on rows by depth printed the same reports.
+- 84,000 map distances against exact integers, for plans that circle, spiral, scribble and double
+  back on a line. All agreed, as did their order.
+- 12,000 forged files of both versions with a correct checksum, and 6,000 files of angles at the
+  edges of each range. None caused a panic, and each path that was accepted met itself as a plan.
+- 1,486 overwritten bytes and blocks in a packed file of 39 MB. All were refused.
+- Control characters and other scripts in names, stray quotes, signals during a read, a pipe that
+  doesn't block, closed and full outputs, and other spellings of an input's path as the output.
+- Plans of 20,000 stations, against the basin, 200 parallel wells as dense, and 500,000 unsurveyed
+  wells. Most searches took about a second or less. Two extreme ones were slow, and I haven't counted
+  them as bugs:
+  - 500,000 unsurveyed wells at the placeholder `0,0` took **76 s** for a plan from
+    `512032,6204000,0` in steps of 0.3 m (0.18 east, 0.24 down), and 0.07 s with the plan 1 m farther
+    east. About one start in 100 is like that. With 100,000 wells and steps of 1 m, it took 4 s.
+  - Listing all of 100,000 upright wells, spread over 600 km, for an upright plan took 28 s.
