@@ -931,3 +931,12 @@ test "README.md's example in feet" with scenarios {
     }
   })
 }
+
+const zero_byte = "there's a zero byte, so the file is damaged or isn't UTF-8"
+
+// The zeros cover the row where Harper 1 meets the plan, and join two notes into one.
+test "zero bytes don't swallow the rows under them" with scenarios {
+  surveys = "well,radius,depth,east,north,elevation,note\n"
+    + "Harper 1,2,0,100,0,0,ca{"\u{0}".repeat(29)}pen\nHarper 1,2,1000,100,0,-960,open\n"
+  check_refusal(surveys, "line 2: {zero_byte}")
+}
