@@ -940,3 +940,54 @@ test "zero bytes don't swallow the rows under them" with scenarios {
     + "Harper 1,2,0,100,0,0,ca{"\u{0}".repeat(29)}pen\nHarper 1,2,1000,100,0,-960,open\n"
   check_refusal(surveys, "line 2: {zero_byte}")
 }
+
+table Input   | file: Str         | command: Str {
+  surveys     | "wells.csv"       | pack_angles
+  angles      | "angles.csv"      | pack_angles
+  plan        | "plan.csv"        | "near field plan.csv --within 30"
+  plan_angles | "plan-angles.csv" | "near field start.csv --angles plan-angles.csv --within 30"
+}
+
+// Each input is sound, and has this note on every row. There are enough rows for the fast path.
+fn with_noted_inputs(note: Str, scene: fn()) {
+  positions = List.filled_by(9, n => "A,2,{10 * n},0,0,{-10 * n},{note}\n").join("")
+  angles = List.filled_by(9, n => "B,{10 * n},0,0,{note}\n").join("")
+  (usual, angled) = (header.replace("\n", ",note\n"), angles_header.replace("\n", ",note\n"))
+  with_tool(() => {
+    write_file("wells.csv", usual + positions + "\nB,2,0,9,0,0,{note}\n")
+    write_file("plan.csv", usual + positions)
+    write_file("start.csv", header + "B,1,0,0,0,0\n")
+    for name in ["angles.csv", "plan-angles.csv"] { write_file(name, angled + angles) }
+    expect run_command(pack_angles).exit_code == 0
+    scene()
+  })
+}
+
+type ZeroCount = Int where 1 <= it <= 60
+
+test "zeros anywhere in any input are refused, at the line where they start" (
+  input: Input,
+  is_quoted: Bool,
+  place: u16,
+  count: ZeroCount,
+) with scenarios {
+  with_noted_inputs(if is_quoted { "\"gyro, of 1974\"" } else { "gyro survey of 1974" }, () => {
+    expect run_command(input.command).exit_code == 0
+    var text = scenarios.read_file_bytes(input.file) else panic("each input is written")
+    start = Int(place) % (text.size + 1)
+    text.grow_to(start + count, 0)
+    text[start..start + count].fill(0)
+    write_file(input.file, text)
+    line = text[..start].count(byte => byte == '\n') + 1
+    expect run_command(input.command) == refused("{input.file}: line {line}: {zero_byte}")
+  })
+}
+
+test "so are zeros in a large file, wherever a block starts" with scenarios {
+  text = large_csv()
+  start = each(1, 2) * block_size + each(-1, 0)
+  count = each(1, 4096, 2 * block_size)
+  line = text[..start].count("\n") + 1
+  damaged = text[..start] + "\u{0}".repeat(count) + text[start + count..]
+  check_refusal(damaged, "line {line}: {zero_byte}")
+}
