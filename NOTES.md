@@ -15,7 +15,9 @@
    angles is held to rule 9.
 4. Each well appears once, at its closest approach, with the depth along both paths.
 5. A well with no survey is never passed as clear. It's always listed, apart from the others.
-6. A damaged file or a row that can't be understood stops the run. It never makes a shorter report.
+6. A damaged packed file, a CSV file with a zero byte anywhere, or a row that can't be understood
+   stops the run. It never makes a shorter report. Other damage to a CSV file gets through if it
+   leaves valid rows.
 7. A saved file keeps its meaning, even if its survey would now be refused. A change to the format
    gets a new version number.
 8. Every row of an accepted survey or plan is read as a row. None is swallowed by another's cell.

@@ -77,6 +77,7 @@ depth, and give `east` and `north` if they're known.
 
 These slips could hide a well, so they're refused like any bad row, with the line that's at fault:
 
+- **A zero byte,** in any column or in the header. A crash can leave a block of them over some rows.
 - **A line break (CR or LF) inside a quoted cell,** in any column or in the header. Two ditto marks
   (`"`) would otherwise turn the rows between them into one note. A quoted cell that's on one line
   may have commas and doubled quotes.
@@ -90,8 +91,9 @@ These slips could hide a well, so they're refused like any bad row, with the lin
   104.000 m and not 104.001 m.
 
 Smaller slips still get through, and so do other spellings: `Ames 1 1` and `Ames 11` are two wells.
-A last line needs no ending, so a CSV file that's cut short may go unnoticed. Check the counts that
-`pack` prints against your records.
+**Other damage gets through if it leaves valid rows,** such as a changed digit, a lost line or a file
+that's cut short. Check the counts that `pack` prints against your records, though damage needn't
+change them.
 
 ## Surveys as angles
 `--angles FILE` gives paths as depth, inclination and azimuth: the old wells' for `pack`, and the
@@ -116,7 +118,8 @@ Old Mill       104.043
 **Azimuths from true or magnetic north need correcting to the map's north first. A mistyped angle
 gets through,** if it breaks no rule below, and it moves all of the path from there down.
 
-The file is CSV, under the rules above for cells and names, and a well's rows needn't be together.
+The file is CSV, under the rules above for zero bytes, cells and names, and a well's rows needn't be
+together.
 
 | Column | What it holds |
 |-|-|
@@ -219,8 +222,8 @@ through the tree, except that running out of stack isn't ruled out.
   path packs as its positions do, and that every well of both files is packed are only tested too.
 - **Reading CSV, joining up a well's rows and saving the file** are tested against plain versions,
   with the input cut into blocks of several sizes. So are a crash while packing, pipes
-  (test/streams.py) and a field of 90,000 wells (test/large.py). The three slips above are also
-  tested on generated notes, names and steps.
+  (test/streams.py) and a field of 90,000 wells (test/large.py). The slips above are also
+  tested on generated zeros, notes, names and steps.
 - The report's text, with its `MAY COLLIDE` marks, is tested against a plain version. So are the
   unsurveyed wells' locations, order and map distances, including distances that are within the
   floats' error of being rounded up. That `near` searches with the plan and the limit that it was

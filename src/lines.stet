@@ -33,6 +33,9 @@ pub inline fn Splitter.split(
 ) {
   from line
 
+  // A crash can leave zeros over some rows, which would otherwise pass for part of one cell.
+  if line.has(0) { fail Problem.zero_byte }
+
   if @is_past_first_line and split_at_commas(line, edit cells) {
     if not are_blank(cells) { add(cells) }
     return

@@ -38,6 +38,7 @@ fn Reader.new(allows_jumps: Bool) -> Reader {
 }
 
 fn Reader.add_line(edit self, line: [u8]) {
+  if line.has(0) { fail Problem.zero_byte }
   match @rows.add_line(line) {
     :need_input => if @rows.end() is :invalid(_) { fail Problem.line_break_in_quotes }
     :invalid(kind) => fail Problem.not_csv(kind)

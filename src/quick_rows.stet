@@ -173,7 +173,7 @@ fn QuickRows.learn(edit self, bytes: [u8], slot: Int) -> Bool {
 fn QuickRows.shape_of(self, bytes: [u8]) -> Shape? {
   end = try bytes.find('\n')
   tail = bytes[..end].strip_suffix("\r") else bytes[..end]
-  if not tail.is_ascii() or tail.has('"') or tail.has('\r') { return none }
+  if not tail.is_ascii() or tail.has('"') or tail.has('\r') or tail.has(0) { return none }
 
   // The line feed is never a digit, so it fills the unused places with zeros.
   var shape = Shape {

@@ -9,6 +9,7 @@ pub type Column = well | radius | depth | east | north | elevation | inclination
 
 pub type Problem =
   | not_csv(csv.ErrorKind)
+  | zero_byte
   | line_break_in_quotes
   | no_header
   | missing_column(Column)
@@ -37,6 +38,7 @@ pub BadRow is Shown {
   fn text(self) -> Text {
     reason: Text = match @problem {
       :not_csv(kind) => "{kind.message()}"
+      :zero_byte => "there's a zero byte, so the file is damaged or isn't UTF-8"
       :line_break_in_quotes =>
         "a quote isn't closed on its line, and a cell can't have a line break"
       :no_header => "there's no header"

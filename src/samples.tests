@@ -85,6 +85,7 @@ const odd_cells: [Str] = [
   "-7",
   "n/a",
   "é",
+  "a\u{0}b",
   "\"",
   "a\"b",
   "\"1\"",
