@@ -991,3 +991,44 @@ test "so are zeros in a large file, wherever a block starts" with scenarios {
   damaged = text[..start] + "\u{0}".repeat(count) + text[start + count..]
   check_refusal(damaged, "line {line}: {zero_byte}")
 }
+
+fn ignored(heading: Str, advice: Str) -> Text {
+  "line 1: the column \"{heading}\" would be ignored: {advice}"
+}
+
+const survey_unit_advice = "give this file's lengths in metres, and remove or rename the column"
+
+const angles_unit_advice = "give each depth's unit, m or ft, in one column called just unit, "
+  + "and remove or rename any other"
+
+const radius_advice = "give each well's largest radius in the other file, in metres, "
+  + "and remove or rename the column"
+
+test "a survey in feet isn't read as metres" with scenarios {
+  surveys = """
+    well,radius,depth,east,north,elevation,Unit
+    Ames 7,6,0,100,0,0,ft
+    Ames 7,,500,100,0,-500,ft
+
+    """
+
+  check_refusal(surveys, ignored("Unit", survey_unit_advice))
+}
+
+test "nor are angles in feet, and a radius among them isn't dropped" with scenarios {
+  (east, angles, message) = each(
+    (
+      -200,
+      "units\nAmes 7,0,0,,ft\nAmes 7,1500,0,,ft\nAmes 7,2500,90,90,ft\nAmes 7,3000,90,90,ft\n",
+      ignored("units", angles_unit_advice),
+    ),
+    (40, "radius\nAmes 7,0,0,,2\nAmes 7,900,0,,45\n", ignored("radius", radius_advice)),
+  )
+
+  with_tool(() => {
+    write_file("wells.csv", header + "Ames 7,2,0,{east},0,0\n")
+    write_file("angles.csv", "well,depth,inclination,azimuth," + angles)
+    expect run_command(pack_angles) == refused("angles.csv: {message}")
+    expect read_file("field") is none
+  })
+}
