@@ -1032,3 +1032,57 @@ test "nor are angles in feet, and a radius among them isn't dropped" with scenar
     expect read_file("field") is none
   })
 }
+
+// A heading is made of these words, with something between them that isn't a letter from A to Z.
+table Word  | text: Str   | is_unit: Bool {
+  unit      | "unit"      | true
+  units     | "Units"     | true
+  uom       | "UOM"       | true
+  radius    | "raDius"    | false
+  community | "Community" | false
+  united    | "united"    | false
+  joined    | "depthUnit" | false
+  radii     | "radiuses"  | false
+}
+
+table Gap  | text: Str {
+  space    | " "
+  no_break | "\u{a0}"
+  score    | "_"
+  bracket  | "["
+  digit    | "2"
+  accent   | "é"
+  comma    | ","
+}
+
+type Parts = List<(Word, Gap)> where 1 <= it.size <= 3
+
+// Returns why a heading is refused, if it is. The program reads a column that's called just radius
+// in the usual file, or just unit among angles, so neither is ignored.
+fn objection(heading: Str, words: [Word], has_angles: Bool) -> Text? {
+  if has_angles and heading == "unit" { return none }
+  if not has_angles and heading == "raDius" {
+    return "line 1: the header has two columns called radius"
+  }
+
+  if has_angles and words.has(:radius) { return ignored(heading, radius_advice) }
+  if not words.any(word => word.is_unit) { return none }
+  ignored(heading, if has_angles { angles_unit_advice } else { survey_unit_advice })
+}
+
+// The cells say m, so only the heading can be at fault.
+test "an extra column is refused just if its heading has a word that matters, in any input" (
+  input: Input,
+  parts: Parts,
+  lead: Gap?,
+) with scenarios {
+  heading = (lead?.text else "") + parts.map(((word, gap)) => "{word.text}{gap.text}").join("")
+  reason = objection(heading.trim(), parts.map(part => part.0), input is :angles | :plan_angles)
+  with_noted_inputs("m", () => {
+    accepted = run_command(input.command)
+    text = read_file(input.file) else panic("each input is written")
+    write_file(input.file, text.replace("note", "\"{heading}\""))
+    expect run_command(input.command)
+      == if reason is some(message) { refused("{input.file}: {message}") } else { accepted }
+  })
+}
