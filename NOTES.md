@@ -64,7 +64,8 @@
   station.
 - A name loses any Unicode white space at its ends, and is otherwise shown as it's spelled. A well's
   rows needn't be together.
-- Columns may be in any order and either case. Other columns and empty rows are ignored.
+- Columns may be in any order and either case. Empty rows are ignored, and so are other columns,
+  unless README.md refuses their headings. A missing or repeated column is reported before those.
 - A row with no depth has to be its well's only row, and has both `east` and `north` or neither.
 - `pack` replaces its output whole or not at all, and refuses to write over either input. If
   it's killed, a hidden file may stay beside the output until the next `pack` to that name.

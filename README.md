@@ -78,6 +78,11 @@ depth, and give `east` and `north` if they're known.
 These slips could hide a well, so they're refused like any bad row, with the line that's at fault:
 
 - **A zero byte,** in any column or in the header. A crash can leave a block of them over some rows.
+- **A column that would be ignored, but whose heading has the word `unit`, `units` or `uom`,**
+  whatever its cells hold. Feet would otherwise be read as metres. Give the lengths in metres, and
+  remove or rename the column. A heading's words are its runs of the letters A to Z, in either case,
+  so `depth_unit` is refused and `Community` isn't. **Other headings get through,** such as `feet`
+  or `DepthUnit`, and their columns are ignored.
 - **A line break (CR or LF) inside a quoted cell,** in any column or in the header. Two ditto marks
   (`"`) would otherwise turn the rows between them into one note. A quoted cell that's on one line
   may have commas and doubled quotes.
@@ -118,8 +123,9 @@ Old Mill       104.043
 **Azimuths from true or magnetic north need correcting to the map's north first. A mistyped angle
 gets through,** if it breaks no rule below, and it moves all of the path from there down.
 
-The file is CSV, under the rules above for zero bytes, cells and names, and a well's rows needn't be
-together.
+The file is CSV, under the rules above for zero bytes, headings, cells and names, and a well's rows
+needn't be together. Units go in the column that's called just `unit`. **A heading with the word
+`radius` is refused here too,** since a well has one radius, which goes in the usual file.
 
 | Column | What it holds |
 |-|-|
@@ -223,7 +229,7 @@ through the tree, except that running out of stack isn't ruled out.
 - **Reading CSV, joining up a well's rows and saving the file** are tested against plain versions,
   with the input cut into blocks of several sizes. So are a crash while packing, pipes
   (test/streams.py) and a field of 90,000 wells (test/large.py). The slips above are also
-  tested on generated zeros, notes, names and steps.
+  tested on generated zeros, headings, notes, names and steps.
 - The report's text, with its `MAY COLLIDE` marks, is tested against a plain version. So are the
   unsurveyed wells' locations, order and map distances, including distances that are within the
   floats' error of being rounded up. That `near` searches with the plan and the limit that it was

@@ -5,7 +5,7 @@ import unicode
 import ./courses { Reading }
 import ./geometry { Length }
 import ./metres
-import ./rows { Column, Problem, find_column, needed_column }
+import ./rows { Column, Problem, find_column, has_word, names_a_unit, needed_column }
 
 // The position in a row of each column.
 pub type Header {
@@ -18,7 +18,7 @@ pub type Header {
 }
 
 pub fn Header.read(cells: [Str]) -> Header {
-  Header {
+  header = Header {
     well: needed_column(cells, :well),
     depth: needed_column(cells, :depth),
     inclination: needed_column(cells, :inclination),
@@ -26,6 +26,14 @@ pub fn Header.read(cells: [Str]) -> Header {
     unit: find_column(cells, :unit),
     width: cells.size,
   }
+
+  for position, cell in cells {
+    if position == header.unit { continue }
+    if has_word(cell, "radius") { fail Problem.radius_in_angles(cell.trim()) }
+    if names_a_unit(cell) { fail Problem.other_unit_in_angles(cell.trim()) }
+  }
+
+  header
 }
 
 pub data Row { well: Str, reading: Reading }

@@ -27,6 +27,8 @@ test "a bad header is refused" {
   expect reading_of("well,depth,inclination", "") fails :missing_column(:azimuth)
   expect reading_of("well,depth,azimuth", "") fails :missing_column(:inclination)
   expect reading_of(with_unit + ",Unit", "") fails :repeated_column(:unit)
+  expect reading_of(with_unit + ",depth_unit", "") fails :other_unit_in_angles(_)
+  expect reading_of("Radius (m)," + with_unit, "") fails :radius_in_angles(_)
 }
 
 test "a bad row is refused" {

@@ -89,6 +89,14 @@ fn Header.read(cells: [Text]) -> Header {
     positions.push(names.find(column.name) else fail Problem.missing_column(column))
   }
 
+  for position, name in names {
+    if positions.has(position) { continue }
+    spaced = Text.from_chars(name.char_list().map(c => if c is 'a'..='z' { c } else { ' ' }))
+    if spaced.words().any(word => word == "unit" or word == "units" or word == "uom") {
+      fail Problem.unit_in_survey(cells[position].trim())
+    }
+  }
+
   Header { positions, width: cells.size }
 }
 

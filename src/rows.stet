@@ -14,6 +14,9 @@ pub type Problem =
   | no_header
   | missing_column(Column)
   | repeated_column(Column)
+  | unit_in_survey(heading: Text)
+  | other_unit_in_angles(heading: Text)
+  | radius_in_angles(heading: Text)
   | empty(Column)
   | not_a_number(Column)
   | negative(Column)
@@ -44,6 +47,18 @@ pub BadRow is Shown {
       :no_header => "there's no header"
       :missing_column(column) => "the header has no column called {column.name}"
       :repeated_column(column) => "the header has two columns called {column.name}"
+      :unit_in_survey(heading) =>
+        ignored(heading, "give this file's lengths in metres, and remove or rename the column")
+      :other_unit_in_angles(heading) => ignored(
+        heading,
+        "give each depth's unit, m or ft, in one column called just unit, and remove or rename any "
+          + "other",
+      )
+      :radius_in_angles(heading) => ignored(
+        heading,
+        "give each well's largest radius in the other file, in metres, and remove or rename the "
+          + "column",
+      )
       :empty(column) => "{column.name} is empty"
       :not_a_number(column) => "{column.name} isn't a number from -1000000000 to 1000000000"
       :negative(column) => "{column.name} is negative"
@@ -70,6 +85,19 @@ pub BadRow is Shown {
   }
 }
 
+fn ignored(heading: Str, advice: Str) -> Text {
+  "the column \"{heading}\" would be ignored: {advice}"
+}
+
+// A heading's words are its runs of the letters A to Z, in either case.
+pub fn has_word(heading: Str, word: Str) -> Bool {
+  heading.bytes.split_where(byte => not byte.is_letter()).any(run => run.equals_no_case_ascii(word))
+}
+
+pub fn names_a_unit(heading: Str) -> Bool {
+  ["unit", "units", "uom"].any(word => has_word(heading, word))
+}
+
 // Returns the position of a column among a header's cells, if it's there.
 pub fn find_column(cells: [Str], column: Column) -> Size? {
   names = cells.map(cell => cell.trim().lower_ascii())
@@ -90,6 +118,10 @@ pub type Header { positions: List<Size>, pub readonly width: Size }
 pub fn Header.read(cells: [Str]) -> Header {
   var positions = List<Size>()
   for column in survey_columns { positions.push(needed_column(cells, column)) }
+  for cell in cells {
+    if names_a_unit(cell) { fail Problem.unit_in_survey(cell.trim()) }
+  }
+
   Header { positions, width: cells.size }
 }
 

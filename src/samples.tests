@@ -118,7 +118,8 @@ pub fn untidy_csv(edit rng: random.Rng) -> List<u8> {
     "\"Ames, 1\"",
     "A well whose name is longer than one vector of sixty-four bytes has room for",
   ]
-  titles = ["well", "radius", "depth", "east", "north", "elevation", "note"]
+  extra = if rng.below(20) > 0 { "note" } else { one_of(edit rng, ["Community", "depth_UOM"]) }
+  titles = ["well", "radius", "depth", "east", "north", "elevation", extra[..]]
 
   var text = List<u8>(), depths = [0; 6], well = 0
   text.extend(order.map(column => "{titles[column]}").join(",") + ending)
