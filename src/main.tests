@@ -1086,3 +1086,16 @@ test "an extra column is refused just if its heading has a word that matters, in
       == if reason is some(message) { refused("{input.file}: {message}") } else { accepted }
   })
 }
+
+test "pack warns of a well whose top isn't surveyed, and the report stays the same" with scenarios {
+  with_tool(() => {
+    write_file("wells.csv", header + "Harper 1,2,400,0,0,-400\nHarper 1,,900,0,0,-900\n")
+    expect run_command("pack wells.csv -o field") == CommandResult {
+      stdout: "Packed 1 surveyed and 0 unsurveyed wells into 83 bytes.\n",
+      stderr: "oldbores: Harper 1 has no survey above depth 400.000\n",
+    }
+
+    expect first_line(run_command("near field plan.csv --within 30"))
+      == "0 Surveyed wells with a clearance of 30.000 m or less: 0 of 1"
+  })
+}
