@@ -29,6 +29,26 @@ def report(rows):
     return run("near", "other", "plan.csv", "--within", "1e9")
 
 
+def shell(line):
+    subprocess.run(["bash", "-o", "pipefail", "-c", line], check=True)
+
+
+def check_outputs(surveys, packed_file):
+    """However the output is named, and whatever else leads to it, it gets the file and no more."""
+    for name, streams in [
+        ("/dev/stdout", ""),
+        ("/dev/stdout", "2>&1"),
+        ("/dev/fd/1", ""),
+        ("/dev/stderr", "2>&1"),
+        ("/dev/stderr", "2>&1 >/dev/null"),
+        ("/dev/fd/3", "3>&1"),
+    ]:
+        for sink in ["> sent", "| cat > sent"]:
+            line = f'{{ "$PROGRAM" pack {surveys} -o {name} {streams}; }} 2> warned {sink}'
+            shell(line)
+            assert read("sent") == read(packed_file), line
+
+
 by_well = [(n, z) for n in range(1500) for z in range(0, 30 * (n % 300 + 1), 30)]
 save("wells.csv", by_well)
 save("plan.csv", by_well[1000:1030])
@@ -38,20 +58,7 @@ assert packed.startswith(b"Packed 1495 surveyed and 5 unsurveyed wells"), packed
 assert run("pack", "wells.csv", "-o", "/dev/null") == packed
 assert run("pack", "wells.csv", "-o", "one core", cores=1) == packed
 assert read("one core") == read("field")
-
-# However the output is named, and whatever else leads to it, it gets the packed file and no more.
-for name, streams in [
-    ("/dev/stdout", ""),
-    ("/dev/stdout", "2>&1"),
-    ("/dev/fd/1", ""),
-    ("/dev/stderr", "2>&1"),
-    ("/dev/stderr", "2>&1 >/dev/null"),
-    ("/dev/fd/3", "3>&1"),
-]:
-    for sink in ["> sent", "| cat > sent"]:
-        line = f'{{ "$PROGRAM" pack wells.csv -o {name} {streams}; }} {sink}'
-        subprocess.run(["bash", "-o", "pipefail", "-c", line], check=True)
-        assert read("sent") == read("field"), line
+check_outputs("wells.csv", "field")
 
 expected = run("near", "field", "plan.csv", "--within", "1e9")
 assert b"1495 of 1495" in expected
@@ -74,3 +81,16 @@ assert bent.startswith(b"Packed 1495 surveyed and 5 unsurveyed wells"), bent
 assert run("pack", "starts.csv", "-o", "/dev/stdout", "--angles", "angles.csv") == read("bent")
 run("pack", "starts.csv", "-o", "piped", "--angles", "/dev/stdin", input=read("angles.csv"), cores=1)
 assert read("piped") == read("bent")
+
+# Each of these wells gets a warning, which never becomes part of the packed file.
+save("deep.csv", [(n, z) for n in range(20_000) for z in [n + 1, n + 31]])
+warnings = sorted(f"oldbores: W{n} has no survey above depth {n + 1}.000\n" for n in range(20_000))
+for name in ["deep", "/dev/null", "/dev/stdout"]:
+    shell(f'"$PROGRAM" pack deep.csv -o {name} > sent 2> warned')
+    assert read("warned").decode() == "".join(warnings), name
+assert read("sent") == read("deep")
+check_outputs("deep.csv", "deep")
+
+# Nor does a warning that can't be written change the exit code.
+for streams in ["2> /dev/full", "2>&-", "2>&1 > /dev/null | true"]:
+    shell(f'"$PROGRAM" pack deep.csv -o deep {streams}')
