@@ -58,8 +58,7 @@
   then by name, with unknown locations last.
 - `--within` has no default. Damage anywhere in a packed file stops a search, even one that wouldn't
   have read that part.
-- Nothing is assumed above a path's first station or below its last. A real bore curves between
-  stations that are given by position, and its radius has to cover that.
+- A real bore curves between stations that are given by position, and its radius has to cover that.
 - A well with just one station and no angles below it counts as unsurveyed, and is located at that
   station.
 - A name loses any Unicode white space at its ends, and is otherwise shown as it's spelled. A well's
@@ -69,6 +68,9 @@
 - A row with no depth has to be its well's only row, and has both `east` and `north` or neither.
 - `pack` replaces its output whole or not at all, and refuses to write over either input. If
   it's killed, a hidden file may stay beside the output until the next `pack` to that name.
-- `pack` prints no summary if the packed file itself goes to standard output.
+- `pack` prints no summary if the packed file itself goes to standard output, and no warnings if it
+  goes to standard error, as with `-o /dev/stdout 2>&1`.
+- The warnings follow the summary, and go by their depths as rounded to the millimetre. Names are in
+  the order of their bytes, with control characters escaped. A plan gets no warning.
 - A packed file, a survey, a plan or a file of angles that changes in place while it's read stops
   the run. A change is seen by the file's size and its time, so one that keeps both isn't.

@@ -100,6 +100,22 @@ Smaller slips still get through, and so do other spellings: `Ames 1 1` and `Ames
 that's cut short. Check the counts that `pack` prints against your records, though damage needn't
 change them.
 
+## Partly surveyed wells
+**Nothing is checked above a well's first station or below its last,** so a plan can run down the
+unsurveyed part of a hole and not list it. Once `pack` has succeeded, it warns on standard error of
+each surveyed well whose first station or start is deeper than 0, in order of name and in metres:
+
+```text
+oldbores: Harper 1 has no survey above depth 400.000
+```
+
+Add the wellhead as that well's first row, at depth 0, with a radius that covers where the hole may
+have gone between, and pack again. For a well that has angles, make the wellhead its start, and give
+the angles from there. A sidetrack gets the warning too, and needs nothing more if the well that it
+leaves is in the file, surveyed down to that depth.
+
+The report doesn't repeat the warning, and nothing warns of a survey that stops short of the bottom.
+
 ## Surveys as angles
 `--angles FILE` gives paths as depth, inclination and azimuth: the old wells' for `pack`, and the
 plan's for `near`.
@@ -119,6 +135,8 @@ Unsurveyed wells, which could not be checked: 1
 well      map distance
 Old Mill       104.043
 ```
+
+Here `pack` warns that the sidetrack, Baker 2 ST, has no survey above depth 457.200.
 
 **Azimuths from true or magnetic north need correcting to the map's north first. A mistyped angle
 gets through,** if it breaks no rule below, and it moves all of the path from there down.
@@ -230,6 +248,7 @@ through the tree, except that running out of stack isn't ruled out.
   with the input cut into blocks of several sizes. So are a crash while packing, pipes
   (test/streams.py) and a field of 90,000 wells (test/large.py). The slips above are also
   tested on generated zeros, headings, notes, names and steps.
+- `pack`'s warnings are tested on generated fields, given by positions and by angles.
 - The report's text, with its `MAY COLLIDE` marks, is tested against a plain version. So are the
   unsurveyed wells' locations, order and map distances, including distances that are within the
   floats' error of being rounded up. That `near` searches with the plan and the limit that it was

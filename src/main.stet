@@ -10,8 +10,9 @@ import ./blocks
 import ./bores { Bore }
 import ./fields { Damaged }
 import ./geometry { Length }
+import ./metres
 import ./packed
-import ./packer { Packer, Summary }
+import ./packer { Packer, PartlySurveyed, Summary }
 import ./plan { Plan }
 import ./query
 import ./rows { BadRow }
@@ -181,17 +182,30 @@ fn pack(input: cli.File, angles_file: cli.File?, output: cli.File) {
   }
 
   is_printed = io.is_same_file(output.path(), "/dev/stdout")
+  is_on_stderr = io.is_same_file(output.path(), "/dev/stderr")
   summary = pack_file(io.open(input.path()), angles_file, output.path()) catch BadRow(row) {
     fail BadFile { name: input.text(), reason: "{row}" }
   }
 
-  // The summary would become part of the packed file.
-  if is_printed { return }
+  // Neither the summary nor a warning may become part of the packed file.
+  if not is_printed {
+    io.write_stdout(
+      "Packed {summary.surveyed_count} surveyed and {summary.unsurveyed_count} unsurveyed wells "
+        + "into {summary.size} bytes.\n"
+    )
+  }
 
-  io.write_stdout(
-    "Packed {summary.surveyed_count} surveyed and {summary.unsurveyed_count} unsurveyed wells "
-      + "into {summary.size} bytes.\n"
-  )
+  if not is_on_stderr { warn_of(summary.partly_surveyed) }
+}
+
+// Every well in a basin may need a line, so they're written all at once.
+fn warn_of(wells: [PartlySurveyed]) {
+  lines = wells.map(well => {
+    name = system.unquoted_line(well.name)
+    "oldbores: {name} has no survey above depth {metres.format(well.top)}"
+  })
+
+  if not lines.is_empty() { io.print_error(lines.join("\n")) }
 }
 
 fn read_plan(file: cli.File, angles_file: cli.File?) -> Bore {

@@ -551,8 +551,11 @@ fn with_mixed_field(scene: fn()) {
   with_tool(() => {
     write_file("wells.csv", mixed_wells)
     write_file("angles.csv", mixed_angles)
-    expect run_command(pack_angles)
-      == CommandResult { stdout: "Packed 4 surveyed and 2 unsurveyed wells into 247 bytes.\n" }
+    expect run_command(pack_angles) == CommandResult {
+      stdout: "Packed 4 surveyed and 2 unsurveyed wells into 247 bytes.\n",
+      stderr: warning("Ames 7 ST", "500.000"),
+    }
+
     scene()
   })
 }
@@ -697,7 +700,8 @@ const example_files = embed "../example/"
 test "README.md's example with angles" with scenarios {
   with_tool(() => {
     for (name, contents) in example_files { write_file(name, contents) }
-    expect run_command("pack starts.csv -o bent.bores --angles angles.csv").exit_code == 0
+    packing = run_command("pack starts.csv -o bent.bores --angles angles.csv")
+    expect packing.exit_code == 0 and packing.stderr == warning("Baker 2 ST", "457.200")
     printed = run_command("near bent.bores plan-start.csv --angles plan-angles.csv --within 30")
     expect printed == CommandResult {
       stdout: """

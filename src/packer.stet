@@ -5,6 +5,7 @@ import ./angles { AngledWell }
 import ./batches { Batch, Piece, Scanner }
 import ./bores { Station }
 import ./builder { Builder, Runs }
+import ./geometry { Length }
 import ./rows { Header }
 import ./run_writer { RunWriter }
 import ./runs { max_segments }
@@ -110,20 +111,31 @@ pub fn Packer.add_courses(edit self, take courses: PackedCourses) {
   for (name, track) in take courses.tracks { @reader.replace_start(name, track) }
 }
 
-pub data Summary { surveyed_count: Size, unsurveyed_count: Size, size: Size }
+// A surveyed well that has no survey above this depth.
+pub data PartlySurveyed { name: Text, top: Length }
+
+pub data Summary {
+  surveyed_count: Size,
+  unsurveyed_count: Size,
+  size: Size,
+  partly_surveyed: List<PartlySurveyed>,  // in order of name
+}
 
 // Returns the part of the file that hasn't been saved.
 pub fn Packer.finish(take self) -> (List<u8>, Summary) {
   Packer { reader, file: started, writer: scratch } = take self
   var file = started, writer = scratch, rest = Runs(), surveyed_count = 0
-  unsurveyed = reader.finish((name, radius, stations) => {
+  var partly_surveyed = List<PartlySurveyed>()
+  unsurveyed = reader.finish((name, top, radius, stations) => {
     rest.add(edit writer, name, radius, stations)
     surveyed_count += 1
+    if top > 0 { partly_surveyed.push(PartlySurveyed { name, top }) }
   })
 
+  partly_surveyed.sort_by(well => well.name[..])
   unsurveyed_count = unsurveyed.size
   file.add(rest)
   file.finish(surveyed_count, unsurveyed)
-  summary = Summary { surveyed_count, unsurveyed_count, size: file.size() }
+  summary = Summary { surveyed_count, unsurveyed_count, size: file.size(), partly_surveyed }
   (file.into_unsaved(), summary)
 }

@@ -27,6 +27,9 @@ fn pack_and_unpack(text: [u8], lines_per_block: Size) -> Wells {
     surveyed_count: wells.surveyed.size,
     unsurveyed_count: wells.unsurveyed.size,
     size: file.size,
+    partly_surveyed: wells.surveyed
+      .map(well => PartlySurveyed { name: well.name, top: well.bore.stations[0].depth })
+      .filter(well => well.top > 0),
   }
 
   wells

@@ -17,8 +17,8 @@ pub fn Track.go_on_from(edit self, last: Station) { (@stations, @has_more) = ([l
 // that most wells need no list.
 type Draft = depthless(Location?) | started(Track) | resting(radius: Length, last: Station)
 
-// The name is as its first row spells it.
-type Entry { name: Text, draft: Draft }
+// The name is as its first row spells it, and `top` is that row's depth, if it has one.
+type Entry { name: Text, top: Length = 0, draft: Draft }
 
 // The wells are kept by their names' keys, so names that are alike can't be two wells.
 pub unique type Reader { scanner: Scanner, line_count: Size = 0, entries: Map<Text, Entry> }
@@ -72,6 +72,7 @@ inline fn add_piece(
   :started(track) = edit draft else fail Problem.depthless_row_is_not_alone
   if radius is some(repeated) and repeated != track.radius { fail Problem.radius_changed }
   stations = batch.stations[first..end]
+  if track.stations.is_empty() { entry.top = stations[0].depth }
   if track.stations.last() is some(above) and not stations[0].can_follow(above) {
     fail if stations[0].depth <= above.depth { Problem.not_deeper } else { Problem.too_far }
   }
@@ -111,17 +112,21 @@ pub fn Reader.replace_start(edit self, name: Str, take track: Track) {
   entry.draft = :started(track)
 }
 
-// Passes on the surveyed wells' latest stations and returns the others, each in the order of their
-// first rows. One station doesn't say where a well goes, so such a well counts as unsurveyed.
-pub fn Reader.finish(take self, add_surveyed: fn(Str, Length, [Station])) -> List<Unsurveyed> {
+// Passes on each surveyed well's name, first depth, radius and latest stations, and returns the
+// others, each in the order of their first rows. One station doesn't say where a well goes, so such
+// a well counts as unsurveyed.
+pub fn Reader.finish(
+  take self,
+  add_surveyed: fn(Str, Length, Length, [Station]),
+) -> List<Unsurveyed> {
   @fail_if_empty()
   var unsurveyed = List<Unsurveyed>()
   for _, entry in @entries {
-    Entry { name, draft } = entry
+    Entry { name, top, draft } = entry
     match draft {
       :started(track) if track.has_more or track.stations.size >= 2 =>
-        add_surveyed(name, track.radius, track.stations)
-      :resting(radius, last) => add_surveyed(name, radius, [last])
+        add_surveyed(name, top, track.radius, track.stations)
+      :resting(radius, last) => add_surveyed(name, top, radius, [last])
       :started(track) => {
         Point { east, north, .. } = track.stations[0].point
         unsurveyed.push(Unsurveyed { name, location: Location { east, north } })
@@ -140,7 +145,7 @@ pub fn Reader.add_text(edit self, text: [u8]) {
 
 pub fn Reader.wells(take self) -> Wells {
   var surveyed = List<Well>()
-  unsurveyed = @finish((name, radius, stations) => {
+  unsurveyed = @finish((name, _, radius, stations) => {
     surveyed.push(Well { name, bore: Bore { radius, stations: stations.list() } })
   })
 

@@ -93,4 +93,4 @@ check_outputs("deep.csv", "deep")
 
 # Nor does a warning that can't be written change the exit code.
 for streams in ["2> /dev/full", "2>&-", "2>&1 > /dev/null | true"]:
-    shell(f'"$PROGRAM" pack deep.csv -o deep {streams}')
+    shell(f'{{ "$PROGRAM" pack deep.csv -o deep {streams}; }} > sent')
