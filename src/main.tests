@@ -1174,3 +1174,14 @@ test "a name can't rub out its own warning" with scenarios {
     expect run_command("pack wells.csv -o field").stderr == warning(`\x1b[8mA`, "5.000")
   })
 }
+
+fn not_replaced(file: Str) -> CommandResult {
+  refused("{file}: it isn't a packed file, so pack won't replace it")
+}
+
+test "-o typed for --angles doesn't destroy the angles" with scenarios {
+  with_mixed_field(() => {
+    expect run_command("pack wells.csv -o angles.csv") == not_replaced("angles.csv")
+    expect read_file("angles.csv") == mixed_angles
+  })
+}
