@@ -1185,3 +1185,32 @@ test "-o typed for --angles doesn't destroy the angles" with scenarios {
     expect read_file("angles.csv") == mixed_angles
   })
 }
+
+table Opening | text: Str {
+  nothing     | ""
+  cut         | "OLDBOR"
+  lower       | "oldbore"
+  late        | " OLDBORE"
+  survey      | header
+  bare        | "OLDBORE"
+  first       | "OLDBORE\u{1}"
+  current     | "OLDBORE\u{2}"
+}
+
+test "whatever the output holds, it's replaced only if it's empty or a packed file" (
+  opening: Opening,
+  rest: List<u8>,
+) with scenarios {
+  contents = concat([opening.text, rest])
+  with_tool(() => {
+    accepted = run_command("pack wells.csv -o field")
+    write_file("out", contents)
+    printed = run_command("pack wells.csv -o out")
+    if contents.is_empty() or contents.starts_with("OLDBORE") {
+      expect printed == accepted
+      expect scenarios.read_file_bytes("out") == scenarios.read_file_bytes("field")
+    } else {
+      expect printed == not_replaced("out") and scenarios.read_file_bytes("out") == contents
+    }
+  })
+}
