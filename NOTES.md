@@ -31,6 +31,8 @@
     run stops.
 12. A report in feet has the same wells, in the same order and with the same `MAY COLLIDE` marks, as
     the report in metres for the same limit.
+13. `pack` never destroys a file that isn't a packed one. It takes a file for a packed one if it
+    begins with `OLDBORE`.
 
 ## Other rules
 - A number is rounded to the nearest millimetre as it's read, and can be at most 1,000,000,000 m
@@ -68,6 +70,9 @@
 - A row with no depth has to be its well's only row, and has both `east` and `north` or neither.
 - `pack` replaces its output whole or not at all, and refuses to write over either input. If
   it's killed, a hidden file may stay beside the output until the next `pack` to that name.
+- `pack` looks at its output before it reads the surveys, and again before it saves. A file that
+  another program saves there during that last step is still replaced. An output that can't be read
+  is refused, unless it's empty. Standard output or error is written to whatever it holds.
 - `pack` prints no summary if the packed file itself goes to standard output, and no warnings if it
   goes to standard error, as with `-o /dev/stdout 2>&1`.
 - The warnings follow the summary, and go by their depths as rounded to the millimetre. Names are in

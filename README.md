@@ -30,6 +30,9 @@ location to the plan as seen from above, and isn't a clearance, since the well m
 The exit code is 0 for any report, 1 for a file that's bad or can't be read or written, and 2 for a
 wrong command line.
 
+`pack` replaces a regular file, directly or through a link, only if it's empty or begins with
+`OLDBORE`, as a packed file does. Otherwise it exits with 1, and leaves the file untouched.
+
 ## A report in feet
 `near --feet` gives every length in the report in feet (0.3048 m), to two decimal places, and takes
 `--within` in feet too.
@@ -249,6 +252,8 @@ through the tree, except that running out of stack isn't ruled out.
   (test/streams.py) and a field of 90,000 wells (test/large.py). The slips above are also
   tested on generated zeros, headings, notes, names and steps.
 - `pack`'s warnings are tested on generated fields, given by positions and by angles.
+- **That `pack` replaces only an empty or a packed file** is tested on generated contents, and
+  through links and descriptors (test/outputs.py).
 - The report's text, with its `MAY COLLIDE` marks, is tested against a plain version. So are the
   unsurveyed wells' locations, order and map distances, including distances that are within the
   floats' error of being rounded up. That `near` searches with the plan and the limit that it was

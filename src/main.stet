@@ -149,17 +149,31 @@ fn read_field(
   )
 }
 
+// A regular file may only be replaced if it's empty or a packed one. Nothing else is opened, since
+// reading a pipe would take its bytes.
+fn fail_unless_replaceable(output: cli.File) {
+  stat = io.stat(output.path()) else return
+  if stat.kind is not :file or stat.size == 0 { return }
+  start = io.open(output.path()).read_exact(0, packed.magic.size)
+  if start is some(bytes) and bytes == packed.magic.bytes { return }
+  fail BadFile { name: output.text(), reason: "it isn't a packed file, so pack won't replace it" }
+}
+
 // Writes the file as the surveys are read. Returns none, having read nothing, if that can't be done
 // at this path, as for a device.
-fn pack_as_read(input: io.File, angles_file: cli.File?, output: Path) -> Summary? {
+fn pack_as_read(input: io.File, angles_file: cli.File?, output: cli.File) -> Summary? {
   var summary: Summary? = none, has_begun = false
-  file_changes.save_by_writer(output, (edit writer) => {
+  file_changes.save_by_writer(output.path(), (edit writer) => {
     has_begun = true
+    fail_unless_replaceable(output)
     Packing { packer: filled, output: lent } = read_field(input, angles_file, writer.take())
     writer = lent else panic("the writer is only lent")
     (rest, totals) = filled.finish()
     writer.add(rest)
     summary = totals
+
+    // Something else may have been saved there while the surveys were read.
+    fail_unless_replaceable(output)
   }) catch io.Error(error) {
     if has_begun { fail error }
   }
@@ -167,11 +181,14 @@ fn pack_as_read(input: io.File, angles_file: cli.File?, output: Path) -> Summary
   summary
 }
 
-fn pack_file(input: io.File, angles_file: cli.File?, output: Path) -> Summary {
+fn pack_file(input: io.File, angles_file: cli.File?, output: cli.File, is_stream: Bool) -> Summary {
   if pack_as_read(input, angles_file, output) is some(saved) { return saved }
   Packing { packer: filled, .. } = read_field(input, angles_file, none)
   (file, summary) = filled.finish()
-  io.save(output, file)
+
+  // Standard output or error is only added to, but the file behind another descriptor is replaced.
+  if not is_stream { fail_unless_replaceable(output) }
+  io.save(output.path(), file)
   summary
 }
 
@@ -183,7 +200,8 @@ fn pack(input: cli.File, angles_file: cli.File?, output: cli.File) {
 
   is_printed = io.is_same_file(output.path(), "/dev/stdout")
   is_on_stderr = io.is_same_file(output.path(), "/dev/stderr")
-  summary = pack_file(io.open(input.path()), angles_file, output.path()) catch BadRow(row) {
+  is_stream = is_printed or is_on_stderr
+  summary = pack_file(io.open(input.path()), angles_file, output, is_stream) catch BadRow(row) {
     fail BadFile { name: input.text(), reason: "{row}" }
   }
 

@@ -27,6 +27,9 @@ const plan_csv = """
   Plan,,260,0,0,-250
   """
 
+// This stands for a packed file that's already at the output.
+const older_file = "OLDBORE, but an older one"
+
 fn with_tool(scene: fn()) {
   files = [("wells.csv", wells_csv), ("plan.csv", plan_csv)]
   scenarios.run(main, autostart: false, files: files.map(x => (x.0, x.1.bytes)), scene)
@@ -69,7 +72,7 @@ test "pack writes nothing if the surveys are bad, missing or in the way" with sc
 
 test "whatever fails, the packed file is the old one or the new one" with scenarios {
   with_tool(() => {
-    write_file("field", "an older file")
+    write_file("field", older_file)
     check_all_or_nothing("pack wells.csv -o field")
   })
 }
@@ -113,10 +116,10 @@ test "a no-break space after a name doesn't cut the well in two" with scenarios 
 
 fn check_refusal(surveys: Str, message: Str) {
   with_tool(() => {
-    write_file("field", "an older file")
+    write_file("field", older_file)
     write_file("bad.csv", surveys)
     expect run_command("pack bad.csv -o field") == refused("bad.csv: {message}")
-    expect read_file("field") == "an older file"
+    expect read_file("field") == older_file
   })
 }
 
@@ -438,10 +441,10 @@ test "surveys that change while they're read aren't packed" with scenarios {
   before = header.trim().pad_end(4095) + "\n" + rows.join("")
   (after, left) = each((copy before[..2 * 4096], 1), (before.replace("W", "V"), count))
   with_tool(() => {
-    write_file("field", "older")
+    write_file("field", older_file)
     outcomes = outcomes_of_rewriting("in.csv", before, after, "pack in.csv -o field", printed => {
-      expect (read_file("field") == "older") == (printed.exit_code != 0)
-      write_file("field", "older")
+      expect (read_file("field") == older_file) == (printed.exit_code != 0)
+      write_file("field", older_file)
       first_line(printed).cut_text(" unsurveyed").0
     })
 
@@ -650,13 +653,13 @@ test "pack writes nothing if a row of angles is bad, and names its line" with sc
   )
 
   with_tool(() => {
-    write_file("field", "an older file")
+    write_file("field", older_file)
     write_file("wells.csv", header + "Harper 1,2,0,10,0,0\nAmes 7,3,0,-200,6,0\n" + more)
     write_file("angles.csv", angles_header + angles)
     printed = run_command(pack_angles)
     expect printed.exit_code == 1 and printed.stdout == ""
     expect printed.stderr.starts_with("oldbores: angles.csv: {message}")
-    expect read_file("field") == "an older file"
+    expect read_file("field") == older_file
   })
 }
 
@@ -674,7 +677,7 @@ test "nor if the angles are missing or in the way" with scenarios {
 
 test "whatever fails while angles are packed, the file is the old one or the new" with scenarios {
   with_mixed_field(() => {
-    write_file("field", "an older file")
+    write_file("field", older_file)
     check_all_or_nothing(pack_angles)
   })
 }

@@ -23,6 +23,9 @@ import ./runs
 import ./source { Region, Source }
 import ./tree { Tree, after_tree }
 
+// A packed file of any version begins with this.
+pub const magic = "OLDBORE"
+
 pub const signature = "OLDBORE\u{2}"
 const old_signature = "OLDBORE\u{1}"
 const checksum_size = 4
