@@ -1217,3 +1217,44 @@ test "whatever the output holds, it's replaced only if it's empty or a packed fi
     }
   })
 }
+
+// Three of its lengths end in just half a millimetre.
+const halves_csv = """
+  well,radius,depth,east,north,elevation,Community
+  Ames 7,2,0,35.195,0,0,Elk Basin
+  Ames 7,,500,35.195,0,-500,Elk Basin
+  Baker 2 ST,2,513.0165,5,0,-513,
+  County 12,2,0,0,-32.1945,0,
+  County 12,,500,0,-32.1945,-500,
+  """
+
+// 1683.125 ft is 513.0165 m, and 105.625 ft is 32.1945 m.
+test "one length in feet and in metres is the same millimetre" with scenarios {
+  with_tool(() => {
+    write_file("wells.csv", halves_csv)
+    write_file("angles.csv", feet_header + "Baker 2 ST,1683.125,0,,ft\nBaker 2 ST,2000,0,,ft\n")
+    write_file("plan.csv", header + "Relief 1,1,0,0,0,0\nRelief 1,,1000,0,0,-1000\n")
+    write_file("field", "")
+    expect run_command(pack_angles) == CommandResult {
+      stdout: "Packed 3 surveyed and 0 unsurveyed wells into 169 bytes.\n",
+      stderr: warning("Baker 2 ST", "513.017"),
+    }
+
+    expect run_command("near field plan.csv --within 32.1945") == CommandResult {
+      stdout: """
+        Surveyed wells with a clearance of 32.195 m or less: 3 of 3
+
+        well        clearance  distance  plan depth  well depth
+        Baker 2 ST      2.000     5.000     513.000     513.017
+        County 12      29.195    32.195       0.000       0.000
+        Ames 7         32.195    35.195       0.000       0.000
+
+        Unsurveyed wells, which could not be checked: 0
+
+        """,
+    }
+
+    expect first_line(run_command("near field plan.csv --within 105.625 --feet"))
+      == "0 Surveyed wells with a clearance of 105.63 ft or less: 3 of 3"
+  })
+}
