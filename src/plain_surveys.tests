@@ -1,11 +1,12 @@
 // The plain version of surveys.stet, which takes a line at a time and leaves the CSV to the
 // library.
 
+import big { Integer }
 import csv
 import system
 import unicode
 import ./bores { Bore, Location, Station, Unsurveyed, Well, Wells }
-import ./geometry { Coordinate, Length, Point, max_length }
+import ./geometry { Coordinate, Length, Point }
 import ./rows { BadRow, Column, Problem }
 
 // Earlier releases accepted stations that are any distance apart, which `allows_jumps` still does.
@@ -127,8 +128,22 @@ fn Header.row(self, cells: [Text]) -> Row {
 fn Header.number(self, cells: [Text], column: Column) -> Coordinate? {
   cell = cells[@positions[Int(column)]].trim()
   if cell.is_empty() { return none }
-  ((cell.to_float() else F64.nan()) * 1000.0).round().to_int(-max_length, max_length)
-    else fail Problem.not_a_number(column)
+  nearest_millimetres(cell, 1_000_000) else fail Problem.not_a_number(column)
+}
+
+// Works out a length as an exact fraction, given the micrometres in its unit. The float is only
+// there to say whether it's spelled as a number.
+pub fn nearest_millimetres(text: Str, micrometres: Int) -> Coordinate? {
+  _ = try text.to_float()
+  lower = text.lower_ascii()
+  (mantissa, exponent) = lower.cut('e')
+  digits = try Integer.parse_decimal(mantissa.replace(".", "").trim_prefix("+"))
+  power = try (exponent else "0").to_int()
+  places = 3 + (mantissa.cut('.').1 else "").size - power
+  ten = Integer.from_int(10)
+  numerator = digits.mul_int(micrometres).mul(ten.pow(max(0, -places)))
+  rounded = try numerator.div_rounded(ten.pow(max(0, places)), :half_up)
+  Coordinate.of(try rounded.to_int())
 }
 
 fn Header.length(self, cells: [Text], column: Column) -> Length? {

@@ -1,5 +1,6 @@
 import ./geometry { Coordinate, Point }
 import ./metres
+import ./plain_surveys
 
 const collar = Station { depth: 0, point: Point { east: 0, north: 0, elevation: 0 } }
 
@@ -26,6 +27,23 @@ test "a number of up to 15 digits is rounded as it is by the slow path" (
     point = digits.size - decimals
     cell = "{if is_negative { "-" } else { "" }}{digits[..point]}.{digits[point..]}"
     expect quick_east(cell) == metres.parse(cell)
+  }
+}
+
+type Power = Int where 0 <= it <= 29
+
+// A float is at its coarsest just above a power of two.
+test "a half of a millimetre goes away from zero, and what's just short of one doesn't" (
+  power: Power,
+  beyond: u16,
+  is_negative: Bool,
+) {
+  first = 1000 * (1 << power) + Int(beyond) % (20 << power)
+  for millimetres in first..first + 20 {
+    for rest in ["5", "499", "501"] {
+      cell = "{if is_negative { "-" } else { "" }}{metres.format(millimetres)}{rest}"
+      expect quick_east(cell) == plain_surveys.nearest_millimetres(cell, 1_000_000)
+    }
   }
 }
 

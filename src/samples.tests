@@ -55,6 +55,7 @@ fn spelled(millimetres: Int, style: Int) -> Text {
     0..=4 => number.to_fixed(style)
     5 => "{number}"
     6 => " {number}\t"
+    7 => "{number.to_fixed(3)}5"
     else => "{millimetres}e-3"
   }
 }
@@ -123,7 +124,7 @@ pub fn untidy_csv(edit rng: random.Rng) -> List<u8> {
 
   var text = List<u8>(), depths = [0; 6], well = 0
   text.extend(order.map(column => "{titles[column]}").join(",") + ending)
-  (style, stay, oddness) = (rng.below(9), 1 + rng.below(60), rng.below(2))
+  (style, stay, oddness) = (rng.below(10), 1 + rng.below(60), rng.below(2))
   for line in 0..150 {
     if rng.below(stay) == 0 { well = rng.below(6) }
     radius = if depths[well] == 0 or rng.below(9) > 0 { "{well}.5" } else { "" }
@@ -131,7 +132,7 @@ pub fn untidy_csv(edit rng: random.Rng) -> List<u8> {
     numbers = [depths[well], rng.between(-2000, 2000), 6_200_000_000 + line, 900_000 - depths[well]]
     var cells: List<Text> = [names[well], radius]
     for number in numbers {
-      cells.push(spelled(number, if style < 8 { style } else { rng.below(8) }))
+      cells.push(spelled(number, if style < 9 { style } else { rng.below(9) }))
     }
 
     cells.push(
