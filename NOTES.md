@@ -33,13 +33,13 @@
     the report in metres for the same limit.
 13. `pack` never destroys a file that isn't a packed one. It takes a file for a packed one if it
     begins with `OLDBORE`.
+14. A length means the same millimetre in feet as in metres.
 
 ## Other rules
-- A number is rounded to the nearest millimetre as it's read, and can be at most 1,000,000,000 m
-  either side of zero. A depth or a radius can't be negative.
-- A depth or a `--within` in feet is turned into metres first, and is then rounded and held to that
-  limit. A path leaves the range of coordinates if any point of it, even between rows, is over
-  0.49 mm outside.
+- Once it's rounded to the millimetre, a length in either unit can be at most 1,000,000,000 m either
+  side of zero, and a depth or a radius can't be negative.
+- A path leaves the range of coordinates if any point of it, even between rows, is over 0.49 mm
+  outside.
 - A path that bends anywhere is kept as straight pieces that stay within 24 mm of its arcs, and its
   radius grows by 24 mm to cover that. So its clearance is 24 mm less than the distance less both
   radii, or 48 mm if both paths bend. A radius with no room to grow gets shorter pieces instead.

@@ -75,6 +75,9 @@ in metres, and both files have to use the same map grid and the same datum.
 | `east`, `north` | The station's place on the map |
 | `elevation` | Its height above the datum, so it falls as the well goes down |
 
+Every length, in either unit, is rounded to the millimetre that's nearest to its digits as typed. An
+exact half goes away from zero, so 32.1945 is 32.195, and -32.1945 is -32.195.
+
 A path runs straight from each station to the next. For an unsurveyed well, write one row with no
 depth, and give `east` and `north` if they're known.
 
@@ -251,6 +254,8 @@ through the tree, except that running out of stack isn't ruled out.
   with the input cut into blocks of several sizes. So are a crash while packing, pipes
   (test/streams.py) and a field of 90,000 wells (test/large.py). The slips above are also
   tested on generated zeros, headings, notes, names and steps.
+- **That a length means the same millimetre in feet as in metres** is tested against exact fractions,
+  on halves and on numbers of many digits just beside them.
 - `pack`'s warnings are tested on generated fields, given by positions and by angles.
 - **That `pack` replaces only an empty or a packed file** is tested on generated contents, and
   through links and descriptors (test/outputs.py).

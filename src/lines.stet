@@ -33,13 +33,13 @@ pub inline fn Splitter.split(
 ) {
   from line
 
-  // A crash can leave zeros over some rows, which would otherwise pass for part of one cell.
-  if line.has(0) { fail Problem.zero_byte }
-
   if @is_past_first_line and split_at_commas(line, edit cells) {
     if not are_blank(cells) { add(cells) }
     return
   }
+
+  // A crash can leave zeros over some rows, which would otherwise pass for part of one cell.
+  if line.has(0) { fail Problem.zero_byte }
 
   // No cell may have a line break, or two stray quotes would turn the rows between them into one
   // cell.
@@ -55,14 +55,14 @@ pub inline fn Splitter.split(
   }
 }
 
-const needs_library = ascii_set("\"\r")
+const needs_care = ascii_set("\"\r\u{0}")
 
 // Returns false unless the line's cells are simply what's between its commas.
 fn split_at_commas(line: [u8], edit cells: List<Str>) -> Bool {
   from line
 
   text = line.utf8() else return false
-  if line.find_in(needs_library) is not none { return false }
+  if line.find_in(needs_care) is not none { return false }
   cells.clear()
   for cell in text.split(',') { cells.push(cell) }
   true

@@ -2,16 +2,52 @@
 
 import ./geometry { Coordinate, max_length }
 
-// Rounds to the nearest millimetre. Returns none if the text isn't a number, or is out of range.
-pub fn parse(text: Str) -> Coordinate? {
-  metres = try text.to_float()
-  try (metres * 1000.0).round().to_int(-max_length, max_length)
+// Rounds to the millimetre that's nearest to the digits as typed, and a half away from zero.
+// Returns none if the text isn't a number, or is out of range.
+pub fn parse(text: Str) -> Coordinate? { parse_in(text, tenths_per_unit: 10_000) }
+
+// The same for a number of feet.
+pub fn parse_feet(text: Str) -> Coordinate? { parse_in(text, tenths_per_unit: 3048) }
+
+// Both units are a whole count of tenths of a millimetre, and so is every half.
+inline fn parse_in(text: Str, tenths_per_unit: Int) -> Coordinate? {
+  // For a length in range this is off by less than 0.001 mm, which only matters beside a half.
+  estimate = (try text.to_float()) * (F64(tenths_per_unit) / 10.0)
+  nearest = try estimate.round().to_int(-max_length - 1, max_length + 1)
+  if (estimate - F64(nearest)).abs() < 0.499 { return Coordinate.of(nearest) }
+
+  size = (whole_tenths(text, tenths_per_unit) + 5) / 10
+  Coordinate.of(if estimate < 0.0 { -size } else { size })
 }
 
-// The same for a number of feet. 304.8 isn't an exact float, and might tip a half the wrong way.
-pub fn parse_feet(text: Str) -> Coordinate? {
-  feet = try text.to_float()
-  try (feet * 3048.0 / 10.0).round().to_int(-max_length, max_length)
+const signs = ascii_set("+-")
+const exponent_marks = ascii_set("eE")
+
+// Works out a length's size exactly, by long multiplication, and drops any part of a tenth. The
+// text has to be a number that's about in range, and isn't tiny.
+fn whole_tenths(text: [u8], tenths_per_unit: Int) -> Int {
+  end = text.find_in(exponent_marks) else text.size
+  exponent = if end == text.size {
+    0
+  } else {
+    text[end + 1..].to_int() else panic("only a huge or tiny number has a huge exponent")
+  }
+
+  (whole, after) = text[text.skip(0, signs)..end].cut('.')
+  decimals = after else []
+  point = whole.size + exponent
+  var units = 0, carry = 0
+  for place in 0..point { units = 10 * units + digit_at(place, whole, decimals) }
+  for place in reverse point..whole.size + decimals.size {
+    carry = (digit_at(place, whole, decimals) * tenths_per_unit + carry) / 10
+  }
+
+  units * tenths_per_unit + carry
+}
+
+// Places count from the first digit that was typed, and there are zeros on either side.
+inline fn digit_at(place: Int, whole: [u8], decimals: [u8]) -> Int {
+  Int((whole.get(place) else decimals.get(place - whole.size) else '0') - '0')
 }
 
 pub fn format(millimetres: Int) -> Text {

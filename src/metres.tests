@@ -77,4 +77,5 @@ test "an exponent or a run of zeros may be of any length" {
   expect parse(each("0e{huge}", "-0.0e{huge}", "1e-{huge}", "{huge}e-{huge}")) == 0
   expect parse(each("1e{huge}", ".{zeros}1e{huge}", "1{zeros}")) is none
   expect parse(each("{zeros}1", "1{zeros}e-100000", ".{zeros}1e100001", "1e{zeros}")) == 1000
+  expect parse(each("{zeros}.0005", "5{zeros}e-100004", ".{zeros}5E+99997", "5e-{zeros}4")) == 1
 }

@@ -23,7 +23,7 @@ const max_digits = 15
 // A tail has this shape if no byte's exclusive or with `pattern` is above its `limit`. That also
 // turns each digit into its value. `sources` says which byte each place of each number comes from.
 //
-// A number is the digits in its places over its divisor, which has its sign.
+// A number's millimetres are the digits in its places over its divisor, which has its sign.
 //
 // Most numbers have at most 9 digits and then 3 decimals. Those are lined up as millimetres.
 // If a shape has any other, it `needs_rounding`.
@@ -139,14 +139,14 @@ inline fn Shape.station(self, tail: Window) -> Station? {
   station_at(numbers[0], numbers[1], numbers[2], numbers[3])
 }
 
-// Gives what `metres.parse` would, since dividing two exact floats gives the nearest to the
-// decimal.
+// Gives what `metres.parse` would. Both floats are exact, so a half comes out exactly. Any other
+// quotient is over a part in 10^15 from a half, which is more than one division can move it.
 inline fn Shape.rounded_station(self, fours: [i32; 16]) -> Station? {
   var numbers = [0.0; 4]
   for k in 0..4 {
     high = F64(fours[4 * k]) * 1e12 + F64(fours[4 * k + 1]) * 1e8
     digits = high + (F64(fours[4 * k + 2]) * 1e4 + F64(fours[4 * k + 3]))
-    numbers[k] = (digits / @divisors[k] * 1000.0).round()
+    numbers[k] = (digits / @divisors[k]).round()
   }
 
   station_at(
@@ -209,7 +209,7 @@ fn Shape.place(edit self, number: Int, cell: [u8], start: Int) -> Bool {
   zeros = max(0, 3 - decimals)
   if whole + decimals == 0 or whole + decimals + zeros > max_digits { return false }
   if whole > 9 or decimals > 3 { @needs_rounding = true }
-  @divisors[number] = F64((1 - 2 * sign_size) * Int(10).pow(decimals + zeros))
+  @divisors[number] = F64((1 - 2 * sign_size) * Int(10).pow(decimals + zeros - 3))
 
   var place = (number + 1) * places - zeros - decimals - whole
   for k in sign_size..cell.size {
