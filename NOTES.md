@@ -1,9 +1,10 @@
 # Notes
 
 ## Open questions
-- Is it right that a clearance in feet is rounded down? The ticket for `--feet` has every length
-  "rounded to two decimal places", but the nearest hundredth can be 1.5 mm more than the clearance,
-  which rule 3 forbids. So a clearance of 26.889 m (88.2185 ft) shows as 88.21, and not as 88.22.
+- Should `pack` look further than `OLDBORE` before it replaces a file? That's the test that the
+  ticket gives, so a text file that begins with those letters is replaced, unless it's a named input.
+- Is it right that `pack` gives no warnings when standard error leads to the packed file, as with
+  `-o /dev/stdout 2>&1`? They'd become part of the file, which would then be refused as damaged.
 
 ## Rules that must always hold
 1. Packing never hides a well. The search lists every well that comparing each piece of each path
@@ -25,8 +26,9 @@
    however long or sharp they are. The arcs use lengths as rounded to the millimetre, and angles
    unrounded.
 10. Where the well or the plan bends, a distance, a clearance or a map distance is off by at most
-    100 mm, and the two depths name places whose distance is within 100 mm of the one shown. A path
-    that never bends is packed and reported as its rows' positions would be, to the millimetre.
+    100 mm, and the two depths name places whose distance is within 100 mm of the one shown, except
+    on a step that's over 10 times as long as its gain in depth. A path that never bends is packed
+    and reported as its rows' positions would be, to the millimetre.
 11. Every well in the usual file or the file of angles is searched or listed as unsurveyed, or the
     run stops.
 12. A report in feet has the same wells, in the same order and with the same `MAY COLLIDE` marks, as

@@ -178,8 +178,9 @@ distances less both radii. Where the well or the plan bends:
 
 - A clearance is never over 3 mm more than the arcs give, and at most 100 mm less.
 - A distance or a map distance is off by at most 100 mm.
-- The two depths name places on the paths whose distance is within 100 mm of the one shown. On paths
-  that are nearly parallel, those may be a long way from the very closest places.
+- The two depths name places on the paths whose distance is within 100 mm of the one shown, except
+  on a step that's over 10 times as long as its gain in depth. On paths that are nearly parallel,
+  those may be a long way from the very closest places.
 
 ## Size and speed
 On a four-core machine, 100,000 wells with 8 million stations (430 MB of CSV) pack into 39 MB in
