@@ -2,7 +2,8 @@
 
 ## Open questions
 - Should `pack` look further than `OLDBORE` before it replaces a file? That's the test that the
-  ticket gives, so a text file that begins with those letters is replaced, unless it's a named input.
+  ticket gives, so a text file that begins with those letters is replaced, unless it's a named
+  input.
 - Is it right that `pack` gives no warnings when standard error leads to the packed file, as with
   `-o /dev/stdout 2>&1`? They'd become part of the file, which would then be refused as damaged.
 

@@ -102,9 +102,9 @@ These slips could hide a well, so they're refused like any bad row, with the lin
   104.000 m and not 104.001 m.
 
 Smaller slips still get through, and so do other spellings: `Ames 1 1` and `Ames 11` are two wells.
-**Other damage gets through if it leaves valid rows,** such as a changed digit, a lost line or a file
-that's cut short. Check the counts that `pack` prints against your records, though damage needn't
-change them.
+**Other damage gets through if it leaves valid rows,** such as a changed digit, a lost line or a
+file that's cut short. Check the counts that `pack` prints against your records, though damage
+needn't change them.
 
 ## Partly surveyed wells
 **Nothing is checked above a well's first station or below its last,** so a plan can run down the
@@ -255,8 +255,8 @@ through the tree, except that running out of stack isn't ruled out.
   with the input cut into blocks of several sizes. So are a crash while packing, pipes
   (test/streams.py) and a field of 90,000 wells (test/large.py). The slips above are also
   tested on generated zeros, headings, notes, names and steps.
-- **That a length means the same millimetre in feet as in metres** is tested against exact fractions,
-  on halves and on numbers of many digits just beside them.
+- **That a length means the same millimetre in feet as in metres** is tested against exact
+  fractions, on halves and on numbers of many digits just beside them.
 - `pack`'s warnings are tested on generated fields, given by positions and by angles.
 - **That `pack` replaces only an empty or a packed file** is tested on generated contents, and
   through links and descriptors (test/outputs.py).

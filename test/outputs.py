@@ -55,9 +55,9 @@ for name, streams in [
         assert shell(line).returncode == 0 and read("out") == packed, line
 
 # A standard stream is only added to.
-for name, streams in [("/dev/stdout", ">> out"), ("/dev/fd/1", ">> out"), ("/dev/stderr", "2>> out")]:
+for name, stream in [("/dev/stdout", 1), ("/dev/fd/1", 1), ("/dev/stderr", 2)]:
     save("out", SURVEY)
-    assert shell(f'"$PROGRAM" pack wells.csv -o {name} {streams}').returncode == 0, name
+    assert shell(f'"$PROGRAM" pack wells.csv -o {name} {stream}>> out').returncode == 0, name
     assert read("out") == SURVEY + packed, name
 
 # A file that's saved while pack is reading is kept too. The blank row is more than a pipe holds.
