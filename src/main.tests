@@ -1258,3 +1258,98 @@ test "one length in feet and in metres is the same millimetre" with scenarios {
       == "0 Surveyed wells with a clearance of 105.63 ft or less: 3 of 3"
   })
 }
+
+// A spreadsheet's export, with a well of each kind and every liberty that a survey may take.
+const untidy_wells: [Str] = [
+  "\u{feff},,,,,,",
+  "Elevation, North,East,Note,Depth,Radius,WELL",
+  `-100,0,3,"cased, 7"" pipe",0,2,"Ames, 7"`,
+  "0,0,10,,0,2,Harper 1",
+  "50,3.001,0,,0,2,Baker 2",
+  "0,40,30,collar only,0,5,Old Mill",
+  ",,,,,,",
+  `-400,0,3,,300,,"Ames, 7"`,
+  "0,12,-5,,0,5.024,County 12",
+  ",,,,,,Dutch Hollow",
+  "-250,3.001,0,,300,2,Baker 2\u{a0}",
+  ",30,-40,,,,Elk 3",
+  "-400,12,-5,,400,,County 12",
+]
+
+fn with_untidy_field(scene: fn()) {
+  with_tool(() => {
+    write_file("wells.csv", untidy_wells.join("\r\n"))
+    write_file("angles.csv", angles_header + "Harper 1,200,0,\nHarper 1,500,30,90\n")
+    expect run_command(pack_angles)
+      == CommandResult { stdout: "Packed 4 surveyed and 3 unsurveyed wells into 290 bytes.\n" }
+    scene()
+  })
+}
+
+const untidy_unsurveyed = """
+  Unsurveyed wells, which could not be checked: 3
+
+  well          map distance
+  Elk 3               50.000
+  Old Mill            50.000
+  Dutch Hollow       unknown
+
+  """
+
+test "an untidy field's report has ties, a clearance of 0 and one at the limit" with scenarios {
+  with_untidy_field(() => {
+    write_file("plan.csv", header + "Relief 1,1,0,0,0,0\nRelief 1,,1000,0,0,-1000\n")
+    expect run_command("near field plan.csv --within 6.976") == CommandResult {
+      stdout: """
+        Surveyed wells with a clearance of 6.976 m or less: 4 of 4
+
+        well       clearance  distance  plan depth  well depth
+        Ames, 7        0.000     3.000     100.000       0.000  MAY COLLIDE
+        Baker 2        0.001     3.001       0.000      50.000
+        County 12      6.976    13.000       0.000       0.000
+        Harper 1       6.976    10.000       0.000       0.000
+
+        {untidy_unsurveyed}
+        """,
+    }
+  })
+}
+
+test "a plan that bends takes 24 mm more off each clearance in the untidy field" with scenarios {
+  with_untidy_field(() => {
+    write_file("start.csv", header + "Relief 2,1,0,0,0,0\n")
+    write_file("turns.csv", angles_header + "Relief 2,600,0,\nRelief 2,900,30,180\n")
+    expect run_command("near field start.csv --angles turns.csv --within 6.952") == CommandResult {
+      stdout: """
+        Surveyed wells with a clearance of 6.952 m or less: 4 of 4
+
+        well       clearance  distance  plan depth  well depth
+        Ames, 7       -0.024     3.000     100.000       0.000  MAY COLLIDE
+        Baker 2       -0.023     3.001       0.000      50.000  MAY COLLIDE
+        County 12      6.952    13.000       0.000       0.000
+        Harper 1       6.952    10.000       0.000       0.000
+
+        {untidy_unsurveyed}
+        """,
+    }
+  })
+}
+
+test "a field's surveys aren't taken for a plan, or a cut file for a packed one" with scenarios {
+  with_untidy_field(() => {
+    expect run_command("near field wells.csv --within 30")
+      == refused("wells.csv: a plan must be one well, with two stations or more")
+
+    write_file("cut", "OLDBORE\u{2} and then it was cut short")
+    expect run_command("near cut plan.csv --within 30")
+      == refused("cut: it's damaged, so pack the surveys again")
+  })
+}
+
+test "one zero byte is refused in the middle of a well's regular rows" with scenarios {
+  rows = List.filled_by(12, n => {
+    "Ames 7,2,{30 * n},20,0,{-30 * n},gyro{if n == 5 { "\u{0}" } else { " " }}1974\n"
+  })
+
+  check_refusal(header.replace("\n", ",note\n") + rows.join(""), "line 7: {zero_byte}")
+}
