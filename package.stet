@@ -5,4 +5,4 @@ limits src/main.stet
   may read args, /dev/stdout, /dev/stderr
   may edit $--out
   only src/main may use files except files.read
-  only src/main, src/blocks, src/source may use files.read
+  only src/main, src/inputs, src/blocks, src/source may use files.read

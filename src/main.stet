@@ -5,17 +5,16 @@ import cores
 import file_changes
 import io
 import system
-import ./angles { AngledWell }
 import ./blocks
 import ./bores { Bore }
 import ./fields { Damaged }
 import ./geometry { Length }
+import ./inputs { BadFile, block_size }
 import ./metres
 import ./packed
 import ./packer { Packer, PartlySurveyed, Summary }
 import ./plan { Plan }
 import ./query
-import ./rows { BadRow }
 import ./source { Source }
 import ./surveys { Track }
 import ./units { Unit }
@@ -52,11 +51,6 @@ Command is cli.Cli
 NearOptions is cli.Cli { within as "--within LENGTH", angles as "--angles FILE" }
 PackOptions is cli.Cli { out as "-o --out FILE", angles as "--angles FILE" }
 
-// What's wrong with one of the files that the user named.
-data BadFile { name: Text, reason: Text }
-
-// A block and its stations stay in a core's cache.
-const block_size = 256 * 1024
 const plan_block_size = 32 * 1024
 
 // A smaller file is read before other cores could start.
@@ -67,20 +61,6 @@ const courses_per_job = 128
 
 // The file is written this much at a time.
 const write_size = 256 * 1024
-
-fn read_angles(file: cli.File, starts: surveys.Reader) -> List<AngledWell> {
-  starts.fail_if_empty()
-  var reader = angles.Reader()
-  input = io.open(file.path())
-  before = input.stat()
-  {
-    blocks.read_each(input, block_size, text => reader.add_text(text, starts))
-    source.fail_if_changed(input, before)
-    reader.finish()
-  } catch BadRow(row) {
-    fail BadFile { name: file.text(), reason: "{row}" }
-  }
-}
 
 // Without a writer, the whole file stays in the packer.
 type Packing { packer: Packer, output: file_changes.Writer? }
@@ -97,25 +77,28 @@ fn Packing.add_text(edit self, text: [u8]) {
 }
 
 fn read_surveys(input: io.File, take output: file_changes.Writer?) -> Packing {
-  var packing = Packing { packer: Packer(), output }
-  stat = input.stat()
-  if stat.kind is not :file or stat.size < min_size_for_cores {
-    blocks.read_each(input, block_size, text => packing.add_text(text))
-    source.fail_if_changed(input, stat)
-    return packing
-  }
+  inputs.read_unchanged(input, stat => {
+    var packing = Packing { packer: Packer(), output: output.take() }
+    if stat.kind is :file and stat.size >= min_size_for_cores {
+      return read_on_cores(input, stat.size, packing)
+    }
 
+    blocks.read_each(input, block_size, text => packing.add_text(text))
+    packing
+  })
+}
+
+// Every core needs the header, so the blocks up to that one are read here first.
+fn read_on_cores(input: io.File, size: Int, take packing: Packing) -> Packing {
   var start = 0
-  while start < stat.size and packing.packer.reader.header() is none {
+  while start < size and packing.packer.reader.header() is none {
     packing.add_text(blocks.read_at(input, start, block_size).text())
     start += block_size
   }
 
-  header = copy (packing.packer.reader.header() else return packing)
-  offsets =
-    List.filled_by(max(0, stat.size - start).ceil_div(block_size), n => start + n * block_size)
-  read = cores.fold(
-    offsets,
+  header = copy packing.packer.reader.needed_header()
+  cores.fold(
+    List.filled_by(max(0, size - start).ceil_div(block_size), n => start + n * block_size),
     :in_order,
     packing,
     at => packer.pack_block(blocks.read_at(input, at, block_size).text(), header),
@@ -124,10 +107,6 @@ fn read_surveys(input: io.File, take output: file_changes.Writer?) -> Packing {
       so_far.save_some()
     },
   )
-
-  // The blocks only fit together if they came from the same file.
-  source.fail_if_changed(input, stat)
-  read
 }
 
 fn read_field(
@@ -136,7 +115,7 @@ fn read_field(
   take output: file_changes.Writer?,
 ) -> Packing {
   packing = read_surveys(input, output)
-  wells = read_angles(angles_file else return packing, packing.packer.reader)
+  wells = inputs.read_angles(angles_file else return packing, packing.packer.reader)
   cores.fold(
     List.filled_by(wells.size.ceil_div(courses_per_job), n => n * courses_per_job),
     :in_order,
@@ -201,9 +180,7 @@ fn pack(input: cli.File, angles_file: cli.File?, output: cli.File) {
   is_printed = io.is_same_file(output.path(), "/dev/stdout")
   is_on_stderr = io.is_same_file(output.path(), "/dev/stderr")
   is_stream = is_printed or is_on_stderr
-  summary = pack_file(io.open(input.path()), angles_file, output, is_stream) catch BadRow(row) {
-    fail BadFile { name: input.text(), reason: "{row}" }
-  }
+  summary = inputs.with_csv(input, opened => pack_file(opened, angles_file, output, is_stream))
 
   // Neither the summary nor a warning may become part of the packed file.
   if not is_printed {
@@ -227,23 +204,21 @@ fn warn_of(wells: [PartlySurveyed]) {
 }
 
 fn read_plan(file: cli.File, angles_file: cli.File?) -> Bore {
-  var reader = surveys.Reader()
-  input = io.open(file.path())
-  before = input.stat()
-  wells = {
-    blocks.read_each(input, plan_block_size, text => reader.add_text(text))
-    source.fail_if_changed(input, before)
+  wells = inputs.with_csv(file, input => {
+    var reader = surveys.Reader()
+    inputs.read_unchanged(input, _ => {
+      blocks.read_each(input, plan_block_size, text => reader.add_text(text))
+    })
+
     if angles_file is some(named) {
-      for well in read_angles(named, reader) {
+      for well in inputs.read_angles(named, reader) {
         track = Track { radius: well.course.radius(), stations: well.course.stations() }
         reader.replace_start(well.name, track)
       }
     }
 
     reader.wells()
-  } catch BadRow(row) {
-    fail BadFile { name: file.text(), reason: "{row}" }
-  }
+  })
 
   if wells.surveyed.size != 1 or not wells.unsurveyed.is_empty() {
     fail BadFile { name: file.text(), reason: "a plan must be one well, with two stations or more" }

@@ -89,10 +89,12 @@ fn first_draft(content: Content) -> Draft {
   }
 }
 
-// Call this once the whole file has been read.
-pub fn Reader.fail_if_empty(self) {
-  if @header() is none { fail BadRow { line: 1, problem: :no_header } }
+// Call these two once the whole file has been read.
+pub fn Reader.needed_header(self) -> read Header {
+  @header() else fail BadRow { line: 1, problem: :no_header }
 }
+
+pub fn Reader.fail_if_empty(self) { _ = @needed_header() }
 
 // Returns the radius and the only station of a well that has angles.
 pub fn Reader.start_of(self, name: Str) -> (Length, Station) {
