@@ -2,7 +2,7 @@
 
 import cli
 import cores
-import file_changes
+import file_changes { Writer }
 import io
 import system
 import ./blocks
@@ -10,9 +10,9 @@ import ./bores { Bore }
 import ./fields { Damaged }
 import ./geometry { Length }
 import ./inputs { BadFile, block_size }
-import ./metres
+import ./output { Finished, Output }
 import ./packed
-import ./packer { Packer, PartlySurveyed, Summary }
+import ./packer { Packer }
 import ./plan { Plan }
 import ./query
 import ./source { Source }
@@ -63,11 +63,11 @@ const courses_per_job = 128
 const write_size = 256 * 1024
 
 // Without a writer, the whole file stays in the packer.
-type Packing { packer: Packer, output: file_changes.Writer? }
+type Packing { packer: Packer, writer: Writer? }
 
 fn Packing.save_some(edit self) {
-  if edit @output is some(output) {
-    @packer.file.save_pieces(write_size, bytes => output.add(bytes))
+  if edit @writer is some(writer) {
+    @packer.file.save_pieces(write_size, bytes => writer.add(bytes))
   }
 }
 
@@ -76,9 +76,9 @@ fn Packing.add_text(edit self, text: [u8]) {
   @save_some()
 }
 
-fn read_surveys(input: io.File, take output: file_changes.Writer?) -> Packing {
+fn read_surveys(input: io.File, take writer: Writer?) -> Packing {
   inputs.read_unchanged(input, stat => {
-    var packing = Packing { packer: Packer(), output: output.take() }
+    var packing = Packing { packer: Packer(), writer: writer.take() }
     if stat.kind is :file and stat.size >= min_size_for_cores {
       return read_on_cores(input, stat.size, packing)
     }
@@ -109,12 +109,8 @@ fn read_on_cores(input: io.File, size: Int, take packing: Packing) -> Packing {
   )
 }
 
-fn read_field(
-  input: io.File,
-  angles_file: cli.File?,
-  take output: file_changes.Writer?,
-) -> Packing {
-  packing = read_surveys(input, output)
+fn read_field(input: io.File, angles_file: cli.File?, take writer: Writer?) -> Packing {
+  packing = read_surveys(input, writer)
   wells = inputs.read_angles(angles_file else return packing, packing.packer.reader)
   cores.fold(
     List.filled_by(wells.size.ceil_div(courses_per_job), n => n * courses_per_job),
@@ -128,79 +124,19 @@ fn read_field(
   )
 }
 
-// A regular file may only be replaced if it's empty or a packed one. Nothing else is opened, since
-// reading a pipe would take its bytes.
-fn fail_unless_replaceable(output: cli.File) {
-  stat = io.stat(output.path()) else return
-  if stat.kind is not :file or stat.size == 0 { return }
-  start = io.open(output.path()).read_exact(0, packed.magic.size)
-  if start is some(bytes) and bytes == packed.magic.bytes { return }
-  fail BadFile { name: output.text(), reason: "it isn't a packed file, so pack won't replace it" }
+fn Packing.finish(take self) -> Finished {
+  Packing { packer, writer } = take self
+  (unsaved, summary) = packer.finish()
+  Finished { writer, unsaved, summary }
 }
 
-// Writes the file as the surveys are read. Returns none, having read nothing, if that can't be done
-// at this path, as for a device.
-fn pack_as_read(input: io.File, angles_file: cli.File?, output: cli.File) -> Summary? {
-  var summary: Summary? = none, has_begun = false
-  file_changes.save_by_writer(output.path(), (edit writer) => {
-    has_begun = true
-    fail_unless_replaceable(output)
-    Packing { packer: filled, output: lent } = read_field(input, angles_file, writer.take())
-    writer = lent else panic("the writer is only lent")
-    (rest, totals) = filled.finish()
-    writer.add(rest)
-    summary = totals
-
-    // Something else may have been saved there while the surveys were read.
-    fail_unless_replaceable(output)
-  }) catch io.Error(error) {
-    if has_begun { fail error }
-  }
-
-  summary
-}
-
-fn pack_file(input: io.File, angles_file: cli.File?, output: cli.File, is_stream: Bool) -> Summary {
-  if pack_as_read(input, angles_file, output) is some(saved) { return saved }
-  Packing { packer: filled, .. } = read_field(input, angles_file, none)
-  (file, summary) = filled.finish()
-
-  // Standard output or error is only added to, but the file behind another descriptor is replaced.
-  if not is_stream { fail_unless_replaceable(output) }
-  io.save(output.path(), file)
-  summary
-}
-
-fn pack(input: cli.File, angles_file: cli.File?, output: cli.File) {
-  is_angles = angles_file is some(named) and io.is_same_file(named.path(), output.path())
-  if is_angles or io.is_same_file(input.path(), output.path()) {
-    fail BadFile { name: output.text(), reason: "the packed file would replace the surveys" }
-  }
-
-  is_printed = io.is_same_file(output.path(), "/dev/stdout")
-  is_on_stderr = io.is_same_file(output.path(), "/dev/stderr")
-  is_stream = is_printed or is_on_stderr
-  summary = inputs.with_csv(input, opened => pack_file(opened, angles_file, output, is_stream))
-
-  // Neither the summary nor a warning may become part of the packed file.
-  if not is_printed {
-    io.write_stdout(
-      "Packed {summary.surveyed_count} surveyed and {summary.unsurveyed_count} unsurveyed wells "
-        + "into {summary.size} bytes.\n"
-    )
-  }
-
-  if not is_on_stderr { warn_of(summary.partly_surveyed) }
-}
-
-// Every well in a basin may need a line, so they're written all at once.
-fn warn_of(wells: [PartlySurveyed]) {
-  lines = wells.map(well => {
-    name = system.unquoted_line(well.name)
-    "oldbores: {name} has no survey above depth {metres.format(well.top)}"
+fn pack(wells_file: cli.File, angles_file: cli.File?, output_file: cli.File) {
+  output = Output(output_file, wells_file, angles_file)
+  summary = inputs.with_csv(wells_file, input => {
+    output.save((take writer) => read_field(input, angles_file, writer).finish())
   })
 
-  if not lines.is_empty() { io.print_error(lines.join("\n")) }
+  output.print_summary(summary)
 }
 
 fn read_plan(file: cli.File, angles_file: cli.File?) -> Bore {

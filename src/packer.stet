@@ -5,10 +5,10 @@ import ./angles { AngledWell }
 import ./batches { Batch, Piece, Scanner }
 import ./bores { Station }
 import ./builder { Builder, Runs }
-import ./geometry { Length }
 import ./rows { Header }
 import ./run_writer { RunWriter }
 import ./runs { max_segments }
+import ./summary { PartlySurveyed, Summary }
 import ./surveys { Reader, Track }
 
 // Fewer stations than this are kept until the file ends, in case their well has more.
@@ -109,16 +109,6 @@ pub fn Packer.add_block(edit self, take block: PackedBlock) {
 pub fn Packer.add_courses(edit self, take courses: PackedCourses) {
   @file.add(courses.runs)
   for (name, track) in take courses.tracks { @reader.replace_start(name, track) }
-}
-
-// A surveyed well that has no survey above this depth.
-pub data PartlySurveyed { name: Text, top: Length }
-
-pub data Summary {
-  surveyed_count: Size,
-  unsurveyed_count: Size,
-  size: Size,
-  partly_surveyed: List<PartlySurveyed>,  // in order of name
 }
 
 // Returns the part of the file that hasn't been saved.
