@@ -3,6 +3,8 @@
 import sim
 import tasks
 import server/scenarios { CommandResult, check_all_or_nothing, read_file, run_command, write_file }
+import ./inputs { block_size }
+import ./pack { min_size_for_cores }
 import ./plain_surveys
 import ./samples
 

@@ -9,6 +9,7 @@
 import cli
 import file_changes { Writer }
 import io
+import ./builder { Builder }
 import ./inputs { BadFile }
 import ./packed
 import ./summary { Summary }
@@ -30,16 +31,29 @@ pub fn Output.new(file: cli.File, wells_file: cli.File, angles_file: cli.File?) 
   }
 }
 
-// What packing leaves. `unsaved` is the part of the file that hasn't gone to the writer.
-//
-// The writer is handed over and comes back here, and isn't just edited in place, because it has to
-// move between cores with the packer.
-pub data Finished { writer: Writer?, unsaved: List<u8>, summary: Summary }
+// The file is written this much at a time.
+const write_size = 256 * 1024
 
-// Calls `pack` once, with a writer if the output can be saved in pieces, and saves what it makes.
-pub fn Output.save<E>(self, pack: fn(take Writer?) -> Finished fails E | io.Error) -> Summary {
+// Takes the file from the packer as it's made. Without a writer, it leaves all of it there.
+pub unique type Sink { writer: Writer? }
+
+// Moves the sink out, for a closure that has only borrowed it.
+pub fn Sink.take(edit self) -> Sink { Sink { writer: @writer.take() } }
+
+pub fn Sink.drain(edit self, edit file: Builder) {
+  if edit @writer is some(writer) { file.save_pieces(write_size, bytes => writer.add(bytes)) }
+}
+
+// What packing leaves. `unsaved` is the part of the file that the sink hasn't taken.
+//
+// The sink has to move between cores with the packer, so it can't just be edited in place. It's
+// lent for the whole job, and comes back here.
+pub data Finished { sink: Sink, unsaved: List<u8>, summary: Summary }
+
+// Calls `pack` once, and saves what it makes.
+pub fn Output.save<E>(self, pack: fn(take Sink) -> Finished fails E | io.Error) -> Summary {
   if @save_in_pieces(pack) is some(saved) { return saved }
-  Finished { unsaved, summary, .. } = pack(none)
+  Finished { unsaved, summary, .. } = pack(Sink { writer: none })
 
   // Standard output or error is only added to, but the file behind another descriptor is replaced.
   if not (@is_stdout or @is_stderr) { @fail_unless_replaceable() }
@@ -48,16 +62,13 @@ pub fn Output.save<E>(self, pack: fn(take Writer?) -> Finished fails E | io.Erro
 }
 
 // Returns none, without calling `pack`, if the output can't be saved in this way.
-fn Output.save_in_pieces<E>(
-  self,
-  pack: fn(take Writer?) -> Finished fails E | io.Error,
-) -> Summary? {
+fn Output.save_in_pieces<E>(self, pack: fn(take Sink) -> Finished fails E | io.Error) -> Summary? {
   var saved: Summary? = none, has_begun = false
   file_changes.save_by_writer(@file.path(), (edit writer) => {
     has_begun = true
     @fail_unless_replaceable()
-    Finished { writer: lent, unsaved, summary } = pack(writer.take())
-    writer = lent else panic("the writer is only lent")
+    Finished { sink, unsaved, summary } = pack(Sink { writer: writer.take() })
+    writer = take sink.writer else panic("the writer is only lent")
     writer.add(unsaved)
     saved = summary
 
