@@ -49,7 +49,7 @@ fn run(command: Command) {
   }
 }
 
-fn main() -> u8 {
+pub fn main() -> u8 {
   command = cli.read<Command>("oldbores") catch e { return cli.report(e) }
   run(command) catch e {
     message = match e {

@@ -7,45 +7,10 @@ import ./inputs { block_size }
 import ./pack { min_size_for_cores }
 import ./plain_surveys
 import ./samples
-
-const header = "well,radius,depth,east,north,elevation\n"
-
-const wells_csv = """
-  well,radius,depth,east,north,elevation
-  Crossing,2,0,-40,3,0
-  Crossing,,100,-40,3,-100
-  Crossing,,200,40,3,-160
-  Beside,1,0,12,16,0
-  Beside,,300,12,16,-300
-  Far,5,0,900,0,0
-  Far,,300,900,0,-300
-  Lost,,,,,
-  Marked,,,-6,8,
-  """
-
-const plan_csv = """
-  well,radius,depth,east,north,elevation
-  Plan,1.5,0,0,0,10
-  Plan,,260,0,0,-250
-  """
-
-// This stands for a packed file that's already at the output.
-const older_file = "OLDBORE, but an older one"
-
-fn with_tool(scene: fn()) {
-  files = [("wells.csv", wells_csv), ("plan.csv", plan_csv)]
-  scenarios.run(main, autostart: false, files: files.map(x => (x.0, x.1.bytes)), scene)
-}
-
-fn with_packed_field(scene: fn()) {
-  with_tool(() => {
-    expect run_command("pack wells.csv -o field").exit_code == 0
-    scene()
-  })
-}
-
-fn refused(message: Str) -> CommandResult {
-  CommandResult { exit_code: 1, stderr: "oldbores: {message}\n" }
+import ./scenes {
+  alike, angles_header, check_refusal, feet_header, first_line, header, large_csv, mixed_angles,
+  near_command, older_file, open_quote, pack_angles, plan_csv, refused, warning, wells_csv,
+  with_mixed_field, with_packed_field, with_tool,
 }
 
 test "pack says what it packed" with scenarios {
@@ -116,17 +81,6 @@ test "a no-break space after a name doesn't cut the well in two" with scenarios 
   })
 }
 
-fn check_refusal(surveys: Str, message: Str) {
-  with_tool(() => {
-    write_file("field", older_file)
-    write_file("bad.csv", surveys)
-    expect run_command("pack bad.csv -o field") == refused("bad.csv: {message}")
-    expect read_file("field") == older_file
-  })
-}
-
-const open_quote = "a quote isn't closed on its line, and a cell can't have a line break"
-
 test "ditto marks don't swallow the rows between them" with scenarios {
   dittos = """
     well,radius,depth,east,north,elevation,notes
@@ -143,11 +97,6 @@ test "ditto marks don't swallow the rows between them" with scenarios {
     expect run_command("near field plan.csv --within 30")
       == refused("plan.csv: line 3: {open_quote}")
   })
-}
-
-fn alike(line: Int, name: Str, earlier: Str) -> Text {
-  "line {line}: the names \"{name}\" and \"{earlier}\" differ only in case, spaces or invisible "
-    + "characters"
 }
 
 test "a well that's spelled in two ways isn't cut in two" with scenarios {
@@ -285,7 +234,9 @@ test "a damaged file, or one of another kind, gives no report" with scenarios {
 
 // The first release packed this from example/wells.csv.
 const version_1_file: [u8] = embed "../example/version1.bores"
+
 const example_wells: [u8] = embed "../example/wells.csv"
+
 const example_plan: [u8] = embed "../example/plan.csv"
 
 test "a file from the first release gives the same report as a new one" with scenarios {
@@ -311,19 +262,6 @@ test "a packed file is searched even if its survey would now be refused" with sc
       A        36.500    40.000      10.000       0.000
       """)
   })
-}
-
-// Every row has a long note, the second half of which looks like a row. So the file is cut into
-// blocks inside quotes.
-fn large_csv() -> Text {
-  var text = "well,radius,depth,east,north,elevation,note\n", count = 0
-  note = "\"{"a".repeat(2000)} Ghost,,,,,,{"b".repeat(2000)}\""
-  while text.size < min_size_for_cores + 3 * block_size {
-    text.add("W{count / 100},1,{count},{count / 100},0,{-count},{note}\n")
-    count += 1
-  }
-
-  text
 }
 
 test "a large file is read on several cores, and its lines are still counted" with scenarios {
@@ -401,14 +339,6 @@ fn outcomes_of_rewriting(
   outcomes
 }
 
-// A run prints a report or a refusal, and never both.
-fn first_line(printed: CommandResult) -> Text {
-  expect if printed.exit_code == 0 { printed.stderr == "" } else { printed.stdout == "" }
-  "{printed.exit_code} {(printed.stdout + printed.stderr).cut('\n').0}"
-}
-
-const near_command = "near field plan.csv --within 17.5"
-
 fn has_changed(file: Str) -> Text { "1 oldbores: {file}: it has changed since it was read" }
 
 fn listed(count: Int) -> Text {
@@ -462,8 +392,6 @@ test "surveys that change while they're read aren't packed" with scenarios {
     expect outcomes.last() == "0 Packed 0 surveyed and {count}"
   })
 }
-
-const angles_header = "well,depth,inclination,azimuth\n"
 
 test "a plan that never bends is reported just as its positions are" with scenarios {
   with_packed_field(() => {
@@ -525,43 +453,6 @@ test "angles that change while they're read give no report" with scenarios {
     command = near_command + " --angles angles.csv"
     expect outcomes_of_rewriting("angles.csv", before, after, command, first_line)
       == [listed(1), has_changed("angles.csv"), listed(2)]
-  })
-}
-
-const mixed_wells = """
-  well,radius,depth,east,north,elevation
-  Harper 1,2,0,10,0,0
-  Ames 7,3,0,-200,6,0
-  Ames 7 ST,1.5,500,4,50,-450
-  County 12,4,0,0,-25,0
-  County 12,,400,0,-25,-400
-  Old Mill,5,0,-30,-40,0
-  Dutch Hollow,5,0,0,-80,0
-  """
-
-const mixed_angles = """
-  Well,Depth,Unit,Azimuth,Inclination,tool
-  Harper 1,500,ft,,0,gyro
-  Ames 7,0,m,90,30,
-  Harper 1,1000,FT,215,0,gyro
-  Ames 7 ST,500,m,180,90,
-  Ames 7,600,m,90,30,
-  Ames 7 ST,600,m,180,90,
-  Dutch Hollow,0,m,,0,
-  """
-
-const pack_angles = "pack wells.csv -o field --angles angles.csv"
-
-fn with_mixed_field(scene: fn()) {
-  with_tool(() => {
-    write_file("wells.csv", mixed_wells)
-    write_file("angles.csv", mixed_angles)
-    expect run_command(pack_angles) == CommandResult {
-      stdout: "Packed 4 surveyed and 2 unsurveyed wells into 247 bytes.\n",
-      stderr: warning("Ames 7 ST", "500.000"),
-    }
-
-    scene()
   })
 }
 
@@ -740,8 +631,6 @@ const rig_wells = """
   Old Mill,,,-30,-40,
   Dutch Hollow,,,,,
   """
-
-const feet_header = "well,depth,inclination,azimuth,unit\n"
 
 // Baker 2's clearance is 30.481 m, which is just over 100 ft.
 fn with_rig_field(scene: fn()) {
@@ -1108,8 +997,6 @@ test "pack warns of a well whose top isn't surveyed, and the report stays the sa
       == "0 Surveyed wells with a clearance of 30.000 m or less: 0 of 1"
   })
 }
-
-fn warning(name: Str, depth: Str) -> Text { "oldbores: {name} has no survey above depth {depth}\n" }
 
 table Top    | typed: Str | shown: Str? {
   wellhead   | "0"        | none
