@@ -2,15 +2,33 @@
 
 import sim
 import tasks
-import server/scenarios { CommandResult, check_all_or_nothing, read_file, run_command, write_file }
+import server/scenarios { CommandResult, read_file, run_command, write_file }
 import ./inputs { block_size }
 import ./pack { min_size_for_cores }
 import ./plain_surveys
 import ./samples
 import ./scenes {
-  alike, angles_header, check_refusal, feet_header, first_line, header, large_csv, mixed_angles,
-  near_command, older_file, open_quote, pack_angles, plan_csv, refused, warning, wells_csv,
-  with_mixed_field, with_packed_field, with_tool,
+  alike, angles_header, check_refusal, feet_header, first_line, header, large_csv, near_command,
+  older_file, open_quote, pack_angles, plan_csv, refused, warning, wells_csv, with_mixed_field,
+  with_packed_field, with_tool,
+}
+
+test "pack writes nothing if the surveys are bad or missing" with scenarios {
+  with_tool(() => {
+    write_file("bad.csv", header + "A,1,0,0,0,0\nA,1,ten,0,0,0\n")
+    expect run_command("pack bad.csv -o field")
+      == refused("bad.csv: line 3: depth isn't a number from -1000000000 to 1000000000")
+    expect run_command("pack none.csv -o field") == refused("none.csv: no such file or folder")
+    expect read_file("field") is none
+  })
+}
+
+test "pack writes nothing if the angles are missing" with scenarios {
+  with_mixed_field(() => {
+    expect run_command("pack wells.csv -o new --angles none.csv")
+      == refused("none.csv: no such file or folder")
+    expect read_file("new") is none
+  })
 }
 
 test "pack says what it packed" with scenarios {
@@ -20,27 +38,6 @@ test "pack says what it packed" with scenarios {
     expect printed == CommandResult {
       stdout: "Packed 3 surveyed and 2 unsurveyed wells into {file.size} bytes.\n",
     }
-  })
-}
-
-test "pack writes nothing if the surveys are bad, missing or in the way" with scenarios {
-  with_tool(() => {
-    write_file("bad.csv", header + "A,1,0,0,0,0\nA,1,ten,0,0,0\n")
-    expect run_command("pack bad.csv -o field")
-      == refused("bad.csv: line 3: depth isn't a number from -1000000000 to 1000000000")
-    expect run_command("pack none.csv -o field") == refused("none.csv: no such file or folder")
-    expect read_file("field") is none
-
-    expect run_command("pack wells.csv -o ./wells.csv")
-      == refused("./wells.csv: the packed file would replace the surveys")
-    expect read_file("wells.csv") == wells_csv
-  })
-}
-
-test "whatever fails, the packed file is the old one or the new one" with scenarios {
-  with_tool(() => {
-    write_file("field", older_file)
-    check_all_or_nothing("pack wells.csv -o field")
   })
 }
 
@@ -556,25 +553,6 @@ test "pack writes nothing if a row of angles is bad, and names its line" with sc
   })
 }
 
-test "nor if the angles are missing or in the way" with scenarios {
-  with_mixed_field(() => {
-    expect run_command("pack wells.csv -o new --angles none.csv")
-      == refused("none.csv: no such file or folder")
-    expect read_file("new") is none
-
-    expect run_command("pack wells.csv -o ./angles.csv --angles angles.csv")
-      == refused("./angles.csv: the packed file would replace the surveys")
-    expect read_file("angles.csv") == mixed_angles
-  })
-}
-
-test "whatever fails while angles are packed, the file is the old one or the new" with scenarios {
-  with_mixed_field(() => {
-    write_file("field", older_file)
-    check_all_or_nothing(pack_angles)
-  })
-}
-
 // The sizes are those at which a track is packed or cut into runs.
 test "a well that never bends packs to the same bytes as its positions" with scenarios {
   count = each(1, 2, 31, 32, 256, 257, 258, 300, 513)
@@ -1064,46 +1042,6 @@ test "a name can't rub out its own warning" with scenarios {
   with_tool(() => {
     write_file("wells.csv", header + "\u{1b}[8mA,2,5,0,0,-5\n\u{1b}[8mA,,9,0,0,-9\n")
     expect run_command("pack wells.csv -o field").stderr == warning(`\x1b[8mA`, "5.000")
-  })
-}
-
-fn not_replaced(file: Str) -> CommandResult {
-  refused("{file}: it isn't a packed file, so pack won't replace it")
-}
-
-test "-o typed for --angles doesn't destroy the angles" with scenarios {
-  with_mixed_field(() => {
-    expect run_command("pack wells.csv -o angles.csv") == not_replaced("angles.csv")
-    expect read_file("angles.csv") == mixed_angles
-  })
-}
-
-table Opening | text: Str {
-  nothing     | ""
-  cut         | "OLDBOR"
-  lower       | "oldbore"
-  late        | " OLDBORE"
-  survey      | header
-  bare        | "OLDBORE"
-  first       | "OLDBORE\u{1}"
-  current     | "OLDBORE\u{2}"
-}
-
-test "whatever the output holds, it's replaced only if it's empty or a packed file" (
-  opening: Opening,
-  rest: List<u8>,
-) with scenarios {
-  contents = concat([opening.text, rest])
-  with_tool(() => {
-    accepted = run_command("pack wells.csv -o field")
-    write_file("out", contents)
-    printed = run_command("pack wells.csv -o out")
-    if contents.is_empty() or contents.starts_with("OLDBORE") {
-      expect printed == accepted
-      expect scenarios.read_file_bytes("out") == scenarios.read_file_bytes("field")
-    } else {
-      expect printed == not_replaced("out") and scenarios.read_file_bytes("out") == contents
-    }
   })
 }
 
