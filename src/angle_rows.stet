@@ -1,11 +1,11 @@
 // Reads the header and the rows of a file of angles from their cells. README.md describes the
 // columns.
 
-import unicode
 import ./courses { Reading }
+import ./csv_cells { find_column, has_word, names_a_unit, needed_column, well_of }
 import ./geometry { Length }
 import ./metres
-import ./rows { Column, Problem, find_column, has_word, names_a_unit, needed_column }
+import ./problems { CsvColumn, Problem }
 
 // The position in a row of each column.
 pub type Header {
@@ -39,10 +39,7 @@ pub fn Header.read(cells: [Str]) -> Header {
 pub data Row { well: Str, reading: Reading }
 
 pub fn Header.row(self, cells: [Str]) -> Row {
-  if cells.size != @width { fail Problem.not_csv(:wrong_cell_count) }
-  well = unicode.trim(cells[@well])
-  if well.is_empty() { fail Problem.empty(:well) }
-
+  well = well_of(cells, @width, @well)
   depth = @depth_in(cells)
   inclination = angle(cells[@inclination], :inclination, 180)
   needs_azimuth = inclination > 0.0 or not cells[@azimuth].trim().is_empty()
@@ -64,7 +61,7 @@ fn Header.depth_in(self, cells: [Str]) -> Length {
   Length.of(number else fail Problem.not_a_number(:depth)) else fail Problem.negative(:depth)
 }
 
-fn angle(cell: Str, column: Column, most: Int) -> F64 {
+fn angle(cell: Str, column: CsvColumn, most: Int) -> F64 {
   if filled(cell, column).to_float() is some(degrees) and 0.0 <= degrees <= F64(most) {
     return degrees
   }
@@ -72,7 +69,7 @@ fn angle(cell: Str, column: Column, most: Int) -> F64 {
   fail Problem.not_an_angle(column, most)
 }
 
-fn filled(cell: Str, column: Column) -> Str {
+fn filled(cell: Str, column: CsvColumn) -> Str {
   text = cell.trim()
   if text.is_empty() { fail Problem.empty(column) }
   text

@@ -4,7 +4,7 @@
 import ./angle_rows { Header, Row }
 import ./courses { Course }
 import ./lines { Splitter }
-import ./rows { BadRow }
+import ./problems { BadRow }
 import ./surveys
 
 pub data AngledWell { name: Text, course: Course }

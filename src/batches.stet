@@ -5,8 +5,9 @@ import ./bores { Location, Station }
 import ./geometry { Length, Point }
 import ./lines { Splitter }
 import ./names
+import ./problems { BadRow, CsvColumn, Problem }
 import ./quick_rows { QuickRows }
-import ./rows { BadRow, Column, Header, Problem, Row }
+import ./survey_rows { Header, Row }
 
 // Neighboring rows of one well that agree with each other. So if they disagree with the well's
 // earlier rows, it's the first of them that's at fault. Its line is counted from its block's first.
@@ -14,7 +15,7 @@ pub data Piece { name_start: Size, name_end: Size, key_end: Size, line: Int, con
 
 pub type Content =
   | depthless(Location?)
-  | half_located(missing: Column)
+  | half_located(missing: CsvColumn)
   | surveyed(radius: Length?, first: Size, end: Size)
 
 // Reading stops at the first bad row, which comes after all the pieces.

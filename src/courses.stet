@@ -5,7 +5,7 @@
 import ./arcs { Arc, Azimuth, Inclination }
 import ./bores { Station }
 import ./geometry { Length, Point, max_length }
-import ./rows { Problem }
+import ./problems { Problem }
 import ./vectors { Vector }
 
 // How many millimetres the radius of a path that bends grows by, and the most that its segments are

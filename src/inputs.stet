@@ -4,7 +4,7 @@ import cli
 import io
 import ./angles { AngledWell }
 import ./blocks
-import ./rows { BadRow }
+import ./problems { BadRow }
 import ./source
 import ./surveys
 

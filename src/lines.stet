@@ -2,7 +2,7 @@
 
 import csv
 import system
-import ./rows { Problem }
+import ./problems { Problem }
 
 // Returns the line that starts at `start`, without its ending, and where the next one starts.
 pub inline fn line_at(text: [u8], start: Size) -> ([u8], Size) {

@@ -5,10 +5,10 @@ import ./angles { AngledWell }
 import ./batches { Batch, Piece, Scanner }
 import ./bores { Station }
 import ./builder { Builder, Runs }
-import ./rows { Header }
 import ./run_writer { RunWriter }
 import ./runs { max_segments }
 import ./summary { PartlySurveyed, Summary }
+import ./survey_rows { Header }
 import ./surveys { Reader, Track }
 
 // Fewer stations than this are kept until the file ends, in case their well has more.

@@ -3,7 +3,7 @@ import random
 import ./bores { Bore, Well, Wells }
 import ./metres
 import ./plain_surveys
-import ./rows { BadRow, Problem }
+import ./problems { BadRow, Problem }
 import ./samples
 
 // Does what main does with a large file, with blocks of a few lines.

@@ -7,7 +7,7 @@ import system
 import unicode
 import ./bores { Bore, Location, Station, Unsurveyed, Well, Wells }
 import ./geometry { Coordinate, Length, Point }
-import ./rows { BadRow, Column, Problem }
+import ./problems { BadRow, CsvColumn, Problem }
 
 // Earlier releases accepted stations that are any distance apart, which `allows_jumps` still does.
 pub fn parse(text: [u8], allows_jumps: Bool = false) -> Wells {
@@ -22,7 +22,7 @@ pub fn parse(text: [u8], allows_jumps: Bool = false) -> Wells {
 // What the rows so far say of one well.
 type Draft = depthless(Location?) | started(radius: Length, stations: List<Station>)
 
-// The position in a row of each Column.
+// The position in a row of each of a survey's columns, which are CsvColumn's first six.
 type Header { positions: List<Int>, width: Size }
 
 unique type Reader {
@@ -85,7 +85,7 @@ fn Reader.add_row(edit self) {
 fn Header.read(cells: [Text]) -> Header {
   names = cells.map(cell => cell.trim().lower_ascii())
   var positions = List<Int>()
-  for column in [Column.well, :radius, :depth, :east, :north, :elevation] {
+  for column in [CsvColumn.well, :radius, :depth, :east, :north, :elevation] {
     if names.count(name => name == column.name) > 1 { fail Problem.repeated_column(column) }
     positions.push(names.find(column.name) else fail Problem.missing_column(column))
   }
@@ -112,7 +112,7 @@ data Row {
 
 fn Header.row(self, cells: [Text]) -> Row {
   if cells.size != @width { fail Problem.not_csv(:wrong_cell_count) }
-  well = unicode.trim(cells[@positions[Int(Column.well)]])
+  well = unicode.trim(cells[@positions[Int(CsvColumn.well)]])
   if well.is_empty() { fail Problem.empty(:well) }
 
   Row {
@@ -125,7 +125,7 @@ fn Header.row(self, cells: [Text]) -> Row {
   }
 }
 
-fn Header.number(self, cells: [Text], column: Column) -> Coordinate? {
+fn Header.number(self, cells: [Text], column: CsvColumn) -> Coordinate? {
   cell = cells[@positions[Int(column)]].trim()
   if cell.is_empty() { return none }
   nearest_millimetres(cell, 1_000_000) else fail Problem.not_a_number(column)
@@ -146,7 +146,7 @@ pub fn nearest_millimetres(text: Str, micrometres: Int) -> Coordinate? {
   Coordinate.of(try rounded.to_int())
 }
 
-fn Header.length(self, cells: [Text], column: Column) -> Length? {
+fn Header.length(self, cells: [Text], column: CsvColumn) -> Length? {
   Length.of(try @number(cells, column)) else fail Problem.negative(column)
 }
 

@@ -7,14 +7,12 @@
 
 import masks
 import ./bores { Station, station_at }
-import ./rows { Column, Header }
+import ./survey_rows { Header }
 
 // A tail has to fit in this many bytes, with its line ending.
 const window = 64
 type Window = [u8; window]
 type Offset = u8 where it < window
-
-const number_columns: [Column; 4] = [:depth, :east, :north, :elevation]
 
 // Each number gets 16 places. A float holds any 15 digits exactly.
 const places = 16
@@ -49,10 +47,9 @@ pub type QuickRows {
 
 // Returns none unless the well and its radius come before the other numbers.
 pub fn for_header(header: Header) -> QuickRows? {
-  var positions: [Size; 4] = [0; 4]
-  for k, column in number_columns { positions[k] = header.position(column) }
+  positions = [header.depth, header.east, header.north, header.elevation]
   first_cell = try positions.min()
-  if max(header.position(:well), header.position(:radius)) > first_cell { return none }
+  if max(header.well, header.radius) > first_cell { return none }
   QuickRows {
     first_cell,
     cell_count: header.width - first_cell,

@@ -5,7 +5,8 @@ import ./batches { Batch, Content, Piece, Scanner }
 import ./bores { Bore, Location, Station, Unsurveyed, Well, Wells }
 import ./geometry { Length, Point }
 import ./names
-import ./rows { BadRow, Header, Problem }
+import ./problems { BadRow, Problem }
+import ./survey_rows { Header }
 
 // A well's latest stations. If `has_more`, there were others above them.
 pub data Track { radius: Length, stations: List<Station> = [], has_more: Bool = false }

@@ -1,31 +1,29 @@
-// Reads the header and the rows of a survey from their cells. README.md describes the columns.
+// What can be wrong with a row of any CSV input, and how that's worded.
 
 import csv
-import unicode
-import ./geometry { Coordinate, Length }
-import ./metres
 
-pub type Column = well | radius | depth | east | north | elevation | inclination | azimuth | unit
+// The columns of both kinds of file, each by its heading.
+pub type CsvColumn = well | radius | depth | east | north | elevation | inclination | azimuth | unit
 
 pub type Problem =
   | not_csv(csv.ErrorKind)
   | zero_byte
   | line_break_in_quotes
   | no_header
-  | missing_column(Column)
-  | repeated_column(Column)
+  | missing_column(CsvColumn)
+  | repeated_column(CsvColumn)
   | unit_in_survey(heading: Text)
   | other_unit_in_angles(heading: Text)
   | radius_in_angles(heading: Text)
-  | empty(Column)
-  | not_a_number(Column)
-  | negative(Column)
+  | empty(CsvColumn)
+  | not_a_number(CsvColumn)
+  | negative(CsvColumn)
   | alike_names(name: Text, earlier: Text)
   | radius_changed
   | not_deeper
   | too_far
   | depthless_row_is_not_alone
-  | not_an_angle(Column, most: Int)
+  | not_an_angle(CsvColumn, most: Int)
   | not_a_unit
   | no_start(name: Text)
   | depthless_start
@@ -87,76 +85,4 @@ pub BadRow is Shown {
 
 fn ignored(heading: Str, advice: Str) -> Text {
   "the column \"{heading}\" would be ignored: {advice}"
-}
-
-// A heading's words are its runs of the letters A to Z, in either case.
-pub fn has_word(heading: Str, word: Str) -> Bool {
-  heading.bytes.split_where(byte => not byte.is_letter()).any(run => run.equals_no_case_ascii(word))
-}
-
-pub fn names_a_unit(heading: Str) -> Bool {
-  ["unit", "units", "uom"].any(word => has_word(heading, word))
-}
-
-// Returns the position of a column among a header's cells, if it's there.
-pub fn find_column(cells: [Str], column: Column) -> Size? {
-  names = cells.map(cell => cell.trim().lower_ascii())
-  if names.count(name => name == column.name) > 1 { fail Problem.repeated_column(column) }
-  names.find(column.name)
-}
-
-pub fn needed_column(cells: [Str], column: Column) -> Size {
-  find_column(cells, column) else fail Problem.missing_column(column)
-}
-
-// The other columns are only for a file of angles.
-const survey_columns: [Column; 6] = [:well, :radius, :depth, :east, :north, :elevation]
-
-// The position in a row of each of a survey's columns.
-pub type Header { positions: List<Size>, pub readonly width: Size }
-
-pub fn Header.read(cells: [Str]) -> Header {
-  var positions = List<Size>()
-  for column in survey_columns { positions.push(needed_column(cells, column)) }
-  for cell in cells {
-    if names_a_unit(cell) { fail Problem.unit_in_survey(cell.trim()) }
-  }
-
-  Header { positions, width: cells.size }
-}
-
-pub fn Header.position(self, column: Column) -> Size { @positions[Int(column)] }
-
-pub data Row {
-  well: Str,
-  radius: Length?,
-  depth: Length?,
-  east: Coordinate?,
-  north: Coordinate?,
-  elevation: Coordinate?,
-}
-
-pub fn Header.row(self, cells: [Str]) -> Row {
-  if cells.size != @width { fail Problem.not_csv(:wrong_cell_count) }
-  well = unicode.trim(cells[@position(:well)])
-  if well.is_empty() { fail Problem.empty(:well) }
-
-  Row {
-    well,
-    radius: @length(cells, :radius),
-    depth: @length(cells, :depth),
-    east: @number(cells, :east),
-    north: @number(cells, :north),
-    elevation: @number(cells, :elevation),
-  }
-}
-
-fn Header.number(self, cells: [Str], column: Column) -> Coordinate? {
-  cell = cells[@position(column)].trim()
-  if cell.is_empty() { return none }
-  metres.parse(cell) else fail Problem.not_a_number(column)
-}
-
-fn Header.length(self, cells: [Str], column: Column) -> Length? {
-  Length.of(try @number(cells, column)) else fail Problem.negative(column)
 }
