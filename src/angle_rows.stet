@@ -4,6 +4,7 @@
 import ./courses { Reading }
 import ./csv_cells { find_column, has_word, names_a_unit, needed_column, well_of }
 import ./geometry { Length }
+import ./lines { FromCells }
 import ./metres
 import ./problems { CsvColumn, Problem }
 
@@ -17,23 +18,25 @@ pub type Header {
   width: Size,
 }
 
-pub fn Header.read(cells: [Str]) -> Header {
-  header = Header {
-    well: needed_column(cells, :well),
-    depth: needed_column(cells, :depth),
-    inclination: needed_column(cells, :inclination),
-    azimuth: needed_column(cells, :azimuth),
-    unit: find_column(cells, :unit),
-    width: cells.size,
-  }
+pub Header is FromCells {
+  fn read(cells: [Str]) -> Header {
+    header = Header {
+      well: needed_column(cells, :well),
+      depth: needed_column(cells, :depth),
+      inclination: needed_column(cells, :inclination),
+      azimuth: needed_column(cells, :azimuth),
+      unit: find_column(cells, :unit),
+      width: cells.size,
+    }
 
-  for position, cell in cells {
-    if position == header.unit { continue }
-    if has_word(cell, "radius") { fail Problem.radius_in_angles(cell.trim()) }
-    if names_a_unit(cell) { fail Problem.other_unit_in_angles(cell.trim()) }
-  }
+    for position, cell in cells {
+      if position == header.unit { continue }
+      if has_word(cell, "radius") { fail Problem.radius_in_angles(cell.trim()) }
+      if names_a_unit(cell) { fail Problem.other_unit_in_angles(cell.trim()) }
+    }
 
-  header
+    header
+  }
 }
 
 pub data Row { well: Str, reading: Reading }

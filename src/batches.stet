@@ -3,7 +3,7 @@
 
 import ./bores { Location, Station }
 import ./geometry { Length, Point }
-import ./lines { Splitter }
+import ./lines { LineReader, line_at }
 import ./names
 import ./problems { BadRow, CsvColumn, Problem }
 import ./quick_rows { QuickRows }
@@ -32,54 +32,45 @@ pub fn Batch.name_of(self, piece: Piece) -> Str { @names[piece.name_start..piece
 // Each name is followed by its key (names.stet).
 pub fn Batch.key_of(self, piece: Piece) -> Str { @names[piece.name_end..piece.key_end] }
 
-pub unique type Scanner { splitter: Splitter, pub readonly header: Header? }
-
-// With a header, it starts at a row in the middle of a file.
-pub fn Scanner.new(take header: Header?) -> Scanner {
-  Scanner { splitter: Splitter(is_past_first_line: header is not none), header }
-}
-
 // Rows on a real map grid are longer than this.
 const short_row_size = 40
 
 // The text has to be whole lines, though the file's last may have no ending.
-pub fn Scanner.scan(edit self, text: [u8]) -> Batch {
+pub fn scan(edit lines: LineReader<Header>, text: [u8]) -> Batch {
   var batch = Batch {}, at = 0, cells = List<Str>(), quick: QuickRows? = none
   batch.stations.reserve(text.size / short_row_size)
+
+  // A core doesn't know how many lines come before its block, so every batch counts from its own.
+  lines.count = 0
   while at < text.size {
     start = at
-    (line, next) = lines.line_at(text, start)
+    (line, next) = line_at(text, start)
     at = next
 
     station_count = batch.stations.size
-    batch.line_count += 1
-    @add_line(line, edit cells, edit batch) catch problem {
-      batch.bad_row = BadRow { line: batch.line_count, problem }
+    batch.add_line(edit lines, line, edit cells) catch bad_row {
+      batch.bad_row = bad_row
       break
     }
 
     if batch.stations.size > station_count {
-      if quick is none and @header is some(header) { quick = quick_rows.for_header(header) }
+      if quick is none and lines.header is some(header) { quick = quick_rows.for_header(header) }
       if edit quick is some(rows) and rows.head_size(line) is some(head_size) {
         at = rows.add_stations(text, start, head_size, at, edit batch.stations)
-        batch.line_count += batch.stations.size - station_count - 1
+        lines.count += batch.stations.size - station_count - 1
         batch.extend_last_piece()
       }
     }
   }
 
+  batch.line_count = lines.count
   batch
 }
 
-fn Scanner.add_line(edit self, line: [u8], edit cells: List<Str>, edit batch: Batch) {
+fn Batch.add_line(edit self, edit lines: LineReader<Header>, line: [u8], edit cells: List<Str>) {
   from line
 
-  @splitter.split(line, edit cells, row => {
-    match @header {
-      some(header) => batch.add_row(header.row(row), batch.line_count)
-      none => @header = Header.read(row)
-    }
-  })
+  lines.add(line, edit cells, (header, row, number) => @add_row(header.row(row), number))
 }
 
 fn Batch.add_row(edit self, row: Row, line: Int) {

@@ -1,8 +1,9 @@
-// Cuts a block of CSV into lines, and a line into cells, under the rules that every input shares.
+// Cuts a block of CSV into lines, and a line into a header's or a row's cells, under the rules that
+// every input shares.
 
 import csv
 import system
-import ./problems { Problem }
+import ./problems { BadRow, Problem }
 
 // Returns the line that starts at `start`, without its ending, and where the next one starts.
 pub inline fn line_at(text: [u8], start: Size) -> ([u8], Size) {
@@ -12,10 +13,51 @@ pub inline fn line_at(text: [u8], start: Size) -> ([u8], Size) {
   (line, end + Int(has_ending))
 }
 
-// Each line is a row. Only those that need it go through `quoted`.
-pub unique type Splitter { quoted: csv.LineReader, is_past_first_line: Bool }
+// Each kind of file has its own header.
+pub trait FromCells { read(cells: [Str]) -> Self fails Problem }
 
-pub fn Splitter.new(is_past_first_line: Bool) -> Splitter {
+// Counts a file's lines. The first that isn't blank is its header, and the later ones are its rows.
+pub unique type LineReader<Header: FromCells + Owned> {
+  splitter: Splitter,
+  pub readonly header: Header?,
+  pub count: Size = 0,
+}
+
+// With a header, it starts at a row in the middle of a file.
+pub fn LineReader.new<Header: FromCells + Owned>(take header: Header?) -> LineReader<Header> {
+  LineReader { splitter: Splitter(is_past_first_line: header is not none), header }
+}
+
+// If the line is a row, passes on the header, the row's cells and the line's number. Fails with a
+// BadRow. `cells` is scratch space.
+pub inline fn LineReader.add(
+  edit self,
+  line: [u8],
+  edit cells: List<Str>,
+  add_row: fn(Header, [Str], Size) fails Problem,
+) {
+  from line
+
+  @count += 1
+  @splitter.split(line, edit cells, row => {
+    match @header {
+      some(header) => add_row(header, row, @count)
+      none => @header = Header.read(row)
+    }
+  }) catch problem {
+    fail BadRow { line: @count, problem }
+  }
+}
+
+// Call this once the whole file has been read.
+pub fn LineReader.needed_header(self) -> read Header {
+  @header else fail BadRow { line: 1, problem: :no_header }
+}
+
+// Each line is a row. Only those that need it go through `quoted`.
+unique type Splitter { quoted: csv.LineReader, is_past_first_line: Bool }
+
+fn Splitter.new(is_past_first_line: Bool) -> Splitter {
   var quoted = csv.line_reader(',')
   quoted.max_row_bytes = system.no_limit
 
@@ -24,8 +66,8 @@ pub fn Splitter.new(is_past_first_line: Bool) -> Splitter {
   Splitter { quoted, is_past_first_line }
 }
 
-// Passes on the line's cells, unless they're all blank. `cells` is scratch space.
-pub inline fn Splitter.split(
+// Passes on the line's cells, unless they're all blank.
+inline fn Splitter.split(
   edit self,
   line: [u8],
   edit cells: List<Str>,

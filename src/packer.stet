@@ -2,9 +2,10 @@
 // the core that reads it. The rest are joined up as the blocks are added in order.
 
 import ./angles { AngledWell }
-import ./batches { Batch, Piece, Scanner }
+import ./batches { Batch, Piece }
 import ./bores { Station }
 import ./builder { Builder, Runs }
+import ./lines { LineReader }
 import ./run_writer { RunWriter }
 import ./runs { max_segments }
 import ./summary { PartlySurveyed, Summary }
@@ -18,8 +19,8 @@ const min_stations = 32
 pub type PackedBlock { batch: Batch, is_packed: List<Bool>, runs: Runs }
 
 pub fn pack_block(text: [u8], header: Header) -> PackedBlock {
-  var scanner = Scanner(header)
-  pack_batch(scanner.scan(text))
+  var lines = LineReader<Header>(header)
+  pack_batch(batches.scan(edit lines, text))
 }
 
 fn pack_batch(take batch: Batch) -> PackedBlock {

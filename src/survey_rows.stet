@@ -2,6 +2,7 @@
 
 import ./csv_cells { names_a_unit, needed_column, well_of }
 import ./geometry { Coordinate, Length }
+import ./lines { FromCells }
 import ./metres
 import ./problems { CsvColumn, Problem }
 
@@ -16,22 +17,24 @@ pub data Header {
   width: Size,
 }
 
-pub fn Header.read(cells: [Str]) -> Header {
-  header = Header {
-    well: needed_column(cells, :well),
-    radius: needed_column(cells, :radius),
-    depth: needed_column(cells, :depth),
-    east: needed_column(cells, :east),
-    north: needed_column(cells, :north),
-    elevation: needed_column(cells, :elevation),
-    width: cells.size,
-  }
+pub Header is FromCells {
+  fn read(cells: [Str]) -> Header {
+    header = Header {
+      well: needed_column(cells, :well),
+      radius: needed_column(cells, :radius),
+      depth: needed_column(cells, :depth),
+      east: needed_column(cells, :east),
+      north: needed_column(cells, :north),
+      elevation: needed_column(cells, :elevation),
+      width: cells.size,
+    }
 
-  for cell in cells {
-    if names_a_unit(cell) { fail Problem.unit_in_survey(cell.trim()) }
-  }
+    for cell in cells {
+      if names_a_unit(cell) { fail Problem.unit_in_survey(cell.trim()) }
+    }
 
-  header
+    header
+  }
 }
 
 pub data Row {

@@ -1,9 +1,10 @@
 // Reads wells from CSV that has a row for each station. It joins their pieces in the order of the
 // file, and checks them against each other.
 
-import ./batches { Batch, Content, Piece, Scanner }
+import ./batches { Batch, Content, Piece }
 import ./bores { Bore, Location, Station, Unsurveyed, Well, Wells }
 import ./geometry { Length, Point }
+import ./lines { LineReader }
 import ./names
 import ./problems { BadRow, Problem }
 import ./survey_rows { Header }
@@ -22,14 +23,19 @@ type Draft = depthless(Location?) | started(Track) | resting(radius: Length, las
 type Entry { name: Text, top: Length = 0, draft: Draft }
 
 // The wells are kept by their names' keys, so names that are alike can't be two wells.
-pub unique type Reader { scanner: Scanner, line_count: Size = 0, entries: Map<Text, Entry> }
+// `line_count` covers all the batches that have been added, wherever they were scanned.
+pub unique type Reader {
+  lines: LineReader<Header>,
+  line_count: Size = 0,
+  entries: Map<Text, Entry>,
+}
 
-pub fn Reader.new() -> Reader { Reader { scanner: Scanner(none), entries: Map() } }
+pub fn Reader.new() -> Reader { Reader { lines: LineReader<Header>(none), entries: Map() } }
 
-pub fn Reader.header(self) -> read Header? { @scanner.header }
+pub fn Reader.header(self) -> read Header? { @lines.header }
 
 // The text has to be whole lines, though the file's last may have no ending.
-pub fn Reader.scan(edit self, text: [u8]) -> Batch { @scanner.scan(text) }
+pub fn Reader.scan(edit self, text: [u8]) -> Batch { batches.scan(edit @lines, text) }
 
 // Checks each piece, and has `join` add its stations to its well's track. `join` is also given the
 // piece's number and the well's name.
@@ -91,9 +97,7 @@ fn first_draft(content: Content) -> Draft {
 }
 
 // Call these two once the whole file has been read.
-pub fn Reader.needed_header(self) -> read Header {
-  @header() else fail BadRow { line: 1, problem: :no_header }
-}
+pub fn Reader.needed_header(self) -> read Header { @lines.needed_header() }
 
 pub fn Reader.fail_if_empty(self) { _ = @needed_header() }
 
