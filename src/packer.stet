@@ -117,10 +117,12 @@ pub fn Packer.finish(take self) -> (List<u8>, Summary) {
   Packer { reader, file: started, writer: scratch } = take self
   var file = started, writer = scratch, rest = Runs(), surveyed_count = 0
   var partly_surveyed = List<PartlySurveyed>()
-  unsurveyed = reader.finish((name, top, radius, stations) => {
-    rest.add(edit writer, name, radius, stations)
+  unsurveyed = reader.finish(well => {
+    rest.add(edit writer, well.name, well.radius, well.stations)
     surveyed_count += 1
-    if top > 0 { partly_surveyed.push(PartlySurveyed { name, top }) }
+    if well.top > 0 {
+      partly_surveyed.push(PartlySurveyed { name: well.name, top: well.top })
+    }
   })
 
   partly_surveyed.sort_by(well => well.name[..])

@@ -119,21 +119,20 @@ pub fn Reader.replace_start(edit self, name: Str, take track: Track) {
   entry.draft = :started(track)
 }
 
-// Passes on each surveyed well's name, first depth, radius and latest stations, and returns the
-// others, each in the order of their first rows. One station doesn't say where a well goes, so such
-// a well counts as unsurveyed.
-pub fn Reader.finish(
-  take self,
-  add_surveyed: fn(Str, Length, Length, [Station]),
-) -> List<Unsurveyed> {
+// `top` is the depth of the well's first station, which needn't be among its latest `stations`.
+pub data Surveyed { name: Str, top: Length, radius: Length, stations: [Station] }
+
+// Passes on each surveyed well and returns the others, each in the order of their first rows. One
+// station doesn't say where a well goes, so such a well counts as unsurveyed.
+pub fn Reader.finish(take self, add_surveyed: fn(Surveyed)) -> List<Unsurveyed> {
   @fail_if_empty()
   var unsurveyed = List<Unsurveyed>()
   for _, entry in @entries {
     Entry { name, top, draft } = entry
     match draft {
       :started(track) if track.has_more or track.stations.size >= 2 =>
-        add_surveyed(name, top, track.radius, track.stations)
-      :resting(radius, last) => add_surveyed(name, top, radius, [last])
+        add_surveyed(Surveyed { name, top, radius: track.radius, stations: track.stations })
+      :resting(radius, last) => add_surveyed(Surveyed { name, top, radius, stations: [last] })
       :started(track) => {
         Point { east, north, .. } = track.stations[0].point
         unsurveyed.push(Unsurveyed { name, location: Location { east, north } })
@@ -152,8 +151,9 @@ pub fn Reader.add_text(edit self, text: [u8]) {
 
 pub fn Reader.wells(take self) -> Wells {
   var surveyed = List<Well>()
-  unsurveyed = @finish((name, _, radius, stations) => {
-    surveyed.push(Well { name, bore: Bore { radius, stations: stations.list() } })
+  unsurveyed = @finish(well => {
+    bore = Bore { radius: well.radius, stations: well.stations.list() }
+    surveyed.push(Well { name: well.name, bore })
   })
 
   Wells { surveyed, unsurveyed }
