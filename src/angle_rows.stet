@@ -5,8 +5,8 @@ import ./courses { Reading }
 import ./csv_cells { find_column, has_word, names_a_unit, needed_column, well_of }
 import ./geometry { Length }
 import ./lines { FromCells }
-import ./metres
 import ./problems { CsvColumn, Problem }
+import ./units { Unit }
 
 // The position in a row of each column.
 pub type Header {
@@ -52,16 +52,13 @@ pub fn Header.row(self, cells: [Str]) -> Row {
 
 fn Header.depth_in(self, cells: [Str]) -> Length {
   cell = filled(cells[@depth], :depth)
-  unit = if @unit is some(position) { filled(cells[position], :unit) } else { "m" }
-  number = if unit.equals_no_case_ascii("m") {
-    metres.parse(cell)
-  } else if unit.equals_no_case_ascii("ft") {
-    metres.parse_feet(cell)
-  } else {
-    fail Problem.not_a_unit
-  }
+  unit = if @unit is some(position) { unit_in(cells[position]) } else { Unit.metres }
+  number = unit.parse(cell) else fail Problem.not_a_number(:depth)
+  Length.of(number) else fail Problem.negative(:depth)
+}
 
-  Length.of(number else fail Problem.not_a_number(:depth)) else fail Problem.negative(:depth)
+fn unit_in(cell: Str) -> Unit {
+  Unit.from_symbol(filled(cell, :unit)) else fail Problem.not_a_unit
 }
 
 fn angle(cell: Str, column: CsvColumn, most: Int) -> F64 {

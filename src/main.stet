@@ -32,9 +32,9 @@ fn NearOptions.unit(self) -> Unit {
 
 // `--within` is read once its unit is known, since `--feet` may come after it.
 fn NearOptions.limit(self) -> Length {
-  if @unit().parse(@within) is some(millimetres) and millimetres >= 0 { return millimetres }
-  most: LogLine = if @feet { "3280839895.01" } else { "1000000000" }
-  fail cli.invalid("oldbores", "--within must be a number from 0 to {most}")
+  unit = @unit()
+  if unit.parse(@within) is some(millimetres) and millimetres >= 0 { return millimetres }
+  fail cli.invalid("oldbores", "--within must be a number from 0 to {unit.greatest()}")
 }
 
 Command is cli.Cli

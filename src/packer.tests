@@ -1,10 +1,10 @@
 import crc
 import random
 import ./bores { Bore, Well, Wells }
-import ./metres
 import ./plain_surveys
 import ./problems { BadRow, Problem }
 import ./samples
+import ./units { Unit }
 
 // Does what main does with a large file, with blocks of a few lines.
 fn pack_and_unpack(text: [u8], lines_per_block: Size) -> Wells {
@@ -107,7 +107,7 @@ type Scale = Int where 3002 <= it <= 100_000_000_000
 fn rows_from(depth: Int, point: [Int; 3], count: Int) -> Text {
   rows = List.filled_by(count, n => {
     numbers = [depth + 1000 * n, point[0], point[1], point[2] - 1000 * n]
-    "A,2,{numbers.map(number => metres.format(number)).join(",")}\n"
+    "A,2,{numbers.map(number => Unit.metres.format(number)).join(",")}\n"
   })
 
   rows.join("")

@@ -136,7 +136,7 @@ inline fn Shape.station(self, tail: Window) -> Station? {
   station_at(numbers[0], numbers[1], numbers[2], numbers[3])
 }
 
-// Gives what `metres.parse` would. Both floats are exact, so a half comes out exactly. Any other
+// Gives what `Unit.parse` would. Both floats are exact, so a half comes out exactly. Any other
 // quotient is over a part in 10^15 from a half, which is more than one division can move it.
 inline fn Shape.rounded_station(self, fours: [i32; 16]) -> Station? {
   var numbers = [0.0; 4]

@@ -1,6 +1,6 @@
 import ./geometry { Coordinate, Point }
-import ./metres
 import ./plain_surveys
+import ./units { Unit }
 
 const collar = Station { depth: 0, point: Point { east: 0, north: 0, elevation: 0 } }
 
@@ -26,7 +26,7 @@ test "a number of up to 15 digits is rounded as it is by the slow path" (
   for digits in ["{number}", "{number / 10}5"].map(text => text.pad_start(decimals, '0')) {
     point = digits.size - decimals
     cell = "{if is_negative { "-" } else { "" }}{digits[..point]}.{digits[point..]}"
-    expect quick_east(cell) == metres.parse(cell)
+    expect quick_east(cell) == Unit.metres.parse(cell)
   }
 }
 
@@ -41,7 +41,7 @@ test "a half of a millimetre goes away from zero, and what's just short of one d
   first = 1000 * (1 << power) + Int(beyond) % (20 << power)
   for millimetres in first..first + 20 {
     for rest in ["5", "499", "501"] {
-      cell = "{if is_negative { "-" } else { "" }}{metres.format(millimetres)}{rest}"
+      cell = "{if is_negative { "-" } else { "" }}{Unit.metres.format(millimetres)}{rest}"
       expect quick_east(cell) == plain_surveys.nearest_millimetres(cell, 1_000_000)
     }
   }
@@ -51,7 +51,7 @@ test "every short string of digits, signs and near misses is read in the same wa
   alphabet = ["", "0", "9", ".", "-", ":", " "]
   for number in 0..7 * 7 * 7 * 7 {
     cell = [1, 7, 49, 343].map(place => "{alphabet[number / place % 7]}").join("")
-    expect quick_east(cell) == metres.parse(cell.trim())
+    expect quick_east(cell) == Unit.metres.parse(cell.trim())
   }
 }
 

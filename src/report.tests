@@ -1,9 +1,9 @@
 import unicode
 import ./approach
 import ./bores { Location, Station, Unsurveyed }
+import ./decimals
 import ./footprint { Footprint }
 import ./geometry { Coordinate, Point }
-import ./metres
 
 // The plain version of a section, which leaves the layout to the library.
 fn plain_section(title: Str, take headings: List<Text>, take rows: List<List<Text>>) -> Text {
@@ -15,7 +15,7 @@ fn plain_section(title: Str, take headings: List<Text>, take rows: List<List<Tex
 
 // The plain version of a length. 381 mm is exactly 125 hundredths of a foot.
 fn plain_length(millimetres: Int, unit: Unit, rounds_down: Bool = false) -> Text {
-  if unit is :metres { return metres.format(millimetres) }
+  if unit is :metres { return decimals.format(millimetres, places: 3) }
   var hundredths = (125 * millimetres).floor_div(381)
   if not rounds_down and (125 * millimetres).floor_mod(381) > 190 { hundredths += 1 }
   (F64(hundredths) / 100.0).to_fixed(2)

@@ -2,7 +2,7 @@
 
 import system
 import ./geometry { Length }
-import ./metres
+import ./units { Unit }
 
 // A surveyed well that has no survey above this depth.
 pub data PartlySurveyed { name: Text, top: Length }
@@ -21,6 +21,6 @@ pub fn Summary.totals(self) -> Text {
 pub fn Summary.warnings(self) -> List<Text> {
   @partly_surveyed.map(well => {
     name = system.unquoted_line(well.name)
-    "oldbores: {name} has no survey above depth {metres.format(well.top)}"
+    "oldbores: {name} has no survey above depth {Unit.metres.format(well.top)}"
   })
 }

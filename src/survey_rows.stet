@@ -3,8 +3,8 @@
 import ./csv_cells { names_a_unit, needed_column, well_of }
 import ./geometry { Coordinate, Length }
 import ./lines { FromCells }
-import ./metres
 import ./problems { CsvColumn, Problem }
+import ./units { Unit }
 
 // The position in a row of each column.
 pub data Header {
@@ -60,7 +60,7 @@ pub fn Header.row(self, cells: [Str]) -> Row {
 fn number(cell: Str, column: CsvColumn) -> Coordinate? {
   text = cell.trim()
   if text.is_empty() { return none }
-  metres.parse(text) else fail Problem.not_a_number(column)
+  Unit.metres.parse(text) else fail Problem.not_a_number(column)
 }
 
 fn length(cell: Str, column: CsvColumn) -> Length? {

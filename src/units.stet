@@ -1,26 +1,31 @@
-// The unit of a report and of its limit. The search counts millimetres whichever it is.
+// The units in which people read and write lengths. The program counts millimetres whichever it is.
 //
 // A figure is a length as it's shown, counted in its last decimal place: thousandths of a metre, or
 // hundredths of a foot.
 
-import ./geometry { Coordinate }
-import ./metres
+import ./decimals
+import ./geometry { Coordinate, max_length }
 
-pub table Unit | symbol: Str {
-  metres       | "m"
-  feet         | "ft"
+pub table Unit | symbol: Str | micrometres: Int {
+  metres       | "m"         | 1_000_000
+  feet         | "ft"        | 304_800
 }
 
 // A hundredth of a foot, in micrometres.
-const hundredth = 3048
+const hundredth = Unit.feet.micrometres / 100
+
+// The symbol may be in either case.
+pub fn Unit.from_symbol(text: Str) -> Unit? {
+  Unit.all.first_where(unit => text.equals_no_case_ascii(unit.symbol))
+}
 
 // Returns the nearest millimetres, or none if the text isn't a number, or is out of range.
-pub fn Unit.parse(self, text: Str) -> Coordinate? {
-  match self {
-    :metres => metres.parse(text)
-    :feet => metres.parse_feet(text)
-  }
+pub inline fn Unit.parse(self, text: Str) -> Coordinate? {
+  decimals.parse(text, tenths_per_unit: @micrometres / 100)
 }
+
+// The greatest length that's in range, as a person would type it.
+pub fn Unit.greatest(self) -> Text { @format(@floor_figure(max_length)).without_trailing_zeros() }
 
 // The micrometres that a figure stands for. This has its own statement of how long a foot is.
 pub spec fn Unit.length_of(self, figure: Int) -> Int {
@@ -49,18 +54,15 @@ pub fn Unit.floor_figure(self, millimetres: Int) -> Int {
 
 pub fn Unit.format(self, figure: Int) -> Text {
   match self {
-    :metres => metres.format(figure)
-    :feet => {
-      sign = if figure < 0 { "-" } else { "" }
-      "{sign}{figure.abs() / 100}.{(figure.abs() % 100).zero_pad(2)}"
-    }
+    :metres => decimals.format(figure, places: 3)
+    :feet => decimals.format(figure, places: 2)
   }
 }
 
 // Writes what `format` returns at the end of the cell, which has to have room for it.
 pub inline fn Unit.write(self, edit cell: [u8], figure: Int) {
   match self {
-    :metres => metres.write(edit cell, figure)
+    :metres => decimals.write_thousandths(edit cell, figure)
     :feet => {
       text = @format(figure)
       cell[cell.size - text.size..].copy_from(text)

@@ -1,8 +1,34 @@
 import ./plain_surveys
+import ./units { Unit }
+
+const metres = Unit.metres
+const feet = Unit.feet
+
+expect metres.parse("12") == 12_000
+  and metres.parse("-0.0016") == -2
+  and metres.parse("1e9") == max_length
+
+expect metres.parse(each("", "12 m", "1,5", "nan", "inf", "1000000000.001", "-1e400")) is none
+expect feet.parse("1000") == 304_800 and feet.parse("0.625") == 191 and feet.parse("0.0017") == 1
+expect feet.parse("3e9") == 914_400_000_000 and feet.parse(each("3.3e9", "1e308", "1 ft")) is none
+
+expect metres.format(-5) == "-0.005"
+  and metres.format(0) == "0.000"
+  and metres.format(12_340) == "12.340"
+
+test "what's printed reads back the same" (millimetres: Coordinate) {
+  expect metres.parse(metres.format(millimetres)) == millimetres
+}
+
+test "writing a number gives its format" (millimetres: Coordinate) {
+  var cell = List.filled(15, u8(' '))
+  write_thousandths(edit cell, millimetres)
+  expect cell == metres.format(millimetres).pad_start(15).bytes
+}
 
 fn check(text: Str) {
-  expect parse(text) == plain_surveys.nearest_millimetres(text, 1_000_000)
-  expect parse_feet(text) == plain_surveys.nearest_millimetres(text, 304_800)
+  expect metres.parse(text) == plain_surveys.nearest_millimetres(text, 1_000_000)
+  expect feet.parse(text) == plain_surveys.nearest_millimetres(text, 304_800)
 }
 
 // An odd count of 0.625 ft, or 190.5 mm, ends in half a millimetre. The last few are out of range.
@@ -13,8 +39,8 @@ test "a length means the same millimetre in feet as in metres" (steps: Steps, is
   for count in steps..steps + 20 {
     in_feet = "{sign}{625 * count / 1000}.{(625 * count % 1000).zero_pad(3)}"
     in_metres = "{sign}{1905 * count / 10_000}.{(1905 * count % 10_000).zero_pad(4)}"
-    expect parse_feet(in_feet) == parse(in_metres)
-    expect parse(in_metres) == Coordinate.of(way * ((381 * count + 1) / 2))
+    expect feet.parse(in_feet) == metres.parse(in_metres)
+    expect metres.parse(in_metres) == Coordinate.of(way * ((381 * count + 1) / 2))
   }
 }
 
@@ -67,15 +93,16 @@ test "a short string is a length just if it's a number in range" {
 }
 
 test "a half is held to the range once it's rounded" {
-  expect parse("1000000000.00049999999999999") == max_length
-  expect parse(each("1000000000.0005", "-1000000000.0005")) is none
-  expect parse("-0.00049999999999999999999") == 0 and parse("-0.0005") == -1
+  expect metres.parse("1000000000.00049999999999999") == max_length
+  expect metres.parse(each("1000000000.0005", "-1000000000.0005")) is none
+  expect metres.parse("-0.00049999999999999999999") == 0 and metres.parse("-0.0005") == -1
 }
 
 test "an exponent or a run of zeros may be of any length" {
   (huge, zeros) = ("9".repeat(30), "0".repeat(100_000))
-  expect parse(each("0e{huge}", "-0.0e{huge}", "1e-{huge}", "{huge}e-{huge}")) == 0
-  expect parse(each("1e{huge}", ".{zeros}1e{huge}", "1{zeros}")) is none
-  expect parse(each("{zeros}1", "1{zeros}e-100000", ".{zeros}1e100001", "1e{zeros}")) == 1000
-  expect parse(each("{zeros}.0005", "5{zeros}e-100004", ".{zeros}5E+99997", "5e-{zeros}4")) == 1
+  expect metres.parse(each("0e{huge}", "-0.0e{huge}", "1e-{huge}", "{huge}e-{huge}")) == 0
+  expect metres.parse(each("1e{huge}", ".{zeros}1e{huge}", "1{zeros}")) is none
+  expect metres.parse(each("{zeros}1", "1{zeros}e-100000", ".{zeros}1e100001", "1e{zeros}")) == 1000
+  expect metres.parse(each("{zeros}.0005", "5{zeros}e-100004", ".{zeros}5E+99997", "5e-{zeros}4"))
+    == 1
 }

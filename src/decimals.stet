@@ -1,16 +1,12 @@
-// People read and write metres, and the program counts millimetres.
+// Reads and writes lengths as decimal numbers. units.stet says how long each unit is.
 
 import ./geometry { Coordinate, max_length }
 
 // Rounds to the millimetre that's nearest to the digits as typed, and a half away from zero.
 // Returns none if the text isn't a number, or is out of range.
-pub fn parse(text: Str) -> Coordinate? { parse_in(text, tenths_per_unit: 10_000) }
-
-// The same for a number of feet.
-pub fn parse_feet(text: Str) -> Coordinate? { parse_in(text, tenths_per_unit: 3048) }
-
-// Both units are a whole count of tenths of a millimetre, and so is every half.
-inline fn parse_in(text: Str, tenths_per_unit: Int) -> Coordinate? {
+//
+// The unit is given in tenths of a millimetre, since every half is a whole count of those.
+pub inline fn parse(text: Str, tenths_per_unit: Int) -> Coordinate? {
   // For a length in range this is off by less than 0.001 mm, which only matters beside a half.
   estimate = (try text.to_float()) * (F64(tenths_per_unit) / 10.0)
   nearest = try estimate.round().to_int(-max_length - 1, max_length + 1)
@@ -50,17 +46,18 @@ inline fn digit_at(place: Int, whole: [u8], decimals: [u8]) -> Int {
   Int((whole.get(place) else decimals.get(place - whole.size) else '0') - '0')
 }
 
-pub fn format(millimetres: Int) -> Text {
-  sign = if millimetres < 0 { "-" } else { "" }
-  "{sign}{millimetres.abs() / 1000}.{(millimetres.abs() % 1000).zero_pad(3)}"
+// The figure counts the number's last decimal place.
+pub inline fn format(figure: Int, places: Int) -> Text {
+  (sign, scale) = (if figure < 0 { "-" } else { "" }, Int(10).pow(places))
+  "{sign}{figure.abs() / scale}.{(figure.abs() % scale).zero_pad(places)}"
 }
 
 // Item n has a point and then n in three digits, first byte lowest.
 const thousandths: List<u32> = List.filled_by(1000, n => ".{n.zero_pad(3)}".bytes.load_le32(0))
 
-// Writes what `format` returns at the end of the cell, which has to have room for it.
-pub inline fn write(edit cell: [u8], millimetres: Int) {
-  size = u64(millimetres.abs())
+// Writes what `format` returns for three places at the end of the cell, which has to have room.
+pub inline fn write_thousandths(edit cell: [u8], figure: Int) {
+  size = u64(figure.abs())
   var at = cell.size - 4, whole = size / 1000
   cell.store_le32(at, thousandths[Int(size % 1000)])
 
@@ -78,21 +75,5 @@ pub inline fn write(edit cell: [u8], millimetres: Int) {
     if whole == 0 { break }
   }
 
-  if millimetres < 0 { cell[at - 1] = '-' }
-}
-
-expect parse("12") == 12_000 and parse("-0.0016") == -2 and parse("1e9") == max_length
-expect parse(each("", "12 m", "1,5", "nan", "inf", "1000000000.001", "-1e400")) is none
-expect parse_feet("1000") == 304_800 and parse_feet("0.625") == 191 and parse_feet("0.0017") == 1
-expect parse_feet("3e9") == 914_400_000_000 and parse_feet(each("3.3e9", "1e308", "1 ft")) is none
-expect format(-5) == "-0.005" and format(0) == "0.000" and format(12_340) == "12.340"
-
-test "what's printed reads back the same" (millimetres: Coordinate) {
-  expect parse(format(millimetres)) == millimetres
-}
-
-test "writing a number gives its format" (millimetres: Coordinate) {
-  var cell = List.filled(15, u8(' '))
-  write(edit cell, millimetres)
-  expect cell == format(millimetres).pad_start(15).bytes
+  if figure < 0 { cell[at - 1] = '-' }
 }
