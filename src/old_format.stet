@@ -2,7 +2,7 @@
 // checksum, it has:
 //
 //   tree        a leaf for each run, whose box includes its well's radius (tree.stet)
-//   records     the runs, in the order of the leaves (old_runs.stet, records.stet)
+//   records     the runs, in the order of the leaves (old_runs.stet, old_records.stet)
 //   records     the surveyed wells: the radius as a count, and then the name
 //   records     the unsurveyed wells: a count of 0 for no location, or of 1 and then a signed east
 //               and north, and then the name
@@ -10,8 +10,8 @@
 import ./bores { Location, Station, Unsurveyed }
 import ./fields { Damaged, Fields }
 import ./geometry { Coordinate, Length }
+import ./old_records { Records }
 import ./old_runs
-import ./records { Records }
 import ./source { Region }
 
 // All that follows the tree.
@@ -23,9 +23,9 @@ pub type OldWells {
 
 pub fn read(edit input: Region) -> OldWells {
   OldWells {
-    runs: records.read(edit input),
-    surveyed: records.read(edit input),
-    unsurveyed: records.read(edit input),
+    runs: old_records.read(edit input),
+    surveyed: old_records.read(edit input),
+    unsurveyed: old_records.read(edit input),
   }
 }
 

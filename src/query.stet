@@ -15,8 +15,8 @@ import ./plan { Plan }
 import ./report
 import ./search { Found, Nearby, is_flagged }
 import ./source { Source }
-import ./unchecked { Listing }
 import ./units { Unit }
+import ./unsurveyed_listing { Listing }
 
 // The jobs are short, so that the cores finish together.
 const leaves_per_job = 64

@@ -4,8 +4,8 @@ import ./geometry { Length }
 import ./layout { Page }
 import ./roster { Roster }
 import ./search { Nearby }
-import ./unchecked { Listing }
 import ./units { Unit }
+import ./unsurveyed_listing { Listing }
 
 const name_heading = "well"
 const nearby_headings = ["clearance", "distance", "plan depth", "well depth"]

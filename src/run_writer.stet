@@ -9,11 +9,11 @@ import ./bores { Station }
 import ./fields { after_sized, has_number, put_count, put_signed, sized_at }
 import ./geometry { Length }
 import ./run_format { Four, block_at, block_of, block_start, four_of, misses_at, step_after }
-import ./runs { Axis, Coding, Forecast, Step, Unit, block_size, max_segments }
+import ./runs { Axis, Coding, Forecast, Step, StepUnit, block_size, max_segments }
 
 // One of the four numbers of each step of a run. What follows the last step fills its block, and
 // is never written.
-type Column = [Step; max_segments + block_size]
+type Series = [Step; max_segments + block_size]
 type Floats = [F64; max_segments + block_size]
 
 // No miss takes 6 bytes, which leaves room for the blocks' headings.
@@ -21,7 +21,7 @@ const max_bytes = max_segments * 4 * 6 + 8
 
 // Holds only scratch space. `floats` has the steps again, for the forecasts.
 pub type RunWriter {
-  steps: [Column; 4],
+  steps: [Series; 4],
   floats: [Floats; 4],
   heading: List<u8> = [],
   buffer: [u8; max_bytes],
@@ -74,7 +74,7 @@ pub simd fn RunWriter.put(
   proof stations_are_placed(run_format.heading_of(bytes), @steps, stations, count)
 }
 
-inline fn find_steps(stations: [Station], edit steps: [Column; 4]) {
+inline fn find_steps(stations: [Station], edit steps: [Series; 4]) {
   require 2 <= stations.size <= max_segments + 1
 
   claim are_steps_of(steps, 1, 1, stations)
@@ -89,41 +89,41 @@ inline fn find_steps(stations: [Station], edit steps: [Column; 4]) {
 }
 
 // Divides the steps by the largest power of ten that they share, up to a metre, and returns it.
-inline fn take_out_unit(edit columns: [Column], count: Size) -> Unit {
+inline fn take_out_unit(edit group: [Series], count: Size) -> StepUnit {
   require count <= max_segments
 
-  claim are_scaled(columns, result, old columns, count)
+  claim are_scaled(group, result, old group, count)
 
-  if divide_evenly(edit columns, count, 1000) { return 1000 }
-  if divide_evenly(edit columns, count, 100) { return 100 }
-  if divide_evenly(edit columns, count, 10) { 10 } else { 1 }
+  if divide_evenly(edit group, count, 1000) { return 1000 }
+  if divide_evenly(edit group, count, 100) { return 100 }
+  if divide_evenly(edit group, count, 10) { 10 } else { 1 }
 }
 
 // Returns false, having changed nothing, if any step would leave a remainder.
-inline fn divide_evenly(edit columns: [Column], count: Size, unit: Unit) -> Bool {
+inline fn divide_evenly(edit group: [Series], count: Size, unit: StepUnit) -> Bool {
   require count <= max_segments
 
-  claim if result { are_scaled(columns, unit, old columns, count) } else { columns == old columns }
+  claim if result { are_scaled(group, unit, old group, count) } else { group == old group }
 
-  if not columns.all(column => is_even(column, count, unit)) { return false }
-  for k in 0..columns.size { divide(edit columns[k], count, unit) }
+  if not group.all(series => is_even(series, count, unit)) { return false }
+  for k in 0..group.size { divide(edit group[k], count, unit) }
 
   true
 }
 
-inline fn is_even(column: Column, count: Size, unit: Unit) -> Bool {
+inline fn is_even(series: Series, count: Size, unit: StepUnit) -> Bool {
   require count <= max_segments
 
-  claim if result { are_multiples(column, count, unit) }
+  claim if result { are_multiples(series, count, unit) }
 
   for first in 0..count by block_size {
-    invariant are_multiples(column, first, unit)
+    invariant are_multiples(series, first, unit)
 
     var odd = 0
     for k in 0..block_size {
-      invariant if odd == 0 { are_multiples(column, min(first + k, count), unit) }
+      invariant if odd == 0 { are_multiples(series, min(first + k, count), unit) }
 
-      step = if first + k < count { column[first + k] } else { 0 }
+      step = if first + k < count { series[first + k] } else { 0 }
       odd |= (quotient(step, unit) * unit) ^ step
     }
 
@@ -133,23 +133,25 @@ inline fn is_even(column: Column, count: Size, unit: Unit) -> Bool {
   true
 }
 
-inline fn divide(edit column: Column, count: Size, unit: Unit) {
+inline fn divide(edit series: Series, count: Size, unit: StepUnit) {
   require count <= max_segments
 
-  proved require are_multiples(column, count, unit)
-  claim every n in 0..count { unit * column[n] == (old column)[n] }
+  proved require are_multiples(series, count, unit)
+  claim every n in 0..count { unit * series[n] == (old series)[n] }
 
-  for edit step in column[..count] { step = quotient(step, unit) }
+  for edit step in series[..count] { step = quotient(step, unit) }
 }
 
 // Vectors can't divide integers. This is only used once multiplying it back has given the step.
-inline fn quotient(step: Step, unit: Unit) -> Forecast { runs.whole(F64(step) * (1.0 / F64(unit))) }
-
-spec fn are_multiples(column: Column, count: Int, unit: Unit) -> Bool {
-  count <= max_segments and every n in 0..count { quotient(column[n], unit) * unit == column[n] }
+inline fn quotient(step: Step, unit: StepUnit) -> Forecast {
+  runs.whole(F64(step) * (1.0 / F64(unit)))
 }
 
-inline fn to_floats(steps: [Column; 4], count: Size, edit floats: [Floats; 4]) {
+spec fn are_multiples(series: Series, count: Int, unit: StepUnit) -> Bool {
+  count <= max_segments and every n in 0..count { quotient(series[n], unit) * unit == series[n] }
+}
+
+inline fn to_floats(steps: [Series; 4], count: Size, edit floats: [Floats; 4]) {
   require count <= max_segments
 
   claim are_floats_of(floats, steps, count)
@@ -170,8 +172,8 @@ inline fn put_heading(
   name: Str,
   radius: Length,
   stations: [Station],
-  depth_unit: Unit,
-  unit: Unit,
+  depth_unit: StepUnit,
+  unit: StepUnit,
   first: [Int; 4],
   usual: Forecast,
 ) {
@@ -230,7 +232,7 @@ type Misses = [Miss; block_size + 1]
 
 // Returns how many bytes the blocks take.
 simd fn put_blocks(
-  steps: [Column; 4],
+  steps: [Series; 4],
   floats: [Floats; 4],
   count: Size,
   usual: Forecast,
@@ -275,13 +277,13 @@ simd fn put_blocks(
   bits.size()
 }
 
-inline fn main_axis(steps: [Column; 4], at: Int) -> Axis {
+inline fn main_axis(steps: [Series; 4], at: Int) -> Axis {
   (east, north, up) = (steps[1][at].abs(), steps[2][at].abs(), steps[3][at].abs())
   if up >= east and up >= north { 3 } else if north >= east { 2 } else { 1 }
 }
 
 inline fn find_misses(
-  steps: [Column; 4],
+  steps: [Series; 4],
   floats: [Floats; 4],
   first: Int,
   main: Axis,
@@ -420,8 +422,8 @@ inline fn put_coding(coding: Coding, edit bits: BitWriter, edit buffer: [u8]) {
   }
 
   bits.put(edit buffer, u64(Int(coding.has_changes)), 1)
-  bits.put(edit buffer, u64(min(coding.width, runs.wide)), 4)
-  if coding.width >= runs.wide { bits.put(edit buffer, u64(coding.width), 6) }
+  bits.put(edit buffer, u64(min(coding.width, runs.width_escape)), 4)
+  if coding.width >= runs.width_escape { bits.put(edit buffer, u64(coding.width), 6) }
 }
 
 inline fn put_numbers(

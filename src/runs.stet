@@ -38,10 +38,10 @@ import ./run_format {
 pub const max_segments = 256
 
 pub const block_size = 16
-pub const wide = 15
+pub const width_escape = 15
 
 // Surveys are often to the centimetre or coarser, and then so are their steps.
-pub type Unit = Int where 1 <= it <= 1000
+pub type StepUnit = Int where 1 <= it <= 1000
 
 // An axis, by its place among a step's depth, east, north and elevation.
 pub type Axis = Int where 1 <= it <= 3
@@ -117,7 +117,7 @@ inline fn station_at(depth: Int, east: Int, north: Int, elevation: Int) -> Stati
 }
 
 // All that follows the first station.
-data Steps { depth_unit: Unit, unit: Unit, first: [Step; 4], usual: Forecast, bits: [u8] }
+data Steps { depth_unit: StepUnit, unit: StepUnit, first: [Step; 4], usual: Forecast, bits: [u8] }
 
 spec fn Steps.meaning(self) -> run_format.Steps {
   run_format.Steps {
@@ -134,8 +134,8 @@ fn read_steps(edit input: Fields, bytes: ProofOnly<List<u8>>) -> Steps {
   proved require input.is_at(bytes, at)
   claim if succeeds { result.meaning() == run_format.steps_at(bytes, at) }
 
-  depth_unit = Unit.of(input.count()) else fail Damaged {}
-  unit = Unit.of(input.count()) else fail Damaged {}
+  depth_unit = StepUnit.of(input.count()) else fail Damaged {}
+  unit = StepUnit.of(input.count()) else fail Damaged {}
   numbers = read_four(edit input, bytes)
   first = [step_of(numbers[0]), step_of(numbers[1]), step_of(numbers[2]), step_of(numbers[3])]
   usual = Forecast.of(input.signed()) else fail Damaged {}
@@ -227,7 +227,7 @@ inline fn coding(edit bits: BitReader) -> Coding {
   width = bits.get(4)
   Coding {
     has_changes,
-    width: Width.of(if width == wide { bits.get(6) } else { width }) else fail Damaged {},
+    width: Width.of(if width == width_escape { bits.get(6) } else { width }) else fail Damaged {},
   }
 }
 

@@ -2,7 +2,7 @@
 
 part of run_writer
 
-spec fn step_of(steps: [Column; 4], n: Int) -> Four {
+spec fn step_of(steps: [Series; 4], n: Int) -> Four {
   if not (0 <= n < max_segments + block_size) { return four_of([0, 0, 0, 0]) }
   Four { depth: steps[0][n], east: steps[1][n], north: steps[2][n], up: steps[3][n] }
 }
@@ -12,7 +12,7 @@ spec fn row_of(misses: [Misses; 4], row: Int) -> Four {
   Four { depth: misses[0][row], east: misses[1][row], north: misses[2][row], up: misses[3][row] }
 }
 
-spec fn are_steps_of(steps: [Column; 4], depth_unit: Int, unit: Int, stations: [Station]) -> Bool {
+spec fn are_steps_of(steps: [Series; 4], depth_unit: Int, unit: Int, stations: [Station]) -> Bool {
   stations.size <= max_segments + 1 and every n in 0..stations.size - 1 {
     (top, bottom) = (stations[n], stations[n + 1])
     bottom.depth == top.depth + depth_unit * steps[0][n]
@@ -22,13 +22,13 @@ spec fn are_steps_of(steps: [Column; 4], depth_unit: Int, unit: Int, stations: [
   }
 }
 
-spec fn are_scaled(columns: [Column], unit: Int, before: [Column], count: Int) -> Bool {
-  columns.size == before.size and count <= max_segments and every k in 0..columns.size {
-    every n in 0..count { unit * columns[k][n] == before[k][n] }
+spec fn are_scaled(group: [Series], unit: Int, before: [Series], count: Int) -> Bool {
+  group.size == before.size and count <= max_segments and every k in 0..group.size {
+    every n in 0..count { unit * group[k][n] == before[k][n] }
   }
 }
 
-spec fn are_floats_of(floats: [Floats; 4], steps: [Column; 4], count: Int) -> Bool {
+spec fn are_floats_of(floats: [Floats; 4], steps: [Series; 4], count: Int) -> Bool {
   count <= max_segments and every k in 0..4 {
     every n in 0..count { identical(floats[k][n], F64(steps[k][n])) }
   }
@@ -38,7 +38,7 @@ spec fn are_floats_of(floats: [Floats; 4], steps: [Column; 4], count: Int) -> Bo
 spec fn are_misses_of(
   misses: [Misses; 4],
   size: Int,
-  steps: [Column; 4],
+  steps: [Series; 4],
   first: Int,
   main: Int,
   usual: Int,
@@ -100,7 +100,7 @@ spec fn is_ready(bytes: [u8], number: Int, position: Int, misses: Four) -> Bool 
 }
 
 // Whether the bits lead from each of the first `count` steps to the next.
-spec fn are_stored(bytes: [u8], steps: [Column; 4], count: Int, usual: Int, scale: F64) -> Bool {
+spec fn are_stored(bytes: [u8], steps: [Series; 4], count: Int, usual: Int, scale: F64) -> Bool {
   every n in 1..count {
     step_after(step_of(steps, n - 1), block_of(bytes, n).main, misses_at(bytes, n), usual, scale)
       == step_of(steps, n)
@@ -180,7 +180,7 @@ proof fn block_is_stored(
   main: Int,
   misses: [Misses; 4],
   size: Int,
-  steps: [Column; 4],
+  steps: [Series; 4],
   usual: Int,
   scale: F64,
 ) {
@@ -202,7 +202,7 @@ proof fn block_is_stored(
 
 proof fn stations_are_placed(
   heading: run_format.Heading,
-  steps: [Column; 4],
+  steps: [Series; 4],
   stations: [Station],
   count: Int,
 ) {

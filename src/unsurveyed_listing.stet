@@ -6,7 +6,7 @@ import ./roster { Roster }
 
 // An unsurveyed well, by its number in the roster, and how far its location is from the plan on a
 // map. That isn't a clearance, since the well may go anywhere from there.
-pub data Unchecked { well: Size, map_distance: Size? }
+pub data ListedWell { well: Size, map_distance: Size? }
 
 // No distance on the map has more than 42 bits, which leaves this many for a well's number.
 pub const key_bits = 22
@@ -15,14 +15,14 @@ pub const key_bits = 22
 //
 // A key is a located well's distance and then its number, so that a fast sort of plain numbers puts
 // them in order. If the numbers are too wide for that, `located` has the wells in place of `keys`.
-pub type Listing { pub readonly count: Size, keys: List<u64>, located: List<Unchecked> }
+pub type Listing { pub readonly count: Size, keys: List<u64>, located: List<ListedWell> }
   // Each well's number is at some place in the list.
   claim every well in 0..@count {
     any place in 0..@count { well_at(@keys, @located, place) == well }
   }
   claim every place in 0..@count { well_at(@keys, @located, place) < @count }
 
-spec fn well_at(keys: [u64], located: [Unchecked], place: Size) -> Int {
+spec fn well_at(keys: [u64], located: [ListedWell], place: Size) -> Int {
   if place < keys.size { return Int(keys[place] % (1 << key_bits)) }
   if place < located.size { located[place].well } else { place }
 }
@@ -41,7 +41,7 @@ pub simd fn Listing.new(wells: Roster, take footprint: Footprint, bits: Int = ke
 
   count = wells.located_count()
   if count > 1 << bits {
-    var located = List.filled_by(count, well => Unchecked { well, map_distance: none })
+    var located = List.filled_by(count, well => ListedWell { well, map_distance: none })
     measure_wells(edit located, wells, edit footprint)
     spec unsorted = located
     located.sort_by(listed => listed.map_distance else 0)
@@ -72,7 +72,7 @@ pub simd fn Listing.new(wells: Roster, take footprint: Footprint, bits: Int = ke
 }
 
 // Each of these two fills in the distances, and leaves each well's number where it is.
-inline fn measure_wells(edit located: [Unchecked], wells: Roster, edit footprint: Footprint) {
+inline fn measure_wells(edit located: [ListedWell], wells: Roster, edit footprint: Footprint) {
   claim every k in 0..located.size { located[k].well == (old located)[k].well }
 
   footprint.measure_each(
@@ -95,14 +95,14 @@ inline fn measure_keys(edit keys: [u64], wells: Roster, edit footprint: Footprin
 
 pub spec fn Listing.well_at(self, place: Size) -> Int { well_at(@keys, @located, place) }
 
-pub inline fn Listing.get(self, place: Size) -> Unchecked {
+pub inline fn Listing.get(self, place: Size) -> ListedWell {
   require place < @count
 
   claim result.well == @well_at(place)
 
   key = @keys.get(place) else {
-    return @located.get(place) else Unchecked { well: place, map_distance: none }
+    return @located.get(place) else ListedWell { well: place, map_distance: none }
   }
 
-  Unchecked { well: Int(key % (1 << key_bits)), map_distance: Int(key >> key_bits) }
+  ListedWell { well: Int(key % (1 << key_bits)), map_distance: Int(key >> key_bits) }
 }
