@@ -22,6 +22,9 @@ pub fn width_of(name: Str) -> Int {
   if is_plain(name) { name.size } else { unicode.display_width(shown(name)) }
 }
 
+// The bytes in a row that has a plain name and one figure, with its line feed.
+pub inline fn plain_row_size(name_width: Int, width: Int) -> Int { name_width + gap + width + 1 }
+
 // `bytes` is blank from `size` on, so padding costs nothing.
 pub type Page { unit: Unit, bytes: List<u8>, size: Size = 0 }
 
@@ -54,7 +57,7 @@ pub inline fn Page.add_plain_row(
   figure: Int,
   width: Int,
 ) {
-  at = @advance(name_width + gap + width + 1)
+  at = @advance(plain_row_size(name_width, width))
   edit row = @bytes[at..@size]
   if end - start <= 16 and start + 16 <= names.size and row.size >= 16 {
     (from, to) = (names[start..start + 16], u8(end - start))

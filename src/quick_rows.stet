@@ -36,6 +36,10 @@ data Shape {
 const slot_bits = 10
 const max_shapes = 255
 
+// This is 2^64 over the golden ratio, as in Fibonacci hashing. Multiplying by it mixes every bit of
+// a tail's punctuation into the top ones, which choose the slot. A clash only costs time.
+const slot_multiplier: u64 = 0x9e37_79b9_7f4a_7c15
+
 // A slot has the number of the last shape whose punctuation led to it, counting from 1.
 pub type QuickRows {
   first_cell: Size,
@@ -83,7 +87,7 @@ pub simd fn QuickRows.add_stations(
     tail = window_at(text, at + head_size)
     ends = masks.bitmask_x64(k => tail[k] == '\n')
     punctuation = masks.bitmask_x64(k => tail[k] ^ '0' > 9) & (ends ^ (ends -% 1))
-    slot = Int((punctuation *% 0x9e37_79b9_7f4a_7c15) >> (64 - slot_bits))
+    slot = Int((punctuation *% slot_multiplier) >> (64 - slot_bits))
     if @shapes.get(Int(@slots[slot]) - 1) is some(shape) and shape.fits(tail) {
       station = shape.station(tail) else break
       if not station.can_follow(above) { break }

@@ -92,7 +92,9 @@ pub simd fn unsurveyed_section(wells: Roster, listing: Listing, unit: Unit) -> L
     width = max(width, unit.format(unit.nearest_figure(farthest)).size)
   }
 
-  var page = Page(unit, title.size + 1 + (listing.count + 1) * (name_width + width + 3))
+  // There's room for the title, a blank line, the headings and each well's row.
+  row_size = layout.plain_row_size(name_width, width)
+  var page = Page(unit, title.size + 1 + (listing.count + 1) * row_size)
   page.add(title)
   page.end_line()
   page.add_name(name_heading, name_width)

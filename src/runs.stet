@@ -38,6 +38,9 @@ import ./run_format {
 pub const max_segments = 256
 
 pub const block_size = 16
+
+// A width is stored in 4 bits, whose greatest value says that the real one follows in 6 more. Few
+// misses are that wide.
 pub const width_escape = 15
 
 // Surveys are often to the centimetre or coarser, and then so are their steps.

@@ -28,7 +28,8 @@ pub fn crooked_bore(edit rng: random.Rng, width: Int, station_count: Int) -> Bor
   Bore { radius: rng.below(step), stations }
 }
 
-// The wells have from 2 to 50 stations, so they take from one run to four.
+// The wells have from 2 to 50 stations. Each takes one run in today's format, and from one to four
+// in version 1.
 pub fn crooked_wells(edit rng: random.Rng, width: Int, count: Size) -> Wells {
   surveyed = List.filled_by(count, number => {
     station_count = rng.between(2, 50)
