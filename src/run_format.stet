@@ -37,7 +37,7 @@ pub proof fn run_has_its_segments(bytes: [u8], name: [u8], radius: Int, stations
   }
 }
 
-// A depth, an east, a north and an elevation, or four numbers that go with them.
+// A depth, an east, a north and an elevation, or a step in each of them.
 pub spec data Four { depth: Int, east: Int, north: Int, up: Int }
 
 pub spec fn Four.get(self, k: Int) -> Int {
@@ -142,15 +142,25 @@ pub spec fn Block.row_start(self, row: Int) -> Int {
   @along.end + row * (@depth.width + @first.width + @second.width + @along.width)
 }
 
+// How far a step is from its forecast: in depth, along the two axes that follow the main one, and
+// along the main one.
+pub spec data StepMisses { depth: Int, first: Int, second: Int, along: Int }
+
+pub spec fn misses_of(numbers: [Int]) -> StepMisses {
+  require numbers.size == 4
+
+  StepMisses { depth: numbers[0], first: numbers[1], second: numbers[2], along: numbers[3] }
+}
+
 // The misses of the step whose numbers start at a position.
-pub spec fn Block.misses(self, bits: [u8], position: Int, before: Four) -> Four {
+pub spec fn Block.misses(self, bits: [u8], position: Int, before: StepMisses) -> StepMisses {
   opaque
   second = position + @depth.width + @first.width
-  Four {
+  StepMisses {
     depth: @depth.miss(bits, position, before.depth),
-    east: @first.miss(bits, position + @depth.width, before.east),
-    north: @second.miss(bits, second, before.north),
-    up: @along.miss(bits, second + @second.width, before.up),
+    first: @first.miss(bits, position + @depth.width, before.first),
+    second: @second.miss(bits, second, before.second),
+    along: @along.miss(bits, second + @second.width, before.along),
   }
 }
 
@@ -168,8 +178,11 @@ pub spec fn block_of(bits: [u8], n: Int) -> Block {
   block_at(bits, block_start(bits, (n - 1) / 16))
 }
 
-pub spec fn misses_at(bits: [u8], n: Int) -> Four {
-  if n <= 0 { return Four { depth: 0, east: 0, north: 0, up: 0 } }
+pub spec fn misses_at(bits: [u8], n: Int) -> StepMisses {
+  if n <= 0 {
+    return StepMisses { depth: 0, first: 0, second: 0, along: 0 }
+  }
+
   block = block_of(bits, n)
   block.misses(bits, block.row_start((n - 1) % 16), misses_at(bits, n - 1))
 }
@@ -198,17 +211,21 @@ pub spec fn step_at(steps: Steps, n: Int) -> Four {
   step_after(step_at(steps, n - 1), main, misses, steps.usual, steps.scale())
 }
 
-// The misses are of the depth, of the two axes that follow the main one, and of the main one.
-pub spec fn step_after(before: Four, main: Int, misses: Four, usual: Int, scale: F64) -> Four {
+pub spec fn step_after(
+  before: Four,
+  main: Int,
+  misses: StepMisses,
+  usual: Int,
+  scale: F64,
+) -> Four {
   opaque
   (a, b) = (main % 3 + 1, (main + 1) % 3 + 1)
-  depth = usual + misses.get(0)
+  depth = usual + misses.depth
   growth = float(depth) / if float(before.depth) < 1.0 { 1.0 } else { float(before.depth) }
   length = (float(depth) * scale).abs()
-  first = side_forecast(float(before.get(a)), growth, length) + misses.get(1)
-  second = side_forecast(float(before.get(b)), growth, length) + misses.get(2)
-  along =
-    main_forecast(float(before.get(main)), float(first), float(second), length) + misses.get(3)
+  first = side_forecast(float(before.get(a)), growth, length) + misses.first
+  second = side_forecast(float(before.get(b)), growth, length) + misses.second
+  along = main_forecast(float(before.get(main)), float(first), float(second), length) + misses.along
   match main {
     1 => Four { depth, east: along, north: first, up: second }
     2 => Four { depth, east: second, north: along, up: first }

@@ -8,7 +8,9 @@ import ./bits { BitWriter, Width, field_at, mask, max_width }
 import ./bores { Station }
 import ./fields { after_sized, has_number, put_count, put_signed, sized_at }
 import ./geometry { Length }
-import ./run_format { Four, block_at, block_of, block_start, four_of, misses_at, step_after }
+import ./run_format {
+  Four, StepMisses, block_at, block_of, block_start, four_of, misses_at, step_after,
+}
 import ./runs { Axis, Coding, Forecast, Step, StepUnit, block_size, max_segments }
 
 // One of the four numbers of each step of a run. What follows the last step fills its block, and

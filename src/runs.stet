@@ -31,7 +31,7 @@ import ./bores { Station }
 import ./fields { Damaged, Fields }
 import ./geometry { Length, max_length }
 import ./run_format {
-  Block, Heading, block_at, block_start, four_of, is_at, misses_at, place_at, step_at,
+  Block, Heading, block_at, block_start, four_of, is_at, misses_at, misses_of, place_at, step_at,
 }
 
 // Longer runs make a smaller file, and shorter ones have tighter boxes.
@@ -167,7 +167,7 @@ simd fn Steps.add_stations(
     spec done = min(1 + number * block_size, count)
 
     invariant stations.size == done + 1 and are_placed(stations, heading) and last == stations[done]
-    invariant four_of(misses) == misses_at(@bits, done - 1) and are_under(misses, 1 << 52)
+    invariant misses_of(misses) == misses_at(@bits, done - 1) and are_under(misses, 1 << 52)
     invariant bits.bytes == @bits and bits.position <= 4000 * number
     invariant done == count or bits.position == block_start(@bits, number)
 
@@ -177,7 +177,7 @@ simd fn Steps.add_stations(
     for n in first..min(first + block_size, count) {
       invariant stations.size == n + 1 and are_placed(stations, heading) and last == stations[n]
       invariant four_of(step) == step_at(heading.steps, n - 1)
-      invariant four_of(misses) == misses_at(@bits, n - 1) and are_under(misses, 1 << 52)
+      invariant misses_of(misses) == misses_at(@bits, n - 1) and are_under(misses, 1 << 52)
       invariant bits.bytes == @bits and bits.position == block.row_start(n - first)
 
       prove run_format.block_of(@bits, n) == block, (n - 1) % block_size == n - first
@@ -245,7 +245,7 @@ inline fn read_misses(
   claim bits.bytes == old bits.bytes and are_under(result, 1 << 57)
   claim bits.position == old bits.position + block.row_start(1) - block.row_start(0)
 
-  claim four_of(result) == block.misses(bits.bytes, Int(old bits.position), four_of(before))
+  claim misses_of(result) == block.misses(bits.bytes, Int(old bits.position), misses_of(before))
 
   [
     read_miss(edit bits, codings[0], before[0]),
@@ -273,7 +273,7 @@ inline fn take_step(
   proved require are_under(misses, 1 << 57)
   claim if succeeds { are_under(misses, 1 << 52) }
   claim if succeeds {
-    four_of(step) == run_format.step_after(four_of(old step), main, four_of(misses), usual, scale)
+    four_of(step) == run_format.step_after(four_of(old step), main, misses_of(misses), usual, scale)
   } by {
     cases main
   }

@@ -7,9 +7,14 @@ spec fn step_of(steps: [Series; 4], n: Int) -> Four {
   Four { depth: steps[0][n], east: steps[1][n], north: steps[2][n], up: steps[3][n] }
 }
 
-spec fn row_of(misses: [Misses; 4], row: Int) -> Four {
-  if not (0 <= row <= block_size) { return four_of([0, 0, 0, 0]) }
-  Four { depth: misses[0][row], east: misses[1][row], north: misses[2][row], up: misses[3][row] }
+spec fn row_of(misses: [Misses; 4], row: Int) -> StepMisses {
+  if not (0 <= row <= block_size) { return run_format.misses_of([0, 0, 0, 0]) }
+  StepMisses {
+    depth: misses[0][row],
+    first: misses[1][row],
+    second: misses[2][row],
+    along: misses[3][row],
+  }
 }
 
 spec fn are_steps_of(steps: [Series; 4], depth_unit: Int, unit: Int, stations: [Station]) -> Bool {
@@ -95,7 +100,7 @@ spec fn has_block(bytes: [u8], start: Int, main: Int, misses: [Misses; 4], size:
 }
 
 // Whether a reader would start this block at this position, with these misses before it.
-spec fn is_ready(bytes: [u8], number: Int, position: Int, misses: Four) -> Bool {
+spec fn is_ready(bytes: [u8], number: Int, position: Int, misses: StepMisses) -> Bool {
   block_start(bytes, number) == position and misses_at(bytes, number * block_size) == misses
 }
 
