@@ -1,5 +1,6 @@
 import ./bores { Station }
 import ./geometry { Length }
+import ./samples { angles_header }
 
 const starts_csv = """
   well,radius,depth,east,north,elevation
@@ -10,8 +11,6 @@ const starts_csv = """
   Other,1,0,0,0,0
   Path,,5,0,0,-5
   """
-
-const header = "well,depth,inclination,azimuth\n"
 
 fn paths_of(text: Str, lines_per_block: Size = 1000) -> List<(Text, Length, List<Station>)> {
   var starts = surveys.Reader(), reader = Reader()
@@ -24,7 +23,8 @@ fn paths_of(text: Str, lines_per_block: Size = 1000) -> List<(Text, Length, List
 }
 
 test "a well's rows needn't be together, and each well leaves its own start" {
-  paths = paths_of(header + "A,100,0,\n\"B, 2\",500,90,0\n A\u{a0},200,0,\n\"B, 2\",530,90,0\n")
+  paths =
+    paths_of(angles_header + "A,100,0,\n\"B, 2\",500,90,0\n A\u{a0},200,0,\n\"B, 2\",530,90,0\n")
   expect paths.map(((name, radius, stations)) => (name[..], radius, stations.size))
     == [("A", 1000, 3), ("B, 2", 2000, 2)]
   expect paths[0].2.last() == bores.station_at(200_000, 10_000, 0, -200_000)
@@ -34,7 +34,7 @@ test "a well's rows needn't be together, and each well leaves its own start" {
 test "a spreadsheet's export, however it's cut into blocks" {
   export = "\u{feff},,\r\nNote,Azimuth,Inclination,Depth,Well\r\n"
     + "\"a, \"\"b\"\"\",,0,\"10\",A\r\n,,,,\r\n\r\nok,45,3,40,A"
-  expect paths_of(export, each(1, 2, 1000)) == paths_of(header + "A,10,0,\nA,40,3,45\n")
+  expect paths_of(export, each(1, 2, 1000)) == paths_of(angles_header + "A,10,0,\nA,40,3,45\n")
 }
 
 fn refusal(text: Str) -> Text {
@@ -45,7 +45,7 @@ fn refusal(text: Str) -> Text {
 test "there has to be a header, but there needn't be rows" {
   expect refusal(each("", ",,\n \n")) == "line 1: there's no header"
   expect refusal("\n" + starts_csv) == "line 2: the header has no column called inclination"
-  expect paths_of(header) == []
+  expect paths_of(angles_header) == []
 }
 
 test "the first bad row is refused, with its line" {
@@ -70,5 +70,5 @@ test "the first bad row is refused, with its line" {
     ),
   )
 
-  expect refusal(header + "A,10,0,\n\n" + row + "\nA,x,0,\n") == "line 4: {reason}"
+  expect refusal(angles_header + "A,10,0,\n\n" + row + "\nA,x,0,\n") == "line 4: {reason}"
 }

@@ -5,10 +5,8 @@ import tasks
 import server/scenarios { CommandResult, read_file, run_command, write_file }
 import ./inputs { block_size }
 import ./pack { min_size_for_cores }
-import ./scenes {
-  angles_header, first_line, header, near_command, older_file, plan_csv, with_packed_field,
-  with_tool,
-}
+import ./samples { angles_header, header }
+import ./scenes { first_line, near_command, older_file, plan_csv, with_packed_field, with_tool }
 
 // Runs a command once for each of its file operations, just before which another program rewrites
 // the file. Returns what `outcome_of` makes of the runs, leaving out any that's like the one

@@ -1,9 +1,5 @@
 import random
-import ./bores { station_at }
-
-fn station(depth: Int, east: Int, north: Int, elevation: Int) -> Station {
-  station_at(depth, east, north, elevation) else panic("a test's station is in range")
-}
+import ./samples { station }
 
 const wellhead = station(0, 0, 0, 0)
 

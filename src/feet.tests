@@ -1,7 +1,8 @@
 // Reports and limits in feet.
 
 import server/scenarios { CommandResult, run_command, write_file }
-import ./scenes { feet_header, first_line, header, pack_angles, warning, with_tool }
+import ./samples { feet_header, header }
+import ./scenes { first_line, pack_angles, warning, with_tool }
 
 const rig_wells = """
   well,radius,depth,east,north,elevation

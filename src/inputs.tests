@@ -1,9 +1,10 @@
 // Which CSV files are refused, and which file and line are blamed.
 
 import server/scenarios { CommandResult, read_file, run_command, write_file }
+import ./samples { angles_header, header }
 import ./scenes {
-  alike, angles_header, check_refusal, header, large_csv, older_file, open_quote, pack_angles,
-  refused, wells_csv, with_mixed_field, with_packed_field, with_tool,
+  alike, check_refusal, large_csv, older_file, open_quote, pack_angles, refused, wells_csv,
+  with_mixed_field, with_packed_field, with_tool,
 }
 
 // ## Bad and missing files

@@ -2,10 +2,10 @@
 
 import server/scenarios { CommandResult, run_command, write_file }
 import ./plain_surveys
-import ./samples
+import ./samples { angles_header, header }
 import ./scenes {
-  angles_header, header, near_command, pack_angles, plan_csv, refused, wells_csv, with_mixed_field,
-  with_packed_field, with_tool,
+  near_command, pack_angles, plan_csv, refused, wells_csv, with_mixed_field, with_packed_field,
+  with_tool,
 }
 
 // ## A field of positions

@@ -2,8 +2,9 @@
 // and descriptors.
 
 import server/scenarios { CommandResult, check_all_or_nothing, read_file, run_command, write_file }
+import ./samples { header }
 import ./scenes {
-  header, mixed_angles, older_file, pack_angles, refused, wells_csv, with_mixed_field, with_tool,
+  mixed_angles, older_file, pack_angles, refused, wells_csv, with_mixed_field, with_tool,
 }
 
 // ## Outputs that are refused

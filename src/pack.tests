@@ -1,10 +1,8 @@
 // Packing a file of many blocks, and packing angles.
 
 import server/scenarios { run_command, write_file }
-import ./scenes {
-  angles_header, check_refusal, header, large_csv, open_quote, pack_angles, refused, wells_csv,
-  with_tool,
-}
+import ./samples { angles_header, header }
+import ./scenes { check_refusal, large_csv, open_quote, pack_angles, refused, wells_csv, with_tool }
 
 // ## Large files
 

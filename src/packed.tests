@@ -9,13 +9,8 @@ fn check(wells: Wells) {
     == samples.in_file_order(wells)
 }
 
-fn sample(count: Size) -> Wells {
-  var rng = random.new(count)
-  samples.crooked_wells(edit rng, 100_000, count)
-}
-
 test "every well comes back out of the file, with every segment" {
-  wells = sample(each(0, 1, 2, 30, 100))
+  wells = samples.field(each(0, 1, 2, 30, 100))
   check(wells)
 }
 

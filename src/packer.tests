@@ -1,17 +1,17 @@
 import crc
 import random
 import ./bores { Bore, Well, Wells }
-import ./plain_surveys
+import ./plain_surveys { Outcome, outcome_of }
 import ./problems { BadRow, Problem }
-import ./samples
+import ./samples { angles_header, header }
 import ./units { Unit }
 
 // Does what main does with a large file, with blocks of a few lines.
 fn pack_and_unpack(text: [u8], lines_per_block: Size) -> Wells {
   var packer = Packer(), file = List<u8>()
   for lines in text.split_inclusive('\n').chunks(lines_per_block) {
-    if packer.reader.header() is some(header) {
-      packer.add_block(pack_block(concat(lines), header))
+    if packer.reader.header() is some(known) {
+      packer.add_block(pack_block(concat(lines), known))
     } else {
       packer.add_text(concat(lines))
     }
@@ -35,18 +35,13 @@ fn pack_and_unpack(text: [u8], lines_per_block: Size) -> Wells {
   wells
 }
 
-type Outcome = accepted(Wells) | refused(BadRow)
-
-fn outcome_of(text: [u8], lines_per_block: Size) -> Outcome {
-  Outcome.accepted(pack_and_unpack(text, lines_per_block)) catch BadRow(row) { :refused(row) }
+fn packed_outcome(text: [u8], lines_per_block: Size) -> Outcome {
+  outcome_of(() => pack_and_unpack(text, lines_per_block))
 }
 
 fn check(text: [u8], block_sizes: [Size]) {
-  expected = Outcome.accepted(samples.in_file_order(plain_surveys.parse(text))) catch row {
-    Outcome.refused(row)
-  }
-
-  for size in block_sizes { expect outcome_of(text, size) == expected }
+  expected = outcome_of(() => samples.in_file_order(plain_surveys.parse(text)))
+  for size in block_sizes { expect packed_outcome(text, size) == expected }
 }
 
 test "packs what the plain reader reads, however the lines are cut into blocks" (seed: u32) {
@@ -57,7 +52,7 @@ test "packs what the plain reader reads, however the lines are cut into blocks" 
 type PieceSize = Int where 1 <= it <= 3 * max_segments / 2
 
 test "joins pieces of any size, packed or not" (pieces: [(Bool, Bool, PieceSize); 5]) {
-  var text = "well,radius,depth,east,north,elevation\n", depth = 0, names = Set<Bool>()
+  var text: Text = header, depth = 0, names = Set<Bool>()
   for n, (is_first_well, has_radius, size) in pieces {
     radius = if names.add(is_first_well) or has_radius { "2" } else { "" }
     for _ in 0..size {
@@ -82,8 +77,8 @@ test "a row that disagrees with its well is refused, however many came before it
     ("a,2,{count},0,0,{-count}\n", Problem.alike_names("a", "A")),
   )
 
-  before = "well,radius,depth,east,north,elevation\n" + rows + between
-  expect outcome_of(before + row + "\n".repeat(100), each(2, 1000))
+  before = header + rows + between
+  expect packed_outcome(before + row + "\n".repeat(100), each(2, 1000))
     == :refused(BadRow { line: before.count("\n") + 1, problem })
 }
 
@@ -129,12 +124,12 @@ test "a step of any size and direction needs just the depth that the rule says, 
     point[k] += direction.parts[(k + Int(turn)) % 3] * if is_negative[k] { -scale } else { scale }
   }
 
-  start = "well,radius,depth,east,north,elevation\nB,,,,,\n" + rows_from(0, [0, 0, 0], above.count)
+  start = header + "B,,,,,\n" + rows_from(0, [0, 0, 0], above.count)
   before = start + if is_apart { "C,,,,,\n" } else { "" }
   for gain in [least_gain, least_gain - 1] {
     text = before + rows_from(drop + gain, point, below.count) + "D,,,,,".pad_end(100)
     for size in [2, 40, 1000] {
-      match outcome_of(text, size) {
+      match packed_outcome(text, size) {
         :accepted(wells) => {
           expect gain == least_gain
           expect wells.surveyed[0].bore.stations.size == above.count + below.count
@@ -146,14 +141,14 @@ test "a step of any size and direction needs just the depth that the rule says, 
 }
 
 test "a byte-order mark in a name is kept, even at the start of a block" {
-  check("well,radius,depth,east,north,elevation\n\u{feff}A,,,,,\"\"\n", [1, 2])
+  check(header + "\u{feff}A,,,,,\"\"\n", [1, 2])
 }
 
 // How many rows of angles a well has, or 0 if it's given by positions.
 type RowCount = Int where 0 <= it <= 40
 
 test "every well is packed with all its stations, or is unsurveyed" (counts: [RowCount; 6]) {
-  var usual = "well,radius,depth,east,north,elevation\n", table = "well,depth,inclination,azimuth\n"
+  var usual: Text = header, table: Text = angles_header
   for n, count in counts {
     usual.add("W{n},2,0,{n},0,0\n")
     if count == 0 { usual.add("W{n},2,9,{n},0,-9\n") }
@@ -181,6 +176,6 @@ test "every well is packed with all its stations, or is unsurveyed" (counts: [Ro
 test "a well's rows aren't taken for one start once they've been packed" {
   rows = rows_from(0, [0, 0, 0], each(2, min_stations, max_segments + 1))
   var packer = Packer()
-  packer.add_text("well,radius,depth,east,north,elevation\nB,,,,,\n" + rows + each("", "C,,,,,\n"))
+  packer.add_text(header + "B,,,,,\n" + rows + each("", "C,,,,,\n"))
   expect packer.reader.start_of("A") fails :several_starts
 }

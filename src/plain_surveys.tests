@@ -19,6 +19,13 @@ pub fn parse(text: [u8], allows_jumps: Bool = false) -> Wells {
   reader.finish()
 }
 
+// What a reader makes of a survey, so that two can be compared even where they refuse it.
+pub type Outcome = accepted(Wells) | refused(BadRow)
+
+pub fn outcome_of<E>(read_wells: fn() -> Wells fails E | BadRow) -> Outcome {
+  Outcome.accepted(read_wells()) catch BadRow(row) { :refused(row) }
+}
+
 // What the rows so far say of one well.
 type Draft = depthless(Location?) | started(radius: Length, stations: List<Station>)
 

@@ -3,15 +3,9 @@ import random
 import ./geometry { max_length }
 import ./old_writer
 import ./samples
-import ./bores
-
-fn sample_wells(count: Size) -> bores.Wells {
-  var rng = random.new(count)
-  samples.crooked_wells(edit rng, 100_000, count)
-}
 
 fn sample_file(version: Int, count: Size) -> List<u8> {
-  wells = sample_wells(count)
+  wells = samples.field(count)
   if version == 1 { old_writer.encode(wells) } else { samples.encode(wells) }
 }
 

@@ -10,6 +10,14 @@ import ./roster { Roster }
 import ./run_writer { RunWriter }
 import ./source { Source }
 
+pub const header = "well,radius,depth,east,north,elevation\n"
+pub const angles_header = "well,depth,inclination,azimuth\n"
+pub const feet_header = "well,depth,inclination,azimuth,unit\n"
+
+pub fn station(depth: Int, east: Int, north: Int, elevation: Int) -> Station {
+  bores.station_at(depth, east, north, elevation) else panic("a test's station is in range")
+}
+
 // A path that wanders down from somewhere in a square that's `width` across, on a real map grid.
 // It takes steps of about a tenth of that, and may turn level or climb.
 pub fn crooked_bore(edit rng: random.Rng, width: Int, station_count: Int) -> Bore {
@@ -38,6 +46,12 @@ pub fn crooked_wells(edit rng: random.Rng, width: Int, count: Size) -> Wells {
 
   located = Unsurveyed { name: "Añil", location: Location { east: -5, north: 6_200_000_000 } }
   Wells { surveyed, unsurveyed: [Unsurveyed { name: "Lost" }, located] }
+}
+
+// The same count always gives the same wells.
+pub fn field(count: Size) -> Wells {
+  var rng = random.new(count)
+  crooked_wells(edit rng, 100_000, count)
 }
 
 pub fn wells_of(all: Roster) -> List<Unsurveyed> {

@@ -8,10 +8,6 @@ import ./pack { min_size_for_cores }
 
 // ## Files and commands
 
-pub const header = "well,radius,depth,east,north,elevation\n"
-pub const angles_header = "well,depth,inclination,azimuth\n"
-pub const feet_header = "well,depth,inclination,azimuth,unit\n"
-
 pub const wells_csv = """
   well,radius,depth,east,north,elevation
   Crossing,2,0,-40,3,0

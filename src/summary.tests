@@ -1,7 +1,8 @@
 // What `pack` prints once it has succeeded.
 
 import server/scenarios { CommandResult, run_command, write_file }
-import ./scenes { angles_header, first_line, header, large_csv, pack_angles, warning, with_tool }
+import ./samples { angles_header, header }
+import ./scenes { first_line, large_csv, pack_angles, warning, with_tool }
 
 test "pack says what it packed" with scenarios {
   with_tool(() => {

@@ -1,10 +1,7 @@
 import random
 import unicode
-import ./geometry { Coordinate, Point }
-import ./plain_surveys
-import ./samples
-
-const header = "well,radius,depth,east,north,elevation\n"
+import ./plain_surveys { outcome_of }
+import ./samples { header, station }
 
 fn parse_in_blocks(text: [u8], lines_per_block: Size) -> Wells {
   var reader = Reader.new()
@@ -14,19 +11,13 @@ fn parse_in_blocks(text: [u8], lines_per_block: Size) -> Wells {
 
 fn parse(text: Str) -> Wells { parse_in_blocks(text, 1000) }
 
-type Outcome = accepted(Wells) | refused(BadRow)
-
 test "agrees with the plain version, however the lines are cut into blocks" (seed: u32) {
   var rng = random.new(seed)
   text = samples.untidy_csv(edit rng)
-  expected = Outcome.accepted(plain_surveys.parse(text)) catch row { Outcome.refused(row) }
+  expected = outcome_of(() => plain_surveys.parse(text))
   for size in [1, 7, 1000] {
-    expect (Outcome.accepted(parse_in_blocks(text, size)) catch row { :refused(row) }) == expected
+    expect outcome_of(() => parse_in_blocks(text, size)) == expected
   }
-}
-
-fn station(depth: Length, east: Coordinate, north: Coordinate, elevation: Coordinate) -> Station {
-  Station { depth, point: Point { east, north, elevation } }
 }
 
 test "a well's rows needn't be together, or repeat its radius" {
