@@ -50,7 +50,7 @@ test "a path may reach the end of the range, and no farther" {
 }
 
 // From 60 degrees on one side of an axis to 60 on the other, an arc of 300 m bulges by 71,619.7 mm.
-test "nor may it leave the range between two rows" {
+test "a path may not leave the range between two rows" {
   far = max_length - each(71_619, 71_620)
   (start, from, to) = each(
     (station(0, far, 0, 0), (90.0, 60.0), (90.0, 300.0)),

@@ -33,7 +33,7 @@ test "the plan's boxes and chords skip nothing that matters" (
   check_against_every_pair(planned, samples.crooked_bore(edit rng, width, 20).stations)
 }
 
-test "nor do they on any paths at all" (planned: Bore, well: Bore) {
+test "the plan's boxes and chords skip nothing on any paths at all" (planned: Bore, well: Bore) {
   check_against_every_pair(planned, well.stations)
 }
 

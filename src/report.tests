@@ -65,11 +65,11 @@ test "nearby wells are laid out as the library would" (
   )
 }
 
-test "so are unsurveyed wells" (wells: List<Unsurveyed>, unit: Unit) {
+test "unsurveyed wells are laid out as the library would" (wells: List<Unsurveyed>, unit: Unit) {
   _ = check_unsurveyed(wells, unit)
 }
 
-test "so are plain names of any size" {
+test "plain names of any size are laid out as the library would" {
   names = List.filled_by(each(1, 3, 20), n => "Long name of a well!"[..n + 1])
   _ = check_unsurveyed(
     names.map(name => {
@@ -79,7 +79,7 @@ test "so are plain names of any size" {
   )
 }
 
-test "so are names that are wide, joined or unsafe" {
+test "names that are wide, joined or unsafe are laid out as the library would" {
   name: Text = each(
     "A long plain name",
     "Añil",
