@@ -2,11 +2,10 @@
 """Compares the built program's reports with the true arcs, by the textbook's formulas."""
 import heapq
 import math
-import os
 import random
-import subprocess
 
-HEADER = "well,radius,depth,east,north,elevation\n"
+from helpers import ANGLES_HEADER, HEADER, figure, metres, report_rows, run, save_csv, station_line
+
 rng = random.Random(17)
 
 
@@ -115,37 +114,31 @@ def any_path(size, place, bends):
     return Path(rng.choice([0, rng.randrange(3000)]), start, rows)
 
 
-def metres(millimetres):
-    return f"{millimetres / 1000:.3f}"
+def start_lines(paths, locations):
+    for well, path in paths.items():
+        yield station_line(well, path.radius, [path.rows[0][0], *path.start])
+    for well, (east, north) in locations.items():
+        yield f"{well},,,{metres(east)},{metres(north)},\n"
 
 
-def save(name, paths, locations={}):
-    with open(f"{name}.csv", "w") as starts, open(f"{name}-angles.csv", "w") as angles:
-        starts.write(HEADER)
-        angles.write("well,depth,inclination,azimuth,unit\n")
+def angle_lines(paths):
+    for row in range(4):
         for well, path in paths.items():
-            numbers = [path.radius, path.rows[0][0], *path.start]
-            starts.write(",".join([well, *map(metres, numbers)]) + "\n")
-        for well, (east, north) in locations.items():
-            starts.write(f"{well},,,{metres(east)},{metres(north)},\n")
-        for row in range(4):
-            for well, path in paths.items():
-                depth, inclination, azimuth = path.rows[row]
-                unit, size = rng.choice([("m", 1000), ("ft", 304.8)])
-                angles.write(f"{well},{depth / size:.4f},{inclination!r},{azimuth!r},{unit}\n")
+            depth, inclination, azimuth = path.rows[row]
+            unit, size = rng.choice([("m", 1000), ("ft", 304.8)])
+            yield f"{well},{depth / size:.4f},{inclination!r},{azimuth!r},{unit}\n"
 
 
-def run(*arguments):
-    return subprocess.check_output([os.environ["PROGRAM"], *arguments], text=True)
+def save_paths(name, paths, locations={}):
+    save_csv(f"{name}.csv", HEADER, start_lines(paths, locations))
+    save_csv(f"{name}-angles.csv", ANGLES_HEADER.replace("\n", ",unit\n"), angle_lines(paths))
 
 
 def report(within, *options):
     """Returns each row's numbers in millimetres, by its well's name."""
-    plan_files = "plan.csv", "--angles", "plan-angles.csv"
-    text = run("near", "field", *plan_files, "--within", within, *options)
-    rows = [line.split()[:5] for line in text.splitlines() if line[:2] in ("W-", "U-")]
+    rows = report_rows(within, "--angles", "plan-angles.csv", *options)
     step = 3.048 if "--feet" in options else 1
-    return {name: [int(cell.replace(".", "")) * step for cell in cells] for name, *cells in rows}
+    return {name: [figure(cell) * step for cell in cells[:4]] for name, *cells in rows}
 
 
 def from_above(place):
@@ -160,8 +153,8 @@ for size in [3, 100, 30_000, 10**6, 10**8, 10**11] * 6:
         f"U-{n}": [round(part + rng.uniform(-size, size) * n / 9) for part in plan.any_place()[:2]]
         for n in range(5)
     }
-    save("wells", wells, locations)
-    save("plan", {"Plan": plan})
+    save_paths("wells", wells, locations)
+    save_paths("plan", {"Plan": plan})
     run("pack", "wells.csv", "-o", "field", "--angles", "wells-angles.csv")
     reports, colliding = [report("1e9"), report("3280839895.01", "--feet")], report("0")
     assert all(sorted(found) == sorted([*wells, *locations]) for found in reports)

@@ -1,18 +1,13 @@
 #!/usr/bin/env python3
 """Compares the built program's report with a full comparison in exact fractions."""
 import math
-import os
 import random
-import subprocess
 from decimal import Decimal
 from fractions import Fraction
 
-HEADER = "well,radius,depth,east,north,elevation\n"
+from helpers import HEADER, figure, metres, report_rows, run, save_csv, station_line
+
 rng = random.Random(7)
-
-
-def metres(millimetres):
-    return f"{millimetres / 1000:.3f}"
 
 
 def crooked(station_count):
@@ -27,12 +22,16 @@ def crooked(station_count):
     return rng.randrange(15_000), stations
 
 
-def save(path, wells, spelled=metres):
-    with open(path, "w") as file:
-        file.write(HEADER)
-        for name, (radius, stations) in wells.items():
-            for depth, point in stations:
-                file.write(",".join([name, *map(spelled, [radius, depth, *point])]) + "\n")
+def pack(wells, plan, spelled=metres):
+    """Saves the wells and the plan, and packs the wells."""
+    for path, paths in [("wells.csv", wells), ("plan.csv", {"Plan": plan})]:
+        lines = (
+            station_line(name, radius, [depth, *point], spelled)
+            for name, (radius, stations) in paths.items()
+            for depth, point in stations
+        )
+        save_csv(path, HEADER, lines)
+    run("pack", "wells.csv", "-o", "field")
 
 
 def dot(a, b):
@@ -78,20 +77,13 @@ def expected_row(name, well, plan):
     return distance - plan[0] - well[0], name, distance, round(plan_depth), round(well_depth)
 
 
-def run(*arguments):
-    return subprocess.check_output([os.environ["PROGRAM"], *arguments], text=True)
-
-
 wells = {f"W{number}": crooked(rng.randint(2, 50)) for number in range(150)}
 plan = crooked(20)
-save("wells.csv", wells)
-save("plan.csv", {"Plan": plan})
-run("pack", "wells.csv", "-o", "field")
+pack(wells, plan)
 
 rows = sorted(expected_row(name, well, plan) for name, well in wells.items())
 for within in [0, rows[30][0] - 1, rows[30][0], rows[-1][0]]:
-    report = run("near", "field", "plan.csv", "--within", metres(within))
-    found = [line.split()[:5] for line in report.splitlines() if line.startswith("W")]
+    found = [row[:5] for row in report_rows(metres(within))]
     expected = [
         [name, *map(metres, [clearance, *rest])]
         for clearance, name, *rest in rows
@@ -127,14 +119,11 @@ for size in [3, 100, 30_000, 10**6, 10**8, 10**10] * 10:
     step = [rng.choice([0, rng.randint(-size, size), size]) for _ in range(3)]
     wells = {f"W{number}": awkward(origin, step, size) for number in range(30)}
     plan = awkward(origin, step, size)
-    save("wells.csv", wells)
-    save("plan.csv", {"Plan": plan})
-    run("pack", "wells.csv", "-o", "field")
-    report = run("near", "field", "plan.csv", "--within", "1e9")
-    found = [line.split()[:5] for line in report.splitlines() if line.startswith("W")]
+    pack(wells, plan)
+    found = [row[:5] for row in report_rows("1e9")]
     assert sorted(row[0] for row in found) == sorted(wells)
     for name, _, *numbers in found:
-        distance, plan_depth, well_depth = (int(number.replace(".", "")) for number in numbers)
+        distance, plan_depth, well_depth = map(figure, numbers)
         squared = closest(wells[name], plan)[0]
         assert max(0, distance - MARGIN) ** 2 <= squared < (distance + 1) ** 2, (wells[name], plan)
 
@@ -158,20 +147,16 @@ def refined(path, lean):
 
 def greatest_excess(wells, plan):
     """Returns the most millimetres by which a clearance is over what the CSV's numbers give."""
-    for path, paths in [("wells.csv", wells), ("plan.csv", {"Plan": plan})]:
-        save(path, paths, lambda number: f"{Decimal(number) / (1000 * FINE):f}")
-    run("pack", "wells.csv", "-o", "field")
-    report = run("near", "field", "plan.csv", "--within", "1e9")
-    found = [line.split()[:2] for line in report.splitlines() if line.startswith("W")]
+    pack(wells, plan, lambda number: f"{Decimal(number) / (1000 * FINE):f}")
+    found = [row[:2] for row in report_rows("1e9")]
     assert sorted(name for name, _ in found) == sorted(wells)
-    report = run("near", "field", "plan.csv", "--within", "3e9", "--feet")
-    in_feet = dict(line.split()[:2] for line in report.splitlines() if line.startswith("W"))
+    in_feet = dict(row[:2] for row in report_rows("3e9", "--feet"))
     excesses = []
     for name, clearance in found:
         assert Fraction(in_feet[name]) * Fraction("0.3048") <= Fraction(clearance), name
         distance = math.isqrt(math.floor(closest(wells[name], plan)[0]))
         true_clearance = Fraction(distance - wells[name][0] - plan[0], FINE)
-        excesses.append(int(clearance.replace(".", "")) - true_clearance)
+        excesses.append(figure(clearance) - true_clearance)
     return max(excesses)
 
 

@@ -6,9 +6,9 @@ version 2 as users have saved it. If it fails, give the new format a new version
 """
 import itertools
 import math
-import os
 import random
-import subprocess
+
+from helpers import HEADER, read, run, save_csv, station_line
 
 
 class Fields:
@@ -64,12 +64,12 @@ def next_step(before, main, depth, scale, misses):
 
 
 def read_run(data):
-    run = Fields(data)
-    radius, name, count = run.count(), run.bytes(run.count()).decode(), run.count()
-    stations = [tuple(run.signed() for _ in range(4))]
-    depth_unit, unit = run.count(), run.count()
-    steps, usual = [[run.signed() for _ in range(4)]], run.signed()
-    bits, misses = Bits(data[run.at :]), [0] * 4
+    fields = Fields(data)
+    radius, name, count = fields.count(), fields.bytes(fields.count()).decode(), fields.count()
+    stations = [tuple(fields.signed() for _ in range(4))]
+    depth_unit, unit = fields.count(), fields.count()
+    steps, usual = [[fields.signed() for _ in range(4)]], fields.signed()
+    bits, misses = Bits(data[fields.at :]), [0] * 4
     for n in range(count - 1):
         if n % 16 == 0:
             main, codings = bits.get(2), [bits.coding() for _ in range(4)]
@@ -143,17 +143,15 @@ def made_up_path(rng):
 rng = random.Random(1)
 wells = [(f"W{n}", rng.randrange(9000), list(made_up_path(rng))) for n in range(600)]
 unsurveyed = [("Añil", (-5, 10**12)), ("Marked", (70_000, -(10**12))), ("Lost", None)]
-with open("wells.csv", "w", encoding="utf-8") as file:
-    file.write("well,radius,depth,east,north,elevation\n")
-    for name, place in reversed(unsurveyed):
-        file.write(f"{name},,,{place[0]}e-3,{place[1]}e-3,\n" if place else f"{name},,,,,\n")
-    for name, radius, stations in wells:
-        for station in stations:
-            file.write(",".join([name, *(f"{n / 1000:.3f}" for n in [radius, *station])]) + "\n")
+lines = [
+    f"{name},,,{place[0]}e-3,{place[1]}e-3,\n" if place else f"{name},,,,,\n"
+    for name, place in reversed(unsurveyed)
+]
+lines += [station_line(name, radius, at) for name, radius, stations in wells for at in stations]
+save_csv("wells.csv", HEADER, lines)
 
-subprocess.check_output([os.environ["PROGRAM"], "pack", "wells.csv", "-o", "field"])
-with open("field", "rb") as file:
-    found_segments, found_unsurveyed = read_file(file.read())
+run("pack", "wells.csv", "-o", "field")
+found_segments, found_unsurveyed = read_file(read("field"))
 assert found_unsurveyed == unsurveyed
 assert found_segments == sorted(
     (name, radius, *ends) for name, radius, stations in wells for ends in itertools.pairwise(stations)

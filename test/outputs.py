@@ -3,21 +3,9 @@
 import os
 import subprocess
 
-SURVEY = b"well,radius,depth,east,north,elevation\nA,2,0,0,0,0\nA,,900,0,0,-900\n"
+from helpers import HEADER, read, save, shell
 
-
-def read(path):
-    with open(path, "rb") as file:
-        return file.read()
-
-
-def save(path, contents):
-    with open(path, "wb") as file:
-        file.write(contents)
-
-
-def shell(line):
-    return subprocess.run(["bash", "-c", line], capture_output=True)
+SURVEY = (HEADER + "A,2,0,0,0,0\nA,,900,0,0,-900\n").encode()
 
 
 def check_refusal(line, name):
