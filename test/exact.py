@@ -77,20 +77,22 @@ def expected_row(name, well, plan):
     return distance - plan[0] - well[0], name, distance, round(plan_depth), round(well_depth)
 
 
-wells = {f"W{number}": crooked(rng.randint(2, 50)) for number in range(150)}
-plan = crooked(20)
-pack(wells, plan)
+def check_crooked_wells():
+    """Each report on an ordinary field is exactly the full comparison's."""
+    wells = {f"W{number}": crooked(rng.randint(2, 50)) for number in range(150)}
+    plan = crooked(20)
+    pack(wells, plan)
 
-rows = sorted(expected_row(name, well, plan) for name, well in wells.items())
-for within in [0, rows[30][0] - 1, rows[30][0], rows[-1][0]]:
-    found = [row[:5] for row in report_rows(metres(within))]
-    expected = [
-        [name, *map(metres, [clearance, *rest])]
-        for clearance, name, *rest in rows
-        if clearance <= within
-    ]
-    assert expected, "this limit tests nothing"
-    assert found == expected, (within, [pair for pair in zip(found, expected) if pair[0] != pair[1]])
+    rows = sorted(expected_row(name, well, plan) for name, well in wells.items())
+    for within in [0, rows[30][0] - 1, rows[30][0], rows[-1][0]]:
+        found = [row[:5] for row in report_rows(metres(within))]
+        expected = [
+            [name, *map(metres, [clearance, *rest])]
+            for clearance, name, *rest in rows
+            if clearance <= within
+        ]
+        assert expected, "this limit tests nothing"
+        assert found == expected, (within, [(a, b) for a, b in zip(found, expected) if a != b])
 
 
 def awkward(origin, step, size):
@@ -111,28 +113,32 @@ def place_at(path, depth):
             return [a + Fraction(depth - top, bottom - top) * (b - a) for a, b in zip(start, end)]
 
 
-# The search's proofs take it on trust that a distance is never too far, and that its depths are
-# right. Rounding to the micrometre may add half of one, and the floats a little more.
-MARGIN = Fraction(6, 10_000)
-for size in [3, 100, 30_000, 10**6, 10**8, 10**10] * 10:
-    origin = [rng.choice([0, rng.randint(-9 * 10**11, 9 * 10**11)]) for _ in range(3)]
-    step = [rng.choice([0, rng.randint(-size, size), size]) for _ in range(3)]
-    wells = {f"W{number}": awkward(origin, step, size) for number in range(30)}
-    plan = awkward(origin, step, size)
-    pack(wells, plan)
-    found = [row[:5] for row in report_rows("1e9")]
-    assert sorted(row[0] for row in found) == sorted(wells)
-    for name, _, *numbers in found:
-        distance, plan_depth, well_depth = map(figure, numbers)
-        squared = closest(wells[name], plan)[0]
-        assert max(0, distance - MARGIN) ** 2 <= squared < (distance + 1) ** 2, (wells[name], plan)
+def check_awkward_approach(well, plan, distance, plan_depth, well_depth):
+    # Rounding to the micrometre may add half of one, and the floats a little more.
+    margin = Fraction(6, 10_000)
+    squared = closest(well, plan)[0]
+    assert max(0, distance - margin) ** 2 <= squared < (distance + 1) ** 2, (well, plan)
 
-        # Each depth is rounded by up to half a millimetre.
-        gap = minus(place_at(plan, plan_depth), place_at(wells[name], well_depth))
-        assert dot(gap, gap) < (distance + 2) ** 2, (wells[name], plan)
+    # Each depth is rounded by up to half a millimetre.
+    gap = minus(place_at(plan, plan_depth), place_at(well, well_depth))
+    assert dot(gap, gap) < (distance + 2) ** 2, (well, plan)
 
 
-# From here on, the CSV has numbers that are finer than a millimetre, which has this many units.
+def check_awkward_paths():
+    """A distance is never too far, and its depths are right. The proofs take that on trust."""
+    for size in [3, 100, 30_000, 10**6, 10**8, 10**10] * 10:
+        origin = [rng.choice([0, rng.randint(-9 * 10**11, 9 * 10**11)]) for _ in range(3)]
+        step = [rng.choice([0, rng.randint(-size, size), size]) for _ in range(3)]
+        wells = {f"W{number}": awkward(origin, step, size) for number in range(30)}
+        plan = awkward(origin, step, size)
+        pack(wells, plan)
+        found = [row[:5] for row in report_rows("1e9")]
+        assert sorted(row[0] for row in found) == sorted(wells)
+        for name, _, *numbers in found:
+            check_awkward_approach(wells[name], plan, *map(figure, numbers))
+
+
+# The last check has numbers that are finer than a millimetre, which has this many units.
 FINE = 10_000
 
 
@@ -168,16 +174,22 @@ def diagonal(corner, way):
     return 1000, [(n * 2000, [part + way * n * 1000 for part in corner]) for n in range(5)]
 
 
-# A clearance is never over 3 mm more than the CSV's own numbers give, in metres or in feet.
-wells = {f"W{number}": refined(crooked(rng.randint(2, 10)), anywhere) for number in range(100)}
-assert greatest_excess(wells, refined(crooked(10), anywhere)) <= 3
+def check_finer_numbers():
+    """A clearance is never over 3 mm more than the CSV's own numbers give, in metres or in feet."""
+    wells = {f"W{n}": refined(crooked(rng.randint(2, 10)), anywhere) for n in range(100)}
+    assert greatest_excess(wells, refined(crooked(10), anywhere)) <= 3
 
-# At worst, the paths are apart along a diagonal. Rounding moves each of them 0.866 mm away from the
-# other, and takes 0.5 mm off each radius.
-for origin in [0, -6_200_000_000, 999_000_000_000]:
-    plan = refined(diagonal([origin] * 3, -1), lambda: FINE // 2 - 1)
-    wells = {
-        f"W{gap}": refined(diagonal([origin + gap] * 3, 1), lambda: 1 - FINE // 2)
-        for gap in range(1, 100)
-    }
-    assert 2.7 < greatest_excess(wells, plan) <= 3, origin
+    # At worst, the paths are apart along a diagonal. Rounding moves each of them 0.866 mm away from
+    # the other, and takes 0.5 mm off each radius.
+    for origin in [0, -6_200_000_000, 999_000_000_000]:
+        plan = refined(diagonal([origin] * 3, -1), lambda: FINE // 2 - 1)
+        wells = {
+            f"W{gap}": refined(diagonal([origin + gap] * 3, 1), lambda: 1 - FINE // 2)
+            for gap in range(1, 100)
+        }
+        assert 2.7 < greatest_excess(wells, plan) <= 3, origin
+
+
+check_crooked_wells()
+check_awkward_paths()
+check_finer_numbers()
