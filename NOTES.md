@@ -23,9 +23,9 @@
    and reported as its rows' positions would be, to the millimetre.
 8. A length means the same millimetre in feet as in metres. A report in feet has the same wells, in
    the same order and with the same `MAY COLLIDE` marks, as the one in metres for the same limit.
-9. `pack` never destroys either input, or a file that isn't a packed one, and beginning with
-   `OLDBORE` is the whole test for that. It replaces its output whole or not at all. Its summary and
-   its warnings never go into a packed file, so each is left out if its stream leads there.
+9. `pack` never destroys a named input, or a file that isn't a packed one. Beginning with `OLDBORE`
+   is the whole test for a packed file. `pack` replaces its output whole or not at all. Its summary
+   and its warnings never go into a packed file, so each is left out if its stream leads there.
 
 ## Other rules
 ### Reading the CSV files
@@ -36,8 +36,6 @@
 - A name loses any Unicode white space at its ends, and is otherwise shown as it's spelled.
 - A row with no depth has to be its well's only row, and has both `east` and `north` or neither. A
   well with just one station and no angles below it is unsurveyed, and is located at that station.
-- A well's rows needn't be together. A real bore curves between stations that are given by position,
-  and its radius has to cover that.
 - The usual file is checked before the file of angles, and the first bad row is the one reported.
 - Any input that changes in place while it's read stops the run, and so does a packed file. A change
   is seen by the file's size and its time, so one that keeps both isn't.

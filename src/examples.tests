@@ -12,6 +12,28 @@ fn with_examples(scene: fn()) {
   })
 }
 
+test "README.md's first example runs as shown" with scenarios {
+  with_examples(() => {
+    expect run_command("pack wells.csv -o field.bores").exit_code == 0
+    expect run_command("near field.bores plan.csv --within 30") == CommandResult {
+      stdout: """
+        Surveyed wells with a clearance of 30.000 m or less: 2 of 3
+
+        well      clearance  distance  plan depth  well depth
+        Harper 1     -2.425     3.575     750.000     753.175  MAY COLLIDE
+        Ames 7       26.887    35.387     750.000     749.849
+
+        Unsurveyed wells, which could not be checked: 2
+
+        well          map distance
+        Old Mill           104.043
+        Dutch Hollow       unknown
+
+        """,
+    }
+  })
+}
+
 test "README.md's example with angles runs as shown" with scenarios {
   with_examples(() => {
     packing = run_command("pack starts.csv -o bent.bores --angles angles.csv")
